@@ -1,0 +1,3 @@
+# catalog
+
+Simulates file catalog servers that hand busy subtrees to quieter peers. See SPEC.md.

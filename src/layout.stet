@@ -1,0 +1,44 @@
+// The tree that the administrators supply, and who owns each part of it at the start.
+import ./input { Problem }
+import ./names { EntryPath, Kind, Name, ServerId }
+
+pub data Entry { kind: Kind, owner: ServerId? = none, children: Map<Name, Size> = Map() }
+
+// The root is the first entry, and a folder comes before its children, which it finds by position.
+// An entry that has no owner of its own belongs to its parent's.
+pub type Layout { pub readonly entries: List<Entry> }
+
+pub fn parse(text: Str, server_count: Int) -> Layout {
+  var layout = Layout { entries: [Entry { kind: :folder }] }
+  input.each_line(text, words => {
+    (path, kind) = input.path(words[0])
+    owner = match words {
+      [_] => none
+      [_, "on", server] if kind is :folder => some(input.server(server, server_count))
+      else => fail Problem.bad_tree_line
+    }
+
+    layout.add(path, kind, owner)
+  })
+
+  layout
+}
+
+fn Layout.add(edit self, path: EntryPath, kind: Kind, owner: ServerId?) {
+  var at: Size = 0
+  for depth, name in path {
+    at = @find_or_add(at, name, if depth == path.size - 1 { kind } else { :folder })
+  }
+
+  server = owner else return
+  if @entries[at].owner is some(earlier) and earlier != server { fail Problem.two_owners }
+  @entries[at].owner = server
+}
+
+fn Layout.find_or_add(edit self, parent: Size, name: Name, kind: Kind) -> Size {
+  next = @entries.size
+  child = @entries[parent].children.get_or_insert(name, next)
+  if child == next { @entries.push(Entry { kind }) }
+  if @entries[child].kind != kind { fail Problem.file_and_folder }
+  child
+}

@@ -1,0 +1,35 @@
+// The command: reads the input, and prints the outcome. Only this module uses ports.
+import cli
+import io
+import ./input
+import ./layout
+
+type ServerCount = Int where 1 <= it <= 1000
+
+// Simulates file catalog servers that hand busy subtrees to quieter peers.
+data Options {
+  tree: cli.File,            // the entries at the start, one path on each line
+  servers: ServerCount = 3,  // how many servers there are
+}
+
+Options is cli.Cli { tree as "TREE" }
+
+type BadInput { message: LogLine }
+
+fn read_input<T: Owned>(file: cli.File, parse: fn(Str) -> T fails input.InvalidLine) -> T {
+  text = io.read_text(file.path()) catch e { fail BadInput { message: "{e}" } }
+  parse(text) catch line {
+    fail BadInput { message: "{file.path()}, line {line.number}: {line.problem.message}" }
+  }
+}
+
+fn run(options: Options) {
+  tree = read_input(options.tree, text => layout.parse(text, options.servers))
+  Console.print(tree.entries.size.with_noun("entry", "entries"))
+}
+
+fn main() -> u8 {
+  options = cli.read<Options>("catalog") catch e { return cli.report(e) }
+  run(options) catch e { return io.report(2, "catalog: {e.message}") }
+  0
+}

@@ -1,0 +1,25 @@
+// These tests run the real main on a simulated machine.
+import server/scenarios { CommandResult, run_command }
+
+fn with_tree(tree: Str, scene: fn()) {
+  scenarios.run(main, autostart: false, files: [("tree", tree)], scene)
+}
+
+test "reads a tree" with scenarios {
+  with_tree("/a/b\n", () => {
+    expect run_command("tree") == CommandResult { stdout: "3 entries\n" }
+  })
+}
+
+test "bad input ends with 2, and says where it is" with scenarios {
+  with_tree("/a/\nb\n", () => {
+    expect run_command("tree") == CommandResult {
+      exit_code: 2,
+      stderr: "catalog: \"tree\", line 2: expected a path such as /home/ann\n",
+    }
+
+    expect run_command("x")
+      == CommandResult { exit_code: 2, stderr: "catalog: \"x\": no such file or folder\n" }
+    expect run_command("tree --servers 0").exit_code == 2
+  })
+}
