@@ -1,6 +1,7 @@
 // The tree that the administrators supply, and who owns each part of it at the start.
 import ./input { Problem }
-import ./names { EntryPath, Kind, Name, ServerId }
+import ./names { EntryId, EntryPath, Kind, Link, Name, ServerId }
+import ./store { Folder, Store }
 
 pub data Entry { kind: Kind, owner: ServerId? = none, children: Map<Name, Size> = Map() }
 
@@ -41,4 +42,26 @@ fn Layout.find_or_add(edit self, parent: Size, name: Name, kind: Kind) -> Size {
   if child == next { @entries.push(Entry { kind }) }
   if @entries[child].kind != kind { fail Problem.file_and_folder }
   child
+}
+
+pub fn Layout.root(self) -> EntryId { EntryId { birthplace: @entries[0].owner else 0, serial: 0 } }
+
+// Gives each server the folders that it starts with.
+pub fn Layout.deal(self, server_count: Size) -> List<Store> {
+  var stores = List.filled(server_count, Store.new())
+  var owners = List.filled(@entries.size, @root().birthplace)
+  for serial, entry in @entries {
+    if entry.kind is :file { continue }
+    owner = owners[serial]
+    var folder = Folder {}
+    for name, child in entry.children {
+      owners[child] = @entries[child].owner else owner
+      id = EntryId { birthplace: owners[child], serial: child }
+      folder.links[name] = Link { id, kind: @entries[child].kind }
+    }
+
+    stores[owner].adopt(EntryId { birthplace: owner, serial }, folder)
+  }
+
+  stores
 }

@@ -1,8 +1,10 @@
 // The command: reads the input, and prints the outcome. Only this module uses ports.
 import cli
 import io
+import ./census
 import ./input
 import ./layout
+import ./report
 
 type ServerCount = Int where 1 <= it <= 1000
 
@@ -25,11 +27,18 @@ fn read_input<T: Owned>(file: cli.File, parse: fn(Str) -> T fails input.InvalidL
 
 fn run(options: Options) {
   tree = read_input(options.tree, text => layout.parse(text, options.servers))
-  Console.print(tree.entries.size.with_noun("entry", "entries"))
+  rows = census.list_entries(tree.deal(options.servers), tree.root())
+  Console.print(report.tree(rows).trim_end())
 }
 
 fn main() -> u8 {
   options = cli.read<Options>("catalog") catch e { return cli.report(e) }
-  run(options) catch e { return io.report(2, "catalog: {e.message}") }
+  run(options) catch e {
+    return match e {
+      BadInput(bad) => io.report(2, "catalog: {bad.message}")
+      census.Violation(broken) => io.report(1, "catalog: a rule was broken: {broken.message}")
+    }
+  }
+
   0
 }

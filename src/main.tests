@@ -5,9 +5,15 @@ fn with_tree(tree: Str, scene: fn()) {
   scenarios.run(main, autostart: false, files: [("tree", tree)], scene)
 }
 
-test "reads a tree" with scenarios {
-  with_tree("/a/b\n", () => {
-    expect run_command("tree") == CommandResult { stdout: "3 entries\n" }
+test "prints the tree with its owners" with scenarios {
+  with_tree("/a/b\n/a/ on 2\n", () => {
+    expect run_command("tree").stdout == """
+      server  entry
+           0  /
+           2  /a/
+           2  /a/b
+
+      """
   })
 }
 

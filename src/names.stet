@@ -6,6 +6,13 @@ pub type ServerId = Size
 
 pub type Kind = file | folder
 
+// An entry keeps its id through renames and exports. Its birthplace is its first owner, so that's
+// where a search for a folder can always begin.
+pub data EntryId { birthplace: ServerId, serial: Int }
+
+// What a name in a folder stands for.
+pub data Link { id: EntryId, kind: Kind }
+
 pub type Name = Text where is_name(it)
 
 // The names that lead from the root to an entry. The root's own path is empty.

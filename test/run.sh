@@ -3,4 +3,4 @@
 set -eu
 
 echo /a/b > tree
-test "$("$PROGRAM" tree)" = "3 entries"
+"$PROGRAM" tree | grep -q '0  /a/b$'
