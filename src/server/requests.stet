@@ -1,0 +1,48 @@
+// Answering clients.
+part of server
+
+pub fn Server.serve(edit self, request: Request) {
+  if @disk.store.folders[request.folder].receipts.get(request.client) is some(receipt) {
+    // The client has gone on to a later request, so nobody is waiting for this one.
+    if request.number < receipt.number { return }
+    if request.number == receipt.number { return @send_outcome(request, receipt.outcome) }
+  }
+
+  match request.action {
+    :look_up(name) => @look_up(request, name)
+    :create(name, kind) => @create(request, name, kind)
+    :list => @finish(request, :ok)
+  }
+}
+
+fn Server.look_up(edit self, request: Request, name: Name) {
+  link = @disk.store.folders[request.folder].links.get(name)
+  @reply(request, if link is some(found) { :found(found) } else { :done(:missing) })
+}
+
+fn Server.create(edit self, request: Request, name: Name, kind: Kind) {
+  if @disk.store.folders[request.folder].links.has(name) { return @finish(request, :exists) }
+
+  id = EntryId { birthplace: @id, serial: @disk.next_serial }
+  @disk.next_serial += 1
+  @disk.store.add_link(request.folder, name, Link { id, kind })
+  if kind is :folder { @disk.store.adopt(id, Folder {}) }
+  @finish(request, :ok)
+}
+
+// A refusal gets a receipt too, or a late repeat could succeed after the client was told no.
+fn Server.finish(edit self, request: Request, outcome: Outcome) {
+  @disk.store.add_receipt(request, outcome)
+  @send_outcome(request, outcome)
+}
+
+fn Server.send_outcome(edit self, request: Request, outcome: Outcome) {
+  if request.action is not :list { return @reply(request, :done(outcome)) }
+
+  links = @disk.store.folders[request.folder].links
+  @reply(request, :listing(links.map((name, link) => (name, link.kind))))
+}
+
+fn Server.reply(edit self, request: Request, take answer: Answer) {
+  @effects.push(:send(:reply(@id, request.client, Reply { number: request.number, answer })))
+}
