@@ -9,18 +9,26 @@ pub table Problem | message: LogLine {
   bad_tree_line   | "expected FILE, FOLDER/ or FOLDER/ on SERVER"
   file_and_folder | "the same name is used for a file and a folder"
   two_owners      | "this folder already has another owner"
+  bad_number      | "expected a whole number from 0 to 1,000,000,000,000"
+  bad_trace_line  | "expected a time, and then an operation or a fault"
+  root_is_fixed   | "the root can't be created or renamed"
 }
+
+// As a time this is over 30 years, and it leaves the clock plenty of room to run on.
+pub type Number = Int where 0 <= it <= 1_000_000_000_000
 
 pub data InvalidLine { number: Int, problem: Problem }
 
 // Calls `handle` with the words of each line that has any. Quotes and # work as in a shell.
 pub fn each_line(text: Str, handle: fn([Str]) fails Problem) {
   for index, line in text.lines() {
-    number = index + 1
+    line_number = index + 1
     words = shlex.split(line, skip_comments: true)
-      else fail InvalidLine { number, problem: :bad_quotes }
+      else fail InvalidLine { number: line_number, problem: :bad_quotes }
     if words.is_empty() { continue }
-    handle(words.map(word => word[..])) catch problem { fail InvalidLine { number, problem } }
+    handle(words.map(word => word[..])) catch problem {
+      fail InvalidLine { number: line_number, problem }
+    }
   }
 }
 
@@ -29,7 +37,12 @@ pub fn path(word: Str) -> (EntryPath, Kind) { names.parse_path(word) else fail P
 pub fn server(word: Str, server_count: Int) -> ServerId {
   claim if succeeds { result < server_count }
 
-  number = word.parse_digits(10) else fail Problem.no_such_server
-  if number >= server_count { fail Problem.no_such_server }
-  ServerId.of(number) else fail Problem.no_such_server
+  value = word.parse_digits(10) else fail Problem.no_such_server
+  if value >= server_count { fail Problem.no_such_server }
+  ServerId.of(value) else fail Problem.no_such_server
+}
+
+pub fn number(word: Str) -> Number {
+  value = word.parse_digits(10) else fail Problem.bad_number
+  Number.of(value) else fail Problem.bad_number
 }

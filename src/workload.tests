@@ -1,0 +1,28 @@
+import ./input { InvalidLine }
+
+test "each client's jobs are put in order of time" {
+  jobs = parse("9 ann list /a 3 times\n5 bo create /f\n2 ann create /a/b/\n2 ann list /\n").jobs
+  expect jobs.keys() == ["ann", "bo"]
+  expect jobs["ann"] == [
+    Job { at: 2, operation: Operation { folder: ["a"], action: :create("b", :folder) }, times: 1 },
+    Job { at: 2, operation: Operation { folder: [], action: :list }, times: 1 },
+    Job { at: 9, operation: Operation { folder: ["a"], action: :list }, times: 3 },
+  ]
+}
+
+fn problem_with(line: Str) -> Problem? {
+  _ = parse(line) catch InvalidLine(invalid) { return invalid.problem }
+  none
+}
+
+test problem_with {
+  "0 ann list /"             => none
+  "0 ann list"               => :bad_trace_line
+  "0 ann remove /a"          => :bad_trace_line
+  "0 ann 3 times"            => :bad_trace_line
+  "-1 ann list /"            => :bad_number
+  "1000000000001 ann list /" => :bad_number
+  "0 ann list / many times"  => :bad_number
+  "0 ann list a"             => :bad_path
+  "0 ann create /"           => :root_is_fixed
+}
