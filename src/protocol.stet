@@ -24,3 +24,10 @@ pub table Outcome | text: Str {
   exists          | "exists"
   not_folder      | "not a folder"
 }
+
+// On a healthy network, a reply comes well within this time.
+pub const reply_timeout = 20
+
+// How long to wait before asking again. It grows with the time spent waiting, so a long outage
+// costs few packets, and recovery from it takes only a fraction of its length.
+pub fn retry_delay(waited: Time) -> Time { reply_timeout + waited / 8 }

@@ -1,0 +1,100 @@
+// The rules that each client follows. It does one operation at a time: it looks up each name on the
+// path, and then asks the last folder's owner to act.
+import random
+import ./names { EntryId, Kind, Name }
+import ./protocol { ClientId, Outcome, Packet, Reply, Request, Time }
+import ./workload { Job, Operation }
+
+// `listing` is empty unless the operation is a list.
+pub data Completion {
+  client: ClientId,
+  operation: Operation,
+  outcome: Outcome,
+  listing: List<(Name, Kind)>,
+}
+
+pub type Effect = send(Packet) | wake_at(Time) | completed(Completion)
+
+// The request that's waiting for an answer. `depth` names of the path lead to its folder.
+data Pending { request: Request, depth: Size, since: Time }
+
+pub type Client {
+  id: ClientId,
+  root: EntryId,
+  jobs: Deque<Job>,
+  rng: random.Rng,
+  pending: Pending? = none,
+  last_number: Int = 0,
+  alarm: Time = 0,
+  effects: List<Effect> = [],
+}
+
+// Wake a new client at time 0.
+pub fn Client.new(id: ClientId, root: EntryId, jobs: [Job], seed: Int) -> Client {
+  var queue = Deque<Job>()
+  for job in jobs {
+    if job.times > 0 { queue.push_back(job) }
+  }
+
+  Client { id, root, jobs: queue, rng: random.stream(seed, id) }
+}
+
+pub fn Client.is_done(self) -> Bool { @jobs.is_empty() }
+
+pub fn Client.take_effects(edit self) -> List<Effect> { replace(edit @effects, []) }
+
+pub fn Client.wake(edit self, now: Time) {
+  if now != @alarm { return }  // A newer alarm has replaced this one.
+  if @pending is none { @begin_job(now) } else { @send(now) }
+}
+
+pub fn Client.receive(edit self, now: Time, take reply: Reply) {
+  pending = @pending else return
+  if reply.number != pending.request.number { return }
+
+  match take reply.answer {
+    :found(link) => match link.kind {
+      :folder => @enter(now, link.id, pending.depth + 1)
+      :file => @complete(now, :not_folder, [])
+    }
+    :listing(listing) => @complete(now, :ok, listing)
+    :done(outcome) => @complete(now, outcome, [])
+  }
+}
+
+fn Client.begin_job(edit self, now: Time) {
+  job = @jobs.first() else return
+  if job.at > now { @set_alarm(job.at) } else { @enter(now, @root, 0) }
+}
+
+fn Client.enter(edit self, now: Time, folder: EntryId, depth: Size) {
+  operation = @jobs[0].operation
+  action = if operation.folder.get(depth) is some(name) { :look_up(name) } else { operation.action }
+  @last_number += 1
+  request = Request { client: @id, number: @last_number, folder, action }
+  @pending = Pending { request, depth, since: now }
+  @send(now)
+}
+
+fn Client.send(edit self, now: Time) {
+  pending = @pending else panic("only a pending request is sent")
+  @effects.push(:send(:request(pending.request.folder.birthplace, pending.request)))
+
+  // The random part keeps clients that get in each other's way from trying again in step.
+  delay = protocol.retry_delay(now - pending.since)
+  @set_alarm(now + delay + @rng.below(delay))
+}
+
+fn Client.complete(edit self, now: Time, outcome: Outcome, take listing: List<(Name, Kind)>) {
+  operation = @jobs[0].operation
+  @effects.push(:completed(Completion { client: @id, operation, outcome, listing }))
+  @pending = none
+  @jobs[0].times -= 1
+  if @jobs[0].times == 0 { _ = @jobs.pop_front() }
+  @begin_job(now)
+}
+
+fn Client.set_alarm(edit self, at: Time) {
+  @alarm = at
+  @effects.push(:wake_at(at))
+}

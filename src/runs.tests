@@ -1,0 +1,35 @@
+// Helpers for the tests that run a whole world.
+import ./census { Row }
+import ./client { Completion }
+import ./layout
+import ./names { show_path }
+import ./protocol { Outcome, Time }
+import ./workload
+import ./world { Event, Setup, World }
+
+pub data Run { events: List<(Time, Event)>, rows: List<Row> }
+
+// Runs a trace on three servers. The census at the end fails if the tree breaks a rule.
+pub fn run(tree: Str, lines: Str, seed: Int = 1) -> Run {
+  start = layout.parse(tree, 3)
+  var world = World.new(start, workload.parse(lines), Setup { server_count: 3, seed })
+  var events = List<(Time, Event)>()
+  world.run((at, event) => events.push((at, event)))
+  Run { events, rows: census.list_entries(world.stores(), start.root()) }
+}
+
+// Returns what one client was told, in order. Clients are numbered as the trace first names them.
+pub fn Run.completions(self, client: Int) -> List<Completion> {
+  @events.filter_map(((_, event)) => {
+    if event is :completed(done) and done.client == client { some(done) } else { none }
+  })
+}
+
+pub fn Run.outcomes(self, client: Int = 0) -> List<Outcome> {
+  @completions(client).map(done => done.outcome)
+}
+
+// Returns each entry below the root with its owner, as in "/a/=1 /a/f=1".
+pub fn Run.owners(self) -> Text {
+  @rows[1..].map(row => "{show_path(row.path, row.link.kind)}={row.owner}").join(" ")
+}

@@ -1,0 +1,121 @@
+// Runs the servers, the clients and the network on one simulated clock.
+import ./client { Client, Completion }
+import ./layout { Layout }
+import ./names { ServerId }
+import ./network { Network }
+import ./protocol { ClientId, Packet, Time }
+import ./server/server { Server }
+import ./store { Store }
+import ./workload { Workload }
+
+pub data Setup { server_count: Size, seed: Int }
+
+// Something that happened, for the log.
+pub type Event = completed(Completion)
+
+type Task = deliver(Packet) | wake_client(ClientId)
+
+// Tasks that are due together run in the order that they were scheduled.
+data Scheduled { at: Time, order: Int, task: Task }
+
+fn is_earlier(a: Scheduled, b: Scheduled) -> Bool { (a.at, a.order) < (b.at, b.order) }
+
+pub type World {
+  pub readonly now: Time = 0,
+  pub readonly servers: List<Server>,
+  clients: List<Client>,
+  network: Network,
+  agenda: Heap<Scheduled> = Heap(),
+  tasks_scheduled: Int = 0,
+  packets_in_flight: Int = 0,
+  clients_at_work: Int,
+  events: List<Event> = [],
+}
+
+// Clients are numbered in the order of the workload's keys.
+pub fn World.new(tree: Layout, workload: Workload, setup: Setup) -> World {
+  var servers = List<Server>(), clients = List<Client>()
+  for id, store in take tree.deal(setup.server_count) {
+    servers.push(Server.new(id, store, tree.entries.size))
+  }
+
+  for _, jobs in workload.jobs {
+    clients.push(Client.new(clients.size, tree.root(), jobs, setup.seed))
+  }
+
+  clients_at_work = clients.count(client => not client.is_done())
+  var world = World { servers, clients, clients_at_work, network: Network.new(setup.seed) }
+  for id in 0..workload.jobs.size { world.schedule(0, :wake_client(id)) }
+  world
+}
+
+pub fn World.stores(self) -> List<Store> { @servers.map(server => server.disk.store) }
+
+pub fn World.run<E>(edit self, observe: fn(Time, Event) fails E) {
+  while not @is_settled() {
+    for event in @step() { observe(@now, event) }
+  }
+}
+
+// Says whether the trace is over, and nothing is left half done.
+pub fn World.is_settled(self) -> Bool { @packets_in_flight == 0 and @clients_at_work == 0 }
+
+// Runs the next task, and returns what happened.
+pub fn World.step(edit self) -> List<Event> {
+  next = @agenda.pop(is_earlier) else panic("whoever is waiting has an alarm set")
+  @now = next.at
+  match take next.task {
+    :deliver(packet) => @deliver(packet)
+    :wake_client(id) => {
+      @clients[id].wake(@now)
+      @follow_client(id)
+    }
+  }
+
+  replace(edit @events, [])
+}
+
+fn World.deliver(edit self, take packet: Packet) {
+  @packets_in_flight -= 1
+  match take packet {
+    :request(to, request) => {
+      @servers[to].serve(request)
+      @follow_server(to)
+    }
+    :reply(_, to, reply) => {
+      @clients[to].receive(@now, reply)
+      @follow_client(to)
+    }
+  }
+}
+
+fn World.follow_server(edit self, id: ServerId) {
+  for effect in take @servers[id].take_effects() {
+    match take effect {
+      :send(packet) => @send(packet)
+    }
+  }
+}
+
+fn World.follow_client(edit self, id: ClientId) {
+  for effect in take @clients[id].take_effects() {
+    match take effect {
+      :send(packet) => @send(packet)
+      :wake_at(at) => @schedule(at, :wake_client(id))
+      :completed(completion) => {
+        if @clients[id].is_done() { @clients_at_work -= 1 }
+        @events.push(:completed(completion))
+      }
+    }
+  }
+}
+
+fn World.send(edit self, take packet: Packet) {
+  @packets_in_flight += 1
+  @schedule(@network.arrival(@now), :deliver(packet))
+}
+
+fn World.schedule(edit self, at: Time, take task: Task) {
+  @agenda.push(Scheduled { at, order: @tasks_scheduled, task }, is_earlier)
+  @tasks_scheduled += 1
+}
