@@ -4,17 +4,22 @@ import io
 import ./census
 import ./input
 import ./layout
-import ./report
+import ./report { Journal }
+import ./workload
+import ./world { Setup, World }
 
 type ServerCount = Int where 1 <= it <= 1000
 
 // Simulates file catalog servers that hand busy subtrees to quieter peers.
 data Options {
   tree: cli.File,            // the entries at the start, one path on each line
+  trace: cli.File,           // the operations and the faults, one on each line
   servers: ServerCount = 3,  // how many servers there are
+  seed: Int = 1,             // the same seed gives the same run
+  log: Bool,                 // also print each thing that happens
 }
 
-Options is cli.Cli { tree as "TREE" }
+Options is cli.Cli { tree as "TREE", trace as "TRACE" }
 
 type BadInput { message: LogLine }
 
@@ -27,8 +32,19 @@ fn read_input<T: Owned>(file: cli.File, parse: fn(Str) -> T fails input.InvalidL
 
 fn run(options: Options) {
   tree = read_input(options.tree, text => layout.parse(text, options.servers))
-  rows = census.list_entries(tree.deal(options.servers), tree.root())
-  Console.print(report.tree(rows).trim_end())
+  work = read_input(options.trace, text => workload.parse(text))
+  var world = World.new(tree, work, Setup { server_count: options.servers, seed: options.seed })
+  var journal = Journal.new(work.jobs.keys())
+  io.with_stdout(add => {
+    world.run((at, event) => {
+      journal.record(event)
+      if options.log { add(journal.line(at, event)) }
+    })
+
+    rows = census.list_entries(world.stores(), tree.root())
+    if options.log { add("\n") }
+    add("{report.tree(rows)}\n{journal.summary(world.now)}")
+  })
 }
 
 fn main() -> u8 {
@@ -37,6 +53,7 @@ fn main() -> u8 {
     return match e {
       BadInput(bad) => io.report(2, "catalog: {bad.message}")
       census.Violation(broken) => io.report(1, "catalog: a rule was broken: {broken.message}")
+      io.Error(lost) => io.report(3, "catalog: the output is incomplete: {lost}")
     }
   }
 

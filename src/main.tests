@@ -1,31 +1,40 @@
 // These tests run the real main on a simulated machine.
 import server/scenarios { CommandResult, run_command }
 
-fn with_tree(tree: Str, scene: fn()) {
-  scenarios.run(main, autostart: false, files: [("tree", tree)], scene)
+fn with_files(tree: Str, lines: Str, scene: fn()) {
+  scenarios.run(main, autostart: false, files: [("tree", tree), ("trace", lines)], scene)
 }
 
-test "prints the tree with its owners" with scenarios {
-  with_tree("/a/b\n/a/ on 2\n", () => {
-    expect run_command("tree").stdout == """
+test "prints the log, and then the tree with its owners" with scenarios {
+  lines = "0 ann create '/a/my notes'\n50 bo list /a\n90 bo list /x\n"
+  with_files("/a/z/\n/a/ on 2\n", lines, () => {
+    expect run_command("tree trace --log").stdout == """
+          12  ann create '/a/my notes': ok
+          58  bo list /a/: ok 'my notes' z/
+          98  bo list /x/: missing
+
       server  entry
            0  /
            2  /a/
-           2  /a/b
+           2  '/a/my notes'
+           2  /a/z/
+
+      operations: 2 ok, 1 refused
+      settled at: 98 ms
 
       """
   })
 }
 
 test "bad input ends with 2, and says where it is" with scenarios {
-  with_tree("/a/\nb\n", () => {
-    expect run_command("tree") == CommandResult {
+  with_files("/a/\n", "\n0 ann list a\n", () => {
+    expect run_command("tree trace") == CommandResult {
       exit_code: 2,
-      stderr: "catalog: \"tree\", line 2: expected a path such as /home/ann\n",
+      stderr: "catalog: \"trace\", line 2: expected a path such as /home/ann\n",
     }
 
-    expect run_command("x")
+    expect run_command("x trace")
       == CommandResult { exit_code: 2, stderr: "catalog: \"x\": no such file or folder\n" }
-    expect run_command("tree --servers 0").exit_code == 2
+    expect run_command("tree trace --servers 0").exit_code == 2
   })
 }

@@ -1,7 +1,12 @@
 // The text that the command prints.
+import shlex
 import unicode
 import ./census { Row }
-import ./names { show_path }
+import ./client { Completion }
+import ./names { show_name, show_path }
+import ./protocol { Time }
+import ./workload { Operation }
+import ./world { Event }
 
 pub fn tree(rows: [Row]) -> Text {
   var cells: List<List<Text>> = [["server", "entry"]]
@@ -10,4 +15,50 @@ pub fn tree(rows: [Row]) -> Text {
   }
 
   unicode.format_table(cells, [:right])
+}
+
+// Follows a run's events, to count them and to describe them.
+pub type Journal { clients: List<Text>, succeeded: Int = 0, refused: Int = 0 }
+
+pub fn Journal.new(take clients: List<Text>) -> Journal { Journal { clients } }
+
+pub fn Journal.record(edit self, event: Event) {
+  match event {
+    :completed(done) => if done.outcome is :ok { @succeeded += 1 } else { @refused += 1 }
+  }
+}
+
+pub fn Journal.summary(self, end: Time) -> Text {
+  """
+    operations: {@succeeded} ok, {@refused} refused
+    settled at: {end} ms
+
+    """
+}
+
+pub fn Journal.line(self, at: Time, event: Event) -> Text {
+  description = match event {
+    :completed(done) => @describe_completion(done)
+  }
+
+  "{"{at}".pad_start(6)}  {description}\n"
+}
+
+fn Journal.describe_completion(self, done: Completion) -> Text {
+  client = shlex.quote(@clients[done.client])
+  var text = "{client} {describe_operation(done.operation)}: {done.outcome.text}"
+  for (name, kind) in done.listing.sorted_by(entry => entry.0) {
+    text.add(" {shlex.quote(show_name(name, kind))}")
+  }
+
+  text
+}
+
+fn describe_operation(operation: Operation) -> Text {
+  folder = operation.folder
+  match operation.action {
+    :look_up(name) => "look up {show_path(folder + [name], :file)}"
+    :create(name, kind) => "create {show_path(folder + [name], kind)}"
+    :list => "list {show_path(folder, :folder)}"
+  }
 }

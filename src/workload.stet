@@ -16,8 +16,9 @@ pub fn parse(text: Str) -> Workload {
   var workload = Workload {}
   input.each_line(text, words => {
     [time, client, _, _, ..] = words else fail Problem.bad_trace_line
+    name = Name.of(client) else fail Problem.bad_client
     job = parse_job(input.number(time), words[2..])
-    workload.jobs.get_or_insert(client, []).push(job)
+    workload.jobs.get_or_insert(name, []).push(job)
   })
 
   for _, edit jobs in workload.jobs { jobs.sort_by(job => job.at) }

@@ -24,5 +24,6 @@ test problem_with {
   "1000000000001 ann list /" => :bad_number
   "0 ann list / many times"  => :bad_number
   "0 ann list a"             => :bad_path
+  "0 '' list /"              => :bad_client
   "0 ann create /"           => :root_is_fixed
 }
