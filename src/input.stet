@@ -10,6 +10,7 @@ pub table Problem | message: LogLine {
   file_and_folder | "the same name is used for a file and a folder"
   two_owners      | "this folder already has another owner"
   bad_number      | "expected a whole number from 0 to 1,000,000,000,000"
+  bad_percent     | "expected a share from 0% to 100%"
   bad_trace_line  | "expected a time, and then an operation or a fault"
   bad_client      | "a client's name can't be empty, or have a slash or a control character"
   root_is_fixed   | "the root can't be created or renamed"

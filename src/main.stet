@@ -32,7 +32,7 @@ fn read_input<T: Owned>(file: cli.File, parse: fn(Str) -> T fails input.InvalidL
 
 fn run(options: Options) {
   tree = read_input(options.tree, text => layout.parse(text, options.servers))
-  work = read_input(options.trace, text => workload.parse(text))
+  work = read_input(options.trace, text => workload.parse(text, options.servers))
   var world = World.new(tree, work, Setup { server_count: options.servers, seed: options.seed })
   var journal = Journal.new(work.jobs.keys())
   io.with_stdout(add => {

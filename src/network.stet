@@ -1,11 +1,35 @@
-// The simulated network, which decides when each packet arrives.
+// The simulated network, which decides whether each packet arrives, how often and when.
 import random
+import ./faults { Trouble }
+import ./names { ServerId }
 import ./protocol { Time }
 
 const longest_trip = 5
 
-pub type Network { rng: random.Rng }
+pub type Network { rng: random.Rng, troubles: List<Trouble> = [] }
 
 pub fn Network.new(seed: Int) -> Network { Network { rng: random.new(seed) } }
 
-pub fn Network.arrival(edit self, now: Time) -> Time { now + 1 + @rng.below(longest_trip) }
+pub fn Network.begin(edit self, trouble: Trouble) { @troubles.push(trouble) }
+
+pub fn Network.end(edit self, trouble: Trouble) {
+  at = @troubles.find(trouble) else panic("a trouble ends only after it has begun")
+  _ = @troubles.remove(at)
+}
+
+pub fn Network.is_down(self, server: ServerId) -> Bool { @troubles.has(:crash(server)) }
+
+// Returns the time at which each copy of a packet arrives.
+pub fn Network.arrivals(edit self, now: Time) -> List<Time> {
+  var copies = 1, longest = longest_trip
+  for trouble in @troubles {
+    match trouble {
+      :crash(_) => {}  // What matters is whether the server is down when the packet arrives.
+      :drop(percent) => if @rng.below(100) < percent { return [] }
+      :duplicate(percent) => if @rng.below(100) < percent { copies = 2 }
+      :delay(extra) => longest = max(longest, longest_trip + extra)
+    }
+  }
+
+  List.filled_by(copies, _ => now + 1 + @rng.below(longest))
+}

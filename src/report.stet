@@ -3,6 +3,7 @@ import shlex
 import unicode
 import ./census { Row }
 import ./client { Completion }
+import ./faults { Trouble }
 import ./names { show_name, show_path }
 import ./protocol { Time }
 import ./workload { Operation }
@@ -25,6 +26,7 @@ pub fn Journal.new(take clients: List<Text>) -> Journal { Journal { clients } }
 pub fn Journal.record(edit self, event: Event) {
   match event {
     :completed(done) => if done.outcome is :ok { @succeeded += 1 } else { @refused += 1 }
+    :began(_) | :ended(_) => {}
   }
 }
 
@@ -39,6 +41,8 @@ pub fn Journal.summary(self, end: Time) -> Text {
 pub fn Journal.line(self, at: Time, event: Event) -> Text {
   description = match event {
     :completed(done) => @describe_completion(done)
+    :began(trouble) => "{describe_trouble(trouble)} begins"
+    :ended(trouble) => "{describe_trouble(trouble)} ends"
   }
 
   "{"{at}".pad_start(6)}  {description}\n"
@@ -60,5 +64,14 @@ fn describe_operation(operation: Operation) -> Text {
     :look_up(name) => "look up {show_path(folder + [name], :file)}"
     :create(name, kind) => "create {show_path(folder + [name], kind)}"
     :list => "list {show_path(folder, :folder)}"
+  }
+}
+
+fn describe_trouble(trouble: Trouble) -> Text {
+  match trouble {
+    :crash(server) => "crash of server {server}"
+    :drop(percent) => "dropping {percent}% of packets"
+    :duplicate(percent) => "duplicating {percent}% of packets"
+    :delay(extra) => "delaying packets by up to {extra} ms"
   }
 }

@@ -12,7 +12,7 @@ pub data Run { events: List<(Time, Event)>, rows: List<Row> }
 // Runs a trace on three servers. The census at the end fails if the tree breaks a rule.
 pub fn run(tree: Str, lines: Str, seed: Int = 1) -> Run {
   start = layout.parse(tree, 3)
-  var world = World.new(start, workload.parse(lines), Setup { server_count: 3, seed })
+  var world = World.new(start, workload.parse(lines, 3), Setup { server_count: 3, seed })
   var events = List<(Time, Event)>()
   world.run((at, event) => events.push((at, event)))
   Run { events, rows: census.list_entries(world.stores(), start.root()) }

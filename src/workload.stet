@@ -1,4 +1,5 @@
-// The trace that the administrators supply: what each client does, and when.
+// The trace that the administrators supply: what each client does, what goes wrong, and when.
+import ./faults { Fault, Percent, Trouble }
 import ./input { Problem }
 import ./names { EntryPath, Kind, Name }
 import ./protocol { Action, Time }
@@ -10,11 +11,17 @@ pub data Operation { folder: EntryPath, action: Action }
 pub data Job { at: Time, operation: Operation, times: Int }
 
 // Each client's jobs are in order of time, and those at the same time are as in the file.
-pub data Workload { jobs: Map<Text, List<Job>> = Map() }
+pub data Workload { jobs: Map<Text, List<Job>> = Map(), faults: List<Fault> = [] }
 
-pub fn parse(text: Str) -> Workload {
+pub fn parse(text: Str, server_count: Int) -> Workload {
   var workload = Workload {}
   input.each_line(text, words => {
+    if words is [time, kind, amount, "for", length] {
+      trouble = parse_trouble(kind, amount, server_count)
+      workload.faults.push(Fault { at: input.number(time), length: input.number(length), trouble })
+      return
+    }
+
     [time, client, _, _, ..] = words else fail Problem.bad_trace_line
     name = Name.of(client) else fail Problem.bad_client
     job = parse_job(input.number(time), words[2..])
@@ -23,6 +30,21 @@ pub fn parse(text: Str) -> Workload {
 
   for _, edit jobs in workload.jobs { jobs.sort_by(job => job.at) }
   workload
+}
+
+fn parse_trouble(kind: Str, amount: Str, server_count: Int) -> Trouble {
+  match kind {
+    "crash" => :crash(input.server(amount, server_count))
+    "drop" => :drop(parse_percent(amount) else fail Problem.bad_percent)
+    "duplicate" => :duplicate(parse_percent(amount) else fail Problem.bad_percent)
+    "delay" => :delay(input.number(amount))
+    else => fail Problem.bad_trace_line
+  }
+}
+
+fn parse_percent(word: Str) -> Percent? {
+  digits = try word.strip_suffix("%")
+  Percent.of(try digits.parse_digits(10))
 }
 
 fn parse_job(at: Time, words: [Str]) -> Job {

@@ -1,5 +1,6 @@
 // Runs the servers, the clients and the network on one simulated clock.
 import ./client { Client, Completion }
+import ./faults { Trouble }
 import ./layout { Layout }
 import ./names { ServerId }
 import ./network { Network }
@@ -11,9 +12,9 @@ import ./workload { Workload }
 pub data Setup { server_count: Size, seed: Int }
 
 // Something that happened, for the log.
-pub type Event = completed(Completion)
+pub type Event = completed(Completion) | began(Trouble) | ended(Trouble)
 
-type Task = deliver(Packet) | wake_client(ClientId)
+type Task = deliver(Packet) | wake_client(ClientId) | begin(Trouble) | end(Trouble)
 
 // Tasks that are due together run in the order that they were scheduled.
 data Scheduled { at: Time, order: Int, task: Task }
@@ -29,6 +30,7 @@ pub type World {
   tasks_scheduled: Int = 0,
   packets_in_flight: Int = 0,
   clients_at_work: Int,
+  faults_left: Int = 0,
   events: List<Event> = [],
 }
 
@@ -45,6 +47,12 @@ pub fn World.new(tree: Layout, workload: Workload, setup: Setup) -> World {
 
   clients_at_work = clients.count(client => not client.is_done())
   var world = World { servers, clients, clients_at_work, network: Network.new(setup.seed) }
+  for fault in workload.faults {
+    world.schedule(fault.at, :begin(fault.trouble))
+    world.schedule(fault.at + fault.length, :end(fault.trouble))
+    world.faults_left += 1
+  }
+
   for id in 0..workload.jobs.size { world.schedule(0, :wake_client(id)) }
   world
 }
@@ -58,7 +66,9 @@ pub fn World.run<E>(edit self, observe: fn(Time, Event) fails E) {
 }
 
 // Says whether the trace is over, and nothing is left half done.
-pub fn World.is_settled(self) -> Bool { @packets_in_flight == 0 and @clients_at_work == 0 }
+pub fn World.is_settled(self) -> Bool {
+  @packets_in_flight == 0 and @clients_at_work == 0 and @faults_left == 0
+}
 
 // Runs the next task, and returns what happened.
 pub fn World.step(edit self) -> List<Event> {
@@ -70,15 +80,28 @@ pub fn World.step(edit self) -> List<Event> {
       @clients[id].wake(@now)
       @follow_client(id)
     }
+    :begin(trouble) => @begin_trouble(trouble)
+    :end(trouble) => @end_trouble(trouble)
   }
 
   replace(edit @events, [])
 }
 
+fn World.begin_trouble(edit self, trouble: Trouble) {
+  @network.begin(trouble)
+  @events.push(:began(trouble))
+}
+
+fn World.end_trouble(edit self, trouble: Trouble) {
+  @network.end(trouble)
+  @faults_left -= 1
+  @events.push(:ended(trouble))
+}
+
 fn World.deliver(edit self, take packet: Packet) {
   @packets_in_flight -= 1
   match take packet {
-    :request(to, request) => {
+    :request(to, request) => if not @network.is_down(to) {
       @servers[to].serve(request)
       @follow_server(to)
     }
@@ -110,9 +133,11 @@ fn World.follow_client(edit self, id: ClientId) {
   }
 }
 
-fn World.send(edit self, take packet: Packet) {
-  @packets_in_flight += 1
-  @schedule(@network.arrival(@now), :deliver(packet))
+fn World.send(edit self, packet: Packet) {
+  for at in @network.arrivals(@now) {
+    @packets_in_flight += 1
+    @schedule(at, :deliver(packet))
+  }
 }
 
 fn World.schedule(edit self, at: Time, take task: Task) {

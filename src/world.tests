@@ -28,3 +28,27 @@ test "an operation waits for its time" {
   [(at, _)] = run("", "1000000000000 ann list /").events else panic("one event")
   expect 1_000_000_000_000 < at <= 1_000_000_000_010
 }
+
+test "a create takes effect once, whatever happens to its packets" (seed: Int) {
+  end = run(
+    "/a/ on 1",
+    """
+      0 drop 50% for 2000
+      0 duplicate 100% for 2000
+      0 delay 100 for 2000
+      100 crash 1 for 200
+      0 ann create /a/f
+      0 ann create /a/g
+      0 ann create /a/f
+      """,
+    seed,
+  )
+  expect end.outcomes() == [:ok, :ok, :exists]
+  expect end.owners() == "/a/=1 /a/f=1 /a/g=1"
+}
+
+test "an operation outlasts a very long crash" {
+  end = run("", "0 crash 0 for 1000000000000\n0 ann create /f")
+  expect end.events is [(0, :began(_)), (1_000_000_000_000, :ended(_)), (_, :completed(_))]
+  expect end.owners() == "/f=0"
+}
