@@ -2,7 +2,7 @@
 import random
 import ./faults { Trouble }
 import ./names { ServerId }
-import ./protocol { Time }
+import ./protocol { Packet, Time }
 
 const longest_trip = 5
 
@@ -20,11 +20,17 @@ pub fn Network.end(edit self, trouble: Trouble) {
 pub fn Network.is_down(self, server: ServerId) -> Bool { @troubles.has(:crash(server)) }
 
 // Returns the time at which each copy of a packet arrives.
-pub fn Network.arrivals(edit self, now: Time) -> List<Time> {
+pub fn Network.arrivals(edit self, now: Time, packet: Packet) -> List<Time> {
+  // What a server tells itself never reaches the network.
+  if packet is :peer(from, to, _, _) and from == to { return [now] }
+
   var copies = 1, longest = longest_trip
   for trouble in @troubles {
     match trouble {
       :crash(_) => {}  // What matters is whether the server is down when the packet arrives.
+      :isolate(server) => if packet is :peer(from, to, _, _) and (from == server or to == server) {
+        return []
+      }
       :drop(percent) => if @rng.below(100) < percent { return [] }
       :duplicate(percent) => if @rng.below(100) < percent { copies = 2 }
       :delay(extra) => longest = max(longest, longest_trip + extra)

@@ -1,15 +1,21 @@
+import ./agreement { Ticket }
+
+fn packet(from: ServerId, to: ServerId) -> Packet {
+  :peer(from, to, Ticket { issuer: to, number: 0 }, :query)
+}
+
 test "each trouble affects packets until it ends" {
   var network = Network.new(1)
   network.begin(:drop(100))
-  expect network.arrivals(0).is_empty()
+  expect network.arrivals(0, packet(0, 1)).is_empty()
   network.end(:drop(100))
   network.begin(:duplicate(100))
-  expect network.arrivals(0).size == 2
+  expect network.arrivals(0, packet(0, 1)).size == 2
   network.begin(:delay(1_000_000))
-  expect network.arrivals(0).all(at => 5 < at <= 1_000_005)
+  expect network.arrivals(0, packet(0, 1)).all(at => 5 < at <= 1_000_005)
   network.end(:duplicate(100))
   network.end(:delay(1_000_000))
-  expect network.arrivals(10) is [at] and 10 < at <= 15
+  expect network.arrivals(10, packet(0, 1)) is [at] and 10 < at <= 15
 }
 
 test "a server is down until the last of its crashes ends" {
@@ -20,4 +26,11 @@ test "a server is down until the last of its crashes ends" {
   expect network.is_down(1) and not network.is_down(0)
   network.end(:crash(1))
   expect not network.is_down(1)
+}
+
+test "an isolated server reaches only itself" {
+  var network = Network.new(1)
+  network.begin(:isolate(1))
+  expect network.arrivals(0, each(packet(0, 1), packet(1, 2))).is_empty()
+  expect network.arrivals(0, each(packet(1, 1), packet(0, 2))).size == 1
 }

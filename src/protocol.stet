@@ -1,4 +1,5 @@
 // What clients and servers say to each other. Any packet may be lost, repeated or overtaken.
+import ./agreement { Ticket, Verdict }
 import ./names { EntryId, Kind, Link, Name, ServerId }
 
 // Simulated milliseconds since the start.
@@ -6,7 +7,10 @@ pub type Time = Int
 
 pub type ClientId = Size
 
-pub type Packet = request(to: ServerId, Request) | reply(from: ServerId, to: ClientId, Reply)
+pub type Packet =
+  | request(to: ServerId, Request)
+  | reply(from: ServerId, to: ClientId, Reply)
+  | peer(from: ServerId, to: ServerId, Ticket, Message)
 
 // A client numbers its requests in rising order, and repeats each until it has the answer. A
 // request names a folder by its id, so a repeat reaches the same folder even after a rename.
@@ -24,6 +28,26 @@ pub table Outcome | text: Str {
   exists          | "exists"
   not_folder      | "not a folder"
 }
+
+// What one server tells another about a ticket.
+pub type Message =
+  | hold(Hold)
+  | hold_answer(HoldAnswer)
+  | query  // asks the ticket's issuer for its verdict
+  | verdict(Verdict)
+
+// A rename holds each name on its target path until the verdict.
+pub data Hold { folder: EntryId, name: Name, purpose: Purpose }
+
+pub type Purpose =
+  | passage        // the name has to go on leading to the same folder
+  | arrival(Link)  // the name has to stay free, and a commit gives it to this entry
+
+pub type HoldAnswer =
+  | leads_to(EntryId)  // a passage is held
+  | reserved           // an arrival is held
+  | refused(Outcome)
+  | busy
 
 // On a healthy network, a reply comes well within this time.
 pub const reply_timeout = 20

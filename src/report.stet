@@ -70,6 +70,7 @@ fn describe_operation(operation: Operation) -> Text {
 fn describe_trouble(trouble: Trouble) -> Text {
   match trouble {
     :crash(server) => "crash of server {server}"
+    :isolate(server) => "isolation of server {server}"
     :drop(percent) => "dropping {percent}% of packets"
     :duplicate(percent) => "duplicating {percent}% of packets"
     :delay(extra) => "delaying packets by up to {extra} ms"

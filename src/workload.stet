@@ -35,6 +35,7 @@ pub fn parse(text: Str, server_count: Int) -> Workload {
 fn parse_trouble(kind: Str, amount: Str, server_count: Int) -> Trouble {
   match kind {
     "crash" => :crash(input.server(amount, server_count))
+    "isolate" => :isolate(input.server(amount, server_count))
     "drop" => :drop(parse_percent(amount) else fail Problem.bad_percent)
     "duplicate" => :duplicate(parse_percent(amount) else fail Problem.bad_percent)
     "delay" => :delay(input.number(amount))

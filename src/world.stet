@@ -5,7 +5,7 @@ import ./layout { Layout }
 import ./names { ServerId }
 import ./network { Network }
 import ./protocol { ClientId, Packet, Time }
-import ./server/server { Server }
+import ./server/server { Alarm, Server }
 import ./store { Store }
 import ./workload { Workload }
 
@@ -14,7 +14,12 @@ pub data Setup { server_count: Size, seed: Int }
 // Something that happened, for the log.
 pub type Event = completed(Completion) | began(Trouble) | ended(Trouble)
 
-type Task = deliver(Packet) | wake_client(ClientId) | begin(Trouble) | end(Trouble)
+type Task =
+  | deliver(Packet)
+  | wake_client(ClientId)
+  | ring(ServerId, Alarm)
+  | begin(Trouble)
+  | end(Trouble)
 
 // Tasks that are due together run in the order that they were scheduled.
 data Scheduled { at: Time, order: Int, task: Task }
@@ -67,7 +72,10 @@ pub fn World.run<E>(edit self, observe: fn(Time, Event) fails E) {
 
 // Says whether the trace is over, and nothing is left half done.
 pub fn World.is_settled(self) -> Bool {
-  @packets_in_flight == 0 and @clients_at_work == 0 and @faults_left == 0
+  @packets_in_flight == 0
+    and @clients_at_work == 0
+    and @faults_left == 0
+    and @servers.all(server => server.is_idle())
 }
 
 // Runs the next task, and returns what happened.
@@ -80,6 +88,7 @@ pub fn World.step(edit self) -> List<Event> {
       @clients[id].wake(@now)
       @follow_client(id)
     }
+    :ring(id, alarm) => @run_server(id, (edit server) => server.ring(alarm))
     :begin(trouble) => @begin_trouble(trouble)
     :end(trouble) => @end_trouble(trouble)
   }
@@ -89,6 +98,10 @@ pub fn World.step(edit self) -> List<Event> {
 
 fn World.begin_trouble(edit self, trouble: Trouble) {
   @network.begin(trouble)
+  if trouble is :crash(server) {
+    @agenda.retain(next => not (next.task is :ring(id, _) and id == server), is_earlier)
+  }
+
   @events.push(:began(trouble))
 }
 
@@ -96,14 +109,15 @@ fn World.end_trouble(edit self, trouble: Trouble) {
   @network.end(trouble)
   @faults_left -= 1
   @events.push(:ended(trouble))
+  if trouble is :crash(id) { @run_server(id, (edit server) => server.restart()) }
 }
 
 fn World.deliver(edit self, take packet: Packet) {
   @packets_in_flight -= 1
   match take packet {
-    :request(to, request) => if not @network.is_down(to) {
-      @servers[to].serve(request)
-      @follow_server(to)
+    :request(to, request) => @run_server(to, (edit server) => server.serve(request))
+    :peer(from, to, ticket, message) => {
+      @run_server(to, (edit server) => server.receive(from, ticket, message))
     }
     :reply(_, to, reply) => {
       @clients[to].receive(@now, reply)
@@ -112,10 +126,16 @@ fn World.deliver(edit self, take packet: Packet) {
   }
 }
 
-fn World.follow_server(edit self, id: ServerId) {
+// Has a server take one step, unless it's down, and carries out the effects.
+fn World.run_server(edit self, id: ServerId, step: fn(edit Server)) {
+  if @network.is_down(id) { return }
+
+  @servers[id].set_clock(@now)
+  step(edit @servers[id])
   for effect in take @servers[id].take_effects() {
     match take effect {
       :send(packet) => @send(packet)
+      :set_alarm(at, alarm) => @schedule(at, :ring(id, alarm))
     }
   }
 }
@@ -134,7 +154,7 @@ fn World.follow_client(edit self, id: ClientId) {
 }
 
 fn World.send(edit self, packet: Packet) {
-  for at in @network.arrivals(@now) {
+  for at in @network.arrivals(@now, packet) {
     @packets_in_flight += 1
     @schedule(at, :deliver(packet))
   }

@@ -1,7 +1,10 @@
 // Answering clients.
 part of server
 
+// A request that has to wait gets no reply, and its client asks again.
 pub fn Server.serve(edit self, request: Request) {
+  if @must_wait(request) { return }
+
   if @disk.store.folders[request.folder].receipts.get(request.client) is some(receipt) {
     // The client has gone on to a later request, so nobody is waiting for this one.
     if request.number < receipt.number { return }
@@ -12,6 +15,14 @@ pub fn Server.serve(edit self, request: Request) {
     :look_up(name) => @look_up(request, name)
     :create(name, kind) => @create(request, name, kind)
     :list => @finish(request, :ok)
+  }
+}
+
+fn Server.must_wait(self, request: Request) -> Bool {
+  folder = request.folder
+  match request.action {
+    :look_up(name) | :create(name, _) => @is_arriving(folder, name)
+    :list => @has_hold(hold => hold.folder == folder and hold.purpose is :arrival(_))
   }
 }
 

@@ -1,17 +1,31 @@
 // The rules that each server follows. A server sees only its own state and what's delivered to it,
 // and acts by leaving effects for the world to carry out.
-part requests
+part requests, promises
 
+import ../agreement { Ledger, Promises, Ticket, Verdict }
 import ../names { EntryId, Kind, Link, Name, ServerId }
-import ../protocol { Answer, Outcome, Packet, Reply, Request }
+import ../protocol { Answer, Hold, HoldAnswer, Message, Outcome, Packet, Reply, Request, Time }
 import ../store { Folder, Store }
 
-pub type Effect = | send(Packet)
+pub type Effect = send(Packet) | set_alarm(Time, Alarm)
+
+// A crash cancels a server's alarms.
+pub type Alarm = | query(Ticket, since: Time)
 
 // What survives a crash. A step's changes are saved together, before any of its packets leave.
-pub data Disk { store: Store, next_serial: Int }
+pub data Disk {
+  store: Store,
+  next_serial: Int,
+  ledger: Ledger = Ledger.new(),
+  promises: Promises<Promise> = Promises.new(),
+}
 
-pub type Server { pub readonly id: ServerId, pub readonly disk: Disk, effects: List<Effect> = [] }
+pub type Server {
+  pub readonly id: ServerId,
+  pub readonly disk: Disk,
+  now: Time = 0,
+  effects: List<Effect> = [],
+}
 
 // No entry in any server's first store may have a serial of `next_serial` or more.
 pub fn Server.new(id: ServerId, take store: Store, next_serial: Int) -> Server {
@@ -19,3 +33,40 @@ pub fn Server.new(id: ServerId, take store: Store, next_serial: Int) -> Server {
 }
 
 pub fn Server.take_effects(edit self) -> List<Effect> { replace(edit @effects, []) }
+
+// Says whether the server has no part in any change that's under way.
+pub fn Server.is_idle(self) -> Bool { @disk.promises.pending.is_empty() }
+
+// Call this before each step.
+pub fn Server.set_clock(edit self, now: Time) { @now = now }
+
+pub fn Server.receive(edit self, from: ServerId, ticket: Ticket, take message: Message) {
+  match take message {
+    :hold(hold) => @consider_hold(ticket, hold)
+    :hold_answer(_) => {}
+    :query => if @disk.ledger.verdict(ticket.number) is some(verdict) {
+      @tell(from, ticket, :verdict(verdict))
+    }
+    :verdict(verdict) => @settle(ticket, verdict)
+  }
+}
+
+pub fn Server.ring(edit self, alarm: Alarm) {
+  match alarm {
+    :query(ticket, since) => @query(ticket, since)
+  }
+}
+
+// Starts again after a crash, from the disk alone.
+pub fn Server.restart(edit self) {
+  @disk.ledger.abort_open()
+  for ticket in @disk.promises.pending.keys() { @query(ticket, @now) }
+}
+
+fn Server.tell(edit self, to: ServerId, ticket: Ticket, take message: Message) {
+  @effects.push(:send(:peer(@id, to, ticket, message)))
+}
+
+fn Server.set_alarm(edit self, delay: Time, alarm: Alarm) {
+  @effects.push(:set_alarm(@now + delay, alarm))
+}

@@ -34,3 +34,57 @@ test "a repeated request gets the same answer, and an outdated one gets none" {
   expect server.ask(1, :create("b", :file)) is none
   expect server.ask(3, :list) == :listing([("a", :file)])
 }
+
+const ticket = Ticket { issuer: 1, number: 0 }
+const newcomer = Link { id: EntryId { birthplace: 1, serial: 9 }, kind: :file }
+
+fn Server.take_messages(edit self) -> List<Message> {
+  @take_effects().filter_map(effect => {
+    if effect is :send(:peer(_, _, _, message)) { some(message) } else { none }
+  })
+}
+
+// Delivers a message from server 1 about its ticket, and returns the messages that follow from it.
+fn Server.hear(edit self, take message: Message) -> List<Message> {
+  @receive(1, ticket, message)
+  @take_messages()
+}
+
+fn arrival(name: Name) -> Message {
+  :hold(Hold { folder: root, name, purpose: :arrival(newcomer) })
+}
+
+fn passage(name: Name) -> Message { :hold(Hold { folder: root, name, purpose: :passage }) }
+
+fn first_answer(take message: Message) -> HoldAnswer? {
+  var server = lone_server("/d/\n/f")
+  if server.hear(message) is [:hold_answer(answer)] { answer } else { none }
+}
+
+test first_answer {
+  passage("d") => :leads_to(EntryId { birthplace: 0, serial: 1 })
+  passage("f") => :refused(:not_folder)
+  passage("x") => :refused(:missing)
+  arrival("f") => :refused(:exists)
+  arrival("x") => :reserved
+}
+
+test "a reserved name is out of reach until the verdict, even across a crash" {
+  var server = lone_server("")
+  _ = server.hear(arrival("x"))
+  server.restart()
+  expect server.take_messages() == [:query]
+  expect server.ask(1, each(Action.look_up("x"), :create("x", :file), :list)) is none
+
+  verdict = each(Verdict.all)
+  _ = server.hear(:verdict(verdict))
+  expect server.ask(2, :look_up("x"))
+    == if verdict is :commit { :found(newcomer) } else { :done(:missing) }
+  expect server.is_idle()
+}
+
+test "a hold that arrives after its verdict is ignored" {
+  var server = lone_server("")
+  _ = server.hear(:verdict(:abort))
+  expect server.hear(arrival("x")).is_empty() and server.is_idle()
+}

@@ -1,0 +1,65 @@
+// Taking part in a change that another server decides: making a promise, and then keeping it.
+part of server
+
+pub type Promise = | hold(Hold)
+
+fn Server.consider_hold(edit self, ticket: Ticket, hold: Hold) {
+  if @disk.promises.settled.has(ticket) { return }
+
+  if not @disk.promises.pending.has(ticket) {
+    if @obstacle(hold) is some(answer) { return @tell(ticket.issuer, ticket, :hold_answer(answer)) }
+    @promise(ticket, :hold(hold))
+  }
+
+  answer: HoldAnswer = match hold.purpose {
+    :passage => :leads_to(@disk.store.folders[hold.folder].links[hold.name].id)
+    :arrival(_) => :reserved
+  }
+
+  @tell(ticket.issuer, ticket, :hold_answer(answer))
+}
+
+// Returns the reason why the hold can't be given, if there is one.
+fn Server.obstacle(self, hold: Hold) -> HoldAnswer? {
+  if @is_arriving(hold.folder, hold.name) { return :busy }
+
+  link = @disk.store.folders[hold.folder].links.get(hold.name)
+  if hold.purpose is :arrival(_) { return link.map(_ => HoldAnswer.refused(:exists)) }
+
+  passage = link else return :refused(:missing)
+  if passage.kind is :file { return :refused(:not_folder) }
+  none
+}
+
+fn Server.promise(edit self, ticket: Ticket, take promise: Promise) {
+  @disk.promises.put(ticket, promise)
+  @set_alarm(protocol.retry_delay(0), :query(ticket, @now))
+}
+
+// The verdict is sent only once, so whoever has made a promise keeps asking for it.
+fn Server.query(edit self, ticket: Ticket, since: Time) {
+  if not @disk.promises.pending.has(ticket) { return }
+  @tell(ticket.issuer, ticket, :query)
+  @set_alarm(protocol.retry_delay(@now - since), :query(ticket, since))
+}
+
+fn Server.settle(edit self, ticket: Ticket, verdict: Verdict) {
+  promise = @disk.promises.settle(ticket) else return
+  if verdict is :abort { return }
+
+  match take promise {
+    :hold(hold) => if hold.purpose is :arrival(link) {
+      @disk.store.add_link(hold.folder, hold.name, link)
+    }
+  }
+}
+
+fn Server.has_hold(self, matches: fn(Hold) -> Bool) -> Bool {
+  @disk.promises.pending.any((_, promise) => promise is :hold(hold) and matches(hold))
+}
+
+// Until the verdict comes, this server can't tell whether a reserved name exists. The entry's old
+// name may already be gone.
+fn Server.is_arriving(self, folder: EntryId, name: Str) -> Bool {
+  @has_hold(hold => hold.folder == folder and hold.name == name and hold.purpose is :arrival(_))
+}
