@@ -1,6 +1,6 @@
 // What clients and servers say to each other. Any packet may be lost, repeated or overtaken.
 import ./agreement { Ticket, Verdict }
-import ./names { EntryId, Kind, Link, Name, ServerId }
+import ./names { EntryId, EntryPath, Kind, Link, Name, ServerId }
 
 // Simulated milliseconds since the start.
 pub type Time = Int
@@ -16,7 +16,7 @@ pub type Packet =
 // request names a folder by its id, so a repeat reaches the same folder even after a rename.
 pub data Request { client: ClientId, number: Int, folder: EntryId, action: Action }
 
-pub type Action = look_up(Name) | create(Name, Kind) | list
+pub type Action = look_up(Name) | create(Name, Kind) | list | rename(Name, target: EntryPath)
 
 pub data Reply { number: Int, answer: Answer }
 
@@ -27,6 +27,7 @@ pub table Outcome | text: Str {
   missing         | "missing"
   exists          | "exists"
   not_folder      | "not a folder"
+  into_itself     | "into itself"
 }
 
 // What one server tells another about a ticket.

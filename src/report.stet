@@ -64,6 +64,7 @@ fn describe_operation(operation: Operation) -> Text {
     :look_up(name) => "look up {show_path(folder + [name], :file)}"
     :create(name, kind) => "create {show_path(folder + [name], kind)}"
     :list => "list {show_path(folder, :folder)}"
+    :rename(name, target) => "rename {show_path(folder + [name], :file)} {show_path(target, :file)}"
   }
 }
 

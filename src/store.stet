@@ -28,6 +28,12 @@ pub fn Store.add_link(edit self, folder: EntryId, name: Name, link: Link) {
   @folders[folder].links[name] = link
 }
 
+pub fn Store.remove_link(edit self, folder: EntryId, name: Name) {
+  require @folders[folder].links.has(name)
+
+  @folders[folder].links.swap_remove(name)
+}
+
 pub fn Store.add_receipt(edit self, request: Request, outcome: Outcome) {
   @folders[request.folder].receipts[request.client] = Receipt { number: request.number, outcome }
 }

@@ -64,6 +64,11 @@ fn parse_operation(words: [Str]) -> Operation {
       (folder, name, kind) = parse_entry(path)
       Operation { folder, action: :create(name, kind) }
     }
+    ["rename", from, to] => {
+      (folder, name, _) = parse_entry(from)
+      (target_folder, target_name, _) = parse_entry(to)
+      Operation { folder, action: :rename(name, target_folder + [target_name]) }
+    }
     else => fail Problem.bad_trace_line
   }
 }

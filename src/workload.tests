@@ -33,6 +33,8 @@ test problem_with {
   "0 ann list a"             => :bad_path
   "0 '' list /"              => :bad_client
   "0 ann create /"           => :root_is_fixed
+  "0 ann rename / /a"        => :root_is_fixed
+  "0 ann rename /a /"        => :root_is_fixed
   "0 crash 3 for 1"          => :no_such_server
   "0 crash 1"                => :bad_trace_line
   "0 flood 1 for 1"          => :bad_trace_line

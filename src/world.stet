@@ -43,7 +43,7 @@ pub type World {
 pub fn World.new(tree: Layout, workload: Workload, setup: Setup) -> World {
   var servers = List<Server>(), clients = List<Client>()
   for id, store in take tree.deal(setup.server_count) {
-    servers.push(Server.new(id, store, tree.entries.size))
+    servers.push(Server.new(id, tree.root(), store, tree.entries.size))
   }
 
   for _, jobs in workload.jobs {

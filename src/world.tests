@@ -52,3 +52,50 @@ test "an operation outlasts a very long crash" {
   expect end.events is [(0, :began(_)), (1_000_000_000_000, :ended(_)), (_, :completed(_))]
   expect end.owners() == "/f=0"
 }
+
+const two_homes = "/a/ on 1\n/a/f\n/a/d/g\n/b/ on 2\n/b/h"
+
+test "a renamed file goes to its new folder's owner, and a renamed folder keeps its own" {
+  end = run(two_homes, "0 ann rename /a/f /b/f\n0 ann rename /a/d /b/e\n0 ann list /b/e")
+  expect end.outcomes() == [:ok, :ok, :ok]
+  expect end.owners() == "/a/=1 /b/=2 /b/e/=1 /b/e/g=1 /b/f=2 /b/h=2"
+}
+
+fn refusal(paths: Str) -> protocol.Outcome {
+  end = run(two_homes, "0 ann rename {paths}")
+  expect end.owners() == run(two_homes, "").owners()
+  end.outcomes()[0]
+}
+
+test refusal {
+  "/a/x /b/x"   => :missing
+  "/a/f /x/f"   => :missing
+  "/a/f /b/h"   => :exists
+  "/a/d /a/d"   => :exists
+  "/a/f /b/h/f" => :not_folder
+  "/a/f /a/f/f" => :not_folder
+  "/a /a/d/a"   => :into_itself
+}
+
+test "a rename leaves one name, whenever either server crashes or is cut off" {
+  fault = "{each(0..30)} {each("crash", "isolate")} {each(0..3)} for {each(1, 300)}"
+  end = run(two_homes, "0 ann rename /a/f /b/f\n{fault}")
+  expect end.outcomes() == [:ok]
+  expect end.owners() == "/a/=1 /a/d/=1 /a/d/g=1 /b/=2 /b/f=2 /b/h=2"
+}
+
+test "of two folders that are renamed into each other at once, one moves" (seed: Int) {
+  end = run(
+    "/p/ on 1\n/p/a/\n/q/ on 2\n/q/b/",
+    "0 ann rename /p/a /q/b/a\n0 bo rename /q/b /p/a/b",
+    seed,
+  )
+  expect end.outcomes(0) + end.outcomes(1) is [:ok, :missing] | [:missing, :ok]
+  expect end.rows.size == 5
+}
+
+test "of two renames to one name, one succeeds and neither entry is lost" (seed: Int) {
+  end = run(two_homes, "0 ann rename /a/f /x\n0 bo rename /b/h /x", seed)
+  expect end.outcomes(0) + end.outcomes(1) is [:ok, :exists] | [:exists, :ok]
+  expect end.rows.size == run(two_homes, "").rows.size
+}

@@ -28,7 +28,7 @@ fn Server.obstacle(self, hold: Hold) -> HoldAnswer? {
 
   passage = link else return :refused(:missing)
   if passage.kind is :file { return :refused(:not_folder) }
-  none
+  if @is_leaving(hold.folder, hold.name) { :busy } else { none }
 }
 
 fn Server.promise(edit self, ticket: Ticket, take promise: Promise) {

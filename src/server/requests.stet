@@ -3,18 +3,22 @@ part of server
 
 // A request that has to wait gets no reply, and its client asks again.
 pub fn Server.serve(edit self, request: Request) {
-  if @must_wait(request) { return }
-
   if @disk.store.folders[request.folder].receipts.get(request.client) is some(receipt) {
     // The client has gone on to a later request, so nobody is waiting for this one.
     if request.number < receipt.number { return }
-    if request.number == receipt.number { return @send_outcome(request, receipt.outcome) }
+
+    // A list changes nothing, so a repeat of one just reads the folder again.
+    if request.number == receipt.number and request.action is not :list {
+      return @reply(request, :done(receipt.outcome))
+    }
   }
 
+  if @must_wait(request) { return }
   match request.action {
     :look_up(name) => @look_up(request, name)
     :create(name, kind) => @create(request, name, kind)
-    :list => @finish(request, :ok)
+    :list => @list(request)
+    :rename(name, target) => @begin_rename(request, name, target)
   }
 }
 
@@ -23,6 +27,9 @@ fn Server.must_wait(self, request: Request) -> Bool {
   match request.action {
     :look_up(name) | :create(name, _) => @is_arriving(folder, name)
     :list => @has_hold(hold => hold.folder == folder and hold.purpose is :arrival(_))
+    :rename(name, _) => {
+      @is_leaving(folder, name) or @has_hold(hold => hold.folder == folder and hold.name == name)
+    }
   }
 }
 
@@ -41,17 +48,16 @@ fn Server.create(edit self, request: Request, name: Name, kind: Kind) {
   @finish(request, :ok)
 }
 
+fn Server.list(edit self, request: Request) {
+  @disk.store.add_receipt(request, :ok)
+  links = @disk.store.folders[request.folder].links
+  @reply(request, :listing(links.map((name, link) => (name, link.kind))))
+}
+
 // A refusal gets a receipt too, or a late repeat could succeed after the client was told no.
 fn Server.finish(edit self, request: Request, outcome: Outcome) {
   @disk.store.add_receipt(request, outcome)
-  @send_outcome(request, outcome)
-}
-
-fn Server.send_outcome(edit self, request: Request, outcome: Outcome) {
-  if request.action is not :list { return @reply(request, :done(outcome)) }
-
-  links = @disk.store.folders[request.folder].links
-  @reply(request, :listing(links.map((name, link) => (name, link.kind))))
+  @reply(request, :done(outcome))
 }
 
 fn Server.reply(edit self, request: Request, take answer: Answer) {

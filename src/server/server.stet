@@ -1,16 +1,16 @@
 // The rules that each server follows. A server sees only its own state and what's delivered to it,
 // and acts by leaving effects for the world to carry out.
-part requests, promises
+part requests, promises, renames
 
 import ../agreement { Ledger, Promises, Ticket, Verdict }
-import ../names { EntryId, Kind, Link, Name, ServerId }
+import ../names { EntryId, EntryPath, Kind, Link, Name, ServerId }
 import ../protocol { Answer, Hold, HoldAnswer, Message, Outcome, Packet, Reply, Request, Time }
 import ../store { Folder, Store }
 
 pub type Effect = send(Packet) | set_alarm(Time, Alarm)
 
 // A crash cancels a server's alarms.
-pub type Alarm = | query(Ticket, since: Time)
+pub type Alarm = query(Ticket, since: Time) | ask_for_hold(Ticket)
 
 // What survives a crash. A step's changes are saved together, before any of its packets leave.
 pub data Disk {
@@ -20,22 +20,29 @@ pub data Disk {
   promises: Promises<Promise> = Promises.new(),
 }
 
+// What a crash loses.
+data Memory { renames: Map<Ticket, AwaitedHold> = Map() }
+
 pub type Server {
   pub readonly id: ServerId,
+  root: EntryId,
   pub readonly disk: Disk,
+  memory: Memory = Memory {},
   now: Time = 0,
   effects: List<Effect> = [],
 }
 
 // No entry in any server's first store may have a serial of `next_serial` or more.
-pub fn Server.new(id: ServerId, take store: Store, next_serial: Int) -> Server {
-  Server { id, disk: Disk { store, next_serial } }
+pub fn Server.new(id: ServerId, root: EntryId, take store: Store, next_serial: Int) -> Server {
+  Server { id, root, disk: Disk { store, next_serial } }
 }
 
 pub fn Server.take_effects(edit self) -> List<Effect> { replace(edit @effects, []) }
 
 // Says whether the server has no part in any change that's under way.
-pub fn Server.is_idle(self) -> Bool { @disk.promises.pending.is_empty() }
+pub fn Server.is_idle(self) -> Bool {
+  @disk.promises.pending.is_empty() and @memory.renames.is_empty()
+}
 
 // Call this before each step.
 pub fn Server.set_clock(edit self, now: Time) { @now = now }
@@ -43,7 +50,7 @@ pub fn Server.set_clock(edit self, now: Time) { @now = now }
 pub fn Server.receive(edit self, from: ServerId, ticket: Ticket, take message: Message) {
   match take message {
     :hold(hold) => @consider_hold(ticket, hold)
-    :hold_answer(_) => {}
+    :hold_answer(answer) => @on_hold_answer(ticket, answer)
     :query => if @disk.ledger.verdict(ticket.number) is some(verdict) {
       @tell(from, ticket, :verdict(verdict))
     }
@@ -54,13 +61,22 @@ pub fn Server.receive(edit self, from: ServerId, ticket: Ticket, take message: M
 pub fn Server.ring(edit self, alarm: Alarm) {
   match alarm {
     :query(ticket, since) => @query(ticket, since)
+    :ask_for_hold(ticket) => @ask_for_hold(ticket)
   }
 }
 
 // Starts again after a crash, from the disk alone.
 pub fn Server.restart(edit self) {
+  @memory = Memory {}
   @disk.ledger.abort_open()
   for ticket in @disk.promises.pending.keys() { @query(ticket, @now) }
+}
+
+fn Server.issue_ticket(edit self) -> Ticket { Ticket { issuer: @id, number: @disk.ledger.issue() } }
+
+fn Server.decide(edit self, peer: ServerId, ticket: Ticket, verdict: Verdict) {
+  @disk.ledger.decide(ticket.number, verdict)
+  @tell(peer, ticket, :verdict(verdict))
 }
 
 fn Server.tell(edit self, to: ServerId, ticket: Ticket, take message: Message) {

@@ -1,0 +1,85 @@
+// Leading a rename, which is the job of the server that has the old name.
+//
+// It walks the target path from the root, and has each name on it held by whoever owns that name.
+// With the whole path held, no other rename can move the target inside the entry that's moving, so
+// two renames can't make a ring of folders between them. The commit removes the old name in the
+// same step, and the new name is out of everyone's reach until its server has heard of that.
+part of server
+
+// How often to ask for a hold before giving up. The client's next try starts the rename again.
+const hold_tries = 5
+
+data Rename {
+  request: Request,
+  name: Name,
+  link: Link,
+  target: EntryPath,
+
+  // The holds that have been given, in the order of the target's names.
+  held: List<(ServerId, Ticket)> = [],
+}
+
+// A rename that's waiting for a server to give its next hold.
+data AwaitedHold { rename: Rename, server: ServerId, hold: Hold, tries_left: Int = hold_tries }
+
+fn Server.begin_rename(edit self, request: Request, name: Name, target: EntryPath) {
+  link = @disk.store.folders[request.folder].links.get(name) else return @finish(request, :missing)
+  @hold_next(Rename { request, name, link, target }, @root)
+}
+
+fn Server.hold_next(edit self, take rename: Rename, folder: EntryId) {
+  name = rename.target[rename.held.size]
+  is_last = rename.held.size == rename.target.size - 1
+  if folder == rename.request.folder
+      and name == rename.name
+      and rename.link.kind is :folder
+      and not is_last {
+    return @abort_rename(rename, :into_itself)
+  }
+
+  hold = Hold { folder, name, purpose: if is_last { :arrival(rename.link) } else { :passage } }
+  ticket = @issue_ticket()
+  @memory.renames[ticket] = AwaitedHold { rename, server: folder.birthplace, hold }
+  @ask_for_hold(ticket)
+}
+
+fn Server.ask_for_hold(edit self, ticket: Ticket) {
+  edit awaited = @memory.renames.get(ticket) else return
+  if awaited.tries_left == 0 { return @on_hold_answer(ticket, :busy) }
+
+  awaited.tries_left -= 1
+  @tell(awaited.server, ticket, :hold(awaited.hold))
+  @set_alarm(protocol.reply_timeout, :ask_for_hold(ticket))
+}
+
+fn Server.on_hold_answer(edit self, ticket: Ticket, answer: HoldAnswer) {
+  AwaitedHold { rename: paused, server, .. } = @memory.renames.swap_remove(ticket) else return
+  var rename = paused
+
+  // Even a hold that was refused needs its verdict, since a repeat of it may have been given.
+  rename.held.push((server, ticket))
+  match answer {
+    :leads_to(folder) => @hold_next(rename, folder)
+    :reserved => @commit_rename(rename)
+    :refused(outcome) => @abort_rename(rename, outcome)
+    :busy => @abort_rename(rename, none)
+  }
+}
+
+fn Server.commit_rename(edit self, rename: Rename) {
+  for (server, ticket) in rename.held { @decide(server, ticket, :commit) }
+  @disk.store.remove_link(rename.request.folder, rename.name)
+  @finish(rename.request, :ok)
+}
+
+// With no outcome, the client is left to ask again.
+fn Server.abort_rename(edit self, rename: Rename, outcome: Outcome?) {
+  for (server, ticket) in rename.held { @decide(server, ticket, :abort) }
+  if outcome is some(refusal) { @finish(rename.request, refusal) }
+}
+
+fn Server.is_leaving(self, folder: EntryId, name: Str) -> Bool {
+  @memory.renames.any((_, awaited) => {
+    awaited.rename.request.folder == folder and awaited.rename.name == name
+  })
+}
