@@ -3,7 +3,8 @@
 import ./names { EntryId, EntryPath, Link, ServerId }
 import ./store { Store }
 
-pub data Row { path: EntryPath, link: Link, owner: ServerId }
+// `parent` is the position of the parent's row.
+pub data Row { path: EntryPath, link: Link, owner: ServerId, parent: Size? = none }
 
 pub table Violation | message: LogLine {
   two_owners        | "a folder has two owners"
@@ -31,7 +32,7 @@ pub fn list_entries(stores: [Store], root: EntryId) -> List<Row> {
           :folder => owners.get(link.id) else fail Violation.no_owner
         }
 
-        stack.push(Row { path: row.path + [name], link, owner })
+        stack.push(Row { path: row.path + [name], link, owner, parent: rows.size })
       }
     }
 

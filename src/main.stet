@@ -43,7 +43,9 @@ fn run(options: Options) {
 
     rows = census.list_entries(world.stores(), tree.root())
     if options.log { add("\n") }
-    add("{report.tree(rows)}\n{journal.summary(world.now)}")
+    activities = world.activities()
+    add("{report.tree(rows, activities)}\n{report.servers(rows, activities)}\n")
+    add(journal.summary(world.now))
   })
 }
 

@@ -5,7 +5,7 @@ fn with_files(tree: Str, lines: Str, scene: fn()) {
   scenarios.run(main, autostart: false, files: [("tree", tree), ("trace", lines)], scene)
 }
 
-test "prints the log, and then the tree with its owners" with scenarios {
+test "prints the log, and then the tree with its owners and loads" with scenarios {
   lines = "0 ann create '/a/my notes'\n50 bo list /a\n90 bo list /x\n"
   with_files("/a/z/\n/a/ on 2\n", lines, () => {
     expect run_command("tree trace --log").stdout == """
@@ -13,11 +13,16 @@ test "prints the log, and then the tree with its owners" with scenarios {
           58  bo list /a/: ok 'my notes' z/
           98  bo list /x/: missing
 
-      server  entry
-           0  /
-           2  /a/
-           2  '/a/my notes'
-           2  /a/z/
+      server  load  branch  entry
+           0   0.0     2.0  /
+           2   2.0     2.0  /a/
+           2                '/a/my notes'
+           2   0.0     0.0  /a/z/
+
+      server  load  entries
+           0   0.0        1
+           1   0.0        0
+           2   2.0        3
 
       operations: 2 ok, 1 refused
       settled at: 98 ms

@@ -1,6 +1,7 @@
 // The text that the command prints.
 import shlex
 import unicode
+import ./activity { Activity, show_load }
 import ./census { Row }
 import ./client { Completion }
 import ./faults { Trouble }
@@ -9,13 +10,36 @@ import ./protocol { Time }
 import ./workload { Operation }
 import ./world { Event }
 
-pub fn tree(rows: [Row]) -> Text {
-  var cells: List<List<Text>> = [["server", "entry"]]
-  for row in rows {
-    cells.push(["{row.owner}", show_path(row.path, row.link.kind)])
+// A folder's `load` is its own count, and `branch` adds everything below it, whoever owns that.
+pub fn tree(rows: [Row], activities: [Activity]) -> Text {
+  own = rows.map(row => activities[row.owner].of(row.link.id))
+  var branch = copy own
+  for at, row in reverse rows {
+    if row.parent is some(parent) { branch[parent] += branch[at] }
   }
 
-  unicode.format_table(cells, [:right])
+  var cells: List<List<Text>> = [["server", "load", "branch", "entry"]]
+  for at, row in rows {
+    path = show_path(row.path, row.link.kind)
+    cells.push(match row.link.kind {
+      :file => ["{row.owner}", "", "", path]
+      :folder => ["{row.owner}", show_load(own[at]), show_load(branch[at]), path]
+    })
+  }
+
+  unicode.format_table(cells, [:right, :right, :right])
+}
+
+pub fn servers(rows: [Row], activities: [Activity]) -> Text {
+  var entries = List.filled(activities.size, 0)
+  for row in rows { entries[row.owner] += 1 }
+
+  var cells: List<List<Text>> = [["server", "load", "entries"]]
+  for id, activity in activities {
+    cells.push(["{id}", show_load(activity.total()), "{entries[id]}"])
+  }
+
+  unicode.format_table(cells, [:right, :right, :right])
 }
 
 // Follows a run's events, to count them and to describe them.

@@ -1,4 +1,5 @@
 // Helpers for the tests that run a whole world.
+import ./activity { Load }
 import ./census { Row }
 import ./client { Completion }
 import ./layout
@@ -7,7 +8,7 @@ import ./protocol { Outcome, Time }
 import ./workload
 import ./world { Event, Setup, World }
 
-pub data Run { events: List<(Time, Event)>, rows: List<Row> }
+pub data Run { events: List<(Time, Event)>, rows: List<Row>, loads: List<Load> }
 
 // Runs a trace on three servers. The census at the end fails if the tree breaks a rule.
 pub fn run(tree: Str, lines: Str, seed: Int = 1) -> Run {
@@ -15,7 +16,8 @@ pub fn run(tree: Str, lines: Str, seed: Int = 1) -> Run {
   var world = World.new(start, workload.parse(lines, 3), Setup { server_count: 3, seed })
   var events = List<(Time, Event)>()
   world.run((at, event) => events.push((at, event)))
-  Run { events, rows: census.list_entries(world.stores(), start.root()) }
+  rows = census.list_entries(world.stores(), start.root())
+  Run { events, rows, loads: world.activities().map(activity => activity.total()) }
 }
 
 // Returns what one client was told, in order. Clients are numbered as the trace first names them.

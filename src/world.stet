@@ -1,4 +1,5 @@
 // Runs the servers, the clients and the network on one simulated clock.
+import ./activity { Activity }
 import ./client { Client, Completion }
 import ./faults { Trouble }
 import ./layout { Layout }
@@ -63,6 +64,13 @@ pub fn World.new(tree: Layout, workload: Workload, setup: Setup) -> World {
 }
 
 pub fn World.stores(self) -> List<Store> { @servers.map(server => server.disk.store) }
+
+// Returns each server's counts as they are now.
+pub fn World.activities(self) -> List<Activity> {
+  var activities = @servers.map(server => copy server.activity())
+  for edit activity in activities { activity.fade_until(@now) }
+  activities
+}
 
 pub fn World.run<E>(edit self, observe: fn(Time, Event) fails E) {
   while not @is_settled() {

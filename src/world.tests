@@ -99,3 +99,12 @@ test "of two renames to one name, one succeeds and neither entry is lost" (seed:
   expect end.outcomes(0) + end.outcomes(1) is [:ok, :exists] | [:exists, :ok]
   expect end.rows.size == run(two_homes, "").rows.size
 }
+
+test "an operation counts once in each folder that it acts on" (seed: Int) {
+  lines = "0 duplicate 100% for 100\n0 ann list /a\n0 ann create /a/f\n0 ann rename /a/f /b/f"
+  expect run(two_homes, lines, seed).loads == [0, 3000, 1000]
+}
+
+test "a crash loses a server's counts" {
+  expect run(two_homes, "0 ann list /a\n0 ann list /b\n50 crash 1 for 1").loads == [0, 0, 1000]
+}

@@ -4,4 +4,4 @@ set -eu
 
 echo '/a/ on 1' > tree
 echo '0 ann create /a/b' > trace
-"$PROGRAM" tree trace | grep -q '1  /a/b$'
+"$PROGRAM" tree trace | grep -q '^ *1  */a/b$'

@@ -50,6 +50,7 @@ fn Server.settle(edit self, ticket: Ticket, verdict: Verdict) {
   match take promise {
     :hold(hold) => if hold.purpose is :arrival(link) {
       @disk.store.add_link(hold.folder, hold.name, link)
+      @count_operation(hold.folder)
     }
   }
 }

@@ -49,16 +49,25 @@ fn Server.create(edit self, request: Request, name: Name, kind: Kind) {
 }
 
 fn Server.list(edit self, request: Request) {
-  @disk.store.add_receipt(request, :ok)
+  @record(request, :ok)
   links = @disk.store.folders[request.folder].links
   @reply(request, :listing(links.map((name, link) => (name, link.kind))))
 }
 
 // A refusal gets a receipt too, or a late repeat could succeed after the client was told no.
 fn Server.finish(edit self, request: Request, outcome: Outcome) {
-  @disk.store.add_receipt(request, outcome)
+  @record(request, outcome)
   @reply(request, :done(outcome))
 }
+
+// Saves a receipt, and counts the operation unless it's a repeat.
+fn Server.record(edit self, request: Request, outcome: Outcome) {
+  latest = @disk.store.folders[request.folder].receipts.get(request.client)
+  if latest?.number != request.number { @count_operation(request.folder) }
+  @disk.store.add_receipt(request, outcome)
+}
+
+fn Server.count_operation(edit self, folder: EntryId) { @memory.activity.count_operation(folder) }
 
 fn Server.reply(edit self, request: Request, take answer: Answer) {
   @effects.push(:send(:reply(@id, request.client, Reply { number: request.number, answer })))

@@ -2,6 +2,7 @@
 // and acts by leaving effects for the world to carry out.
 part requests, promises, renames
 
+import ../activity { Activity }
 import ../agreement { Ledger, Promises, Ticket, Verdict }
 import ../names { EntryId, EntryPath, Kind, Link, Name, ServerId }
 import ../protocol { Answer, Hold, HoldAnswer, Message, Outcome, Packet, Reply, Request, Time }
@@ -21,7 +22,7 @@ pub data Disk {
 }
 
 // What a crash loses.
-data Memory { renames: Map<Ticket, AwaitedHold> = Map() }
+data Memory { activity: Activity = Activity.new(), renames: Map<Ticket, AwaitedHold> = Map() }
 
 pub type Server {
   pub readonly id: ServerId,
@@ -45,7 +46,12 @@ pub fn Server.is_idle(self) -> Bool {
 }
 
 // Call this before each step.
-pub fn Server.set_clock(edit self, now: Time) { @now = now }
+pub fn Server.set_clock(edit self, now: Time) {
+  @now = now
+  @memory.activity.fade_until(now)
+}
+
+pub fn Server.activity(self) -> read Activity { @memory.activity }
 
 pub fn Server.receive(edit self, from: ServerId, ticket: Ticket, take message: Message) {
   match take message {

@@ -1,0 +1,44 @@
+// Fading counts of the operations in each folder.
+import ./names { EntryId }
+import ./protocol { Time }
+
+// Loads are in thousandths of an operation.
+pub type Load = Int where it >= 0
+
+pub const one_operation = 1000
+
+// Counts fade by an eighth at the end of each round, so they halve in about a second.
+pub const round_length = 200
+
+// Only folders with some load are listed, so an idle server has nothing to do.
+pub type Activity { pub readonly counts: Map<EntryId, Load> = Map(), round: Int = 0 }
+
+pub fn Activity.new() -> Activity { Activity {} }
+
+pub fn Activity.of(self, folder: EntryId) -> Load { @counts.get(folder) else 0 }
+
+pub fn Activity.total(self) -> Load { @counts.values().sum() }
+
+pub fn Activity.count_operation(edit self, folder: EntryId) {
+  @counts.get_or_insert(folder, 0) += one_operation
+}
+
+pub fn Activity.fade_until(edit self, now: Time) {
+  round = now / round_length
+  while @round < round and not @counts.is_empty() {
+    for _, edit count in @counts { count = faded(count) }
+    @counts.retain((_, count) => count > 0)
+    @round += 1
+  }
+
+  @round = round
+}
+
+fn faded(count: Load) -> Load {
+  // Every count reaches zero in the end.
+  claim count == 0 or result < count
+
+  count - count.ceil_div(8)
+}
+
+pub fn show_load(load: Load) -> Text { (F64(load) / F64(one_operation)).to_fixed(1) }
