@@ -1,5 +1,5 @@
 // The folders that one server owns. A folder's owner answers for the folder and the files in it.
-import ./names { EntryId, Link, Name }
+import ./names { EntryId, Link, Name, ServerId }
 import ./protocol { ClientId, Outcome, Request }
 
 pub data Receipt { number: Int, outcome: Outcome }
@@ -11,7 +11,19 @@ pub data Folder {
   receipts: Map<ClientId, Receipt> = Map(),
 }
 
-pub type Store { pub readonly folders: Map<EntryId, Folder> = Map() }
+pub fn Folder.subfolders(self) -> List<EntryId> {
+  @links.filter_map((_, link) => if link.kind is :folder { some(link.id) } else { none })
+}
+
+pub type Store {
+  pub readonly folders: Map<EntryId, Folder> = Map(),
+
+  // Where each folder that left was sent. Following these leads to its present owner.
+  pub readonly forwarding: Map<EntryId, ServerId> = Map(),
+
+  // For each subfolder of a folder here, that folder.
+  parents: Map<EntryId, EntryId> = Map(),
+}
 
 pub fn Store.new() -> Store { Store {} }
 
@@ -19,21 +31,76 @@ pub fn Store.new() -> Store { Store {} }
 pub fn Store.adopt(edit self, id: EntryId, take folder: Folder) {
   require not @folders.has(id)
 
+  for child in folder.subfolders() { @parents[child] = id }
+  @forwarding.swap_remove(id)
   @folders[id] = folder
+}
+
+// Stops being the owner of these folders.
+pub fn Store.release(edit self, ids: Set<EntryId>, receiver: ServerId) {
+  claim every id in ids { not @folders.has(id) and @forwarding.get(id) == receiver }
+  claim every id: EntryId {
+    ids.has(id) or identical(@folders.get(id), (old @folders).get(id))
+  }
+
+  for id in ids {
+    folder = @folders.swap_remove(id) else panic("only the owner releases a folder")
+    for child in folder.subfolders() { @parents.swap_remove(child) }
+    @forwarding[id] = receiver
+  }
 }
 
 pub fn Store.add_link(edit self, folder: EntryId, name: Name, link: Link) {
   require not @folders[folder].links.has(name)
 
   @folders[folder].links[name] = link
+  if link.kind is :folder { @parents[link.id] = folder }
 }
 
 pub fn Store.remove_link(edit self, folder: EntryId, name: Name) {
-  require @folders[folder].links.has(name)
-
-  @folders[folder].links.swap_remove(name)
+  link = @folders[folder].links.swap_remove(name) else panic("a name that's leaving stays put")
+  @parents.swap_remove(link.id)
 }
 
 pub fn Store.add_receipt(edit self, request: Request, outcome: Outcome) {
   @folders[request.folder].receipts[request.client] = Receipt { number: request.number, outcome }
+}
+
+// Returns the folder and those above it, nearest first, for as long as they're owned here.
+pub fn Store.lineage(self, folder: EntryId) -> List<EntryId> {
+  var lineage: List<EntryId> = [folder], at = folder
+  while @parents.get(at) is some(parent) {
+    lineage.push(parent)
+    at = parent
+  }
+
+  lineage
+}
+
+spec fn Store.is_parent(self, parent: EntryId, child: EntryId) -> Bool {
+  @folders.get(parent) is some(folder) and any _, link in folder.links { link.id == child }
+}
+
+// Returns the tops and the folders below them, down to wherever another server takes over.
+pub fn Store.branches(self, tops: [EntryId]) -> List<EntryId> {
+  require every top in tops { @folders.has(top) }
+
+  // Each folder is owned here, and is reached from a top through folders that are too. So nothing
+  // at or below a delegated folder is included.
+  claim every id in result { @folders.has(id) }
+  claim result.size >= tops.size and result[..tops.size] == tops
+  claim every at in tops.size..result.size {
+    any earlier in 0..at { @is_parent(result[earlier], result[at]) }
+  }
+
+  var found = copy tops, next = 0
+  while next < found.size {
+    for _, link in @folders[found[next]].links {
+      if @folders.has(link.id) { found.push(link.id) }
+    }
+
+    next += 1
+  }
+
+  found
 }
