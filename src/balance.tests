@@ -1,0 +1,43 @@
+import ./layout
+
+test "a server looks to its quietest peer, and only if it's well above the average" {
+  expect choose_receiver(900, Map.of_pairs([(1, 300), (2, 100), (3, 200)])) == 2
+  expect choose_receiver(125, Map.of_pairs([(1, 75)])) is none
+  expect choose_receiver(126, Map.of_pairs([(1, 74)])) == 1
+  expect choose_receiver(900, Map()) is none
+}
+
+// The serials are / 0, /a 1, /a/b 2, /a/c 3, /d 4 and /d/e 5.
+const tree = "/a/b/\n/a/c/\n/d/e/"
+
+fn folder(serial: Int) -> EntryId { EntryId { birthplace: 0, serial } }
+
+fn activity_of(operations: [u8; 6]) -> Activity {
+  var activity = Activity.new()
+  for serial, count in operations {
+    for _ in 0..count { activity.count_operation(folder(serial)) }
+  }
+
+  activity
+}
+
+fn chosen(operations: [u8; 6], room: u8) -> List<Int> {
+  store = layout.parse(tree, 1).deal(1)[0]
+  choose_branches(store, activity_of(operations), Int(room) * one_operation).map(top => top.serial)
+}
+
+test chosen {
+  [9, 1, 2, 3, 0, 0], 6  => [1]
+  [9, 1, 2, 3, 0, 0], 5  => [3, 2]
+  [9, 1, 2, 3, 0, 0], 12 => [1]
+  [9, 0, 0, 3, 0, 4], 14 => [5, 3]
+  [9, 0, 0, 0, 0, 0], 8  => []
+  [0, 0, 0, 0, 0, 0], 8  => []
+}
+
+test "the chosen branches don't overlap, and fit" (operations: [u8; 6], room: u8) {
+  store = layout.parse(tree, 1).deal(1)[0]
+  leaving = store.branches(chosen(operations, room).map(serial => folder(serial)))
+  expect Set.of(leaving).size == leaving.size
+  expect leaving.sum(id => Int(operations[id.serial])) <= room
+}
