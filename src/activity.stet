@@ -34,6 +34,17 @@ pub fn Activity.fade_until(edit self, now: Time) {
   @round = round
 }
 
+// Returns the counts of just these folders.
+pub fn Activity.only(self, folders: Set<EntryId>) -> Activity {
+  Activity { counts: @counts.filter((folder, _) => folders.has(folder)), round: @round }
+}
+
+// Takes over another server's counts, which have gone on fading on their way here.
+pub fn Activity.absorb(edit self, take other: Activity) {
+  other.fade_until(@round * round_length)
+  for folder, count in other.counts { @counts[folder] = count }
+}
+
 fn faded(count: Load) -> Load {
   // Every count reaches zero in the end.
   claim count == 0 or result < count

@@ -1,7 +1,7 @@
 // The rules that each client follows. It does one operation at a time: it looks up each name on the
 // path, and then asks the last folder's owner to act.
 import random
-import ./names { EntryId, Kind, Name }
+import ./names { EntryId, Kind, Name, ServerId }
 import ./protocol { ClientId, Outcome, Packet, Reply, Request, Time }
 import ./workload { Job, Operation }
 
@@ -23,6 +23,7 @@ pub type Client {
   root: EntryId,
   jobs: Deque<Job>,
   rng: random.Rng,
+  hints: Map<EntryId, ServerId> = Map(),  // where folders were last heard to be
   pending: Pending? = none,
   last_number: Int = 0,
   alarm: Time = 0,
@@ -48,7 +49,7 @@ pub fn Client.wake(edit self, now: Time) {
   if @pending is none { @begin_job(now) } else { @send(now) }
 }
 
-pub fn Client.receive(edit self, now: Time, take reply: Reply) {
+pub fn Client.receive(edit self, now: Time, from: ServerId, take reply: Reply) {
   pending = @pending else return
   if reply.number != pending.request.number { return }
 
@@ -59,6 +60,12 @@ pub fn Client.receive(edit self, now: Time, take reply: Reply) {
     }
     :listing(listing) => @complete(now, :ok, listing)
     :done(outcome) => @complete(now, outcome, [])
+
+    // Following each copy of this reply would multiply the requests at every hop.
+    :moved(owner) => if from == @likely_owner(pending.request.folder) {
+      @hints[pending.request.folder] = owner
+      @send(now)
+    }
   }
 }
 
@@ -76,9 +83,13 @@ fn Client.enter(edit self, now: Time, folder: EntryId, depth: Size) {
   @send(now)
 }
 
+fn Client.likely_owner(self, folder: EntryId) -> ServerId {
+  @hints.get(folder) else folder.birthplace
+}
+
 fn Client.send(edit self, now: Time) {
   pending = @pending else panic("only a pending request is sent")
-  @effects.push(:send(:request(pending.request.folder.birthplace, pending.request)))
+  @effects.push(:send(:request(@likely_owner(pending.request.folder), pending.request)))
 
   // The random part keeps clients that get in each other's way from trying again in step.
   delay = protocol.retry_delay(now - pending.since)

@@ -1,6 +1,8 @@
 // What clients and servers say to each other. Any packet may be lost, repeated or overtaken.
+import ./activity { Load }
 import ./agreement { Ticket, Verdict }
 import ./names { EntryId, EntryPath, Kind, Link, Name, ServerId }
+import ./parcels { Parcel }
 
 // Simulated milliseconds since the start.
 pub type Time = Int
@@ -20,7 +22,7 @@ pub type Action = look_up(Name) | create(Name, Kind) | list | rename(Name, targe
 
 pub data Reply { number: Int, answer: Answer }
 
-pub type Answer = found(Link) | listing(List<(Name, Kind)>) | done(Outcome)
+pub type Answer = found(Link) | listing(List<(Name, Kind)>) | done(Outcome) | moved(ServerId)
 
 pub table Outcome | text: Str {
   ok              | "ok"
@@ -34,7 +36,11 @@ pub table Outcome | text: Str {
 pub type Message =
   | hold(Hold)
   | hold_answer(HoldAnswer)
-  | query  // asks the ticket's issuer for its verdict
+  | offer(sender_load: Load)
+  | grant(allowance: Load)
+  | parcel(Parcel)
+  | staged  // the receiver has saved the parcel
+  | query   // asks the ticket's issuer for its verdict
   | verdict(Verdict)
 
 // A rename holds each name on its target path until the verdict.
@@ -48,6 +54,7 @@ pub type HoldAnswer =
   | leads_to(EntryId)  // a passage is held
   | reserved           // an arrival is held
   | refused(Outcome)
+  | moved(ServerId)
   | busy
 
 // On a healthy network, a reply comes well within this time.

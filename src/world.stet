@@ -127,8 +127,8 @@ fn World.deliver(edit self, take packet: Packet) {
     :peer(from, to, ticket, message) => {
       @run_server(to, (edit server) => server.receive(from, ticket, message))
     }
-    :reply(_, to, reply) => {
-      @clients[to].receive(@now, reply)
+    :reply(from, to, reply) => {
+      @clients[to].receive(@now, from, reply)
       @follow_client(to)
     }
   }

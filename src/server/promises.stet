@@ -1,7 +1,7 @@
 // Taking part in a change that another server decides: making a promise, and then keeping it.
 part of server
 
-pub type Promise = | hold(Hold)
+pub type Promise = hold(Hold) | intake(Intake)
 
 fn Server.consider_hold(edit self, ticket: Ticket, hold: Hold) {
   if @disk.promises.settled.has(ticket) { return }
@@ -21,6 +21,10 @@ fn Server.consider_hold(edit self, ticket: Ticket, hold: Hold) {
 
 // Returns the reason why the hold can't be given, if there is one.
 fn Server.obstacle(self, hold: Hold) -> HoldAnswer? {
+  if not @disk.store.folders.has(hold.folder) {
+    return if @next_stop(hold.folder) is some(server) { :moved(server) } else { :busy }
+  }
+
   if @is_arriving(hold.folder, hold.name) { return :busy }
 
   link = @disk.store.folders[hold.folder].links.get(hold.name)
@@ -52,6 +56,7 @@ fn Server.settle(edit self, ticket: Ticket, verdict: Verdict) {
       @disk.store.add_link(hold.folder, hold.name, link)
       @count_operation(hold.folder)
     }
+    :intake(intake) => @unpack(intake)
   }
 }
 

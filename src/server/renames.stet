@@ -39,7 +39,8 @@ fn Server.hold_next(edit self, take rename: Rename, folder: EntryId) {
 
   hold = Hold { folder, name, purpose: if is_last { :arrival(rename.link) } else { :passage } }
   ticket = @issue_ticket()
-  @memory.renames[ticket] = AwaitedHold { rename, server: folder.birthplace, hold }
+  server = @memory.hints.get(folder) else folder.birthplace
+  @memory.renames[ticket] = AwaitedHold { rename, server, hold }
   @ask_for_hold(ticket)
 }
 
@@ -53,15 +54,24 @@ fn Server.ask_for_hold(edit self, ticket: Ticket) {
 }
 
 fn Server.on_hold_answer(edit self, ticket: Ticket, answer: HoldAnswer) {
-  AwaitedHold { rename: paused, server, .. } = @memory.renames.swap_remove(ticket) else return
+  AwaitedHold { rename: paused, server, hold, .. } = @memory.renames.swap_remove(ticket) else return
   var rename = paused
 
-  // Even a hold that was refused needs its verdict, since a repeat of it may have been given.
-  rename.held.push((server, ticket))
+  // Even a hold that wasn't given needs its verdict, since a repeat of it may have been.
+  if answer is :leads_to(_) | :reserved {
+    rename.held.push((server, ticket))
+  } else {
+    @decide(server, ticket, :abort)
+  }
+
   match answer {
     :leads_to(folder) => @hold_next(rename, folder)
     :reserved => @commit_rename(rename)
     :refused(outcome) => @abort_rename(rename, outcome)
+    :moved(owner) => {
+      @memory.hints[hold.folder] = owner
+      @hold_next(rename, hold.folder)
+    }
     :busy => @abort_rename(rename, none)
   }
 }

@@ -3,6 +3,11 @@ part of server
 
 // A request that has to wait gets no reply, and its client asks again.
 pub fn Server.serve(edit self, request: Request) {
+  if not @disk.store.folders.has(request.folder) {
+    if @next_stop(request.folder) is some(server) { @reply(request, :moved(server)) }
+    return
+  }
+
   if @disk.store.folders[request.folder].receipts.get(request.client) is some(receipt) {
     // The client has gone on to a later request, so nobody is waiting for this one.
     if request.number < receipt.number { return }

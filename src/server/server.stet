@@ -1,10 +1,12 @@
 // The rules that each server follows. A server sees only its own state and what's delivered to it,
 // and acts by leaving effects for the world to carry out.
-part requests, promises, renames
+part requests, promises, renames, imports
 
-import ../activity { Activity }
+import ../activity { Activity, Load }
 import ../agreement { Ledger, Promises, Ticket, Verdict }
+import ../balance
 import ../names { EntryId, EntryPath, Kind, Link, Name, ServerId }
+import ../parcels { Intake, Parcel }
 import ../protocol { Answer, Hold, HoldAnswer, Message, Outcome, Packet, Reply, Request, Time }
 import ../store { Folder, Store }
 
@@ -22,7 +24,13 @@ pub data Disk {
 }
 
 // What a crash loses.
-data Memory { activity: Activity = Activity.new(), renames: Map<Ticket, AwaitedHold> = Map() }
+data Memory {
+  activity: Activity = Activity.new(),
+  renames: Map<Ticket, AwaitedHold> = Map(),
+
+  // Where other servers' folders were last heard to be.
+  hints: Map<EntryId, ServerId> = Map(),
+}
 
 pub type Server {
   pub readonly id: ServerId,
@@ -57,6 +65,9 @@ pub fn Server.receive(edit self, from: ServerId, ticket: Ticket, take message: M
   match take message {
     :hold(hold) => @consider_hold(ticket, hold)
     :hold_answer(answer) => @on_hold_answer(ticket, answer)
+    :offer(sender_load) => @consider_offer(ticket, sender_load)
+    :parcel(parcel) => @stage(ticket, parcel)
+    :grant(_) | :staged => {}
     :query => if @disk.ledger.verdict(ticket.number) is some(verdict) {
       @tell(from, ticket, :verdict(verdict))
     }

@@ -8,9 +8,9 @@ fn lone_server(tree: Str) -> Server {
   Server.new(0, root, entries.deal(1)[0], entries.entries.size)
 }
 
-// Sends client 0's request about the root, and returns the answer, if there is one.
-fn Server.ask(edit self, number: Int, action: Action) -> Answer? {
-  @serve(Request { client: 0, number, folder: root, action })
+// Sends client 0's request, and returns the answer, if there is one.
+fn Server.ask(edit self, number: Int, action: Action, folder: EntryId = root) -> Answer? {
+  @serve(Request { client: 0, number, folder, action })
   @take_effects()
     .filter_map(effect => {
       if effect is :send(:reply(_, _, reply)) { some(reply.answer) } else { none }
@@ -87,4 +87,35 @@ test "a hold that arrives after its verdict is ignored" {
   var server = lone_server("")
   _ = server.hear(:verdict(:abort))
   expect server.hear(arrival("x")).is_empty() and server.is_idle()
+}
+
+const visitor = EntryId { birthplace: 1, serial: 7 }
+
+// A parcel with one empty folder.
+fn parcel_with(operations: Int) -> Message {
+  var activity = Activity.new()
+  for _ in 0..operations { activity.count_operation(visitor) }
+  :parcel(Parcel { folders: Map.of_pairs([(visitor, Folder {})]), activity })
+}
+
+test "a receiver counts what it has agreed to take from others" {
+  var server = lone_server("")
+  expect server.hear(:offer(8000)) == [:grant(4000)]
+  expect server.hear(:offer(8000)) == [:grant(4000)]
+  server.receive(2, Ticket { issuer: 2, number: 0 }, :offer(8000))
+  expect server.take_messages() == [:grant(2000)]
+}
+
+test "a receiver stages only a parcel that it agreed to, and serves it only after a commit" {
+  var server = lone_server("")
+  expect server.hear(parcel_with(1)).is_empty()
+  _ = server.hear(:offer(8000))
+  expect server.hear(parcel_with(5)).is_empty()
+  expect server.hear(parcel_with(4)) == [:staged]
+  expect server.ask(1, :list, visitor) is none
+
+  server.restart()
+  _ = server.hear(:verdict(:commit))
+  expect server.activity().total() == 4000
+  expect server.ask(1, :list, visitor) == :listing([])
 }

@@ -1,0 +1,31 @@
+// What an export carries, and the limit on its load, which both ends enforce.
+import ./activity { Activity, Load }
+import ./names { EntryId }
+import ./store { Folder, Store }
+
+pub data Parcel { folders: Map<EntryId, Folder>, activity: Activity }
+
+// Copies the folders and their counts, unless their load is over the allowance.
+pub fn pack(store: Store, activity: Activity, ids: Set<EntryId>, allowance: Load) -> Parcel? {
+  claim (result is not none) == (activity.only(ids).total() <= allowance)
+  claim if result is some(parcel) { parcel.activity.total() <= allowance }
+
+  leaving = activity.only(ids)
+  if leaving.total() > allowance { return none }
+  Parcel { folders: Map.of(ids.keys(), id => (id, store.folders[id])), activity: leaving }
+}
+
+// A receiver's agreement to take some load, and the parcel once that has come.
+pub type Intake { pub readonly allowance: Load, pub readonly parcel: Parcel? = none }
+  claim if @parcel is some(parcel) { parcel.activity.total() <= @allowance }
+
+pub fn Intake.new(allowance: Load) -> Intake { Intake { allowance } }
+
+// Returns none if the parcel is heavier than was agreed.
+pub fn Intake.filled(self, take parcel: Parcel) -> Intake? {
+  claim (result is not none) == ((old parcel).activity.total() <= @allowance)
+  claim if result is some(intake) { intake.allowance == @allowance and intake.parcel is not none }
+
+  if parcel.activity.total() > @allowance { return none }
+  Intake { allowance: @allowance, parcel }
+}

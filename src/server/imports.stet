@@ -1,0 +1,47 @@
+// Receiving an export, and pointing the way to folders that have left.
+part of server
+
+// The load that this server has, and what it has agreed to take besides.
+fn Server.expected_load(self) -> Load {
+  agreed = @disk.promises.pending.filter_map((_, promise) => {
+    if promise is :intake(intake) { some(intake.allowance) } else { none }
+  })
+
+  @memory.activity.total() + agreed.sum()
+}
+
+fn Server.consider_offer(edit self, ticket: Ticket, sender_load: Load) {
+  if @disk.promises.settled.has(ticket) { return }
+
+  if @disk.promises.pending.get(ticket) is some(:intake(intake)) {
+    return @tell(ticket.issuer, ticket, :grant(intake.allowance))
+  }
+
+  allowance = balance.allowance(sender_load, @expected_load())
+  @promise(ticket, :intake(Intake.new(allowance)))
+  @tell(ticket.issuer, ticket, :grant(allowance))
+}
+
+// Saves the parcel, but doesn't serve its folders until the verdict.
+fn Server.stage(edit self, ticket: Ticket, take parcel: Parcel) {
+  some(:intake(intake)) = @disk.promises.pending.get(ticket) else return
+  filled = intake.filled(parcel) else return
+  @disk.promises.put(ticket, :intake(filled))
+  @tell(ticket.issuer, ticket, :staged)
+}
+
+fn Server.unpack(edit self, take intake: Intake) {
+  parcel = intake.parcel else panic("an export commits only after it's staged")
+  for id, folder in parcel.folders { @disk.store.adopt(id, folder) }
+  @memory.activity.absorb(parcel.activity)
+}
+
+// Says where to look for a folder that isn't here. Returns none if it may be about to arrive.
+fn Server.next_stop(self, folder: EntryId) -> ServerId? {
+  is_staged = @disk.promises.pending.any((_, promise) => {
+    promise is :intake(intake) and intake.parcel is some(parcel) and parcel.folders.has(folder)
+  })
+
+  if is_staged { return none }
+  @disk.store.forwarding.get(folder) else panic("a search only visits the folder's past owners")
+}
