@@ -39,6 +39,10 @@ pub fn Activity.only(self, folders: Set<EntryId>) -> Activity {
   Activity { counts: @counts.filter((folder, _) => folders.has(folder)), round: @round }
 }
 
+pub fn Activity.forget(edit self, folders: Set<EntryId>) {
+  @counts.retain((folder, _) => not folders.has(folder))
+}
+
 // Takes over another server's counts, which have gone on fading on their way here.
 pub fn Activity.absorb(edit self, take other: Activity) {
   other.fade_until(@round * round_length)

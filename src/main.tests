@@ -25,6 +25,7 @@ test "prints the log, and then the tree with its owners and loads" with scenario
            2   2.0        3
 
       operations: 2 ok, 1 refused
+      exports: 0 done, 0 given up
       settled at: 98 ms
 
       """

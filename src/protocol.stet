@@ -36,6 +36,8 @@ pub table Outcome | text: Str {
 pub type Message =
   | hold(Hold)
   | hold_answer(HoldAnswer)
+  | survey  // asks for a peer's load
+  | load(Load)
   | offer(sender_load: Load)
   | grant(allowance: Load)
   | parcel(Parcel)

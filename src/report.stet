@@ -43,13 +43,21 @@ pub fn servers(rows: [Row], activities: [Activity]) -> Text {
 }
 
 // Follows a run's events, to count them and to describe them.
-pub type Journal { clients: List<Text>, succeeded: Int = 0, refused: Int = 0 }
+pub type Journal {
+  clients: List<Text>,
+  succeeded: Int = 0,
+  refused: Int = 0,
+  exported: Int = 0,
+  thawed: Int = 0,
+}
 
 pub fn Journal.new(take clients: List<Text>) -> Journal { Journal { clients } }
 
 pub fn Journal.record(edit self, event: Event) {
   match event {
     :completed(done) => if done.outcome is :ok { @succeeded += 1 } else { @refused += 1 }
+    :notice(_, :exported(_)) => @exported += 1
+    :notice(_, :thawed(_, _)) => @thawed += 1
     :began(_) | :ended(_) => {}
   }
 }
@@ -57,6 +65,7 @@ pub fn Journal.record(edit self, event: Event) {
 pub fn Journal.summary(self, end: Time) -> Text {
   """
     operations: {@succeeded} ok, {@refused} refused
+    exports: {@exported} done, {@thawed} given up
     settled at: {end} ms
 
     """
@@ -65,6 +74,8 @@ pub fn Journal.summary(self, end: Time) -> Text {
 pub fn Journal.line(self, at: Time, event: Event) -> Text {
   description = match event {
     :completed(done) => @describe_completion(done)
+    :notice(server, :exported(transfer)) => "server {server} exports to {transfer.receiver}"
+    :notice(server, :thawed(receiver, _)) => "server {server} gives up exporting to {receiver}"
     :began(trouble) => "{describe_trouble(trouble)} begins"
     :ended(trouble) => "{describe_trouble(trouble)} ends"
   }

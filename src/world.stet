@@ -6,14 +6,14 @@ import ./layout { Layout }
 import ./names { ServerId }
 import ./network { Network }
 import ./protocol { ClientId, Packet, Time }
-import ./server/server { Alarm, Server }
+import ./server/server { Alarm, Notice, Server }
 import ./store { Store }
 import ./workload { Workload }
 
 pub data Setup { server_count: Size, seed: Int }
 
 // Something that happened, for the log.
-pub type Event = completed(Completion) | began(Trouble) | ended(Trouble)
+pub type Event = completed(Completion) | notice(ServerId, Notice) | began(Trouble) | ended(Trouble)
 
 type Task =
   | deliver(Packet)
@@ -44,7 +44,7 @@ pub type World {
 pub fn World.new(tree: Layout, workload: Workload, setup: Setup) -> World {
   var servers = List<Server>(), clients = List<Client>()
   for id, store in take tree.deal(setup.server_count) {
-    servers.push(Server.new(id, tree.root(), store, tree.entries.size))
+    servers.push(Server.new(id, setup.server_count, tree.root(), store, tree.entries.size))
   }
 
   for _, jobs in workload.jobs {
@@ -144,6 +144,7 @@ fn World.run_server(edit self, id: ServerId, step: fn(edit Server)) {
     match take effect {
       :send(packet) => @send(packet)
       :set_alarm(at, alarm) => @schedule(at, :ring(id, alarm))
+      :notify(notice) => @events.push(:notice(id, notice))
     }
   }
 }

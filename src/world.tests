@@ -108,3 +108,50 @@ test "an operation counts once in each folder that it acts on" (seed: Int) {
 test "a crash loses a server's counts" {
   expect run(two_homes, "0 ann list /a\n0 ann list /b\n50 crash 1 for 1").loads == [0, 0, 1000]
 }
+
+const three_projects = "/w/a/f\n/w/b/f\n/w/c/f"
+
+const three_busy_clients =
+  "0 ann list /w/a 400 times\n0 bo list /w/b 400 times\n0 cy list /w/c 400 times"
+
+test "three equally busy folders end up on three servers" (seed: Int) {
+  end = run(three_projects, three_busy_clients, seed)
+  expect Set.of(end.rows.filter(row => row.path.size == 2).map(row => row.owner)).size == 3
+}
+
+test "a quiet system, or one busy folder, exports nothing" {
+  end = run(
+    three_projects,
+    each("0 ann list /w/a 5 times\n0 bo list /w/b 4 times", "0 ann list /w/a 400 times"),
+  )
+  expect end.rows.all(row => row.owner == 0)
+}
+
+// Server 0 is busy at the root and in /a, and at 200 ms it finds server 2 the quietest.
+const nested = "/a/b/f\n/a/theirs/ on 1\n/a/theirs/ours/ on 0"
+
+const busy_above =
+  "0 ann list / 30 times\n0 bo list /a 4 times\n0 cy list /a/b 4 times\n0 di list /a/theirs"
+
+const after_export = "/a/=2 /a/b/=2 /a/b/f=2 /a/theirs/=1 /a/theirs/ours/=0"
+
+test "an export leaves delegated descendants with their owners, and clients find it" {
+  end = run(nested, "{busy_above}\n300 ann list /a/b\n300 ann list /a/theirs/ours")
+  expect end.owners() == after_export
+  expect end.outcomes().all(outcome => outcome is :ok)
+}
+
+test "an export happens whole or not at all, whenever either end crashes or is cut off" {
+  fault = "{each(215..245)} {each("crash", "isolate")} {each(0, 2)} for {each(1, 300)}"
+  end = run(nested, "{busy_above}\n{fault}\n900 ann list /a/b")
+  is_exported = end.events.any(((_, event)) => event is :notice(0, :exported(_)))
+  expect end.owners() == if is_exported { after_export } else { run(nested, "").owners() }
+}
+
+test "a rename into or out of a branch is kept, whenever it meets the export" {
+  (paths, renamed) =
+    each(("/a/b/f /a/theirs/f", "/a/theirs/f"), ("/a/theirs/ours /a/b/o", "/a/b/o/"))
+  end = run(nested, "{busy_above}\n{each(190..250)} ed rename {paths}\n300 ann list /")
+  expect end.outcomes(4) == [:ok]
+  expect end.owners().contains(" {renamed}=") and end.rows.size == 6
+}

@@ -34,6 +34,7 @@ fn Server.unpack(edit self, take intake: Intake) {
   parcel = intake.parcel else panic("an export commits only after it's staged")
   for id, folder in parcel.folders { @disk.store.adopt(id, folder) }
   @memory.activity.absorb(parcel.activity)
+  @watch_load()
 }
 
 // Says where to look for a folder that isn't here. Returns none if it may be about to arrive.

@@ -25,7 +25,7 @@ fn Server.obstacle(self, hold: Hold) -> HoldAnswer? {
     return if @next_stop(hold.folder) is some(server) { :moved(server) } else { :busy }
   }
 
-  if @is_arriving(hold.folder, hold.name) { return :busy }
+  if @is_frozen(hold.folder) or @is_arriving(hold.folder, hold.name) { return :busy }
 
   link = @disk.store.folders[hold.folder].links.get(hold.name)
   if hold.purpose is :arrival(_) { return link.map(_ => HoldAnswer.refused(:exists)) }

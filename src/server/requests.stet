@@ -29,6 +29,8 @@ pub fn Server.serve(edit self, request: Request) {
 
 fn Server.must_wait(self, request: Request) -> Bool {
   folder = request.folder
+  if @is_frozen(folder) and request.action is not :look_up(_) { return true }
+
   match request.action {
     :look_up(name) | :create(name, _) => @is_arriving(folder, name)
     :list => @has_hold(hold => hold.folder == folder and hold.purpose is :arrival(_))
@@ -72,7 +74,10 @@ fn Server.record(edit self, request: Request, outcome: Outcome) {
   @disk.store.add_receipt(request, outcome)
 }
 
-fn Server.count_operation(edit self, folder: EntryId) { @memory.activity.count_operation(folder) }
+fn Server.count_operation(edit self, folder: EntryId) {
+  @memory.activity.count_operation(folder)
+  @watch_load()
+}
 
 fn Server.reply(edit self, request: Request, take answer: Answer) {
   @effects.push(:send(:reply(@id, request.client, Reply { number: request.number, answer })))

@@ -1,6 +1,6 @@
 // The rules that each server follows. A server sees only its own state and what's delivered to it,
 // and acts by leaving effects for the world to carry out.
-part requests, promises, renames, imports
+part requests, promises, renames, exports, imports
 
 import ../activity { Activity, Load }
 import ../agreement { Ledger, Promises, Ticket, Verdict }
@@ -10,10 +10,19 @@ import ../parcels { Intake, Parcel }
 import ../protocol { Answer, Hold, HoldAnswer, Message, Outcome, Packet, Reply, Request, Time }
 import ../store { Folder, Store }
 
-pub type Effect = send(Packet) | set_alarm(Time, Alarm)
+pub type Effect = send(Packet) | set_alarm(Time, Alarm) | notify(Notice)
+
+// What a server reports for the log.
+pub type Notice = exported(Transfer) | thawed(receiver: ServerId, tops: List<EntryId>)
+
+pub data Transfer { receiver: ServerId, tops: List<EntryId>, load: Load, allowance: Load }
 
 // A crash cancels a server's alarms.
-pub type Alarm = query(Ticket, since: Time) | ask_for_hold(Ticket)
+pub type Alarm =
+  | query(Ticket, since: Time)
+  | ask_for_hold(Ticket)
+  | review_load
+  | advance_export(Ticket)
 
 // What survives a crash. A step's changes are saved together, before any of its packets leave.
 pub data Disk {
@@ -27,6 +36,9 @@ pub data Disk {
 data Memory {
   activity: Activity = Activity.new(),
   renames: Map<Ticket, AwaitedHold> = Map(),
+  export: Export? = none,
+  is_watching: Bool = false,  // whether the alarm to review the load is set
+  resting_until: Time = 0,
 
   // Where other servers' folders were last heard to be.
   hints: Map<EntryId, ServerId> = Map(),
@@ -34,6 +46,7 @@ data Memory {
 
 pub type Server {
   pub readonly id: ServerId,
+  server_count: Size,
   root: EntryId,
   pub readonly disk: Disk,
   memory: Memory = Memory {},
@@ -42,15 +55,21 @@ pub type Server {
 }
 
 // No entry in any server's first store may have a serial of `next_serial` or more.
-pub fn Server.new(id: ServerId, root: EntryId, take store: Store, next_serial: Int) -> Server {
-  Server { id, root, disk: Disk { store, next_serial } }
+pub fn Server.new(
+  id: ServerId,
+  server_count: Size,
+  root: EntryId,
+  take store: Store,
+  next_serial: Int,
+) -> Server {
+  Server { id, server_count, root, disk: Disk { store, next_serial } }
 }
 
 pub fn Server.take_effects(edit self) -> List<Effect> { replace(edit @effects, []) }
 
 // Says whether the server has no part in any change that's under way.
 pub fn Server.is_idle(self) -> Bool {
-  @disk.promises.pending.is_empty() and @memory.renames.is_empty()
+  @disk.promises.pending.is_empty() and @memory.renames.is_empty() and @memory.export is none
 }
 
 // Call this before each step.
@@ -65,9 +84,12 @@ pub fn Server.receive(edit self, from: ServerId, ticket: Ticket, take message: M
   match take message {
     :hold(hold) => @consider_hold(ticket, hold)
     :hold_answer(answer) => @on_hold_answer(ticket, answer)
+    :survey => @tell(from, ticket, :load(@expected_load()))
+    :load(load) => @on_load(from, ticket, load)
     :offer(sender_load) => @consider_offer(ticket, sender_load)
+    :grant(allowance) => @on_grant(ticket, allowance)
     :parcel(parcel) => @stage(ticket, parcel)
-    :grant(_) | :staged => {}
+    :staged => @on_staged(ticket)
     :query => if @disk.ledger.verdict(ticket.number) is some(verdict) {
       @tell(from, ticket, :verdict(verdict))
     }
@@ -79,6 +101,8 @@ pub fn Server.ring(edit self, alarm: Alarm) {
   match alarm {
     :query(ticket, since) => @query(ticket, since)
     :ask_for_hold(ticket) => @ask_for_hold(ticket)
+    :review_load => @review_load()
+    :advance_export(ticket) => @advance_export(ticket)
   }
 }
 

@@ -5,7 +5,7 @@ const root = EntryId { birthplace: 0, serial: 0 }
 
 fn lone_server(tree: Str) -> Server {
   entries = layout.parse(tree, 1)
-  Server.new(0, root, entries.deal(1)[0], entries.entries.size)
+  Server.new(0, 2, root, entries.deal(1)[0], entries.entries.size)
 }
 
 // Sends client 0's request, and returns the answer, if there is one.

@@ -1,0 +1,134 @@
+// Leading an export. A busy server asks its peers for their loads and makes the quietest an offer.
+// It freezes the branches that fit the grant, waits for their renames to end, and sends them. They
+// stay its own until it commits, so it can give up and thaw them at any time before that.
+part of server
+
+// An export has this many reply timeouts after its survey, which bounds the freeze.
+const export_tries = 10
+
+// After a freeze that came to nothing, clients get this long before the next.
+const rest_after_thaw = 5 * activity.round_length
+
+data Export { ticket: Ticket, stage: Stage, tries_left: Int = export_tries }
+
+type Stage =
+  | surveying(Map<ServerId, Load>)
+  | offering(ServerId)
+  | draining(Handover)
+  | sending(Handover)
+
+data Handover { receiver: ServerId, allowance: Load, tops: List<EntryId>, frozen: Set<EntryId> }
+
+fn Server.is_frozen(self, folder: EntryId) -> Bool {
+  @memory.export?.stage is some(:draining(handover) | :sending(handover))
+    and handover.frozen.has(folder)
+}
+
+// A server looks at its load after each fading of its counts, for as long as it's busy.
+fn Server.watch_load(edit self) {
+  if @memory.is_watching { return }
+  @memory.is_watching = true
+  @set_alarm(activity.round_length - @now % activity.round_length, :review_load)
+}
+
+fn Server.review_load(edit self) {
+  @memory.is_watching = false
+  if @memory.activity.total() < balance.busy_load { return }
+  @watch_load()
+  if @memory.export is not none or @now < @memory.resting_until { return }
+
+  ticket = @issue_ticket()
+  @memory.export = Export { ticket, stage: :surveying(Map()) }
+  for peer in 0..@server_count {
+    if peer != @id { @tell(peer, ticket, :survey) }
+  }
+
+  @set_alarm(protocol.reply_timeout, :advance_export(ticket))
+}
+
+// Returns none if that export is over.
+fn Server.stage_of(self, ticket: Ticket) -> edit Stage? {
+  edit export = @memory.export else return none
+  if export.ticket == ticket { export.stage } else { none }
+}
+
+// Runs after each reply timeout, to go on or to ask again.
+fn Server.advance_export(edit self, ticket: Ticket) {
+  edit export = @memory.export else return
+  if export.ticket != ticket { return }
+  if export.tries_left == 0 { return @abort_export() }
+
+  export.tries_left -= 1
+  @set_alarm(protocol.reply_timeout, :advance_export(ticket))
+  match @export().stage {
+    :surveying(loads) => {
+      receiver =
+        balance.choose_receiver(@memory.activity.total(), loads) else return @abort_export()
+      @offer(receiver)
+    }
+    :offering(receiver) => @offer(receiver)
+    :draining(handover) => @drain(handover)
+    :sending(handover) => @send_parcel(handover)
+  }
+}
+
+fn Server.export(self) -> edit Export { @memory.export else panic("an export is under way") }
+
+fn Server.on_load(edit self, peer: ServerId, ticket: Ticket, load: Load) {
+  if edit @stage_of(ticket) is some(:surveying(loads)) { loads[peer] = load }
+}
+
+fn Server.offer(edit self, receiver: ServerId) {
+  @export().stage = :offering(receiver)
+  @tell(receiver, @export().ticket, :offer(@memory.activity.total()))
+}
+
+fn Server.on_grant(edit self, ticket: Ticket, allowance: Load) {
+  some(:offering(receiver)) = @stage_of(ticket) else return
+  tops = balance.choose_branches(@disk.store, @memory.activity, allowance)
+  if tops.is_empty() { return @abort_export() }
+  @drain(Handover { receiver, allowance, tops, frozen: Set() })
+}
+
+// A rename that ends during the freeze may move a folder into a branch or out of one, so the
+// branches are found anew each time, until they're sent.
+fn Server.drain(edit self, take handover: Handover) {
+  handover.frozen = Set.of(@disk.store.branches(handover.tops))
+  is_renaming = @has_hold(hold => handover.frozen.has(hold.folder))
+    or @memory.renames.any((_, awaited) => handover.frozen.has(awaited.rename.request.folder))
+  if is_renaming { @export().stage = :draining(handover) } else { @send_parcel(handover) }
+}
+
+fn Server.send_parcel(edit self, take handover: Handover) {
+  @export().stage = :sending(handover)
+
+  // Those renames may also have added load since the branches were chosen.
+  parcel = parcels.pack(@disk.store, @memory.activity, handover.frozen, handover.allowance)
+    else return @abort_export()
+  @tell(handover.receiver, @export().ticket, :parcel(parcel))
+}
+
+fn Server.on_staged(edit self, ticket: Ticket) {
+  some(:sending(handover)) = @stage_of(ticket) else return
+  Handover { receiver, allowance, tops, frozen } = copy handover
+  @memory.export = none
+  @decide(receiver, ticket, :commit)
+  @disk.store.release(frozen, receiver)
+
+  load = @memory.activity.only(frozen).total()
+  @memory.activity.forget(frozen)
+  @effects.push(:notify(:exported(Transfer { receiver, tops, load, allowance })))
+}
+
+fn Server.abort_export(edit self) {
+  export = @memory.export.take() else panic("an export is under way")
+  match export.stage {
+    :surveying(_) => @disk.ledger.decide(export.ticket.number, :abort)
+    :offering(receiver) => @decide(receiver, export.ticket, :abort)
+    :draining(handover) | :sending(handover) => {
+      @decide(handover.receiver, export.ticket, :abort)
+      @memory.resting_until = @now + rest_after_thaw
+      @effects.push(:notify(:thawed(handover.receiver, handover.tops)))
+    }
+  }
+}
