@@ -3,8 +3,9 @@ import cli
 import io
 import ./census
 import ./input
+import ./journal { Journal }
 import ./layout
-import ./report { Journal }
+import ./report
 import ./workload
 import ./world { Setup, World }
 
@@ -34,11 +35,11 @@ fn run(options: Options) {
   tree = read_input(options.tree, text => layout.parse(text, options.servers))
   work = read_input(options.trace, text => workload.parse(text, options.servers))
   var world = World.new(tree, work, Setup { server_count: options.servers, seed: options.seed })
-  var journal = Journal.new(work.jobs.keys())
+  var journal = Journal.new(work.jobs.keys(), census.list_entries(world.stores(), tree.root()))
   io.with_stdout(add => {
     world.run((at, event) => {
       journal.record(event)
-      if options.log { add(journal.line(at, event)) }
+      if options.log and journal.line(at, event) is some(line) { add(line) }
     })
 
     rows = census.list_entries(world.stores(), tree.root())

@@ -32,6 +32,14 @@ test "prints the log, and then the tree with its owners and loads" with scenario
   })
 }
 
+test "the log names an exported folder by its latest path" with scenarios {
+  lines = "0 ann list / 40 times\n0 bo create /a/\n0 bo rename /a /b\n0 bo list /b 5 times\n"
+  with_files("", lines, () => {
+    expect run_command("tree trace --log --servers 2").stdout
+      .contains("server 0 exports /b/ to server 1: load 4.4 of")
+  })
+}
+
 test "bad input ends with 2, and says where it is" with scenarios {
   with_files("/a/\n", "\n0 ann list a\n", () => {
     expect run_command("tree trace") == CommandResult {

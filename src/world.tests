@@ -49,7 +49,8 @@ test "a create takes effect once, whatever happens to its packets" (seed: Int) {
 
 test "an operation outlasts a very long crash" {
   end = run("", "0 crash 0 for 1000000000000\n0 ann create /f")
-  expect end.events is [(0, :began(_)), (1_000_000_000_000, :ended(_)), (_, :completed(_))]
+  expect end.events
+    is [(0, :began(_)), (1_000_000_000_000, :ended(_)), (_, :notice(_, _)), (_, :completed(_))]
   expect end.owners() == "/f=0"
 }
 

@@ -117,7 +117,7 @@ fn Server.on_staged(edit self, ticket: Ticket) {
 
   load = @memory.activity.only(frozen).total()
   @memory.activity.forget(frozen)
-  @effects.push(:notify(:exported(Transfer { receiver, tops, load, allowance })))
+  @notify(:exported(Transfer { receiver, tops, load, allowance }))
 }
 
 fn Server.abort_export(edit self) {
@@ -128,7 +128,7 @@ fn Server.abort_export(edit self) {
     :draining(handover) | :sending(handover) => {
       @decide(handover.receiver, export.ticket, :abort)
       @memory.resting_until = @now + rest_after_thaw
-      @effects.push(:notify(:thawed(handover.receiver, handover.tops)))
+      @notify(:thawed(handover.receiver, handover.tops))
     }
   }
 }

@@ -66,7 +66,7 @@ fn Server.on_hold_answer(edit self, ticket: Ticket, answer: HoldAnswer) {
 
   match answer {
     :leads_to(folder) => @hold_next(rename, folder)
-    :reserved => @commit_rename(rename)
+    :reserved => @commit_rename(rename, hold)
     :refused(outcome) => @abort_rename(rename, outcome)
     :moved(owner) => {
       @memory.hints[hold.folder] = owner
@@ -76,9 +76,10 @@ fn Server.on_hold_answer(edit self, ticket: Ticket, answer: HoldAnswer) {
   }
 }
 
-fn Server.commit_rename(edit self, rename: Rename) {
+fn Server.commit_rename(edit self, rename: Rename, arrival: Hold) {
   for (server, ticket) in rename.held { @decide(server, ticket, :commit) }
   @disk.store.remove_link(rename.request.folder, rename.name)
+  @notify(:named(arrival.folder, arrival.name, rename.link))
   @finish(rename.request, :ok)
 }
 

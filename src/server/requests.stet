@@ -52,6 +52,7 @@ fn Server.create(edit self, request: Request, name: Name, kind: Kind) {
   @disk.next_serial += 1
   @disk.store.add_link(request.folder, name, Link { id, kind })
   if kind is :folder { @disk.store.adopt(id, Folder {}) }
+  @notify(:named(request.folder, name, Link { id, kind }))
   @finish(request, :ok)
 }
 

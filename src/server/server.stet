@@ -13,7 +13,10 @@ import ../store { Folder, Store }
 pub type Effect = send(Packet) | set_alarm(Time, Alarm) | notify(Notice)
 
 // What a server reports for the log.
-pub type Notice = exported(Transfer) | thawed(receiver: ServerId, tops: List<EntryId>)
+pub type Notice =
+  | named(folder: EntryId, Name, Link)  // an entry was created or renamed
+  | exported(Transfer)
+  | thawed(receiver: ServerId, tops: List<EntryId>)
 
 pub data Transfer { receiver: ServerId, tops: List<EntryId>, load: Load, allowance: Load }
 
@@ -123,6 +126,8 @@ fn Server.decide(edit self, peer: ServerId, ticket: Ticket, verdict: Verdict) {
 fn Server.tell(edit self, to: ServerId, ticket: Ticket, take message: Message) {
   @effects.push(:send(:peer(@id, to, ticket, message)))
 }
+
+fn Server.notify(edit self, take notice: Notice) { @effects.push(:notify(notice)) }
 
 fn Server.set_alarm(edit self, delay: Time, alarm: Alarm) {
   @effects.push(:set_alarm(@now + delay, alarm))
