@@ -1,0 +1,81 @@
+// Compares what clients are told, and the tree at the end, with the plain model.
+import random
+import ./client { Completion }
+import ./model { Model, Step }
+import ./names { show_name, show_path }
+import ./protocol { Outcome, Time }
+import ./runs { Run, run }
+import ./storms
+
+fn paths_after(end: Run) -> Set<Text> {
+  Set.of(end.rows.map(row => show_path(row.path, row.link.kind)))
+}
+
+fn answer(done: Completion) -> (Outcome, List<Text>) {
+  (done.outcome, done.listing.map(((name, kind)) => show_name(name, kind)).sorted())
+}
+
+test "one writer sees a plain catalog, through any exports and faults" (seed: Int) {
+  var rng = random.new(seed)
+  tree = storms.tree(edit rng)
+  steps = List.filled_by(60, _ => storms.any_step(edit rng))
+  lines = steps.map(step => "0 ann {step.words()}\n").join("")
+  end = run(tree, lines + storms.readers(edit rng) + storms.faults(edit rng), seed)
+
+  var model = Model { paths: paths_after(run(tree, "")) }
+  expect end.completions(0).map(done => answer(done)) == steps.map(step => model.apply(step))
+  expect paths_after(end) == model.paths
+}
+
+// One operation as its client saw it.
+data Call { step: Step, began: Time, ended: Time, answer: (Outcome, List<Text>) }
+
+// Searches for an order of all the clients' calls that respects their times, in which the model
+// gives the same answers and ends with the same paths.
+fn has_serial_order(model: Model, calls: [List<Call>], paths: Set<Text>) -> Bool {
+  deadline = calls.filter_map(own => own.first()?.ended).min() else return model.paths == paths
+  for client, own in calls {
+    call = own.first() else continue
+    var after = copy model, rest = copy calls
+    _ = rest[client].remove(0)
+    if call.began <= deadline
+        and after.apply(call.step) == call.answer
+        and has_serial_order(after, rest, paths) {
+      return true
+    }
+  }
+
+  false
+}
+
+fn file_step(edit rng: random.Rng) -> Step {
+  files: List<Text> = ["/a/x", "/b/x", "/b/y", "/a/a/x"]
+  match rng.below(6) {
+    0 => :create(storms.pick(edit rng, files))
+    1 | 2 => :list(storms.pick(edit rng, ["/a", "/b"]))
+    else => :rename(storms.pick(edit rng, files), storms.pick(edit rng, files))
+  }
+}
+
+test "three writers of the same files act as if they took turns" (seed: Int) {
+  var rng = random.new(seed), lines = ""
+  tree = storms.tree(edit rng) + "\n/a/x"
+  steps = List.filled_by(3, _ => List.filled_by(12, _ => file_step(edit rng)))
+  start = rng.below(1000)
+  for client, own in steps {
+    for step in own { lines.add("{start} writer{client} {step.words()}\n") }
+  }
+
+  end = run(tree, lines + storms.readers(edit rng) + storms.faults(edit rng), seed)
+  var calls = List.filled(3, List<Call>())
+  for (ended, event) in end.events {
+    if event is :completed(done) and done.client < 3 {
+      edit own = calls[done.client]
+      began = own.last()?.ended else start
+      own.push(Call { step: steps[done.client][own.size], began, ended, answer: answer(done) })
+    }
+  }
+
+  expect calls.all(own => own.size == 12)
+  expect has_serial_order(Model { paths: paths_after(run(tree, "")) }, calls, paths_after(end))
+}

@@ -1,0 +1,58 @@
+// Makes random trees and traces, in which exports, renames and faults keep running into each other.
+import random { Rng }
+import ./model { Step }
+
+pub const folders: List<Text> = ["/a", "/b", "/c", "/a/a", "/a/b", "/b/a", "/a/a/a"]
+
+pub fn pick(edit rng: Rng, words: [Text]) -> Text { words[rng.below(words.size)] }
+
+// The folders above, some of them delegated.
+pub fn tree(edit rng: Rng) -> Text {
+  folders
+    .map(path => if rng.chance(0.3) { "{path}/ on {rng.below(3)}" } else { "{path}/" })
+    .join("\n")
+}
+
+fn any_path(edit rng: Rng) -> Text {
+  var path = ""
+  for _ in 0..=rng.below(3) { path.add(pick(edit rng, ["/a", "/a", "/b", "/c", "/d"])) }
+  path
+}
+
+pub fn any_step(edit rng: Rng) -> Step {
+  match rng.below(8) {
+    0 => :list(any_path(edit rng))
+    1 => :create(any_path(edit rng))
+    2 | 3 => :create("{any_path(edit rng)}/")
+    else => :rename(any_path(edit rng), any_path(edit rng))
+  }
+}
+
+// Clients that only list, in bursts that keep shifting the load over the first 1.5 s.
+pub fn readers(edit rng: Rng) -> Text {
+  var lines = ""
+  for reader in 0..12 {
+    lines.add("{rng.below(1500)} reader{reader} list {pick(edit rng, folders)} 25 times\n")
+  }
+
+  lines
+}
+
+// Many of these begin just after a round ends, which is when exports are under way.
+pub fn faults(edit rng: Rng) -> Text {
+  var lines = ""
+  for _ in 0..rng.below(12) {
+    at = if rng.chance(0.5) { rng.below(2000) } else { 200 * rng.below(10) + 20 + rng.below(20) }
+    trouble = match rng.below(6) {
+      0 | 1 => "crash {rng.below(3)} for {rng.below(60)}"
+      2 => "isolate {rng.below(3)} for {rng.below(400)}"
+      3 => "drop {rng.below(50)}% for {rng.below(800)}"
+      4 => "duplicate {rng.below(101)}% for {rng.below(2000)}"
+      else => "delay {rng.below(rng.between(1, 400))} for {rng.below(300)}"
+    }
+
+    lines.add("{at} {trouble}\n")
+  }
+
+  lines
+}
