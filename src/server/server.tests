@@ -119,3 +119,85 @@ test "a receiver stages only a parcel that it agreed to, and serves it only afte
   expect server.activity().total() == 4000
   expect server.ask(1, :list, visitor) == :listing([])
 }
+
+test "a name on another rename's path isn't renamed until the verdict" {
+  var server = lone_server("/d/")
+  _ = server.hear(passage("d"))
+  expect server.ask(1, :rename("d", ["e"])) is none and server.disk.ledger.issued == 0
+
+  _ = server.hear(:verdict(:commit))
+  _ = server.ask(1, :rename("d", ["e"]))
+  expect server.disk.ledger.issued == 1
+}
+
+const busy_folder = EntryId { birthplace: 0, serial: 1 }
+const export_ticket = Ticket { issuer: 0, number: 0 }
+
+// A server that has made server 1 an offer. It has a load of 5 in /d, and more at the root.
+fn offering_server(tree: Str) -> Server {
+  entries = layout.parse(tree, 2)
+  var server = Server.new(0, 2, root, entries.deal(2)[0], entries.entries.size)
+  for number in 0..20 {
+    _ = server.ask(number, :list, if number < 5 { busy_folder } else { root })
+  }
+
+  server.ring(:review_load)
+  server.receive(1, export_ticket, :load(0))
+  expect server.time_out() == [:survey, :offer(20_000)]
+  server
+}
+
+fn Server.time_out(edit self) -> List<Message> {
+  @ring(:advance_export(export_ticket))
+  @take_messages()
+}
+
+fn Server.grant(edit self, allowance: Load) -> List<Message> {
+  @receive(1, export_ticket, :grant(allowance))
+  @take_messages()
+}
+
+test "a freeze ends by itself if the receiver goes quiet" {
+  var server = offering_server("/d/")
+  expect server.grant(5000) is [:parcel(_)]
+  expect server.ask(30, :create("f", :file), busy_folder) is none
+  expect server.ask(31, :create("f", :file)) == :done(:ok)
+
+  for _ in 0..9 { expect server.time_out() is [:parcel(_)] }
+  expect server.time_out() == [:verdict(:abort)]
+  expect server.ask(32, :create("f", :file), busy_folder) == :done(:ok)
+}
+
+test "an export waits for a rename that passes through the branch" {
+  var server = offering_server("/d/e/")
+  _ = server.hear(:hold(Hold { folder: busy_folder, name: "e", purpose: :passage }))
+  expect server.grant(5000).is_empty() and server.time_out().is_empty()
+
+  _ = server.hear(:verdict(:commit))
+  expect server.time_out() is [:parcel(_)]
+}
+
+test "an export is given up if a rename takes it over its allowance" {
+  var server = offering_server("/d/")
+  _ = server.hear(:hold(Hold { folder: busy_folder, name: "x", purpose: :arrival(newcomer) }))
+  expect server.grant(5000).is_empty()
+
+  _ = server.hear(:verdict(:commit))
+  expect server.time_out() == [:verdict(:abort)]
+}
+
+test "a folder that comes home during an export doesn't join a parcel that's been sent" {
+  var server = offering_server("/d/\n/d/theirs/ on 1")
+  theirs = EntryId { birthplace: 1, serial: 2 }
+  sent = server.grant(5000)
+
+  _ = server.hear(:offer(0))
+  folders = Map.of_pairs([(theirs, Folder {})])
+  _ = server.hear(:parcel(Parcel { folders, activity: Activity.new() }))
+  _ = server.hear(:verdict(:commit))
+  expect server.time_out() == sent
+
+  server.receive(1, export_ticket, :staged)
+  expect server.disk.store.folders.keys() == [root, theirs]
+  expect server.ask(30, :list, busy_folder) == :moved(1)
+}
