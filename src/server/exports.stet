@@ -96,15 +96,26 @@ fn Server.drain(edit self, take handover: Handover) {
   handover.frozen = Set.of(@disk.store.branches(handover.tops))
   is_renaming = @has_hold(hold => handover.frozen.has(hold.folder))
     or @memory.renames.any((_, awaited) => handover.frozen.has(awaited.rename.request.folder))
-  if is_renaming { @export().stage = :draining(handover) } else { @send_parcel(handover) }
+  if is_renaming {
+    @export().stage = :draining(handover)
+    return
+  }
+
+  // Those renames may also have added load. If so, the lightest branch stays behind.
+  if @memory.activity.only(handover.frozen).total() <= handover.allowance {
+    @send_parcel(handover)
+  } else if handover.tops.size > 1 {
+    _ = handover.tops.pop()
+    @drain(handover)
+  } else {
+    @abort_export()
+  }
 }
 
 fn Server.send_parcel(edit self, take handover: Handover) {
   @export().stage = :sending(handover)
-
-  // Those renames may also have added load since the branches were chosen.
   parcel = parcels.pack(@disk.store, @memory.activity, handover.frozen, handover.allowance)
-    else return @abort_export()
+    else panic("a frozen folder's count only fades")
   @tell(handover.receiver, @export().ticket, :parcel(parcel))
 }
 

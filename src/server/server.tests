@@ -186,6 +186,16 @@ test "an export is given up if a rename takes it over its allowance" {
   expect server.time_out() == [:verdict(:abort)]
 }
 
+test "if there are several branches, only the lightest is given up" {
+  var server = offering_server("/d/\n/e/")
+  _ = server.ask(30, :list, EntryId { birthplace: 0, serial: 2 })
+  _ = server.hear(:hold(Hold { folder: busy_folder, name: "x", purpose: :arrival(newcomer) }))
+  expect server.grant(6000).is_empty()
+
+  _ = server.hear(:verdict(:commit))
+  expect server.time_out() is [:parcel(parcel)] and parcel.folders.keys() == [busy_folder]
+}
+
 test "a folder that comes home during an export doesn't join a parcel that's been sent" {
   var server = offering_server("/d/\n/d/theirs/ on 1")
   theirs = EntryId { birthplace: 1, serial: 2 }
