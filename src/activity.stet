@@ -36,6 +36,10 @@ pub fn Activity.fade_until(edit self, now: Time) {
 
 // Returns the counts of just these folders.
 pub fn Activity.only(self, folders: Set<EntryId>) -> Activity {
+  claim every folder: EntryId {
+    result.of(folder) == if folders.has(folder) { @of(folder) } else { 0 }
+  }
+
   Activity { counts: @counts.filter((folder, _) => folders.has(folder)), round: @round }
 }
 

@@ -10,9 +10,18 @@ pub fn pack(store: Store, activity: Activity, ids: Set<EntryId>, allowance: Load
   claim (result is not none) == (activity.only(ids).total() <= allowance)
   claim if result is some(parcel) { parcel.activity.total() <= allowance }
 
+  // The parcel has just these folders, as they are in the store.
+  claim if result is some(parcel) {
+    every id in ids { identical(parcel.folders.get(id), store.folders.get(id)) }
+      and every id, _ in parcel.folders { ids.has(id) }
+  }
+
   leaving = activity.only(ids)
   if leaving.total() > allowance { return none }
-  Parcel { folders: Map.of(ids.keys(), id => (id, store.folders[id])), activity: leaving }
+
+  var folders = Map<EntryId, Folder>()
+  for id in ids { folders[id] = store.folders[id] }
+  Parcel { folders, activity: leaving }
 }
 
 // A receiver's agreement to take some load, and the parcel once that has come.

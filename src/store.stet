@@ -93,8 +93,17 @@ pub fn Store.branches(self, tops: [EntryId]) -> List<EntryId> {
     any earlier in 0..at { @is_parent(result[earlier], result[at]) }
   }
 
+  // And no subfolder that's owned here is left behind.
+  claim every id in result {
+    every _, link in @folders[id].links { not @folders.has(link.id) or result.has(link.id) }
+  }
+
   var found = copy tops, next = 0
   while next < found.size {
+    invariant every at in 0..next {
+      every _, link in @folders[found[at]].links { not @folders.has(link.id) or found.has(link.id) }
+    }
+
     for _, link in @folders[found[next]].links {
       if @folders.has(link.id) { found.push(link.id) }
     }
