@@ -40,6 +40,48 @@ test "the log names an exported folder by its latest path" with scenarios {
   })
 }
 
+test "the log shows faults, and an export that's given up" with scenarios {
+  with_files("/a/", "0 ann list / 30 times\n0 bo list /a 5 times\n226 isolate 1 for 500\n", () => {
+    lines = run_command("tree trace --log --servers 2").stdout.lines().map(line => "{line}")
+    expect lines.has("   226  isolation of server 1 begins")
+    expect lines.has("   420  server 0 gives up exporting /a/ to server 1")
+    expect lines.has("exports: 0 done, 1 given up")
+  })
+}
+
+const office_tree: [u8] = embed "../examples/office.tree"
+const office_trace: [u8] = embed "../examples/office.trace"
+
+test "the example in README.md" with scenarios {
+  with_files(office_tree.utf8_lossy(), office_trace.utf8_lossy(), () => {
+    expect run_command("tree trace").stdout == """
+      server   load  branch  entry
+           0    0.0   204.8  /
+           0    0.0   204.8  /work/
+           1   51.4    51.7  /work/app/
+           1                 /work/app/main.c
+           1                 /work/app/manual.md
+           1    0.3     0.3  /work/app/vendor/
+           1                 /work/app/vendor/png.c
+           1                 /work/app/vendor/zlib.c
+           0   49.2    49.2  /work/docs/
+           2  104.0   104.0  /work/site/
+           0    0.0     0.0  /work/site/archive/
+           2                 /work/site/index.html
+
+      server   load  entries
+           0   49.2        4
+           1   51.7        6
+           2  104.0        2
+
+      operations: 404 ok, 0 refused
+      exports: 2 done, 0 given up
+      settled at: 2274 ms
+
+      """
+  })
+}
+
 test "bad input ends with 2, and says where it is" with scenarios {
   with_files("/a/\n", "\n0 ann list a\n", () => {
     expect run_command("tree trace") == CommandResult {
