@@ -17,3 +17,22 @@
    undoes it once I have the answer.
 6. No folder ends up inside itself, cut off from the root.
 7. When the faults stop, every operation gets its answer and nothing stays frozen.
+
+## Other rules
+- A create, a list or a rename counts once in its folder, even if that folder refuses it. A rename
+  that succeeds counts in its target folder too. Looking up the names on a path isn't counted.
+- Counts fade by an eighth every 200 ms. They move with an export, and a crash loses them.
+- A server exports only if its load is at least 10, and over a quarter above the average of itself
+  and the peers that answer. After a freeze that it gives up, it doesn't try again for a second.
+- A folder is never split, and takes its undelegated subfolders with it. So one busy folder that
+  has over half of the difference in load stays where it is.
+- A renamed folder keeps its owner, and a new folder has its parent's.
+- An operation acts on the folder that its path led to when the client looked it up, even if that
+  folder is renamed meanwhile. A rename's target path is the one that holds when it commits.
+- An operation waits, and never fails, while its folder is frozen or a server that it needs is down.
+  It also waits for renames that use its name, and a list waits for renames into its folder. Waiting
+  clients aren't served in order.
+- A slash at the end of a path makes no difference to a list or a rename.
+- A name can't be `.` or `..`, or have a control character. That goes for clients' names too.
+- The run ends as soon as the trace is over, every fault has ended and nothing is half done. The
+  printed loads are those at that moment.
