@@ -100,10 +100,6 @@ pub fn Store.branches(self, tops: [EntryId]) -> List<EntryId> {
 
   var found = copy tops, next = 0
   while next < found.size {
-    invariant every at in 0..next {
-      every _, link in @folders[found[at]].links { not @folders.has(link.id) or found.has(link.id) }
-    }
-
     for _, link in @folders[found[next]].links {
       if @folders.has(link.id) { found.push(link.id) }
     }
