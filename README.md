@@ -71,14 +71,17 @@ src/server/, and src/world.stet runs them on a simulated network.
 
 ## What's proved, and what's tested
 **Proved,** of the functions that the servers call:
-- The folders found for an export are whole branches of the sender's own, with nothing at or below
-  a delegated folder. The parcel has exactly those, and giving them up changes no other folder.
+- The folders found for an export are all those that can be reached from the chosen ones without
+  entering another server's folder, and no others. The parcel has exactly those, and giving them up
+  changes no other folder.
 - A receiver agrees to no more than would make it as busy as the sender, by the loads that it knows.
+
+**Checked on every call,** with a proof that nothing gets past the check:
+- Both the sender and the receiver refuse a parcel whose counts add up to more than was agreed.
 - A commit or an abort is never reversed, and a promise that has been settled is never made again.
 
-**Checked on every call:** both the sender and the receiver refuse a parcel that's heavier than was
-agreed, and it's proved that none gets past those checks. At the end of every run, the command checks
-that each entry has one owner and one name, and can be reached from the root.
+At the end of every run, the command also checks that each entry has one owner and one name, and can
+be reached from the root.
 
 **Only tested:** that those parts, with the messages between them, keep the rules in NOTES.md. That
 includes one owner for each entry, one name after a rename, each operation taking effect once, and
