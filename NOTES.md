@@ -16,7 +16,8 @@
 5. My operation takes effect once, however often its messages are lost or repeated, and no crash
    undoes it once I have the answer.
 6. No folder ends up inside itself, cut off from the root.
-7. When the faults stop, every operation gets its answer and nothing stays frozen.
+7. When the faults stop, every operation gets its answer and nothing stays frozen. I don't have to
+   wait for other clients to stop working.
 
 ## Other rules
 - A create, a list or a rename counts once in its folder, even if that folder refuses it. A rename
@@ -30,8 +31,10 @@
 - An operation acts on the folder that its path led to when the client looked it up, even if that
   folder is renamed meanwhile. A rename's target path is the one that holds when it commits.
 - An operation waits, and never fails, while its folder is frozen or a server that it needs is down.
-  It also waits for renames that use its name, and a list waits for renames into its folder. Waiting
-  clients aren't served in order.
+  It also waits for renames that use its name, and a list waits for renames into its folder.
+- Of the operations that wait for the same name or folder, renames go last, and the one that was
+  sent first goes first. A later rename can't pass them, even while they wait for a server that's
+  down.
 - A slash at the end of a path makes no difference to a list or a rename.
 - A name can't be `.` or `..`, or have a control character. That goes for clients' names too.
 - The run ends as soon as the trace is over, every fault has ended and nothing is half done. The

@@ -16,7 +16,7 @@ pub data Completion {
 pub type Effect = send(Packet) | wake_at(Time) | completed(Completion)
 
 // The request that's waiting for an answer. `depth` names of the path lead to its folder.
-data Pending { request: Request, depth: Size, since: Time }
+data Pending { request: Request, depth: Size }
 
 pub type Client {
   id: ClientId,
@@ -78,8 +78,8 @@ fn Client.enter(edit self, now: Time, folder: EntryId, depth: Size) {
   operation = @jobs[0].operation
   action = if operation.folder.get(depth) is some(name) { :look_up(name) } else { operation.action }
   @last_number += 1
-  request = Request { client: @id, number: @last_number, folder, action }
-  @pending = Pending { request, depth, since: now }
+  request = Request { client: @id, number: @last_number, since: now, folder, action }
+  @pending = Pending { request, depth }
   @send(now)
 }
 
@@ -92,7 +92,7 @@ fn Client.send(edit self, now: Time) {
   @effects.push(:send(:request(@likely_owner(pending.request.folder), pending.request)))
 
   // The random part keeps clients that get in each other's way from trying again in step.
-  delay = protocol.retry_delay(now - pending.since)
+  delay = protocol.retry_delay(now - pending.request.since)
   @set_alarm(now + delay + @rng.below(delay))
 }
 

@@ -16,7 +16,17 @@ pub type Packet =
 
 // A client numbers its requests in rising order, and repeats each until it has the answer. A
 // request names a folder by its id, so a repeat reaches the same folder even after a rename.
-pub data Request { client: ClientId, number: Int, folder: EntryId, action: Action }
+// `since` is when it was first sent.
+pub data Request { client: ClientId, number: Int, since: Time, folder: EntryId, action: Action }
+
+// The order in which waiting operations are served. Lists go first, since they hold nothing.
+pub data Turn { is_rename: Bool, since: Time, client: ClientId }
+
+pub Turn is Ordered
+
+pub fn Request.turn(self) -> Turn {
+  Turn { is_rename: @action is :rename(_, _), since: @since, client: @client }
+}
 
 pub type Action = look_up(Name) | create(Name, Kind) | list | rename(Name, target: EntryPath)
 
@@ -46,7 +56,7 @@ pub type Message =
   | verdict(Verdict)
 
 // A rename holds each name on its target path until the verdict.
-pub data Hold { folder: EntryId, name: Name, purpose: Purpose }
+pub data Hold { folder: EntryId, name: Name, purpose: Purpose, turn: Turn }
 
 pub type Purpose =
   | passage        // the name has to go on leading to the same folder

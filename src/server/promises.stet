@@ -8,6 +8,7 @@ fn Server.consider_hold(edit self, ticket: Ticket, hold: Hold) {
 
   if not @disk.promises.pending.has(ticket) {
     if @obstacle(hold) is some(answer) { return @tell(ticket.issuer, ticket, :hold_answer(answer)) }
+    if @queue_for(hold) is some(resource) { return @enqueue(resource, :hold(ticket, hold)) }
     @promise(ticket, :hold(hold))
   }
 
@@ -32,7 +33,24 @@ fn Server.obstacle(self, hold: Hold) -> HoldAnswer? {
 
   passage = link else return :refused(:missing)
   if passage.kind is :file { return :refused(:not_folder) }
-  if @is_leaving(hold.folder, hold.name) { :busy } else { none }
+
+  // A rename gives way to an earlier one, and waits only for a later one. So no two wait for each
+  // other.
+  gives_way = @is_behind(:name(hold.folder, hold.name), hold.turn)
+    or (@leaving_turn(hold.folder, hold.name) is some(turn) and turn < hold.turn)
+  if gives_way { :busy } else { none }
+}
+
+// Returns what a hold that has no obstacle must still wait for.
+fn Server.queue_for(self, hold: Hold) -> Resource? {
+  match hold.purpose {
+    :passage => if @leaving_turn(hold.folder, hold.name) is not none {
+      return :name(hold.folder, hold.name)
+    }
+    :arrival(_) => if @is_behind(:listing(hold.folder), hold.turn) { return :listing(hold.folder) }
+  }
+
+  none
 }
 
 fn Server.promise(edit self, ticket: Ticket, take promise: Promise) {
@@ -49,8 +67,12 @@ fn Server.query(edit self, ticket: Ticket, since: Time) {
 
 fn Server.settle(edit self, ticket: Ticket, verdict: Verdict) {
   promise = @disk.promises.settle(ticket) else return
-  if verdict is :abort { return }
+  if promise is :hold(ended) {
+    @wake_queue(:listing(ended.folder))
+    @wake_queue(:name(ended.folder, ended.name))
+  }
 
+  if verdict is :abort { return }
   match take promise {
     :hold(hold) => if hold.purpose is :arrival(link) {
       @disk.store.add_link(hold.folder, hold.name, link)

@@ -37,7 +37,8 @@ fn Server.hold_next(edit self, take rename: Rename, folder: EntryId) {
     return @abort_rename(rename, :into_itself)
   }
 
-  hold = Hold { folder, name, purpose: if is_last { :arrival(rename.link) } else { :passage } }
+  purpose: Purpose = if is_last { :arrival(rename.link) } else { :passage }
+  hold = Hold { folder, name, purpose, turn: rename.request.turn() }
   ticket = @issue_ticket()
   server = @memory.hints.get(folder) else folder.birthplace
   @memory.renames[ticket] = AwaitedHold { rename, server, hold }
@@ -81,16 +82,22 @@ fn Server.commit_rename(edit self, rename: Rename, arrival: Hold) {
   @disk.store.remove_link(rename.request.folder, rename.name)
   @notify(:named(arrival.folder, arrival.name, rename.link))
   @finish(rename.request, :ok)
+  @wake_queue(:name(rename.request.folder, rename.name))
 }
 
 // With no outcome, the client is left to ask again.
 fn Server.abort_rename(edit self, rename: Rename, outcome: Outcome?) {
   for (server, ticket) in rename.held { @decide(server, ticket, :abort) }
   if outcome is some(refusal) { @finish(rename.request, refusal) }
+  @wake_queue(:name(rename.request.folder, rename.name))
 }
 
-fn Server.is_leaving(self, folder: EntryId, name: Str) -> Bool {
-  @memory.renames.any((_, awaited) => {
-    awaited.rename.request.folder == folder and awaited.rename.name == name
-  })
+// Returns the turn of the rename that's taking this name away, if there is one.
+fn Server.leaving_turn(self, folder: EntryId, name: Str) -> Turn? {
+  for _, awaited in @memory.renames {
+    rename = awaited.rename
+    if rename.request.folder == folder and rename.name == name { return rename.request.turn() }
+  }
+
+  none
 }

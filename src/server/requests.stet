@@ -1,7 +1,7 @@
 // Answering clients.
 part of server
 
-// A request that has to wait gets no reply, and its client asks again.
+// A request that has to wait gets no reply for now, and its client asks again.
 pub fn Server.serve(edit self, request: Request) {
   if not @disk.store.folders.has(request.folder) {
     if @next_stop(request.folder) is some(server) { @reply(request, :moved(server)) }
@@ -18,7 +18,9 @@ pub fn Server.serve(edit self, request: Request) {
     }
   }
 
-  if @must_wait(request) { return }
+  if @is_frozen(request.folder) and request.action is not :look_up(_) { return }
+  if @awaited_by(request) is some(resource) { return @enqueue(resource, :request(request)) }
+
   match request.action {
     :look_up(name) => @look_up(request, name)
     :create(name, kind) => @create(request, name, kind)
@@ -27,17 +29,24 @@ pub fn Server.serve(edit self, request: Request) {
   }
 }
 
-fn Server.must_wait(self, request: Request) -> Bool {
+// Returns what the request has to wait for, if a rename is in its way.
+fn Server.awaited_by(self, request: Request) -> Resource? {
   folder = request.folder
-  if @is_frozen(folder) and request.action is not :look_up(_) { return true }
-
   match request.action {
-    :look_up(name) | :create(name, _) => @is_arriving(folder, name)
-    :list => @has_hold(hold => hold.folder == folder and hold.purpose is :arrival(_))
+    :look_up(name) | :create(name, _) => if @is_arriving(folder, name) {
+      return :name(folder, name)
+    }
+    :list => if @has_hold(hold => hold.folder == folder and hold.purpose is :arrival(_)) {
+      return :listing(folder)
+    }
     :rename(name, _) => {
-      @is_leaving(folder, name) or @has_hold(hold => hold.folder == folder and hold.name == name)
+      is_in_use = @leaving_turn(folder, name) is not none
+        or @has_hold(hold => hold.folder == folder and hold.name == name)
+      if is_in_use or @is_behind(:name(folder, name), request.turn()) { return :name(folder, name) }
     }
   }
+
+  none
 }
 
 fn Server.look_up(edit self, request: Request, name: Name) {

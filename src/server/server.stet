@@ -1,13 +1,15 @@
 // The rules that each server follows. A server sees only its own state and what's delivered to it,
 // and acts by leaving effects for the world to carry out.
-part requests, promises, renames, exports, imports
+part requests, promises, renames, queues, exports, imports
 
 import ../activity { Activity, Load }
 import ../agreement { Ledger, Promises, Ticket, Verdict }
 import ../balance
 import ../names { EntryId, EntryPath, Kind, Link, Name, ServerId }
 import ../parcels { Intake, Parcel }
-import ../protocol { Answer, Hold, HoldAnswer, Message, Outcome, Packet, Reply, Request, Time }
+import ../protocol {
+  Answer, Hold, HoldAnswer, Message, Outcome, Packet, Purpose, Reply, Request, Time, Turn,
+}
 import ../store { Folder, Store }
 
 pub type Effect = send(Packet) | set_alarm(Time, Alarm) | notify(Notice)
@@ -24,6 +26,7 @@ pub data Transfer { receiver: ServerId, tops: List<EntryId>, load: Load, allowan
 pub type Alarm =
   | query(Ticket, since: Time)
   | ask_for_hold(Ticket)
+  | call_next(Resource)
   | review_load
   | advance_export(Ticket)
 
@@ -39,6 +42,7 @@ pub data Disk {
 data Memory {
   activity: Activity = Activity.new(),
   renames: Map<Ticket, AwaitedHold> = Map(),
+  queues: Map<Resource, List<Waiter>> = Map(),  // each is in order of turns, and none is empty
   export: Export? = none,
   is_watching: Bool = false,  // whether the alarm to review the load is set
   resting_until: Time = 0,
@@ -72,7 +76,10 @@ pub fn Server.take_effects(edit self) -> List<Effect> { replace(edit @effects, [
 
 // Says whether the server has no part in any change that's under way.
 pub fn Server.is_idle(self) -> Bool {
-  @disk.promises.pending.is_empty() and @memory.renames.is_empty() and @memory.export is none
+  @disk.promises.pending.is_empty()
+    and @memory.renames.is_empty()
+    and @memory.queues.is_empty()
+    and @memory.export is none
 }
 
 // Call this before each step.
@@ -104,6 +111,7 @@ pub fn Server.ring(edit self, alarm: Alarm) {
   match alarm {
     :query(ticket, since) => @query(ticket, since)
     :ask_for_hold(ticket) => @ask_for_hold(ticket)
+    :call_next(resource) => @call_next(resource)
     :review_load => @review_load()
     :advance_export(ticket) => @advance_export(ticket)
   }

@@ -10,7 +10,7 @@ fn lone_server(tree: Str) -> Server {
 
 // Sends client 0's request, and returns the answer, if there is one.
 fn Server.ask(edit self, number: Int, action: Action, folder: EntryId = root) -> Answer? {
-  @serve(Request { client: 0, number, folder, action })
+  @serve(Request { client: 0, number, since: 10, folder, action })
   @take_effects()
     .filter_map(effect => {
       if effect is :send(:reply(_, _, reply)) { some(reply.answer) } else { none }
@@ -36,6 +36,7 @@ test "a repeated request gets the same answer, and an outdated one gets none" {
 }
 
 const ticket = Ticket { issuer: 1, number: 0 }
+const their_turn = Turn { is_rename: true, since: 20, client: 1 }
 const newcomer = Link { id: EntryId { birthplace: 1, serial: 9 }, kind: :file }
 
 fn Server.take_messages(edit self) -> List<Message> {
@@ -51,10 +52,12 @@ fn Server.hear(edit self, take message: Message) -> List<Message> {
 }
 
 fn arrival(name: Name) -> Message {
-  :hold(Hold { folder: root, name, purpose: :arrival(newcomer) })
+  :hold(Hold { folder: root, name, purpose: :arrival(newcomer), turn: their_turn })
 }
 
-fn passage(name: Name) -> Message { :hold(Hold { folder: root, name, purpose: :passage }) }
+fn passage(name: Name) -> Message {
+  :hold(Hold { folder: root, name, purpose: :passage, turn: their_turn })
+}
 
 fn first_answer(take message: Message) -> HoldAnswer? {
   var server = lone_server("/d/\n/f")
@@ -80,6 +83,8 @@ test "a reserved name is out of reach until the verdict, even across a crash" {
   _ = server.hear(:verdict(verdict))
   expect server.ask(2, :look_up("x"))
     == if verdict is :commit { :found(newcomer) } else { :done(:missing) }
+
+  for resource in [Resource.listing(root), :name(root, "x")] { server.ring(:call_next(resource)) }
   expect server.is_idle()
 }
 
@@ -130,6 +135,34 @@ test "a name on another rename's path isn't renamed until the verdict" {
   expect server.disk.ledger.issued == 1
 }
 
+const second_ticket = Ticket { issuer: 1, number: 1 }
+
+test "a waiting list is answered before the next arrival is reserved" {
+  var server = lone_server("")
+  _ = server.hear(arrival("x"))
+  expect server.ask(1, :list) is none and server.ask(1, :list) is none
+  server.receive(1, second_ticket, arrival("y"))
+  expect server.hear(:verdict(:commit)).is_empty()
+
+  server.ring(:call_next(:listing(root)))
+  expect server.take_effects() is [:send(:reply(_, _, reply)), :set_alarm(0, :call_next(_))]
+    and reply.answer == :listing([("x", :file)])
+  server.ring(:call_next(:listing(root)))
+  expect server.take_messages() == [:hold_answer(:reserved)] and server.memory.queues.is_empty()
+}
+
+test "a passage gives way to an earlier rename of its name, and waits for a later one" {
+  var server = lone_server("/d/")
+  _ = server.ask(1, :rename("d", ["e"]))
+  expect server.hear(passage("d")) == [:hold_answer(:busy)]
+
+  turn = Turn { ..their_turn, since: 0 }
+  expect server.hear(:hold(Hold { folder: root, name: "d", purpose: :passage, turn })).is_empty()
+  server.receive(0, Ticket { issuer: 0, number: 0 }, :hold_answer(:reserved))
+  server.ring(:call_next(:name(root, "d")))
+  expect server.take_messages() == [:verdict(:commit), :hold_answer(:refused(:missing))]
+}
+
 const busy_folder = EntryId { birthplace: 0, serial: 1 }
 const export_ticket = Ticket { issuer: 0, number: 0 }
 
@@ -170,7 +203,13 @@ test "a freeze ends by itself if the receiver goes quiet" {
 
 test "an export waits for a rename that passes through the branch" {
   var server = offering_server("/d/e/")
-  _ = server.hear(:hold(Hold { folder: busy_folder, name: "e", purpose: :passage }))
+  _ = server.hear(:hold(Hold {
+    folder: busy_folder,
+    name: "e",
+    purpose: :passage,
+    turn: their_turn,
+  }))
+
   expect server.grant(5000).is_empty() and server.time_out().is_empty()
 
   _ = server.hear(:verdict(:commit))
@@ -179,7 +218,13 @@ test "an export waits for a rename that passes through the branch" {
 
 test "an export is given up if a rename takes it over its allowance" {
   var server = offering_server("/d/")
-  _ = server.hear(:hold(Hold { folder: busy_folder, name: "x", purpose: :arrival(newcomer) }))
+  _ = server.hear(:hold(Hold {
+    folder: busy_folder,
+    name: "x",
+    purpose: :arrival(newcomer),
+    turn: their_turn,
+  }))
+
   expect server.grant(5000).is_empty()
 
   _ = server.hear(:verdict(:commit))
@@ -189,7 +234,13 @@ test "an export is given up if a rename takes it over its allowance" {
 test "if there are several branches, only the lightest is given up" {
   var server = offering_server("/d/\n/e/")
   _ = server.ask(30, :list, EntryId { birthplace: 0, serial: 2 })
-  _ = server.hear(:hold(Hold { folder: busy_folder, name: "x", purpose: :arrival(newcomer) }))
+  _ = server.hear(:hold(Hold {
+    folder: busy_folder,
+    name: "x",
+    purpose: :arrival(newcomer),
+    turn: their_turn,
+  }))
+
   expect server.grant(6000).is_empty()
 
   _ = server.hear(:verdict(:commit))

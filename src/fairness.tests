@@ -1,0 +1,69 @@
+// Rule 7 has to hold while the other clients go on working, and not just because the trace ends.
+import ./protocol { Time }
+import ./runs { Run, run }
+
+const tree = "/tmp/\n/f\n/new/ on 1\n/new/d/x\n/far/ on 2\n/far/e/x\n/far/x"
+
+// Returns the longest time that an operation took, of clients that work without a break.
+fn longest_wait(end: Run, first_client_starts: Time = 0) -> Time {
+  var latest = Map.of_pairs([(0, first_client_starts)]), longest = 0
+  for (at, event) in end.events {
+    :completed(done) = event else continue
+    longest = max(longest, at - (latest.put(done.client, at) else 0))
+  }
+
+  longest
+}
+
+fn length(end: Run) -> Time { end.events[end.events.size - 1].0 }
+
+// Clients that each create files in /tmp, and rename them into /new as they go, for about 3 s.
+fn deliveries(clients: Int) -> Text {
+  var lines = ""
+  for client in 0..clients {
+    for file in 0..100 {
+      name = "{client}-{file}"
+      lines.add("0 c{client} create /tmp/{name}\n0 c{client} rename /tmp/{name} /new/{name}\n")
+    }
+  }
+
+  lines
+}
+
+test "a stream of renames into a folder doesn't keep a list of it waiting" {
+  end = run(tree, "500 ls list /new\n{deliveries(each(8, 16, 64))}")
+  expect end.outcomes() == [:ok]
+  expect longest_wait(end, 500) < 100 and length(end) > 2500
+}
+
+test "a stream of lists doesn't keep those renames waiting" {
+  lists = List.filled_by(8, client => "0 ls{client} list /new 150 times\n").join("")
+  end = run(tree, lists + deliveries(16))
+  expect longest_wait(end) < 100 and length(end) > 2500
+}
+
+test "a stream of renames through a folder doesn't keep a rename of it waiting" {
+  end = run(tree, "500 mv rename /new /old\n{deliveries(64)}")
+  expect end.outcomes() == [:ok]
+  expect longest_wait(end, 500) < 200 and length(end) > 2000
+}
+
+// A refused rename holds its names as any other does, and can be repeated.
+fn crowd(even: Str, odd: Str) -> Text {
+  List
+    .filled_by(32, id => "0 c{id} rename {if id % 2 == 0 { even } else { odd }} 40 times\n")
+    .join("")
+}
+
+test "renames of one name take turns, with each other and with one that passes through it" (
+  seed: Int,
+) {
+  end = run(tree, "500 mv rename /f /new/f\n{crowd("/new /far/x", "/new /far/x")}", seed)
+  expect end.outcomes() == [:ok]
+  expect longest_wait(end, 500) < 1000 and length(end) > 5000
+}
+
+test "renames that each pass through the others' old name take turns" (seed: Int) {
+  end = run(tree, crowd("/new/d /far/e/x", "/far/e /new/d/x"), seed)
+  expect longest_wait(end) < 3000 and length(end) > 15_000
+}

@@ -1,0 +1,53 @@
+// Taking turns. Renames can overlap without a break, so an operation that only asked again might
+// never find its way clear. It waits in a queue instead, and later renames can't pass it.
+//
+// A queue only delivers a request or a hold once more, as the network might. So it decides nothing,
+// and a crash may lose it.
+part of server
+
+// What a rename can keep others from using.
+pub type Resource =
+  | listing(EntryId)     // lists wait for arrivals, and new arrivals wait behind those lists
+  | name(EntryId, Name)  // anyone may wait for a name that a rename moves, reserves or passes
+
+type Waiter = request(Request) | hold(Ticket, Hold)
+
+fn Waiter.turn(self) -> Turn {
+  match self {
+    :request(request) => request.turn()
+    :hold(_, hold) => hold.turn
+  }
+}
+
+// A repeat takes the place of what it repeats.
+fn Server.enqueue(edit self, resource: Resource, take waiter: Waiter) {
+  turn = waiter.turn()
+  edit queue = @memory.queues.get_or_insert(resource, [])
+  at = queue.partition_point(other => other.turn() < turn)
+  if queue.get(at)?.turn() == turn { queue[at] = waiter } else { queue.insert(at, waiter) }
+}
+
+// Says whether someone with an earlier turn is waiting.
+fn Server.is_behind(self, resource: Resource, turn: Turn) -> Bool {
+  @memory.queues.get(resource) is some(queue) and queue[0].turn() < turn
+}
+
+// Call this whenever the resource may have come free.
+fn Server.wake_queue(edit self, resource: Resource) {
+  if @memory.queues.has(resource) { @set_alarm(0, :call_next(resource)) }
+}
+
+fn Server.call_next(edit self, resource: Resource) {
+  edit queue = @memory.queues.get(resource) else return
+  next = queue.remove(0)
+  others = queue.size
+  if others == 0 { @memory.queues.swap_remove(resource) }
+
+  match next {
+    :request(request) => @serve(request)
+    :hold(ticket, hold) => @consider_hold(ticket, hold)
+  }
+
+  // If it's back in the queue, the others have to go on waiting too.
+  if @memory.queues.get(resource)?.size == others { @wake_queue(resource) }
+}
