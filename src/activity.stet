@@ -19,11 +19,18 @@ pub fn Activity.of(self, folder: EntryId) -> Load { @counts.get(folder) else 0 }
 
 pub fn Activity.total(self) -> Load { @counts.values().sum() }
 
+// The total, for claims, where it can't overflow.
+pub spec fn Activity.exact_total(self) -> Int { @counts.values().sum() }
+
 pub fn Activity.count_operation(edit self, folder: EntryId) {
   @counts.get_or_insert(folder, 0) += one_operation
 }
 
 pub fn Activity.fade_until(edit self, now: Time) {
+  claim every folder, count in @counts { (old @counts).get(folder) is some(was) and count <= was }
+  claim @exact_total() <= (old self).exact_total()
+  claim if now / round_length <= old @round { identical(@counts, old @counts) }
+
   round = now / round_length
   while @round < round and not @counts.is_empty() {
     for _, edit count in @counts { count = faded(count) }
@@ -44,13 +51,37 @@ pub fn Activity.only(self, folders: Set<EntryId>) -> Activity {
 }
 
 pub fn Activity.forget(edit self, folders: Set<EntryId>) {
+  claim every folder: EntryId {
+    @of(folder) == if folders.has(folder) { 0 } else { (old self).of(folder) }
+  }
+
   @counts.retain((folder, _) => not folders.has(folder))
 }
 
 // Takes over another server's counts, which have gone on fading on their way here.
 pub fn Activity.absorb(edit self, take other: Activity) {
+  // The load grows by no more than what came.
+  claim @exact_total() <= (old self).exact_total() + (old other).exact_total()
+  claim every folder: EntryId {
+    if (old other).counts.get(folder) is some(count) {
+      // Unless a round has ended on the way, each count arrives whole.
+      (old other).round < @round or @of(folder) == count
+    } else {
+      @of(folder) == (old self).of(folder)
+    }
+  }
+
   other.fade_until(@round * round_length)
-  for folder, count in other.counts { @counts[folder] = count }
+  for folder, count in other.counts {
+    invariant @exact_total() + _rest.entry_list().sum(entry => entry.value)
+      <= (old self).exact_total() + other.exact_total()
+    invariant every id: EntryId {
+      @of(id)
+        == if other.counts.has(id) and not _rest.has(id) { other.of(id) } else { (old self).of(id) }
+    }
+
+    @counts[folder] = count
+  }
 }
 
 fn faded(count: Load) -> Load {

@@ -35,6 +35,9 @@ pub fn Ledger.verdict(self, number: Int) -> Verdict? {
 
 pub fn Ledger.issue(edit self) -> Int {
   claim result == old @issued and @issued == result + 1 and @verdict(result) is none
+  claim every other: Int {
+    other == result or @verdict(other) == (old self).verdict(other)
+  }
 
   number = @issued
   @issued += 1
@@ -75,15 +78,26 @@ pub fn Promises.new<T>() -> Promises<T> { Promises<T> {} }
 
 pub fn Promises.put(edit self, ticket: Ticket, take promise: T) {
   require not @settled.has(ticket)
-  claim @pending.has(ticket)
+  claim @pending.has(ticket) and identical(@pending[ticket], old promise)
+  claim every other: Ticket {
+    other == ticket or identical(@pending.get(other), (old @pending).get(other))
+  }
+
+  claim identical(@settled, old @settled)
 
   @pending[ticket] = promise
 }
 
 // Returns the promise that the verdict is about, if there's one still to keep or to drop.
 pub fn Promises.settle(edit self, ticket: Ticket) -> T? {
-  claim @settled.has(ticket)
-  claim (result is not none) == (old @pending).has(ticket)
+  claim identical(result, (old @pending).get(ticket))
+  claim every other: Ticket {
+    other == ticket or identical(@pending.get(other), (old @pending).get(other))
+  }
+
+  claim every other: Ticket {
+    @settled.has(other) == (other == ticket or (old @settled).has(other))
+  }
 
   promise = @pending.swap_remove(ticket)
   @settled.add(ticket)

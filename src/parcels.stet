@@ -16,6 +16,13 @@ pub fn pack(store: Store, activity: Activity, ids: Set<EntryId>, allowance: Load
       and every id, _ in parcel.folders { ids.has(id) }
   }
 
+  // And it has their counts, and no others.
+  claim if result is some(parcel) {
+    every id: EntryId {
+      parcel.activity.of(id) == if ids.has(id) { activity.of(id) } else { 0 }
+    }
+  }
+
   leaving = activity.only(ids)
   if leaving.total() > allowance { return none }
 
@@ -33,7 +40,9 @@ pub fn Intake.new(allowance: Load) -> Intake { Intake { allowance } }
 // Returns none if the parcel is heavier than was agreed.
 pub fn Intake.filled(self, take parcel: Parcel) -> Intake? {
   claim (result is not none) == ((old parcel).activity.total() <= @allowance)
-  claim if result is some(intake) { intake.allowance == @allowance and intake.parcel is not none }
+  claim if result is some(intake) {
+    intake.allowance == @allowance and identical(intake.parcel, some(old parcel))
+  }
 
   if parcel.activity.total() > @allowance { return none }
   Intake { allowance: @allowance, parcel }

@@ -24,12 +24,37 @@ pub type Store {
   // For each subfolder of a folder here, that folder.
   parents: Map<EntryId, EntryId> = Map(),
 }
+  // Nobody is sent elsewhere for a folder that's here.
+  claim every id, _ in @forwarding { not @folders.has(id) }
+
+  // And a folder that was ever here can be traced from here.
+  claim every method {
+    every id: EntryId {
+      if (old self).knows(id) { @knows(id) }
+    }
+  }
+
+spec fn Store.knows(self, id: EntryId) -> Bool { @folders.has(id) or @forwarding.has(id) }
+
+// What a name stands for. It's none if the name is free, or its folder isn't here.
+pub spec fn Store.link(self, folder: EntryId, name: Name) -> Link? {
+  if @folders.has(folder) { @folders[folder].links.get(name) } else { none }
+}
+
+// Says that no other folder has come, gone or changed.
+pub spec fn Store.differs_only_in(self, folder: EntryId, before: Store) -> Bool {
+  every id: EntryId {
+    id == folder or identical(@folders.get(id), before.folders.get(id))
+  }
+}
 
 pub fn Store.new() -> Store { Store {} }
 
 // Becomes the owner of a folder.
 pub fn Store.adopt(edit self, id: EntryId, take folder: Folder) {
   require not @folders.has(id)
+  claim @folders.has(id) and identical(@folders[id], old folder)
+  claim @differs_only_in(id, old self)
 
   for child in folder.subfolders() { @parents[child] = id }
   @forwarding.swap_remove(id)
@@ -38,6 +63,7 @@ pub fn Store.adopt(edit self, id: EntryId, take folder: Folder) {
 
 // Stops being the owner of these folders.
 pub fn Store.release(edit self, ids: Set<EntryId>, receiver: ServerId) {
+  claim every id in ids { (old @folders).has(id) }
   claim every id in ids { not @folders.has(id) and @forwarding.get(id) == receiver }
   claim every id: EntryId {
     ids.has(id) or identical(@folders.get(id), (old @folders).get(id))
@@ -52,17 +78,42 @@ pub fn Store.release(edit self, ids: Set<EntryId>, receiver: ServerId) {
 
 pub fn Store.add_link(edit self, folder: EntryId, name: Name, link: Link) {
   require not @folders[folder].links.has(name)
+  claim @link(folder, name) == link
+  claim every other: Name {
+    other == name or @link(folder, other) == (old self).link(folder, other)
+  }
+
+  claim identical(@folders[folder].receipts, (old @folders)[folder].receipts)
+  claim @differs_only_in(folder, old self)
 
   @folders[folder].links[name] = link
   if link.kind is :folder { @parents[link.id] = folder }
 }
 
 pub fn Store.remove_link(edit self, folder: EntryId, name: Name) {
+  claim (old self).link(folder, name) is not none and @link(folder, name) is none
+  claim every other: Name {
+    other == name or @link(folder, other) == (old self).link(folder, other)
+  }
+
+  claim @folders.has(folder)
+    and identical(@folders[folder].receipts, (old @folders)[folder].receipts)
+  claim @differs_only_in(folder, old self)
+
   link = @folders[folder].links.swap_remove(name) else panic("a name that's leaving stays put")
   @parents.swap_remove(link.id)
 }
 
 pub fn Store.add_receipt(edit self, request: Request, outcome: Outcome) {
+  claim @folders.get(request.folder) is some(now)
+    and (old @folders).get(request.folder) is some(was)
+    and now.receipts.get(request.client) == Receipt { number: request.number, outcome }
+    and every other: ClientId {
+      other == request.client or now.receipts.get(other) == was.receipts.get(other)
+    }
+    and identical(now.links, was.links)
+  claim @differs_only_in(request.folder, old self)
+
   @folders[request.folder].receipts[request.client] = Receipt { number: request.number, outcome }
 }
 
