@@ -34,3 +34,16 @@ test "each kind of broken tree is noticed" {
   ring = store_of([(2, [("x", 3)]), (3, [("y", 2)])])
   expect list_entries([top, below, ring], id(0)) fails :cut_off
 }
+
+test "a file with a name on each of two servers is noticed" {
+  var top = store_of([(0, [("a", 1)])]), below = store_of([(1, [])])
+  top.add_link(id(0), "f", Link { id: id(2), kind: :file })
+  below.add_link(id(1), "g", Link { id: id(2), kind: :file })
+  expect list_entries([top, below], id(0)) fails :two_names
+}
+
+test "a folder isn't reached through a file that has its id" {
+  var store = store_of([(0, []), (1, [])])
+  store.add_link(id(0), "f", Link { id: id(1), kind: :file })
+  expect list_entries([store], id(0)) fails :cut_off
+}
