@@ -61,6 +61,18 @@ pub fn Store.adopt(edit self, id: EntryId, take folder: Folder) {
   @folders[id] = folder
 }
 
+pub fn Store.adopt_all(edit self, folders: Map<EntryId, Folder>) {
+  claim every id: EntryId {
+    if folders.has(id) {
+      not (old @folders).has(id) and identical(@folders.get(id), folders.get(id))
+    } else {
+      identical(@folders.get(id), (old @folders).get(id))
+    }
+  }
+
+  for id, folder in folders { @adopt(id, folder) }
+}
+
 // Stops being the owner of these folders.
 pub fn Store.release(edit self, ids: Set<EntryId>, receiver: ServerId) {
   claim every id in ids { (old @folders).has(id) }

@@ -79,6 +79,8 @@ fn Server.on_load(edit self, peer: ServerId, ticket: Ticket, load: Load) {
 }
 
 fn Server.offer(edit self, receiver: ServerId) {
+  proved require @memory.sent() is none
+
   @export().stage = :offering(receiver)
   @tell(receiver, @export().ticket, :offer(@memory.activity.total()))
 }
@@ -93,6 +95,8 @@ fn Server.on_grant(edit self, ticket: Ticket, allowance: Load) {
 // A rename that ends during the freeze may move a folder into a branch or out of one, so the
 // branches are found anew each time, until they're sent.
 fn Server.drain(edit self, take handover: Handover) {
+  proved require @memory.sent() is none
+
   handover.frozen = Set.of(@disk.store.branches(handover.tops))
   is_renaming = @has_hold(hold => handover.frozen.has(hold.folder))
     or @memory.renames.any((_, awaited) => handover.frozen.has(awaited.rename.request.folder))
@@ -103,6 +107,7 @@ fn Server.drain(edit self, take handover: Handover) {
 
   // Those renames may also have added load. If so, the lightest branch stays behind.
   if @memory.activity.only(handover.frozen).total() <= handover.allowance {
+    @seal(handover)
     @send_parcel(handover)
   } else if handover.tops.size > 1 {
     _ = handover.tops.pop()
@@ -112,8 +117,33 @@ fn Server.drain(edit self, take handover: Handover) {
   }
 }
 
-fn Server.send_parcel(edit self, take handover: Handover) {
-  @export().stage = :sending(handover)
+// Fixes what the export carries.
+fn Server.seal(edit self, handover: Handover) {
+  proved require @memory.sent() is none
+  proved require every id in handover.frozen { @disk.store.folders.has(id) }
+  proved require every ticket: Ticket {
+    if @disk.hold(ticket) is some(hold) { not handover.frozen.has(hold.folder) }
+  }
+
+  proved require every _, awaited in @memory.renames {
+    not handover.frozen.has(awaited.rename.request.folder)
+  }
+
+  spec shipment = Shipment {
+    receiver: handover.receiver,
+    allowance: handover.allowance,
+    ids: handover.frozen,
+    store: @disk.store,
+  }
+
+  edit export = @memory.export else panic("an export is under way")
+  export.stage = :sending(handover)
+  @shipments = proof_only(@shipments.with_entry(export.ticket.number, shipment))
+}
+
+fn Server.send_parcel(edit self, handover: Handover) {
+  proved require identical(@memory.sent(), some(handover))
+
   parcel = parcels.pack(@disk.store, @memory.activity, handover.frozen, handover.allowance)
     else panic("a frozen folder's count only fades")
   @tell(handover.receiver, @export().ticket, :parcel(parcel))

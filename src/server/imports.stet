@@ -32,7 +32,7 @@ fn Server.stage(edit self, ticket: Ticket, take parcel: Parcel) {
 
 fn Server.unpack(edit self, take intake: Intake) {
   parcel = intake.parcel else panic("an export commits only after it's staged")
-  for id, folder in parcel.folders { @disk.store.adopt(id, folder) }
+  @disk.store.adopt_all(parcel.folders)
   @memory.activity.absorb(parcel.activity)
   @watch_load()
 }

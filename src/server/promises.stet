@@ -54,6 +54,8 @@ fn Server.queue_for(self, hold: Hold) -> Resource? {
 }
 
 fn Server.promise(edit self, ticket: Ticket, take promise: Promise) {
+  proved require if promise is :hold(hold) { not @memory.is_sealed(hold.folder) }
+
   @disk.promises.put(ticket, promise)
   @set_alarm(protocol.retry_delay(0), :query(ticket, @now))
 }

@@ -23,11 +23,15 @@ data Rename {
 data AwaitedHold { rename: Rename, server: ServerId, hold: Hold, tries_left: Int = hold_tries }
 
 fn Server.begin_rename(edit self, request: Request, name: Name, target: EntryPath) {
+  proved require not @memory.is_sealed(request.folder)
+
   link = @disk.store.folders[request.folder].links.get(name) else return @finish(request, :missing)
   @hold_next(Rename { request, name, link, target }, @root)
 }
 
 fn Server.hold_next(edit self, take rename: Rename, folder: EntryId) {
+  proved require not @memory.is_sealed(rename.request.folder)
+
   name = rename.target[rename.held.size]
   is_last = rename.held.size == rename.target.size - 1
   if folder == rename.request.folder
@@ -78,6 +82,8 @@ fn Server.on_hold_answer(edit self, ticket: Ticket, answer: HoldAnswer) {
 }
 
 fn Server.commit_rename(edit self, rename: Rename, arrival: Hold) {
+  proved require not @memory.is_sealed(rename.request.folder)
+
   for (server, ticket) in rename.held { @decide(server, ticket, :commit) }
   @disk.store.remove_link(rename.request.folder, rename.name)
   @notify(:named(arrival.folder, arrival.name, rename.link))
@@ -87,6 +93,8 @@ fn Server.commit_rename(edit self, rename: Rename, arrival: Hold) {
 
 // With no outcome, the client is left to ask again.
 fn Server.abort_rename(edit self, rename: Rename, outcome: Outcome?) {
+  proved require not @memory.is_sealed(rename.request.folder)
+
   for (server, ticket) in rename.held { @decide(server, ticket, :abort) }
   if outcome is some(refusal) { @finish(rename.request, refusal) }
   @wake_queue(:name(rename.request.folder, rename.name))

@@ -55,6 +55,8 @@ fn Server.look_up(edit self, request: Request, name: Name) {
 }
 
 fn Server.create(edit self, request: Request, name: Name, kind: Kind) {
+  proved require not @memory.is_sealed(request.folder)
+
   if @disk.store.folders[request.folder].links.has(name) { return @finish(request, :exists) }
 
   id = EntryId { birthplace: @id, serial: @disk.next_serial }
@@ -66,6 +68,8 @@ fn Server.create(edit self, request: Request, name: Name, kind: Kind) {
 }
 
 fn Server.list(edit self, request: Request) {
+  proved require not @memory.is_sealed(request.folder)
+
   @record(request, :ok)
   links = @disk.store.folders[request.folder].links
   @reply(request, :listing(links.map((name, link) => (name, link.kind))))
@@ -73,12 +77,16 @@ fn Server.list(edit self, request: Request) {
 
 // A refusal gets a receipt too, or a late repeat could succeed after the client was told no.
 fn Server.finish(edit self, request: Request, outcome: Outcome) {
+  proved require not @memory.is_sealed(request.folder)
+
   @record(request, outcome)
   @reply(request, :done(outcome))
 }
 
 // Saves a receipt, and counts the operation unless it's a repeat.
 fn Server.record(edit self, request: Request, outcome: Outcome) {
+  proved require not @memory.is_sealed(request.folder)
+
   latest = @disk.store.folders[request.folder].receipts.get(request.client)
   if latest?.number != request.number { @count_operation(request.folder) }
   @disk.store.add_receipt(request, outcome)

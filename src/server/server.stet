@@ -1,6 +1,6 @@
 // The rules that each server follows. A server sees only its own state and what's delivered to it,
 // and acts by leaving effects for the world to carry out.
-part requests, promises, renames, queues, exports, imports
+part requests, promises, renames, queues, exports, imports, rules
 
 import ../activity { Activity, Load }
 import ../agreement { Ledger, Promises, Ticket, Verdict }
@@ -59,7 +59,36 @@ pub type Server {
   memory: Memory = Memory {},
   now: Time = 0,
   effects: List<Effect> = [],
+
+  // Every export that was ever sent, by its ticket's number.
+  pub readonly shipments: ProofOnly<SpecMap<Int, Shipment>> = proof_only(SpecMap<Int, Shipment>()),
 }
+  // Once an export is sent, its folders stay exactly as they were packed.
+  claim if @memory.export is some(export) {
+    export.ticket.issuer == @id
+      and export.ticket.number < @disk.ledger.issued
+      and if export.stage is :sending(handover) {
+        @shipments.get(export.ticket.number) is some(shipment)
+          and shipment.receiver == handover.receiver
+          and shipment.allowance == handover.allowance
+          and identical(shipment.ids, handover.frozen)
+          and every id in handover.frozen {
+            @disk.store.folders.has(id)
+              and identical(@disk.store.folders.get(id), shipment.store.folders.get(id))
+          }
+      } else {
+        not @shipments.has(export.ticket.number)
+      }
+  }
+  claim every number: Int {
+    if @shipments.has(number) { number < @disk.ledger.issued }
+  }
+
+  // No rename has any part in them, so none can change them when it ends.
+  claim every ticket: Ticket {
+    if @disk.hold(ticket) is some(hold) { not @memory.is_sealed(hold.folder) }
+  }
+  claim every _, awaited in @memory.renames { not @memory.is_sealed(awaited.rename.request.folder) }
 
 // No entry in any server's first store may have a serial of `next_serial` or more.
 pub fn Server.new(
