@@ -61,14 +61,19 @@ pub fn Store.adopt(edit self, id: EntryId, take folder: Folder) {
   @folders[id] = folder
 }
 
-pub fn Store.adopt_all(edit self, folders: Map<EntryId, Folder>) {
-  claim every id: EntryId {
+// Says that these folders are new here, and that every other is as it was.
+pub spec fn Store.has_adopted(self, folders: Map<EntryId, Folder>, before: Store) -> Bool {
+  every id: EntryId {
     if folders.has(id) {
-      not (old @folders).has(id) and identical(@folders.get(id), folders.get(id))
+      not before.folders.has(id) and identical(@folders.get(id), folders.get(id))
     } else {
-      identical(@folders.get(id), (old @folders).get(id))
+      identical(@folders.get(id), before.folders.get(id))
     }
   }
+}
+
+pub fn Store.adopt_all(edit self, folders: Map<EntryId, Folder>) {
+  claim @has_adopted(folders, old self)
 
   for id, folder in folders { @adopt(id, folder) }
 }

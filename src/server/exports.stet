@@ -47,8 +47,8 @@ fn Server.review_load(edit self) {
 }
 
 // Returns none if that export is over.
-fn Server.stage_of(self, ticket: Ticket) -> edit Stage? {
-  edit export = @memory.export else return none
+fn Memory.stage_of(self, ticket: Ticket) -> edit Stage? {
+  edit export = @export else return none
   if export.ticket == ticket { export.stage } else { none }
 }
 
@@ -60,7 +60,7 @@ fn Server.advance_export(edit self, ticket: Ticket) {
 
   export.tries_left -= 1
   @set_alarm(protocol.reply_timeout, :advance_export(ticket))
-  match @export().stage {
+  match @memory.open_export().stage {
     :surveying(loads) => {
       receiver =
         balance.choose_receiver(@memory.activity.total(), loads) else return @abort_export()
@@ -72,21 +72,21 @@ fn Server.advance_export(edit self, ticket: Ticket) {
   }
 }
 
-fn Server.export(self) -> edit Export { @memory.export else panic("an export is under way") }
+fn Memory.open_export(self) -> edit Export { @export else panic("an export is under way") }
 
 fn Server.on_load(edit self, peer: ServerId, ticket: Ticket, load: Load) {
-  if edit @stage_of(ticket) is some(:surveying(loads)) { loads[peer] = load }
+  if edit @memory.stage_of(ticket) is some(:surveying(loads)) { loads[peer] = load }
 }
 
 fn Server.offer(edit self, receiver: ServerId) {
   proved require @memory.sent() is none
 
-  @export().stage = :offering(receiver)
-  @tell(receiver, @export().ticket, :offer(@memory.activity.total()))
+  @memory.open_export().stage = :offering(receiver)
+  @tell(receiver, @memory.open_export().ticket, :offer(@memory.activity.total()))
 }
 
 fn Server.on_grant(edit self, ticket: Ticket, allowance: Load) {
-  some(:offering(receiver)) = @stage_of(ticket) else return
+  some(:offering(receiver)) = @memory.stage_of(ticket) else return
   tops = balance.choose_branches(@disk.store, @memory.activity, allowance)
   if tops.is_empty() { return @abort_export() }
   @drain(Handover { receiver, allowance, tops, frozen: Set() })
@@ -101,7 +101,7 @@ fn Server.drain(edit self, take handover: Handover) {
   is_renaming = @has_hold(hold => handover.frozen.has(hold.folder))
     or @memory.renames.any((_, awaited) => handover.frozen.has(awaited.rename.request.folder))
   if is_renaming {
-    @export().stage = :draining(handover)
+    @memory.open_export().stage = :draining(handover)
     return
   }
 
@@ -136,7 +136,7 @@ fn Server.seal(edit self, handover: Handover) {
     store: @disk.store,
   }
 
-  edit export = @memory.export else panic("an export is under way")
+  edit export = @memory.open_export()
   export.stage = :sending(handover)
   @shipments = proof_only(@shipments.with_entry(export.ticket.number, shipment))
 }
@@ -146,11 +146,11 @@ fn Server.send_parcel(edit self, handover: Handover) {
 
   parcel = parcels.pack(@disk.store, @memory.activity, handover.frozen, handover.allowance)
     else panic("a frozen folder's count only fades")
-  @tell(handover.receiver, @export().ticket, :parcel(parcel))
+  @tell(handover.receiver, @memory.open_export().ticket, :parcel(parcel))
 }
 
 fn Server.on_staged(edit self, ticket: Ticket) {
-  some(:sending(handover)) = @stage_of(ticket) else return
+  some(:sending(handover)) = @memory.stage_of(ticket) else return
   Handover { receiver, allowance, tops, frozen } = copy handover
   @memory.export = none
   @decide(receiver, ticket, :commit)

@@ -54,7 +54,12 @@ fn Server.queue_for(self, hold: Hold) -> Resource? {
 }
 
 fn Server.promise(edit self, ticket: Ticket, take promise: Promise) {
-  proved require if promise is :hold(hold) { not @memory.is_sealed(hold.folder) }
+  proved require if promise is :hold(hold) {
+    can_keep(@disk.store, hold)
+      and not @is_arriving(hold.folder, hold.name)
+      and not @memory.is_leaving(hold.folder, hold.name)
+      and not @memory.is_sealed(hold.folder)
+  }
 
   @disk.promises.put(ticket, promise)
   @set_alarm(protocol.retry_delay(0), :query(ticket, @now))
@@ -68,6 +73,17 @@ fn Server.query(edit self, ticket: Ticket, since: Time) {
 }
 
 fn Server.settle(edit self, ticket: Ticket, verdict: Verdict) {
+  // A commit does just what was promised, and an abort does nothing.
+  claim if verdict is :commit
+      and (old @disk).hold(ticket) is some(hold)
+      and hold.purpose is :arrival(link) {
+    sets_one_name(@disk.store, old @disk.store, hold.folder, hold.name, link)
+  } else if verdict is :commit and (old @disk).staged(ticket) is some(parcel) {
+    @disk.store.has_adopted(parcel.folders, old @disk.store)
+  } else {
+    identical(@disk.store, old @disk.store)
+  }
+
   promise = @disk.promises.settle(ticket) else return
   if promise is :hold(ended) {
     @wake_queue(:listing(ended.folder))

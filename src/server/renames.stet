@@ -24,13 +24,17 @@ data AwaitedHold { rename: Rename, server: ServerId, hold: Hold, tries_left: Int
 
 fn Server.begin_rename(edit self, request: Request, name: Name, target: EntryPath) {
   proved require not @memory.is_sealed(request.folder)
+  proved require if @disk.store.link(request.folder, name) is some(link) {
+    @can_lead(Rename { request, name, link, target })
+  }
 
   link = @disk.store.folders[request.folder].links.get(name) else return @finish(request, :missing)
   @hold_next(Rename { request, name, link, target }, @root)
 }
 
 fn Server.hold_next(edit self, take rename: Rename, folder: EntryId) {
-  proved require not @memory.is_sealed(rename.request.folder)
+  proved require @can_lead(rename)
+  claim keeps_names(@disk.store, old @disk.store)
 
   name = rename.target[rename.held.size]
   is_last = rename.held.size == rename.target.size - 1
@@ -50,6 +54,8 @@ fn Server.hold_next(edit self, take rename: Rename, folder: EntryId) {
 }
 
 fn Server.ask_for_hold(edit self, ticket: Ticket) {
+  claim keeps_names(@disk.store, old @disk.store)
+
   edit awaited = @memory.renames.get(ticket) else return
   if awaited.tries_left == 0 { return @on_hold_answer(ticket, :busy) }
 
@@ -59,6 +65,20 @@ fn Server.ask_for_hold(edit self, ticket: Ticket) {
 }
 
 fn Server.on_hold_answer(edit self, ticket: Ticket, answer: HoldAnswer) {
+  // The old name goes when the new one has been reserved, and not otherwise.
+  claim if answer is :reserved and (old @memory.renames).get(ticket) is some(awaited) {
+    @disk.ledger.verdict(ticket.number) == :commit
+      and sets_one_name(
+        @disk.store,
+        old @disk.store,
+        awaited.rename.request.folder,
+        awaited.rename.name,
+        none,
+      )
+  } else {
+    keeps_names(@disk.store, old @disk.store)
+  }
+
   AwaitedHold { rename: paused, server, hold, .. } = @memory.renames.swap_remove(ticket) else return
   var rename = paused
 
@@ -82,7 +102,12 @@ fn Server.on_hold_answer(edit self, ticket: Ticket, answer: HoldAnswer) {
 }
 
 fn Server.commit_rename(edit self, rename: Rename, arrival: Hold) {
-  proved require not @memory.is_sealed(rename.request.folder)
+  proved require @can_lead(rename)
+
+  // The old name goes in the same step that commits the new one.
+  claim sets_one_name(@disk.store, old @disk.store, rename.request.folder, rename.name, none)
+  claim every (_, ticket) in rename.held { @disk.ledger.verdict(ticket.number) == :commit }
+  claim has_receipt(@disk.store, rename.request, :ok)
 
   for (server, ticket) in rename.held { @decide(server, ticket, :commit) }
   @disk.store.remove_link(rename.request.folder, rename.name)
@@ -93,7 +118,10 @@ fn Server.commit_rename(edit self, rename: Rename, arrival: Hold) {
 
 // With no outcome, the client is left to ask again.
 fn Server.abort_rename(edit self, rename: Rename, outcome: Outcome?) {
-  proved require not @memory.is_sealed(rename.request.folder)
+  proved require @can_lead(rename)
+  claim keeps_names(@disk.store, old @disk.store)
+  claim every (_, ticket) in rename.held { @disk.ledger.verdict(ticket.number) == :abort }
+  claim if outcome is some(refusal) { has_receipt(@disk.store, rename.request, refusal) }
 
   for (server, ticket) in rename.held { @decide(server, ticket, :abort) }
   if outcome is some(refusal) { @finish(rename.request, refusal) }
@@ -101,7 +129,9 @@ fn Server.abort_rename(edit self, rename: Rename, outcome: Outcome?) {
 }
 
 // Returns the turn of the rename that's taking this name away, if there is one.
-fn Server.leaving_turn(self, folder: EntryId, name: Str) -> Turn? {
+fn Server.leaving_turn(self, folder: EntryId, name: Name) -> Turn? {
+  claim (result is not none) == @memory.is_leaving(folder, name)
+
   for _, awaited in @memory.renames {
     rename = awaited.rename
     if rename.request.folder == folder and rename.name == name { return rename.request.turn() }

@@ -3,6 +3,12 @@ part of server
 
 // A request that has to wait gets no reply for now, and its client asks again.
 pub fn Server.serve(edit self, request: Request) {
+  // A request that has been answered, or overtaken by its client's next, isn't carried out again.
+  claim if latest_receipt(old @disk.store, request) is some(receipt)
+      and request.number <= receipt.number {
+    keeps_names(@disk.store, old @disk.store) and identical(@memory.renames, old @memory.renames)
+  }
+
   if not @disk.store.folders.has(request.folder) {
     if @next_stop(request.folder) is some(server) { @reply(request, :moved(server)) }
     return
@@ -55,7 +61,14 @@ fn Server.look_up(edit self, request: Request, name: Name) {
 }
 
 fn Server.create(edit self, request: Request, name: Name, kind: Kind) {
-  proved require not @memory.is_sealed(request.folder)
+  proved require not @memory.is_sealed(request.folder) and not @is_arriving(request.folder, name)
+  claim if (old @disk.store).link(request.folder, name) is none {
+    link = Link { id: EntryId { birthplace: @id, serial: old @disk.next_serial }, kind }
+    sets_one_name(@disk.store, old @disk.store, request.folder, name, link)
+      and has_receipt(@disk.store, request, :ok)
+  } else {
+    keeps_names(@disk.store, old @disk.store) and has_receipt(@disk.store, request, :exists)
+  }
 
   if @disk.store.folders[request.folder].links.has(name) { return @finish(request, :exists) }
 

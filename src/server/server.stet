@@ -10,7 +10,7 @@ import ../parcels { Intake, Parcel }
 import ../protocol {
   Answer, Hold, HoldAnswer, Message, Outcome, Packet, Purpose, Reply, Request, Time, Turn,
 }
-import ../store { Folder, Store }
+import ../store { Folder, Receipt, Store }
 
 pub type Effect = send(Packet) | set_alarm(Time, Alarm) | notify(Notice)
 
@@ -90,6 +90,36 @@ pub type Server {
   }
   claim every _, awaited in @memory.renames { not @memory.is_sealed(awaited.rename.request.folder) }
 
+  // A hold can always be kept, and a reserved name is held for nobody else.
+  claim every ticket: Ticket {
+    if @disk.hold(ticket) is some(hold) { can_keep(@disk.store, hold) }
+  }
+  claim every a: Ticket {
+    every b: Ticket {
+      if @disk.hold(a) is some(one)
+          and @disk.hold(b) is some(other)
+          and one.purpose is :arrival(_) {
+        a == b or one.folder != other.folder or one.name != other.name
+      }
+    }
+  }
+
+  // A rename has its old name to itself, and reserves the new one for the entry that has the old.
+  claim every _, awaited in @memory.renames {
+    @disk.can_move(awaited.rename)
+      and if awaited.hold.purpose is :arrival(link) { link == awaited.rename.link }
+  }
+  claim every a, one in @memory.renames {
+    every b, other in @memory.renames {
+      a == b or not one.rename.is_from(other.rename.request.folder, other.rename.name)
+    }
+  }
+
+  // Only a commit takes a name away, or gives one to an entry that isn't new.
+  claim every method except [receive, on_hold_answer, commit_rename, on_staged, settle, unpack] {
+    @only_creates(old self)
+  }
+
 // No entry in any server's first store may have a serial of `next_serial` or more.
 pub fn Server.new(
   id: ServerId,
@@ -120,6 +150,9 @@ pub fn Server.set_clock(edit self, now: Time) {
 pub fn Server.activity(self) -> read Activity { @memory.activity }
 
 pub fn Server.receive(edit self, from: ServerId, ticket: Ticket, take message: Message) {
+  claim old message is :hold_answer(:reserved) | :staged | :verdict(:commit)
+    or @only_creates(old self)
+
   match take message {
     :hold(hold) => @consider_hold(ticket, hold)
     :hold_answer(answer) => @on_hold_answer(ticket, answer)
