@@ -17,7 +17,11 @@ pub fn Activity.new() -> Activity { Activity {} }
 
 pub fn Activity.of(self, folder: EntryId) -> Load { @counts.get(folder) else 0 }
 
-pub fn Activity.total(self) -> Load { @counts.values().sum() }
+pub fn Activity.total(self) -> Load {
+  claim result == @exact_total()
+
+  @counts.values().sum()
+}
 
 // The total, for claims, where it can't overflow.
 pub spec fn Activity.exact_total(self) -> Int { @counts.values().sum() }

@@ -33,7 +33,7 @@ pub fn pack(store: Store, activity: Activity, ids: Set<EntryId>, allowance: Load
 
 // A receiver's agreement to take some load, and the parcel once that has come.
 pub type Intake { pub readonly allowance: Load, pub readonly parcel: Parcel? = none }
-  claim if @parcel is some(parcel) { parcel.activity.total() <= @allowance }
+  claim if @parcel is some(parcel) { parcel.activity.exact_total() <= @allowance }
 
 pub fn Intake.new(allowance: Load) -> Intake { Intake { allowance } }
 

@@ -138,7 +138,7 @@ fn Server.seal(edit self, handover: Handover) {
 
   edit export = @memory.open_export()
   export.stage = :sending(handover)
-  @shipments = proof_only(@shipments.with_entry(export.ticket.number, shipment))
+  @proposals = proof_only(@proposals.with_entry(export.ticket.number, :shipment(shipment)))
 }
 
 fn Server.send_parcel(edit self, handover: Handover) {
@@ -150,6 +150,14 @@ fn Server.send_parcel(edit self, handover: Handover) {
 }
 
 fn Server.on_staged(edit self, ticket: Ticket) {
+  // The folders that are given up are those in every copy of the parcel, and haven't changed.
+  claim if (old self).verdict(ticket) is none and @verdict(ticket) == :commit {
+    @proposal(ticket) is some(:shipment(shipment))
+      and shipment.has_left(@disk.store, old @disk.store)
+  } else {
+    identical(self, old self)
+  }
+
   some(:sending(handover)) = @memory.stage_of(ticket) else return
   Handover { receiver, allowance, tops, frozen } = copy handover
   @memory.export = none

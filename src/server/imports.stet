@@ -31,6 +31,9 @@ fn Server.stage(edit self, ticket: Ticket, take parcel: Parcel) {
 }
 
 fn Server.unpack(edit self, take intake: Intake) {
+  claim @memory.activity.exact_total()
+    <= (old @memory.activity).exact_total() + (old intake).allowance
+
   parcel = intake.parcel else panic("an export commits only after it's staged")
   @disk.store.adopt_all(parcel.folders)
   @memory.activity.absorb(parcel.activity)

@@ -12,8 +12,9 @@ fn Server.consider_hold(edit self, ticket: Ticket, hold: Hold) {
     @promise(ticket, :hold(hold))
   }
 
-  answer: HoldAnswer = match hold.purpose {
-    :passage => :leads_to(@disk.store.folders[hold.folder].links[hold.name].id)
+  :hold(saved) = @disk.promises.pending[ticket] else panic("a hold's ticket is for nothing else")
+  answer: HoldAnswer = match saved.purpose {
+    :passage => :leads_to(@disk.store.folders[saved.folder].links[saved.name].id)
     :arrival(_) => :reserved
   }
 
@@ -54,6 +55,7 @@ fn Server.queue_for(self, hold: Hold) -> Resource? {
 }
 
 fn Server.promise(edit self, ticket: Ticket, take promise: Promise) {
+  require not @disk.promises.pending.has(ticket)
   proved require if promise is :hold(hold) {
     can_keep(@disk.store, hold)
       and not @is_arriving(hold.folder, hold.name)
@@ -82,6 +84,11 @@ fn Server.settle(edit self, ticket: Ticket, verdict: Verdict) {
     @disk.store.has_adopted(parcel.folders, old @disk.store)
   } else {
     identical(@disk.store, old @disk.store)
+  }
+
+  // An export adds no more load than was granted under its own ticket.
+  claim if (old @disk).intake(ticket) is some(intake) {
+    @memory.activity.exact_total() <= (old @memory.activity).exact_total() + intake.allowance
   }
 
   promise = @disk.promises.settle(ticket) else return

@@ -49,6 +49,7 @@ fn Server.hold_next(edit self, take rename: Rename, folder: EntryId) {
   hold = Hold { folder, name, purpose, turn: rename.request.turn() }
   ticket = @issue_ticket()
   server = @memory.hints.get(folder) else folder.birthplace
+  @proposals = proof_only(@proposals.with_entry(ticket.number, :hold(server, hold)))
   @memory.renames[ticket] = AwaitedHold { rename, server, hold }
   @ask_for_hold(ticket)
 }

@@ -1,6 +1,9 @@
 // The terms in which the claims on Server are written.
 part of server
 
+// What a ticket's issuer has asked one peer to promise.
+pub type Proposal = hold(ServerId, Hold) | shipment(Shipment)
+
 // What an export set out to send: these folders, as they were in this store.
 pub data Shipment { receiver: ServerId, allowance: Load, ids: Set<EntryId>, store: Store }
 
@@ -10,6 +13,20 @@ pub spec fn Shipment.is_in(self, parcel: Parcel) -> Bool {
       parcel.folders.has(id) and identical(parcel.folders.get(id), @store.folders.get(id))
     } else {
       not parcel.folders.has(id)
+    }
+  }
+}
+
+// Says that just these folders have gone from the store, that they went as they were packed, and
+// that anyone who asks for them is sent to the receiver.
+pub spec fn Shipment.has_left(self, now: Store, was: Store) -> Bool {
+  every id: EntryId {
+    if @ids.has(id) {
+      identical(was.folders.get(id), @store.folders.get(id))
+        and not now.folders.has(id)
+        and now.forwarding.get(id) == @receiver
+    } else {
+      identical(now.folders.get(id), was.folders.get(id))
     }
   }
 }
@@ -112,4 +129,76 @@ pub spec fn latest_receipt(store: Store, request: Request) -> Receipt? {
 
 spec fn has_receipt(store: Store, request: Request, outcome: Outcome) -> Bool {
   latest_receipt(store, request) == Receipt { number: request.number, outcome }
+}
+
+pub spec fn Server.has_issued(self, ticket: Ticket) -> Bool {
+  ticket.issuer == @id and ticket.number < @disk.ledger.issued
+}
+
+pub spec fn Server.proposal(self, ticket: Ticket) -> Proposal? {
+  if @has_issued(ticket) { @proposals.get(ticket.number) } else { none }
+}
+
+pub spec fn Server.verdict(self, ticket: Ticket) -> Verdict? {
+  if @has_issued(ticket) { @disk.ledger.verdict(ticket.number) } else { none }
+}
+
+// The server has saved all that it needs to carry out a commit.
+pub spec fn Server.is_ready(self, ticket: Ticket) -> Bool {
+  @disk.hold(ticket) is not none or @disk.staged(ticket) is not none
+}
+
+pub spec fn Server.has_settled(self, ticket: Ticket) -> Bool { @disk.promises.settled.has(ticket) }
+
+// What a message tells its receiver about the sender. Once true it stays true, so it doesn't matter
+// how late or how often the message arrives.
+pub spec fn Server.stands_by(self, to: ServerId, ticket: Ticket, message: Message) -> Bool {
+  match message {
+    :hold(hold) => @proposal(ticket) is some(:hold(asked, terms)) and asked == to and terms == hold
+    :parcel(parcel) => {
+      @proposal(ticket) is some(:shipment(shipment))
+        and shipment.receiver == to
+        and shipment.is_in(parcel)
+    }
+    :hold_answer(:reserved | :leads_to(_)) | :staged => @is_ready(ticket) or @has_settled(ticket)
+    :hold_answer(:refused(outcome)) => outcome is not :ok
+    :grant(allowance) => {
+      (@disk.intake(ticket) is some(intake) and intake.allowance == allowance)
+        or @has_settled(ticket)
+    }
+    :verdict(verdict) => @verdict(ticket) == verdict
+    :hold_answer(:moved(_) | :busy) | :survey | :load(_) | :offer(_) | :query => true
+  }
+}
+
+// Nothing that was proposed, decided or settled is taken back, and a promise lasts until it's
+// settled.
+pub spec fn Server.keeps_its_word(self, was: Server) -> Bool {
+  @id == was.id
+    and @disk.next_serial >= was.disk.next_serial
+    and @disk.ledger.issued >= was.disk.ledger.issued
+    and (every ticket: Ticket {
+      if was.proposal(ticket) is not none { identical(@proposal(ticket), was.proposal(ticket)) }
+    })
+    and (every ticket: Ticket {
+      if was.verdict(ticket) is some(verdict) { @verdict(ticket) == verdict }
+    })
+    and (every ticket: Ticket {
+      if was.has_settled(ticket) { @has_settled(ticket) }
+    })
+    and every ticket: Ticket {
+      @has_settled(ticket) or @disk.keeps_promise(ticket, was.disk)
+    }
+}
+
+spec fn Disk.keeps_promise(self, ticket: Ticket, was: Disk) -> Bool {
+  match was.promises.pending.get(ticket) {
+    none => true
+    some(:hold(hold)) => @hold(ticket) == hold
+    some(:intake(before)) => {
+      @intake(ticket) is some(now)
+        and now.allowance == before.allowance
+        and (before.parcel is none or now.parcel is not none)
+    }
+  }
 }

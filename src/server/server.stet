@@ -60,15 +60,15 @@ pub type Server {
   now: Time = 0,
   effects: List<Effect> = [],
 
-  // Every export that was ever sent, by its ticket's number.
-  pub readonly shipments: ProofOnly<SpecMap<Int, Shipment>> = proof_only(SpecMap<Int, Shipment>()),
+  // Every hold and export that it has ever sent, by its ticket's number.
+  pub readonly proposals: ProofOnly<SpecMap<Int, Proposal>> = proof_only(SpecMap<Int, Proposal>()),
 }
   // Once an export is sent, its folders stay exactly as they were packed.
   claim if @memory.export is some(export) {
     export.ticket.issuer == @id
       and export.ticket.number < @disk.ledger.issued
       and if export.stage is :sending(handover) {
-        @shipments.get(export.ticket.number) is some(shipment)
+        @proposals.get(export.ticket.number) is some(:shipment(shipment))
           and shipment.receiver == handover.receiver
           and shipment.allowance == handover.allowance
           and identical(shipment.ids, handover.frozen)
@@ -77,11 +77,11 @@ pub type Server {
               and identical(@disk.store.folders.get(id), shipment.store.folders.get(id))
           }
       } else {
-        not @shipments.has(export.ticket.number)
+        not @proposals.has(export.ticket.number)
       }
   }
   claim every number: Int {
-    if @shipments.has(number) { number < @disk.ledger.issued }
+    if @proposals.has(number) { number < @disk.ledger.issued }
   }
 
   // No rename has any part in them, so none can change them when it ends.
@@ -109,11 +109,22 @@ pub type Server {
     @disk.can_move(awaited.rename)
       and if awaited.hold.purpose is :arrival(link) { link == awaited.rename.link }
   }
+  claim every ticket, awaited in @memory.renames {
+    @stands_by(awaited.server, ticket, :hold(awaited.hold))
+  }
   claim every a, one in @memory.renames {
     every b, other in @memory.renames {
       a == b or not one.rename.is_from(other.rename.request.folder, other.rename.name)
     }
   }
+
+  // All that a server tells its peers is true, and stays true through any step or crash.
+  claim every effect in @effects {
+    if effect is :send(:peer(from, to, ticket, message)) {
+      from == @id and @stands_by(to, ticket, message)
+    }
+  }
+  claim every method { @keeps_its_word(old self) }
 
   // Only a commit takes a name away, or gives one to an entry that isn't new.
   claim every method except [receive, on_hold_answer, commit_rename, on_staged, settle, unpack] {
@@ -162,9 +173,7 @@ pub fn Server.receive(edit self, from: ServerId, ticket: Ticket, take message: M
     :grant(allowance) => @on_grant(ticket, allowance)
     :parcel(parcel) => @stage(ticket, parcel)
     :staged => @on_staged(ticket)
-    :query => if @disk.ledger.verdict(ticket.number) is some(verdict) {
-      @tell(from, ticket, :verdict(verdict))
-    }
+    :query => @answer_query(from, ticket)
     :verdict(verdict) => @settle(ticket, verdict)
   }
 }
@@ -189,11 +198,21 @@ pub fn Server.restart(edit self) {
 fn Server.issue_ticket(edit self) -> Ticket { Ticket { issuer: @id, number: @disk.ledger.issue() } }
 
 fn Server.decide(edit self, peer: ServerId, ticket: Ticket, verdict: Verdict) {
+  require ticket.issuer == @id
+
   @disk.ledger.decide(ticket.number, verdict)
   @tell(peer, ticket, :verdict(verdict))
 }
 
+fn Server.answer_query(edit self, peer: ServerId, ticket: Ticket) {
+  require ticket.issuer == @id and ticket.number < @disk.ledger.issued
+
+  if @disk.ledger.verdict(ticket.number) is some(verdict) { @tell(peer, ticket, :verdict(verdict)) }
+}
+
 fn Server.tell(edit self, to: ServerId, ticket: Ticket, take message: Message) {
+  proved require @stands_by(to, ticket, message)
+
   @effects.push(:send(:peer(@id, to, ticket, message)))
 }
 
