@@ -150,6 +150,8 @@ fn Server.send_parcel(edit self, handover: Handover) {
 }
 
 fn Server.on_staged(edit self, ticket: Ticket) {
+  claim @gives(ticket, old self) or identical(self, old self)
+
   // The folders that are given up are those in every copy of the parcel, and haven't changed.
   claim if (old self).verdict(ticket) is none and @verdict(ticket) == :commit {
     @proposal(ticket) is some(:shipment(shipment))

@@ -75,6 +75,8 @@ fn Server.query(edit self, ticket: Ticket, since: Time) {
 }
 
 fn Server.settle(edit self, ticket: Ticket, verdict: Verdict) {
+  claim if verdict is :commit { @takes(ticket, old self) }
+
   // A commit does just what was promised, and an abort does nothing.
   claim if verdict is :commit
       and (old @disk).hold(ticket) is some(hold)

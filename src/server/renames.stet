@@ -15,7 +15,7 @@ data Rename {
   link: Link,
   target: EntryPath,
 
-  // The holds that have been given, in the order of the target's names.
+  // The passages that are held, in the order of the target's names.
   held: List<(ServerId, Ticket)> = [],
 }
 
@@ -34,7 +34,6 @@ fn Server.begin_rename(edit self, request: Request, name: Name, target: EntryPat
 
 fn Server.hold_next(edit self, take rename: Rename, folder: EntryId) {
   proved require @can_lead(rename)
-  claim keeps_names(@disk.store, old @disk.store)
 
   name = rename.target[rename.held.size]
   is_last = rename.held.size == rename.target.size - 1
@@ -49,14 +48,13 @@ fn Server.hold_next(edit self, take rename: Rename, folder: EntryId) {
   hold = Hold { folder, name, purpose, turn: rename.request.turn() }
   ticket = @issue_ticket()
   server = @memory.hints.get(folder) else folder.birthplace
-  @proposals = proof_only(@proposals.with_entry(ticket.number, :hold(server, hold)))
+  @proposals =
+    proof_only(@proposals.with_entry(ticket.number, :hold(server, hold, rename.source())))
   @memory.renames[ticket] = AwaitedHold { rename, server, hold }
   @ask_for_hold(ticket)
 }
 
 fn Server.ask_for_hold(edit self, ticket: Ticket) {
-  claim keeps_names(@disk.store, old @disk.store)
-
   edit awaited = @memory.renames.get(ticket) else return
   if awaited.tries_left == 0 { return @on_hold_answer(ticket, :busy) }
 
@@ -67,50 +65,46 @@ fn Server.ask_for_hold(edit self, ticket: Ticket) {
 
 fn Server.on_hold_answer(edit self, ticket: Ticket, answer: HoldAnswer) {
   // The old name goes when the new one has been reserved, and not otherwise.
-  claim if answer is :reserved and (old @memory.renames).get(ticket) is some(awaited) {
-    @disk.ledger.verdict(ticket.number) == :commit
-      and sets_one_name(
-        @disk.store,
-        old @disk.store,
-        awaited.rename.request.folder,
-        awaited.rename.name,
-        none,
-      )
+  claim if answer is :reserved and (old @memory.renames).has(ticket) {
+    @gives(ticket, old self)
   } else {
-    keeps_names(@disk.store, old @disk.store)
+    @only_creates(old self) and @gives_nothing(old self)
   }
 
-  AwaitedHold { rename: paused, server, hold, .. } = @memory.renames.swap_remove(ticket) else return
+  awaited = @memory.renames.swap_remove(ticket) else return
+  if answer is :reserved { return @commit_rename(ticket, awaited) }
+
+  AwaitedHold { rename: paused, server, hold, .. } = take awaited
   var rename = paused
+  if answer is :leads_to(folder) {
+    if hold.purpose is not :passage { panic("only a passage leads anywhere") }
+    rename.held.push((server, ticket))
+    return @hold_next(rename, folder)
+  }
 
   // Even a hold that wasn't given needs its verdict, since a repeat of it may have been.
-  if answer is :leads_to(_) | :reserved {
-    rename.held.push((server, ticket))
-  } else {
-    @decide(server, ticket, :abort)
-  }
-
+  @decide(server, ticket, :abort)
   match answer {
-    :leads_to(folder) => @hold_next(rename, folder)
-    :reserved => @commit_rename(rename, hold)
     :refused(outcome) => @abort_rename(rename, outcome)
     :moved(owner) => {
       @memory.hints[hold.folder] = owner
       @hold_next(rename, hold.folder)
     }
-    :busy => @abort_rename(rename, none)
+    else => @abort_rename(rename, none)
   }
 }
 
-fn Server.commit_rename(edit self, rename: Rename, arrival: Hold) {
-  proved require @can_lead(rename)
+fn Server.commit_rename(edit self, ticket: Ticket, awaited: AwaitedHold) {
+  require awaited.hold.purpose is :arrival(_)
+  proved require @can_lead(awaited.rename) and @has_proposed(ticket, awaited)
 
-  // The old name goes in the same step that commits the new one.
-  claim sets_one_name(@disk.store, old @disk.store, rename.request.folder, rename.name, none)
-  claim every (_, ticket) in rename.held { @disk.ledger.verdict(ticket.number) == :commit }
-  claim has_receipt(@disk.store, rename.request, :ok)
+  // The old name goes in the same step that commits the new one, and that saves the answer.
+  claim @gives(ticket, old self)
+  claim has_receipt(@disk.store, awaited.rename.request, :ok)
 
-  for (server, ticket) in rename.held { @decide(server, ticket, :commit) }
+  AwaitedHold { rename, server, hold: arrival, .. } = awaited
+  @release_passages(rename, :commit)
+  @decide(server, ticket, :commit)
   @disk.store.remove_link(rename.request.folder, rename.name)
   @notify(:named(arrival.folder, arrival.name, rename.link))
   @finish(rename.request, :ok)
@@ -121,12 +115,18 @@ fn Server.commit_rename(edit self, rename: Rename, arrival: Hold) {
 fn Server.abort_rename(edit self, rename: Rename, outcome: Outcome?) {
   proved require @can_lead(rename)
   claim keeps_names(@disk.store, old @disk.store)
-  claim every (_, ticket) in rename.held { @disk.ledger.verdict(ticket.number) == :abort }
   claim if outcome is some(refusal) { has_receipt(@disk.store, rename.request, refusal) }
 
-  for (server, ticket) in rename.held { @decide(server, ticket, :abort) }
+  @release_passages(rename, :abort)
   if outcome is some(refusal) { @finish(rename.request, refusal) }
   @wake_queue(:name(rename.request.folder, rename.name))
+}
+
+fn Server.release_passages(edit self, rename: Rename, verdict: Verdict) {
+  proved require @can_lead(rename)
+  claim every (_, ticket) in rename.held { @verdict(ticket) == verdict }
+
+  for (server, ticket) in rename.held { @decide(server, ticket, verdict) }
 }
 
 // Returns the turn of the rename that's taking this name away, if there is one.

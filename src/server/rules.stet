@@ -2,7 +2,7 @@
 part of server
 
 // What a ticket's issuer has asked one peer to promise.
-pub type Proposal = hold(ServerId, Hold) | shipment(Shipment)
+pub type Proposal = hold(ServerId, Hold, old_name: Slot) | shipment(Shipment)
 
 // What an export set out to send: these folders, as they were in this store.
 pub data Shipment { receiver: ServerId, allowance: Load, ids: Set<EntryId>, store: Store }
@@ -75,11 +75,18 @@ spec fn Memory.is_leaving(self, folder: EntryId, name: Name) -> Bool {
   any _, awaited in @renames { awaited.rename.is_from(folder, name) }
 }
 
+spec fn Server.has_proposed(self, ticket: Ticket, awaited: AwaitedHold) -> Bool {
+  @proposal(ticket) is some(:hold(peer, hold, source))
+    and (peer, hold, source) == (awaited.server, awaited.hold, awaited.rename.source())
+    and if hold.purpose is :arrival(link) { link == awaited.rename.link }
+}
+
 // What's true of a rename in the middle of a step, when it's out of `memory.renames`.
 spec fn Server.can_lead(self, rename: Rename) -> Bool {
   @disk.can_move(rename)
     and not @memory.is_leaving(rename.request.folder, rename.name)
     and not @memory.is_sealed(rename.request.folder)
+    and every (_, ticket) in rename.held { @is_for_passage(ticket) }
 }
 
 // No name has come, gone or changed.
@@ -102,21 +109,6 @@ pub spec fn sets_one_name(
       now.link(id, other) == if id == folder and other == name { link } else { was.link(id, other) }
     }
   }
-}
-
-// No name is lost, and any new one is for an entry that has just been created.
-spec fn Server.only_creates(self, was: Server) -> Bool {
-  every folder: EntryId {
-    every name: Name {
-      now = @disk.store.link(folder, name)
-      before = was.disk.store.link(folder, name)
-      now == before or (before is none and now is some(link) and @has_created(link.id, was))
-    }
-  }
-}
-
-pub spec fn Server.has_created(self, id: EntryId, was: Server) -> Bool {
-  id.birthplace == @id and was.disk.next_serial <= id.serial < @disk.next_serial
 }
 
 pub spec fn latest_receipt(store: Store, request: Request) -> Receipt? {
@@ -154,7 +146,8 @@ pub spec fn Server.has_settled(self, ticket: Ticket) -> Bool { @disk.promises.se
 // how late or how often the message arrives.
 pub spec fn Server.stands_by(self, to: ServerId, ticket: Ticket, message: Message) -> Bool {
   match message {
-    :hold(hold) => @proposal(ticket) is some(:hold(asked, terms)) and asked == to and terms == hold
+    :hold(hold) =>
+      @proposal(ticket) is some(:hold(asked, terms, _)) and asked == to and terms == hold
     :parcel(parcel) => {
       @proposal(ticket) is some(:shipment(shipment))
         and shipment.receiver == to

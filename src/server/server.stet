@@ -1,6 +1,6 @@
 // The rules that each server follows. A server sees only its own state and what's delivered to it,
 // and acts by leaving effects for the world to carry out.
-part requests, promises, renames, queues, exports, imports, rules
+part requests, promises, renames, queues, exports, imports, rules, assets
 
 import ../activity { Activity, Load }
 import ../agreement { Ledger, Promises, Ticket, Verdict }
@@ -65,8 +65,8 @@ pub type Server {
 }
   // Once an export is sent, its folders stay exactly as they were packed.
   claim if @memory.export is some(export) {
-    export.ticket.issuer == @id
-      and export.ticket.number < @disk.ledger.issued
+    @has_issued(export.ticket)
+      and @verdict(export.ticket) is none
       and if export.stage is :sending(handover) {
         @proposals.get(export.ticket.number) is some(:shipment(shipment))
           and shipment.receiver == handover.receiver
@@ -105,12 +105,10 @@ pub type Server {
   }
 
   // A rename has its old name to itself, and reserves the new one for the entry that has the old.
-  claim every _, awaited in @memory.renames {
-    @disk.can_move(awaited.rename)
-      and if awaited.hold.purpose is :arrival(link) { link == awaited.rename.link }
-  }
   claim every ticket, awaited in @memory.renames {
-    @stands_by(awaited.server, ticket, :hold(awaited.hold))
+    @disk.can_move(awaited.rename)
+      and @has_proposed(ticket, awaited)
+      and every (_, earlier) in awaited.rename.held { @is_for_passage(earlier) }
   }
   claim every a, one in @memory.renames {
     every b, other in @memory.renames {
@@ -126,9 +124,15 @@ pub type Server {
   }
   claim every method { @keeps_its_word(old self) }
 
-  // Only a commit takes a name away, or gives one to an entry that isn't new.
+  // Only a commit moves a folder or a name.
   claim every method except [receive, on_hold_answer, commit_rename, on_staged, settle, unpack] {
     @only_creates(old self)
+  }
+  claim every method except [receive, on_hold_answer, commit_rename, on_staged, decide] {
+    @gives_nothing(old self)
+  }
+  claim every method except [receive, settle] {
+    identical(@disk.promises.settled, old @disk.promises.settled)
   }
 
 // No entry in any server's first store may have a serial of `next_serial` or more.
@@ -161,8 +165,17 @@ pub fn Server.set_clock(edit self, now: Time) {
 pub fn Server.activity(self) -> read Activity { @memory.activity }
 
 pub fn Server.receive(edit self, from: ServerId, ticket: Ticket, take message: Message) {
-  claim old message is :hold_answer(:reserved) | :staged | :verdict(:commit)
-    or @only_creates(old self)
+  claim if old message is :verdict(:commit) {
+    @takes(ticket, old self) and @gives_nothing(old self)
+  } else {
+    (@only_creates(old self) and @gives_nothing(old self))
+      or (old message is :hold_answer(:reserved) | :staged and @gives(ticket, old self))
+  }
+
+  claim every other: Ticket {
+    @has_settled(other)
+      == ((old self).has_settled(other) or (other == ticket and old message is :verdict(_)))
+  }
 
   match take message {
     :hold(hold) => @consider_hold(ticket, hold)
@@ -199,6 +212,7 @@ fn Server.issue_ticket(edit self) -> Ticket { Ticket { issuer: @id, number: @dis
 
 fn Server.decide(edit self, peer: ServerId, ticket: Ticket, verdict: Verdict) {
   require ticket.issuer == @id
+  proved require @memory.export?.ticket != ticket
 
   @disk.ledger.decide(ticket.number, verdict)
   @tell(peer, ticket, :verdict(verdict))
