@@ -150,6 +150,7 @@ fn Server.send_parcel(edit self, handover: Handover) {
 }
 
 fn Server.on_staged(edit self, ticket: Ticket) {
+  proved require @has_heard_ready(ticket)
   claim @gives(ticket, old self) or identical(self, old self)
 
   // The folders that are given up are those in every copy of the parcel, and haven't changed.

@@ -24,6 +24,8 @@ fn Server.consider_offer(edit self, ticket: Ticket, sender_load: Load) {
 
 // Saves the parcel, but doesn't serve its folders until the verdict.
 fn Server.stage(edit self, ticket: Ticket, take parcel: Parcel) {
+  proved require @has_heard(ticket, :parcel(parcel))
+
   some(:intake(intake)) = @disk.promises.pending.get(ticket) else return
   filled = intake.filled(parcel) else return
   @disk.promises.put(ticket, :intake(filled))

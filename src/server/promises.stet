@@ -4,6 +4,8 @@ part of server
 pub type Promise = hold(Hold) | intake(Intake)
 
 fn Server.consider_hold(edit self, ticket: Ticket, hold: Hold) {
+  proved require @has_heard(ticket, :hold(hold))
+
   if @disk.promises.settled.has(ticket) { return }
 
   if not @disk.promises.pending.has(ticket) {
@@ -56,8 +58,10 @@ fn Server.queue_for(self, hold: Hold) -> Resource? {
 
 fn Server.promise(edit self, ticket: Ticket, take promise: Promise) {
   require not @disk.promises.pending.has(ticket)
+  proved require if promise is :intake(intake) { intake.parcel is none }
   proved require if promise is :hold(hold) {
-    can_keep(@disk.store, hold)
+    @has_heard(ticket, :hold(hold))
+      and can_keep(@disk.store, hold)
       and not @is_arriving(hold.folder, hold.name)
       and not @memory.is_leaving(hold.folder, hold.name)
       and not @memory.is_sealed(hold.folder)
@@ -75,6 +79,7 @@ fn Server.query(edit self, ticket: Ticket, since: Time) {
 }
 
 fn Server.settle(edit self, ticket: Ticket, verdict: Verdict) {
+  proved require @has_heard(ticket, :verdict(verdict))
   claim if verdict is :commit { @takes(ticket, old self) }
 
   // A commit does just what was promised, and an abort does nothing.

@@ -21,6 +21,8 @@ fn Waiter.turn(self) -> Turn {
 
 // A repeat takes the place of what it repeats.
 fn Server.enqueue(edit self, resource: Resource, take waiter: Waiter) {
+  proved require if waiter is :hold(ticket, hold) { @has_heard(ticket, :hold(hold)) }
+
   turn = waiter.turn()
   edit queue = @memory.queues.get_or_insert(resource, [])
   at = queue.partition_point(other => other.turn() < turn)

@@ -64,6 +64,8 @@ fn Server.ask_for_hold(edit self, ticket: Ticket) {
 }
 
 fn Server.on_hold_answer(edit self, ticket: Ticket, answer: HoldAnswer) {
+  proved require answer is not :reserved or @has_heard_ready(ticket)
+
   // The old name goes when the new one has been reserved, and not otherwise.
   claim if answer is :reserved and (old @memory.renames).has(ticket) {
     @gives(ticket, old self)
@@ -97,6 +99,7 @@ fn Server.on_hold_answer(edit self, ticket: Ticket, answer: HoldAnswer) {
 fn Server.commit_rename(edit self, ticket: Ticket, awaited: AwaitedHold) {
   require awaited.hold.purpose is :arrival(_)
   proved require @can_lead(awaited.rename) and @has_proposed(ticket, awaited)
+  proved require @has_heard_ready(ticket)
 
   // The old name goes in the same step that commits the new one, and that saves the answer.
   claim @gives(ticket, old self)

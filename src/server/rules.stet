@@ -142,6 +142,24 @@ pub spec fn Server.is_ready(self, ticket: Ticket) -> Bool {
 
 pub spec fn Server.has_settled(self, ticket: Ticket) -> Bool { @disk.promises.settled.has(ticket) }
 
+pub data Letter { ticket: Ticket, message: Message }
+
+pub spec fn Server.has_heard(self, ticket: Ticket, message: Message) -> Bool {
+  any letter in @heard {
+    letter.ticket == ticket and identical(letter.message, message)
+  }
+}
+
+pub spec fn Server.has_heard_ready(self, ticket: Ticket) -> Bool {
+  @has_heard(ticket, :hold_answer(:reserved)) or @has_heard(ticket, :staged)
+}
+
+pub spec fn Server.was_asked(self, ticket: Ticket) -> Bool {
+  any letter in @heard {
+    letter.ticket == ticket and letter.message is :hold(_) | :parcel(_)
+  }
+}
+
 // What a message tells its receiver about the sender. Once true it stays true, so it doesn't matter
 // how late or how often the message arrives.
 pub spec fn Server.stands_by(self, to: ServerId, ticket: Ticket, message: Message) -> Bool {
@@ -153,7 +171,8 @@ pub spec fn Server.stands_by(self, to: ServerId, ticket: Ticket, message: Messag
         and shipment.receiver == to
         and shipment.is_in(parcel)
     }
-    :hold_answer(:reserved | :leads_to(_)) | :staged => @is_ready(ticket) or @has_settled(ticket)
+    :hold_answer(:reserved | :leads_to(_)) | :staged =>
+      @was_asked(ticket) and (@is_ready(ticket) or @has_settled(ticket))
     :hold_answer(:refused(outcome)) => outcome is not :ok
     :grant(allowance) => {
       (@disk.intake(ticket) is some(intake) and intake.allowance == allowance)
@@ -175,6 +194,9 @@ pub spec fn Server.keeps_its_word(self, was: Server) -> Bool {
     })
     and (every ticket: Ticket {
       if was.verdict(ticket) is some(verdict) { @verdict(ticket) == verdict }
+    })
+    and (every ticket: Ticket {
+      if was.was_asked(ticket) { @was_asked(ticket) }
     })
     and (every ticket: Ticket {
       if was.has_settled(ticket) { @has_settled(ticket) }

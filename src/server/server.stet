@@ -62,6 +62,9 @@ pub type Server {
 
   // Every hold and export that it has ever sent, by its ticket's number.
   pub readonly proposals: ProofOnly<SpecMap<Int, Proposal>> = proof_only(SpecMap<Int, Proposal>()),
+
+  // Every message that it has ever had from a peer.
+  pub readonly heard: ProofOnly<List<Letter>> = proof_only([]),
 }
   // Once an export is sent, its folders stay exactly as they were packed.
   claim if @memory.export is some(export) {
@@ -116,6 +119,28 @@ pub type Server {
     }
   }
 
+  // A server promises only what it was asked to, settles only on a verdict, and gives nothing away
+  // until it has heard that the peer is ready.
+  claim every ticket: Ticket {
+    if @disk.hold(ticket) is some(hold) { @has_heard(ticket, :hold(hold)) }
+  }
+  claim every ticket: Ticket {
+    if @disk.staged(ticket) is some(parcel) { @has_heard(ticket, :parcel(parcel)) }
+  }
+  claim every ticket: Ticket {
+    if @has_settled(ticket) {
+      @has_heard(ticket, :verdict(:commit)) or @has_heard(ticket, :verdict(:abort))
+    }
+  }
+  claim every ticket: Ticket {
+    if @has_given(ticket) { @has_heard_ready(ticket) }
+  }
+  claim every _, queue in @memory.queues {
+    every waiter in queue {
+      if waiter is :hold(ticket, hold) { @has_heard(ticket, :hold(hold)) }
+    }
+  }
+
   // All that a server tells its peers is true, and stays true through any step or crash.
   claim every effect in @effects {
     if effect is :send(:peer(from, to, ticket, message)) {
@@ -131,6 +156,7 @@ pub type Server {
   claim every method except [receive, on_hold_answer, commit_rename, on_staged, decide] {
     @gives_nothing(old self)
   }
+  claim every method except [receive] { identical(@heard, old @heard) }
   claim every method except [receive, settle] {
     identical(@disk.promises.settled, old @disk.promises.settled)
   }
@@ -177,6 +203,9 @@ pub fn Server.receive(edit self, from: ServerId, ticket: Ticket, take message: M
       == ((old self).has_settled(other) or (other == ticket and old message is :verdict(_)))
   }
 
+  claim identical(@heard, old @heard + [Letter { ticket, message: old message }])
+
+  @heard = proof_only(@heard + [Letter { ticket, message }])
   match take message {
     :hold(hold) => @consider_hold(ticket, hold)
     :hold_answer(answer) => @on_hold_answer(ticket, answer)
@@ -213,6 +242,7 @@ fn Server.issue_ticket(edit self) -> Ticket { Ticket { issuer: @id, number: @dis
 fn Server.decide(edit self, peer: ServerId, ticket: Ticket, verdict: Verdict) {
   require ticket.issuer == @id
   proved require @memory.export?.ticket != ticket
+  proved require verdict is :abort or @is_for_passage(ticket) or @has_heard_ready(ticket)
 
   @disk.ledger.decide(ticket.number, verdict)
   @tell(peer, ticket, :verdict(verdict))
