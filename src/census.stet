@@ -33,9 +33,9 @@ pub spec fn has_sole_names(stores: [Store]) -> Bool {
   }
 }
 
-data Place { server: ServerId, folder: EntryId, name: Name }
+pub data Place { server: ServerId, folder: EntryId, name: Name }
 
-spec fn Place.link(self, stores: [Store]) -> Link? {
+pub spec fn Place.link(self, stores: [Store]) -> Link? {
   if @server < stores.size { stores[@server].link(@folder, @name) } else { none }
 }
 

@@ -2,7 +2,7 @@
 // path, and then asks the last folder's owner to act.
 import random
 import ./names { EntryId, Kind, Name, ServerId }
-import ./protocol { ClientId, Outcome, Packet, Reply, Request, Time }
+import ./protocol { ClientId, Outcome, Reply, Request, Time }
 import ./workload { Job, Operation }
 
 // `listing` is empty unless the operation is a list.
@@ -13,7 +13,7 @@ pub data Completion {
   listing: List<(Name, Kind)>,
 }
 
-pub type Effect = send(Packet) | wake_at(Time) | completed(Completion)
+pub type Effect = send(to: ServerId, Request) | wake_at(Time) | completed(Completion)
 
 // The request that's waiting for an answer. `depth` names of the path lead to its folder.
 data Pending { request: Request, depth: Size }
@@ -89,7 +89,7 @@ fn Client.likely_owner(self, folder: EntryId) -> ServerId {
 
 fn Client.send(edit self, now: Time) {
   pending = @pending else panic("only a pending request is sent")
-  @effects.push(:send(:request(@likely_owner(pending.request.folder), pending.request)))
+  @effects.push(:send(@likely_owner(pending.request.folder), pending.request))
 
   // The random part keeps clients that get in each other's way from trying again in step.
   delay = protocol.retry_delay(now - pending.request.since)

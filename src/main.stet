@@ -35,14 +35,15 @@ fn run(options: Options) {
   tree = read_input(options.tree, text => layout.parse(text, options.servers))
   work = read_input(options.trace, text => workload.parse(text, options.servers))
   var world = World.new(tree, work, Setup { server_count: options.servers, seed: options.seed })
-  var journal = Journal.new(work.jobs.keys(), census.list_entries(world.stores(), tree.root()))
+  var journal =
+    Journal.new(work.jobs.keys(), census.list_entries(world.cluster.stores(), tree.root()))
   io.with_stdout(add => {
     world.run((at, event) => {
       journal.record(event)
       if options.log and journal.line(at, event) is some(line) { add(line) }
     })
 
-    rows = census.list_entries(world.stores(), tree.root())
+    rows = census.list_entries(world.cluster.stores(), tree.root())
     if options.log { add("\n") }
     activities = world.activities()
     add("{report.tree(rows, activities)}\n{report.servers(rows, activities)}\n")

@@ -15,7 +15,7 @@ data View { store: Store, load: Load, agreed: Load }
 
 fn views(world: World) -> List<View> {
   activities = world.activities()
-  world.servers.map(server => {
+  world.cluster.servers.map(server => {
     allowances = server.disk.promises.pending.filter_map((_, promise) => {
       if promise is :intake(intake) { some(intake.allowance) } else { none }
     })
@@ -99,7 +99,8 @@ fn watch(seed: Int) -> Tally {
   }
 
   expect answered == work.jobs.values().sum(jobs => jobs.sum(job => job.times))
-  expect census.list_entries(world.stores(), tree.root()).size == tree.entries.size + created
+  expect census.list_entries(world.cluster.stores(), tree.root()).size
+    == tree.entries.size + created
   tally
 }
 

@@ -16,7 +16,7 @@ pub fn run(tree: Str, lines: Str, seed: Int = 1) -> Run {
   var world = World.new(start, workload.parse(lines, 3), Setup { server_count: 3, seed })
   var events = List<(Time, Event)>()
   world.run((at, event) => events.push((at, event)))
-  rows = census.list_entries(world.stores(), start.root())
+  rows = census.list_entries(world.cluster.stores(), start.root())
   Run { events, rows, loads: world.activities().map(activity => activity.total()) }
 }
 

@@ -48,6 +48,12 @@ pub spec fn Store.differs_only_in(self, folder: EntryId, before: Store) -> Bool 
   }
 }
 
+pub spec fn Store.has_serials_below(self, limit: Int) -> Bool {
+  every id, folder in @folders {
+    id.serial < limit and every _, link in folder.links { link.id.serial < limit }
+  }
+}
+
 pub fn Store.new() -> Store { Store {} }
 
 // Becomes the owner of a folder.

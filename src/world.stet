@@ -1,13 +1,13 @@
 // Runs the servers, the clients and the network on one simulated clock.
 import ./activity { Activity }
 import ./client { Client, Completion }
+import ./cluster { Cluster, has_asset }
 import ./faults { Trouble }
 import ./layout { Layout }
 import ./names { ServerId }
 import ./network { Network }
 import ./protocol { ClientId, Packet, Time }
-import ./server/server { Alarm, Notice, Server }
-import ./store { Store }
+import ./server/server { Alarm, Asset, Input, Notice }
 import ./workload { Workload }
 
 pub data Setup { server_count: Size, seed: Int }
@@ -29,7 +29,7 @@ fn is_earlier(a: Scheduled, b: Scheduled) -> Bool { (a.at, a.order) < (b.at, b.o
 
 pub type World {
   pub readonly now: Time = 0,
-  pub readonly servers: List<Server>,
+  pub readonly cluster: Cluster,
   clients: List<Client>,
   network: Network,
   agenda: Heap<Scheduled> = Heap(),
@@ -39,20 +39,26 @@ pub type World {
   faults_left: Int = 0,
   events: List<Event> = [],
 }
+  // The network carries only what has been sent.
+  claim every next in @agenda.items() {
+    if next.task is :deliver(packet) { @cluster.may_deliver(packet) }
+  }
+  claim every method {
+    every asset: Asset {
+      if has_asset((old @cluster).servers, asset) { has_asset(@cluster.servers, asset) }
+    }
+  }
 
 // Clients are numbered in the order of the workload's keys.
 pub fn World.new(tree: Layout, workload: Workload, setup: Setup) -> World {
-  var servers = List<Server>(), clients = List<Client>()
-  for id, store in take tree.deal(setup.server_count) {
-    servers.push(Server.new(id, setup.server_count, tree.root(), store, tree.entries.size))
-  }
-
+  cluster = Cluster.new(tree.deal(setup.server_count), tree.root(), tree.entries.size)
+  var clients = List<Client>()
   for _, jobs in workload.jobs {
     clients.push(Client.new(clients.size, tree.root(), jobs, setup.seed))
   }
 
   clients_at_work = clients.count(client => not client.is_done())
-  var world = World { servers, clients, clients_at_work, network: Network.new(setup.seed) }
+  var world = World { cluster, clients, clients_at_work, network: Network.new(setup.seed) }
   for fault in workload.faults {
     world.schedule(fault.at, :begin(fault.trouble))
     world.schedule(fault.at + fault.length, :end(fault.trouble))
@@ -63,16 +69,21 @@ pub fn World.new(tree: Layout, workload: Workload, setup: Setup) -> World {
   world
 }
 
-pub fn World.stores(self) -> List<Store> { @servers.map(server => server.disk.store) }
-
 // Returns each server's counts as they are now.
 pub fn World.activities(self) -> List<Activity> {
-  var activities = @servers.map(server => copy server.activity())
+  var activities = @cluster.servers.map(server => copy server.activity())
   for edit activity in activities { activity.fade_until(@now) }
   activities
 }
 
 pub fn World.run<E>(edit self, observe: fn(Time, Event) fails E) {
+  // Once recovery ends, each folder and each name that there was is in exactly one store.
+  claim if succeeds {
+    every asset: Asset {
+      if has_asset((old @cluster).servers, asset) { @cluster.keeps_once(asset) }
+    }
+  }
+
   while not @is_settled() {
     for event in @step() { observe(@now, event) }
   }
@@ -80,10 +91,7 @@ pub fn World.run<E>(edit self, observe: fn(Time, Event) fails E) {
 
 // Says whether the trace is over, and nothing is left half done.
 pub fn World.is_settled(self) -> Bool {
-  @packets_in_flight == 0
-    and @clients_at_work == 0
-    and @faults_left == 0
-    and @servers.all(server => server.is_idle())
+  @packets_in_flight == 0 and @clients_at_work == 0 and @faults_left == 0 and @cluster.is_idle()
 }
 
 // Runs the next task, and returns what happened.
@@ -96,7 +104,7 @@ pub fn World.step(edit self) -> List<Event> {
       @clients[id].wake(@now)
       @follow_client(id)
     }
-    :ring(id, alarm) => @run_server(id, (edit server) => server.ring(alarm))
+    :ring(id, alarm) => @run_server(id, :alarm(alarm))
     :begin(trouble) => @begin_trouble(trouble)
     :end(trouble) => @end_trouble(trouble)
   }
@@ -117,16 +125,16 @@ fn World.end_trouble(edit self, trouble: Trouble) {
   @network.end(trouble)
   @faults_left -= 1
   @events.push(:ended(trouble))
-  if trouble is :crash(id) { @run_server(id, (edit server) => server.restart()) }
+  if trouble is :crash(id) { @run_server(id, :restart) }
 }
 
 fn World.deliver(edit self, take packet: Packet) {
+  proved require @cluster.may_deliver(packet)
+
   @packets_in_flight -= 1
   match take packet {
-    :request(to, request) => @run_server(to, (edit server) => server.serve(request))
-    :peer(from, to, ticket, message) => {
-      @run_server(to, (edit server) => server.receive(from, ticket, message))
-    }
+    :request(to, request) => @run_server(to, :request(request))
+    :peer(from, to, ticket, message) => @run_server(to, :message(from, ticket, message))
     :reply(from, to, reply) => {
       @clients[to].receive(@now, from, reply)
       @follow_client(to)
@@ -135,12 +143,14 @@ fn World.deliver(edit self, take packet: Packet) {
 }
 
 // Has a server take one step, unless it's down, and carries out the effects.
-fn World.run_server(edit self, id: ServerId, step: fn(edit Server)) {
+fn World.run_server(edit self, id: ServerId, take input: Input) {
+  proved require if input is :message(from, ticket, message) {
+    @cluster.may_deliver(:peer(from, id, ticket, message))
+  }
+
   if @network.is_down(id) { return }
 
-  @servers[id].set_clock(@now)
-  step(edit @servers[id])
-  for effect in take @servers[id].take_effects() {
+  for effect in take @cluster.step(id, @now, input) {
     match take effect {
       :send(packet) => @send(packet)
       :set_alarm(at, alarm) => @schedule(at, :ring(id, alarm))
@@ -152,7 +162,7 @@ fn World.run_server(edit self, id: ServerId, step: fn(edit Server)) {
 fn World.follow_client(edit self, id: ClientId) {
   for effect in take @clients[id].take_effects() {
     match take effect {
-      :send(packet) => @send(packet)
+      :send(to, request) => @send(:request(to, request))
       :wake_at(at) => @schedule(at, :wake_client(id))
       :completed(completion) => {
         if @clients[id].is_done() { @clients_at_work -= 1 }
@@ -163,6 +173,8 @@ fn World.follow_client(edit self, id: ClientId) {
 }
 
 fn World.send(edit self, packet: Packet) {
+  proved require @cluster.may_deliver(packet)
+
   for at in @network.arrivals(@now, packet) {
     @packets_in_flight += 1
     @schedule(at, :deliver(packet))
@@ -170,6 +182,8 @@ fn World.send(edit self, packet: Packet) {
 }
 
 fn World.schedule(edit self, at: Time, take task: Task) {
+  proved require if task is :deliver(packet) { @cluster.may_deliver(packet) }
+
   @agenda.push(Scheduled { at, order: @tasks_scheduled, task }, is_earlier)
   @tasks_scheduled += 1
 }

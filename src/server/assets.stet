@@ -121,3 +121,23 @@ pub spec fn Server.takes(self, ticket: Ticket, was: Server) -> Bool {
     }
   }
 }
+
+// All that a step with this input may do to the assets, and to what has been heard and settled.
+pub spec fn Server.follows(self, was: Server, input: Input) -> Bool {
+  is_local = @only_creates(was) and @gives_nothing(was)
+  :message(_, ticket, message) = input
+    else return is_local
+      and identical(@heard, was.heard)
+      and identical(@disk.promises.settled, was.disk.promises.settled)
+
+  identical(@heard, was.heard + [Letter { ticket, message }])
+    and (every other: Ticket {
+      @has_settled(other)
+        == (was.has_settled(other) or (other == ticket and message is :verdict(_)))
+    })
+    and match message {
+      :verdict(:commit) => @takes(ticket, was) and @gives_nothing(was)
+      :hold_answer(:reserved) | :staged => @gives(ticket, was) or is_local
+      else => is_local
+    }
+}

@@ -2,7 +2,7 @@
 part of server
 
 // A request that has to wait gets no reply for now, and its client asks again.
-pub fn Server.serve(edit self, request: Request) {
+fn Server.serve(edit self, request: Request) {
   // A request that has been answered, or overtaken by its client's next, isn't carried out again.
   claim if latest_receipt(old @disk.store, request) is some(receipt)
       and request.number <= receipt.number {

@@ -12,6 +12,12 @@ import ../protocol {
 }
 import ../store { Folder, Receipt, Store }
 
+pub type Input =
+  | request(Request)
+  | message(from: ServerId, Ticket, Message)
+  | alarm(Alarm)
+  | restart
+
 pub type Effect = send(Packet) | set_alarm(Time, Alarm) | notify(Notice)
 
 // What a server reports for the log.
@@ -150,14 +156,20 @@ pub type Server {
   claim every method { @keeps_its_word(old self) }
 
   // Only a commit moves a folder or a name.
-  claim every method except [receive, on_hold_answer, commit_rename, on_staged, settle, unpack] {
-    @only_creates(old self)
-  }
-  claim every method except [receive, on_hold_answer, commit_rename, on_staged, decide] {
+  claim every method except [
+    step,
+    receive,
+    on_hold_answer,
+    commit_rename,
+    on_staged,
+    settle,
+    unpack,
+  ] { @only_creates(old self) }
+  claim every method except [step, receive, on_hold_answer, commit_rename, on_staged, decide] {
     @gives_nothing(old self)
   }
-  claim every method except [receive] { identical(@heard, old @heard) }
-  claim every method except [receive, settle] {
+  claim every method except [step, receive] { identical(@heard, old @heard) }
+  claim every method except [step, receive, settle] {
     identical(@disk.promises.settled, old @disk.promises.settled)
   }
 
@@ -172,7 +184,7 @@ pub fn Server.new(
   Server { id, server_count, root, disk: Disk { store, next_serial } }
 }
 
-pub fn Server.take_effects(edit self) -> List<Effect> { replace(edit @effects, []) }
+fn Server.take_effects(edit self) -> List<Effect> { replace(edit @effects, []) }
 
 // Says whether the server has no part in any change that's under way.
 pub fn Server.is_idle(self) -> Bool {
@@ -182,28 +194,28 @@ pub fn Server.is_idle(self) -> Bool {
     and @memory.export is none
 }
 
-// Call this before each step.
-pub fn Server.set_clock(edit self, now: Time) {
+pub fn Server.step(edit self, now: Time, take input: Input) -> List<Effect> {
+  claim @follows(old self, old input)
+  claim every effect in result {
+    if effect is :send(:peer(_, to, ticket, message)) { @stands_by(to, ticket, message) }
+  }
+
   @now = now
   @memory.activity.fade_until(now)
+  match take input {
+    :request(request) => @serve(request)
+    :message(from, ticket, message) => @receive(from, ticket, message)
+    :alarm(alarm) => @ring(alarm)
+    :restart => @restart()
+  }
+
+  @take_effects()
 }
 
 pub fn Server.activity(self) -> read Activity { @memory.activity }
 
-pub fn Server.receive(edit self, from: ServerId, ticket: Ticket, take message: Message) {
-  claim if old message is :verdict(:commit) {
-    @takes(ticket, old self) and @gives_nothing(old self)
-  } else {
-    (@only_creates(old self) and @gives_nothing(old self))
-      or (old message is :hold_answer(:reserved) | :staged and @gives(ticket, old self))
-  }
-
-  claim every other: Ticket {
-    @has_settled(other)
-      == ((old self).has_settled(other) or (other == ticket and old message is :verdict(_)))
-  }
-
-  claim identical(@heard, old @heard + [Letter { ticket, message: old message }])
+fn Server.receive(edit self, from: ServerId, ticket: Ticket, take message: Message) {
+  claim @follows(old self, :message(from, ticket, old message))
 
   @heard = proof_only(@heard + [Letter { ticket, message }])
   match take message {
@@ -220,7 +232,7 @@ pub fn Server.receive(edit self, from: ServerId, ticket: Ticket, take message: M
   }
 }
 
-pub fn Server.ring(edit self, alarm: Alarm) {
+fn Server.ring(edit self, alarm: Alarm) {
   match alarm {
     :query(ticket, since) => @query(ticket, since)
     :ask_for_hold(ticket) => @ask_for_hold(ticket)
@@ -231,7 +243,7 @@ pub fn Server.ring(edit self, alarm: Alarm) {
 }
 
 // Starts again after a crash, from the disk alone.
-pub fn Server.restart(edit self) {
+fn Server.restart(edit self) {
   @memory = Memory {}
   @disk.ledger.abort_open()
   for ticket in @disk.promises.pending.keys() { @query(ticket, @now) }
