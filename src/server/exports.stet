@@ -117,10 +117,15 @@ fn Server.drain(edit self, take handover: Handover) {
   }
 }
 
-// Fixes what the export carries.
+// Fixes what the export carries: whole branches as they are now, with no rename in them.
 fn Server.seal(edit self, handover: Handover) {
   proved require @memory.sent() is none
+  proved require every top in handover.tops { @disk.store.folders.has(top) }
   proved require every id in handover.frozen { @disk.store.folders.has(id) }
+  proved require every id: EntryId {
+    handover.frozen.has(id) == @disk.store.branches(handover.tops).has(id)
+  }
+
   proved require every ticket: Ticket {
     if @disk.hold(ticket) is some(hold) { not handover.frozen.has(hold.folder) }
   }
@@ -159,6 +164,12 @@ fn Server.on_staged(edit self, ticket: Ticket) {
       and shipment.has_left(@disk.store, old @disk.store)
   } else {
     identical(self, old self)
+  }
+
+  // Their counts go with them.
+  claim every id: EntryId {
+    has_left = (old @disk.store).folders.has(id) and not @disk.store.folders.has(id)
+    @memory.activity.of(id) == if has_left { 0 } else { (old @memory.activity).of(id) }
   }
 
   some(:sending(handover)) = @memory.stage_of(ticket) else return
