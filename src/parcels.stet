@@ -7,8 +7,8 @@ pub data Parcel { folders: Map<EntryId, Folder>, activity: Activity }
 
 // Copies the folders and their counts, unless their load is over the allowance.
 pub fn pack(store: Store, activity: Activity, ids: Set<EntryId>, allowance: Load) -> Parcel? {
-  claim (result is not none) == (activity.only(ids).total() <= allowance)
-  claim if result is some(parcel) { parcel.activity.total() <= allowance }
+  claim (result is not none) == (activity.only(ids).exact_total() <= allowance)
+  claim if result is some(parcel) { parcel.activity.exact_total() <= allowance }
 
   // The parcel has just these folders, as they are in the store.
   claim if result is some(parcel) {
@@ -39,7 +39,7 @@ pub fn Intake.new(allowance: Load) -> Intake { Intake { allowance } }
 
 // Returns none if the parcel is heavier than was agreed.
 pub fn Intake.filled(self, take parcel: Parcel) -> Intake? {
-  claim (result is not none) == ((old parcel).activity.total() <= @allowance)
+  claim (result is not none) == ((old parcel).activity.exact_total() <= @allowance)
   claim if result is some(intake) {
     intake.allowance == @allowance and identical(intake.parcel, some(old parcel))
   }
