@@ -17,12 +17,18 @@ fn answer(done: Completion) -> (Outcome, List<Text>) {
 
 test "one writer sees a plain catalog, through any exports and faults" (seed: Int) {
   var rng = random.new(seed)
-  tree = storms.tree(edit rng)
+  servers = storms.server_count(edit rng)
+  tree = storms.tree(edit rng, servers)
   steps = List.filled_by(60, _ => storms.any_step(edit rng))
   lines = steps.map(step => "0 ann {step.words()}\n").join("")
-  end = run(tree, lines + storms.readers(edit rng) + storms.faults(edit rng), seed)
+  end = run(
+    tree,
+    lines + storms.readers(edit rng) + storms.faults(edit rng, servers),
+    seed,
+    servers,
+  )
 
-  var model = Model { paths: paths_after(run(tree, "")) }
+  var model = Model { paths: paths_after(run(tree, "", seed, servers)) }
   expect end.completions(0).map(done => answer(done)) == steps.map(step => model.apply(step))
   expect paths_after(end) == model.paths
 }
@@ -59,14 +65,20 @@ fn file_step(edit rng: random.Rng) -> Step {
 
 test "three writers of the same files act as if they took turns" (seed: Int) {
   var rng = random.new(seed), lines = ""
-  tree = storms.tree(edit rng) + "\n/a/x"
+  servers = storms.server_count(edit rng)
+  tree = storms.tree(edit rng, servers) + "\n/a/x"
   steps = List.filled_by(3, _ => List.filled_by(12, _ => file_step(edit rng)))
   start = rng.below(1000)
   for client, own in steps {
     for step in own { lines.add("{start} writer{client} {step.words()}\n") }
   }
 
-  end = run(tree, lines + storms.readers(edit rng) + storms.faults(edit rng), seed)
+  end = run(
+    tree,
+    lines + storms.readers(edit rng) + storms.faults(edit rng, servers),
+    seed,
+    servers,
+  )
   var calls = List.filled(3, List<Call>())
   for (ended, event) in end.events {
     if event is :completed(done) and done.client < 3 {
@@ -77,5 +89,9 @@ test "three writers of the same files act as if they took turns" (seed: Int) {
   }
 
   expect calls.all(own => own.size == 12)
-  expect has_serial_order(Model { paths: paths_after(run(tree, "")) }, calls, paths_after(end))
+  expect has_serial_order(
+    Model { paths: paths_after(run(tree, "", seed, servers)) },
+    calls,
+    paths_after(end),
+  )
 }

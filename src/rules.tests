@@ -69,7 +69,8 @@ data Tally { handovers: Int = 0, renames: Int = 0 }
 
 fn watch(seed: Int) -> Tally {
   var rng = random.new(seed), lines = ""
-  tree = layout.parse(storms.tree(edit rng), 3)
+  servers = storms.server_count(edit rng)
+  tree = layout.parse(storms.tree(edit rng, servers), servers)
   for writer in 0..4 {
     start = rng.below(600)
     for _ in 0..20 {
@@ -77,8 +78,9 @@ fn watch(seed: Int) -> Tally {
     }
   }
 
-  work = workload.parse(lines + storms.readers(edit rng) + storms.faults(edit rng), 3)
-  var world = World.new(tree, work, Setup { server_count: 3, seed })
+  work =
+    workload.parse(lines + storms.readers(edit rng) + storms.faults(edit rng, servers), servers)
+  var world = World.new(tree, work, Setup { server_count: servers, seed })
   var before = views(world), tally = Tally {}, created = 0, answered = 0
   while not world.is_settled() {
     expect world.now < 60_000

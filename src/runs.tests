@@ -10,10 +10,11 @@ import ./world { Event, Setup, World }
 
 pub data Run { events: List<(Time, Event)>, rows: List<Row>, loads: List<Load> }
 
-// Runs a trace on three servers. The census at the end fails if the tree breaks a rule.
-pub fn run(tree: Str, lines: Str, seed: Int = 1) -> Run {
-  start = layout.parse(tree, 3)
-  var world = World.new(start, workload.parse(lines, 3), Setup { server_count: 3, seed })
+// Runs a trace. The census at the end fails if the tree breaks a rule.
+pub fn run(tree: Str, lines: Str, seed: Int = 1, servers: Size = 3) -> Run {
+  start = layout.parse(tree, servers)
+  var world =
+    World.new(start, workload.parse(lines, servers), Setup { server_count: servers, seed })
   var events = List<(Time, Event)>()
   world.run((at, event) => events.push((at, event)))
   rows = census.list_entries(world.cluster.stores(), start.root())

@@ -6,10 +6,16 @@ pub const folders: List<Text> = ["/a", "/b", "/c", "/a/a", "/a/b", "/b/a", "/a/a
 
 pub fn pick(edit rng: Rng, words: [Text]) -> Text { words[rng.below(words.size)] }
 
+// A lone server can't export, and many spread the load thin, so most runs have two to four.
+pub fn server_count(edit rng: Rng) -> Size {
+  counts: [Size; 8] = [1, 2, 2, 3, 3, 4, 5, 8]
+  counts[rng.below(counts.size)]
+}
+
 // The folders above, some of them delegated.
-pub fn tree(edit rng: Rng) -> Text {
+pub fn tree(edit rng: Rng, servers: Size) -> Text {
   folders
-    .map(path => if rng.chance(0.3) { "{path}/ on {rng.below(3)}" } else { "{path}/" })
+    .map(path => if rng.chance(0.3) { "{path}/ on {rng.below(servers)}" } else { "{path}/" })
     .join("\n")
 }
 
@@ -39,13 +45,13 @@ pub fn readers(edit rng: Rng) -> Text {
 }
 
 // Many of these begin just after a round ends, which is when exports are under way.
-pub fn faults(edit rng: Rng) -> Text {
+pub fn faults(edit rng: Rng, servers: Size) -> Text {
   var lines = ""
   for _ in 0..rng.below(12) {
     at = if rng.chance(0.5) { rng.below(2000) } else { 200 * rng.below(10) + 20 + rng.below(20) }
     trouble = match rng.below(6) {
-      0 | 1 => "crash {rng.below(3)} for {rng.below(60)}"
-      2 => "isolate {rng.below(3)} for {rng.below(400)}"
+      0 | 1 => "crash {rng.below(servers)} for {rng.below(60)}"
+      2 => "isolate {rng.below(servers)} for {rng.below(400)}"
       3 => "drop {rng.below(50)}% for {rng.below(800)}"
       4 => "duplicate {rng.below(101)}% for {rng.below(2000)}"
       else => "delay {rng.below(rng.between(1, 400))} for {rng.below(300)}"
