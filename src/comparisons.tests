@@ -1,8 +1,9 @@
-// Compares what clients are told, and the tree at the end, with the plain model.
+// Compares what clients are told, and the tree at the end, with the plain models.
 import random
 import ./client { Completion }
 import ./model { Model, Step }
 import ./names { show_name, show_path }
+import ./ownership { Ownership }
 import ./protocol { Outcome, Time }
 import ./runs { Run, run }
 import ./storms
@@ -13,6 +14,17 @@ fn paths_after(end: Run) -> Set<Text> {
 
 fn answer(done: Completion) -> (Outcome, List<Text>) {
   (done.outcome, done.listing.map(((name, kind)) => show_name(name, kind)).sorted())
+}
+
+fn check_owners(tree: Str, servers: Size, end: Run) {
+  var ownership = Ownership.new(tree, run(tree, "", servers: servers).rows)
+  for (_, event) in end.events {
+    if event is :notice(server, notice) { ownership.follow(server, notice) }
+  }
+
+  for row in end.rows {
+    expect ownership.owner(show_path(row.path, row.link.kind)) == row.owner
+  }
 }
 
 test "one writer sees a plain catalog, through any exports and faults" (seed: Int) {
@@ -31,6 +43,15 @@ test "one writer sees a plain catalog, through any exports and faults" (seed: In
   var model = Model { paths: paths_after(run(tree, "", seed, servers)) }
   expect end.completions(0).map(done => answer(done)) == steps.map(step => model.apply(step))
   expect paths_after(end) == model.paths
+  check_owners(tree, servers, end)
+}
+
+test "each entry ends with the model's owner, while four writers move folders about" (seed: Int) {
+  var rng = random.new(seed)
+  servers = storms.server_count(edit rng)
+  tree = storms.tree(edit rng, servers)
+  lines = storms.writers(edit rng) + storms.readers(edit rng) + storms.faults(edit rng, servers)
+  check_owners(tree, servers, run(tree, lines, seed, servers))
 }
 
 // One operation as its client saw it.

@@ -68,18 +68,11 @@ fn check_departures(before: [View], now: [View], events: [Event]) {
 data Tally { handovers: Int = 0, renames: Int = 0 }
 
 fn watch(seed: Int) -> Tally {
-  var rng = random.new(seed), lines = ""
+  var rng = random.new(seed)
   servers = storms.server_count(edit rng)
   tree = layout.parse(storms.tree(edit rng, servers), servers)
-  for writer in 0..4 {
-    start = rng.below(600)
-    for _ in 0..20 {
-      lines.add("{start} writer{writer} {storms.any_step(edit rng).words()}\n")
-    }
-  }
-
-  work =
-    workload.parse(lines + storms.readers(edit rng) + storms.faults(edit rng, servers), servers)
+  lines = storms.writers(edit rng) + storms.readers(edit rng) + storms.faults(edit rng, servers)
+  work = workload.parse(lines, servers)
   var world = World.new(tree, work, Setup { server_count: servers, seed })
   var before = views(world), tally = Tally {}, created = 0, answered = 0
   while not world.is_settled() {

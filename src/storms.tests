@@ -34,6 +34,18 @@ pub fn any_step(edit rng: Rng) -> Step {
   }
 }
 
+pub fn writers(edit rng: Rng) -> Text {
+  var lines = ""
+  for writer in 0..4 {
+    start = rng.below(600)
+    for _ in 0..20 {
+      lines.add("{start} writer{writer} {any_step(edit rng).words()}\n")
+    }
+  }
+
+  lines
+}
+
 // Clients that only list, in bursts that keep shifting the load over the first 1.5 s.
 pub fn readers(edit rng: Rng) -> Text {
   var lines = ""

@@ -144,6 +144,7 @@ fn Server.seal(edit self, handover: Handover) {
   edit export = @memory.open_export()
   export.stage = :sending(handover)
   @proposals = proof_only(@proposals.with_entry(export.ticket.number, :shipment(shipment)))
+  @notify(:sealed(@memory.open_export().ticket, handover.tops))
 }
 
 fn Server.send_parcel(edit self, handover: Handover) {

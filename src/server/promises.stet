@@ -110,7 +110,10 @@ fn Server.settle(edit self, ticket: Ticket, verdict: Verdict) {
       @disk.store.add_link(hold.folder, hold.name, link)
       @count_operation(hold.folder)
     }
-    :intake(intake) => @unpack(intake)
+    :intake(intake) => {
+      @unpack(intake)
+      @notify(:imported(ticket))
+    }
   }
 }
 

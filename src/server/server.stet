@@ -20,10 +20,12 @@ pub type Input =
 
 pub type Effect = send(Packet) | set_alarm(Time, Alarm) | notify(Notice)
 
-// What a server reports for the log.
+// What a server reports, for the log and for the tests' models.
 pub type Notice =
-  | named(folder: EntryId, Name, Link)  // an entry was created or renamed
+  | named(folder: EntryId, Name, Link)   // an entry was created or renamed
+  | sealed(Ticket, tops: List<EntryId>)  // an export's folders were fixed
   | exported(Transfer)
+  | imported(Ticket)
   | thawed(receiver: ServerId, tops: List<EntryId>)
 
 pub data Transfer { receiver: ServerId, tops: List<EntryId>, load: Load, allowance: Load }
