@@ -1,30 +1,30 @@
 // Watches the servers' disks and counts through every step of a random run, for the rules in
 // NOTES.md.
 import random
-import ./activity { Load }
+import ./activity { Activity }
+import ./agreement { Ticket }
 import ./census
 import ./layout
 import ./names { EntryId }
+import ./parcels { Intake }
+import ./protocol { Time }
+import ./server/server { Transfer }
 import ./storms
-import ./store { Store }
+import ./store { Folder, Store }
 import ./workload
 import ./world { Event, Setup, World }
 
-// `agreed` is the largest load that the server has agreed to take in any one export.
-data View { store: Store, load: Load, agreed: Load }
+data View { store: Store, activity: Activity, intakes: Map<Ticket, Intake> }
 
 fn views(world: World) -> List<View> {
   activities = world.activities()
   world.cluster.servers.map(server => {
-    allowances = server.disk.promises.pending.filter_map((_, promise) => {
-      if promise is :intake(intake) { some(intake.allowance) } else { none }
-    })
-
-    View {
-      store: server.disk.store,
-      load: activities[server.id].total(),
-      agreed: allowances.max() else 0,
+    var intakes = Map<Ticket, Intake>()
+    for ticket, promise in server.disk.promises.pending {
+      if promise is :intake(intake) { intakes[ticket] = intake }
     }
+
+    View { store: server.disk.store, activity: activities[server.id], intakes }
   })
 }
 
@@ -38,20 +38,61 @@ fn expect_no_doubles(now: [View]) {
   }
 }
 
-// Checks the load of any parcel that has just been unpacked, and returns how many were.
-fn check_handovers(before: [View], now: [View]) -> Int {
-  var handovers = 0
+// What a sender gave up when it committed an export.
+data Departure { transfer: Transfer, folders: Map<EntryId, Folder>, activity: Activity }
+
+fn find_departures(before: [View], now: [View], events: [Event]) -> List<Departure> {
+  events.filter_map(event => {
+    :notice(sender, :exported(transfer)) = event else return none
+    folders = before[sender].store.folders.filter((id, _) => not now[sender].store.folders.has(id))
+    some(Departure { transfer, folders, activity: before[sender].activity })
+  })
+}
+
+// Checks any parcel that has just been unpacked against what its sender gave up, and against the
+// allowance of that export alone.
+fn check_handovers(
+  before: [View],
+  now: [View],
+  time: Time,
+  edit on_the_way: List<Departure>,
+  edit tally: Tally,
+) {
   for server, view in now {
-    had = before[server].store.folders
-    gained = view.store.folders.keys().filter(id => not had.has(id))
-    is_create = gained is [id] and not before.any(other => other.store.forwarding.has(id))
-    if gained.is_empty() or is_create { continue }
+    was = before[server]
+    gained = view.store.folders.filter((id, _) => not was.store.folders.has(id))
+    at = on_the_way.find_where(sent => gained.any((id, _) => sent.folders.has(id))) else continue
+    var sent = on_the_way.remove(at)
+    expect server == sent.transfer.receiver and gained == sent.folders
 
-    handovers += 1
-    expect view.load - before[server].load <= before[server].agreed
+    kept = was.intakes.filter((ticket, _) => not view.intakes.has(ticket)).values()
+    expect kept is [intake] and intake.allowance == sent.transfer.allowance
+
+    var own = copy was.activity
+    own.fade_until(time)
+    sent.activity.fade_until(time)
+    expect view.activity.total() - own.total() <= sent.transfer.load <= sent.transfer.allowance
+    for id, _ in view.store.folders {
+      expect view.activity.of(id) == if gained.has(id) { sent.activity.of(id) } else { own.of(id) }
+    }
+
+    tally.handovers += 1
+    if was.intakes.size > 1 { tally.overlaps += 1 }
   }
+}
 
-  handovers
+// The choice of branches relies on a server's counts and lineages being about its own folders.
+fn check_counts(view: View) {
+  for id, _ in view.activity.counts {
+    expect view.store.folders.has(id)
+    parents = view.store.folders.filter_map((other, folder) => if folder.subfolders().has(id) {
+      some(other)
+    } else {
+      none
+    })
+
+    expect view.store.lineage(id).get(1) == parents.first()
+  }
 }
 
 // Whatever leaves a server is a chosen top, or leaves together with its parent.
@@ -65,7 +106,8 @@ fn check_departures(before: [View], now: [View], events: [Event]) {
   }
 }
 
-data Tally { handovers: Int = 0, renames: Int = 0 }
+// `overlaps` counts the handovers whose receiver had agreed to another export too.
+data Tally { handovers: Int = 0, overlaps: Int = 0, renames: Int = 0 }
 
 fn watch(seed: Int) -> Tally {
   var rng = random.new(seed)
@@ -75,6 +117,7 @@ fn watch(seed: Int) -> Tally {
   work = workload.parse(lines, servers)
   var world = World.new(tree, work, Setup { server_count: servers, seed })
   var before = views(world), tally = Tally {}, created = 0, answered = 0
+  var on_the_way = List<Departure>()
   while not world.is_settled() {
     expect world.now < 60_000
     events = world.step()
@@ -89,10 +132,13 @@ fn watch(seed: Int) -> Tally {
     now = views(world)
     expect_no_doubles(now)
     check_departures(before, now, events)
-    tally.handovers += check_handovers(before, now)
+    on_the_way.append(find_departures(before, now, events))
+    check_handovers(before, now, world.now, edit on_the_way, edit tally)
+    for view in now { check_counts(view) }
     before = now
   }
 
+  expect on_the_way.is_empty()
   expect answered == work.jobs.values().sum(jobs => jobs.sum(job => job.times))
   expect census.list_entries(world.cluster.stores(), tree.root()).size
     == tree.entries.size + created
@@ -106,5 +152,6 @@ test "the rules hold at every step, while four writers move folders about" (seed
 test "these runs do export and rename" {
   tallies = List.filled_by(10, seed => watch(seed))
   expect tallies.sum(tally => tally.handovers) >= 10
+  expect tallies.any(tally => tally.overlaps > 0)
   expect tallies.sum(tally => tally.renames) >= 30
 }

@@ -111,6 +111,14 @@ test "a receiver counts what it has agreed to take from others" {
   expect server.take_messages() == [:grant(2000)]
 }
 
+test "a parcel has to fit its own allowance, and not a larger one for another export" {
+  var server = lone_server("")
+  server.receive(2, Ticket { issuer: 2, number: 0 }, :offer(8000))
+  expect server.hear(:offer(8000)) == [:grant(4000), :grant(2000)]
+  expect server.hear(parcel_with(3)).is_empty()
+  expect server.hear(parcel_with(2)) == [:staged]
+}
+
 test "a receiver stages only a parcel that it agreed to, and serves it only after a commit" {
   var server = lone_server("")
   expect server.hear(parcel_with(1)).is_empty()
