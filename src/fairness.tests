@@ -67,3 +67,16 @@ test "renames that each pass through the others' old name take turns" (seed: Int
   end = run(tree, crowd("/new/d /far/e/x", "/far/e /new/d/x"), seed)
   expect longest_wait(end) < 3000 and length(end) > 15_000
 }
+
+test "a rename keeps its turn while it waits for slow ones" (seed: Int) {
+  deep = "/far{"/d".repeat(60)}/x"
+  slow = List.filled_by(4, id => "0 c{id} rename /new {deep} 15 times\n").join("")
+  end = run("{tree}\n{deep}", "0 mv rename /f /new/d 5 times\n{slow}", seed)
+  expect longest_wait(end) < 3000 and length(end) > 15_000
+}
+
+test "a queue outlasts a very long crash of either server" {
+  lines = "0 ann rename /far/x /new/x\n20 bo list /new\n30 cy rename /f /new/f"
+  end = run(tree, "{lines}\n{each(10..30)} crash {each(1, 2)} for 1000000000000")
+  for client in 0..3 { expect end.outcomes(client) == [:ok] }
+}

@@ -10,7 +10,12 @@ fn Server.consider_hold(edit self, ticket: Ticket, hold: Hold) {
 
   if not @disk.promises.pending.has(ticket) {
     if @obstacle(hold) is some(answer) { return @tell(ticket.issuer, ticket, :hold_answer(answer)) }
-    if @queue_for(hold) is some(resource) { return @enqueue(resource, :hold(ticket, hold)) }
+    if @queue_for(hold) is some(resource) {
+      // An arrival is left to time out, since it may be waiting for a server that's down.
+      if hold.purpose is :passage { @tell(ticket.issuer, ticket, :queued) }
+      return @enqueue(resource, :hold(ticket, hold))
+    }
+
     @promise(ticket, :hold(hold))
   }
 

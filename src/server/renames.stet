@@ -63,6 +63,11 @@ fn Server.ask_for_hold(edit self, ticket: Ticket) {
   @set_alarm(protocol.reply_timeout, :ask_for_hold(ticket))
 }
 
+// A rename along a long path outlasts the tries, and to give up would be to lose the turn.
+fn Server.on_queued(edit self, ticket: Ticket) {
+  if edit @memory.renames.get(ticket) is some(awaited) { awaited.tries_left = hold_tries }
+}
+
 fn Server.on_hold_answer(edit self, ticket: Ticket, answer: HoldAnswer) {
   proved require answer is not :reserved or @has_heard_ready(ticket)
 

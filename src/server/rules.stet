@@ -179,7 +179,7 @@ pub spec fn Server.stands_by(self, to: ServerId, ticket: Ticket, message: Messag
         or @has_settled(ticket)
     }
     :verdict(verdict) => @verdict(ticket) == verdict
-    :hold_answer(:moved(_) | :busy) | :survey | :load(_) | :offer(_) | :query => true
+    :hold_answer(:moved(_) | :busy) | :queued | :survey | :load(_) | :offer(_) | :query => true
   }
 }
 

@@ -223,6 +223,7 @@ fn Server.receive(edit self, from: ServerId, ticket: Ticket, take message: Messa
   match take message {
     :hold(hold) => @consider_hold(ticket, hold)
     :hold_answer(answer) => @on_hold_answer(ticket, answer)
+    :queued => @on_queued(ticket)
     :survey => @tell(from, ticket, :load(@expected_load()))
     :load(load) => @on_load(from, ticket, load)
     :offer(sender_load) => @consider_offer(ticket, sender_load)

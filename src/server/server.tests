@@ -165,7 +165,7 @@ test "a passage gives way to an earlier rename of its name, and waits for a late
   expect server.hear(passage("d")) == [:hold_answer(:busy)]
 
   turn = Turn { ..their_turn, since: 0 }
-  expect server.hear(:hold(Hold { folder: root, name: "d", purpose: :passage, turn })).is_empty()
+  expect server.hear(:hold(Hold { folder: root, name: "d", purpose: :passage, turn })) == [:queued]
   server.receive(0, Ticket { issuer: 0, number: 0 }, :hold_answer(:reserved))
   server.ring(:call_next(:name(root, "d")))
   expect server.take_messages() == [:verdict(:commit), :hold_answer(:refused(:missing))]
