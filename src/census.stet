@@ -160,9 +160,7 @@ pub fn list_entries(stores: [Store], root: EntryId) -> List<Row> {
         and rows[at].path.last() == place.name
     }
   } by {
-    prove positions.has(place.folder)
     prove rows[positions[place.folder]].is_folder(place.folder, place.server)
-    prove has_child(rows, positions[place.folder], place.name)
   }
 
   rows

@@ -113,12 +113,6 @@ pub fn Cluster.new(take stores: List<Store>, root: EntryId, next_serial: Int) ->
   var servers = List<Server>()
   for id, store in take stores {
     invariant servers.size == id
-    invariant every at, server in servers {
-      server.id == at
-        and identical(server.disk.store, (old stores)[at])
-        and server.disk.next_serial == next_serial
-        and server.heard.is_empty()
-    }
 
     servers.push(Server.new(id, count, root, store, next_serial))
   }

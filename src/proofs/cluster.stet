@@ -54,14 +54,6 @@ spec fn stays_genuine(was: [Server], now: [Server]) -> Bool {
 proof fn messages_stay_genuine(was: [Server], now: [Server], id: ServerId) {
   require is_step(was, now, id)
   claim stays_genuine(was, now)
-
-  prove every to: ServerId {
-    every ticket: Ticket {
-      every message: Message {
-        if was[id].stands_by(to, ticket, message) { now[id].stands_by(to, ticket, message) }
-      }
-    }
-  }
 }
 
 // What a peer has staged or reserved is what the ticket's issuer proposed to it.
@@ -71,10 +63,6 @@ proof fn promise_matches_proposal(servers: [Server], id: ServerId, ticket: Ticke
     and servers[ticket.issuer].proposal(ticket) is some(proposal)
     and proposal.peer() == id
     and every slot: Slot { servers[id].promised(ticket, slot) == proposal.asset(slot) }
-
-  if servers[id].disk.hold(ticket) is some(hold) {
-    prove is_genuine(servers, id, ticket, :hold(hold))
-  }
 
   if servers[id].disk.staged(ticket) is some(parcel) { staged_is_shipped(servers, id, ticket) }
 }
@@ -88,10 +76,6 @@ pub proof fn staged_is_shipped(servers: [Server], id: ServerId, ticket: Ticket) 
       and shipment.receiver == id
       and shipment.is_in(parcel)
   }
-
-  if servers[id].disk.staged(ticket) is some(parcel) {
-    prove is_genuine(servers, id, ticket, :parcel(parcel))
-  }
 }
 
 // Whatever has been given has a receiver that's ready for it, or that has taken it.
@@ -101,11 +85,12 @@ proof fn gift_has_receiver(servers: [Server], ticket: Ticket) {
     and proposal.peer() < servers.size
     and (servers[proposal.peer()].is_ready(ticket) or servers[proposal.peer()].has_settled(ticket))
 
-  prove servers[ticket.issuer].has_heard_ready(ticket)
+  // The issuer has heard that some server was ready.
   prove any peer in servers {
     peer.was_asked(ticket) and (peer.is_ready(ticket) or peer.has_settled(ticket))
   }
 
+  // And it only ever asked one.
   prove every id, peer in servers {
     if peer.was_asked(ticket) {
       servers[ticket.issuer].proposal(ticket) is some(proposal) and proposal.peer() == id
@@ -165,7 +150,6 @@ proof fn moving_keeps_assets(was: [Server], now: [Server], move: Move) {
   claim loses_nothing(was, now)
 
   prove every site: Site { move.swap(move.swap(site)) == site }
-  prove every site: Site { asset_at(was, site) == asset_at(now, move.swap(site)) }
 }
 
 proof fn giving_moves_assets(was: [Server], now: [Server], id: ServerId, ticket: Ticket) {
