@@ -68,26 +68,51 @@ src/server/, and src/world.stet runs them on a simulated network.
   to end, and sends them. If that takes more than 200 ms, it gives up and thaws them.
 - **Rename.** The server with the old name has every name on the target path held by its owner, and
   then commits. So no two renames can put folders inside each other.
+- **Waiting.** An operation that finds a rename in its way joins a queue, which later renames can't
+  pass (src/server/queues.stet).
 
 ## What's proved, and what's tested
-**Proved,** of the functions that the servers call:
-- The folders found for an export are all those that can be reached from the chosen ones without
-  entering another server's folder, and no others. The parcel has exactly those, and giving them up
-  changes no other folder.
-- A receiver agrees to no more than would make it as busy as the sender, by the loads that it knows.
+The numbers are those of the rules in NOTES.md.
 
-**Checked on every call,** with a proof that nothing gets past the check:
-- Both the sender and the receiver refuse a parcel whose counts add up to more than was agreed.
-- A commit or an abort is never reversed, and a promise that has been settled is never made again.
+**Proved of the whole simulation** (src/cluster.stet), for any tree, trace, faults and number of
+servers:
+- No folder ever has two owners, and no entry two names. No folder or name is lost: when the run
+  settles, each is on exactly one server (1, 3).
+- The folders that a receiver stages and adopts are exactly those that the sender gives up, with
+  their names and receipts unchanged since they were packed.
 
-At the end of every run, the command also checks that each entry has one owner and one name, and can
-be reached from the root.
+**Proved of each server** (src/server/), or of the functions that it calls:
+- An export takes all the folders that can be reached from the chosen ones without entering another
+  server's folder, as things stand when it's packed, and no others (2).
+- A receiver's load grows by no more than it granted for that very export, and its grant never
+  changes (4). This rests on a check of each parcel, at both ends. The sender drops the counts of
+  just the folders that leave.
+- The allowance for two loads never makes the receiver the busier one.
+- A reserved name or a staged parcel is kept until its verdict, even through a crash. A verdict is
+  final, and an abort changes no folder.
+- A rename removes the old name only once the new one is reserved, and saves `ok` in the same step.
+- A request changes no name and begins no rename if its folder has a receipt for it, or for a later
+  one of the same client (part of 5).
 
-**Only tested:** that those parts, with the messages between them, keep the rules in NOTES.md. That
-includes one owner for each entry, one name after a rename, each operation taking effect once, and
-recovery ending. The tests crash or cut off a server at each millisecond of a rename and an export,
-watch every step of random runs, and compare clients' answers with a plain catalog's. How well load
-is spread is only tested too.
+These proofs don't say that a run settles, or that it doesn't stop at a panic. Servers check at run
+time that a message fits its ticket, that they don't already have a folder that they adopt, and that
+they don't decide a ticket twice.
+
+**Checked at the end of every run:** each entry has one owner and one name, and can be reached from
+the root (1, 3, 6). It's proved that no other tree passes this census, and that it lists every entry
+once, with its real path and owner. That a sound tree passes is only tested.
+
+**Only tested:**
+- A rename's one name is the one that was asked for, and the client's answer agrees with it (3).
+- Each operation takes effect once, and a crash doesn't undo it (5).
+- No folder ends up inside itself (6).
+- Recovery ends, and no client is kept waiting by others that go on working (7).
+- The first tree and its owners are those in the input, and the output is right.
+- Which loads are compared, which branches are chosen, and how well load is spread.
+
+The tests crash or cut off a server at each millisecond of a rename and an export. They watch every
+step of random runs on one to eight servers, and compare the answers, the tree and its owners with
+plain models.
 
 A crash falls between a server's steps, so torn writes and lost disks aren't simulated. Servers keep
 a few bytes for every rename and export for good.
