@@ -32,9 +32,9 @@
   folder is renamed meanwhile. A rename's target path is the one that holds when it commits.
 - An operation waits, and never fails, while its folder is frozen or a server that it needs is down.
   It also waits for renames that use its name, and a list waits for renames into its folder.
-- Of the operations that wait for the same name or folder, renames go last, and the one that was
-  sent first goes first. A later rename can't pass them, even while they wait for a server that's
-  down.
+- Operations that wait for a rename take turns: lookups, creates and lists go first, and then
+  renames, oldest first. A later rename can't pass them, even while they wait for a server that's
+  down. A freeze or a crash loses the queue, and they join it again when they next ask.
 - A slash at the end of a path makes no difference to a list or a rename.
 - A name can't be `.` or `..`, or have a control character. That goes for clients' names too.
 - The run ends as soon as the trace is over, every fault has ended and nothing is half done. The

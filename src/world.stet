@@ -39,7 +39,7 @@ pub type World {
   faults_left: Int = 0,
   events: List<Event> = [],
 }
-  // The network carries only what has been sent.
+  // The network carries only messages that their senders stand by.
   claim every next in @agenda.items() {
     if next.task is :deliver(packet) { @cluster.may_deliver(packet) }
   }

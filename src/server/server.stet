@@ -149,7 +149,8 @@ pub type Server {
     }
   }
 
-  // All that a server tells its peers is true, and stays true through any step or crash.
+  // What a server tells its peers of its proposals, promises and verdicts is true, and stays true
+  // through any step or crash.
   claim every effect in @effects {
     if effect is :send(:peer(from, to, ticket, message)) {
       from == @id and @stands_by(to, ticket, message)
