@@ -75,6 +75,18 @@ test "a rename keeps its turn while it waits for slow ones" (seed: Int) {
   expect longest_wait(end) < 3000 and length(end) > 15_000
 }
 
+test "renames to one name take turns, while other clients keep freeing it" {
+  var files = "/in/ on 1\n", lines = ""
+  for file in 0..640 {
+    files.add("/in/{file}\n")
+    lines.add("0 put{file % 32} rename /in/{file} /slot\n")
+  }
+
+  for file in 0..12_000 { lines.add("0 get{file % 16} rename /slot /{file}\n") }
+  end = run(files, lines)
+  expect longest_wait(end) < 600 and length(end) > 4000
+}
+
 test "a queue outlasts a very long crash of either server" {
   lines = "0 ann rename /far/x /new/x\n20 bo list /new\n30 cy rename /f /new/f"
   end = run(tree, "{lines}\n{each(10..30)} crash {each(1, 2)} for 1000000000000")
