@@ -30,6 +30,13 @@ fn Server.consider_hold(edit self, ticket: Ticket, hold: Hold) {
 
 // Returns the reason why the hold can't be given, if there is one.
 fn Server.obstacle(self, hold: Hold) -> HoldAnswer? {
+  // Unless the folder is being exported, a rename has to start again only for an earlier operation.
+  claim if result == :busy
+      and @disk.store.folders.has(hold.folder)
+      and not @is_frozen(hold.folder) {
+    @has_earlier_rival(hold.folder, hold.name, hold.turn)
+  }
+
   if not @disk.store.folders.has(hold.folder) {
     return if @next_stop(hold.folder) is some(server) { :moved(server) } else { :busy }
   }
@@ -70,6 +77,11 @@ fn Server.promise(edit self, ticket: Ticket, take promise: Promise) {
       and not @is_arriving(hold.folder, hold.name)
       and not @memory.is_leaving(hold.folder, hold.name)
       and not @memory.is_sealed(hold.folder)
+  }
+
+  // No rename gets a name ahead of an earlier operation that's waiting for it.
+  proved require if promise is :hold(hold) {
+    not @has_earlier_rival(hold.folder, hold.name, hold.turn)
   }
 
   @disk.promises.put(ticket, promise)

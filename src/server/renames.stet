@@ -24,6 +24,7 @@ data AwaitedHold { rename: Rename, server: ServerId, hold: Hold, tries_left: Int
 
 fn Server.begin_rename(edit self, request: Request, name: Name, target: EntryPath) {
   proved require not @memory.is_sealed(request.folder)
+  proved require not @has_earlier_rival(request.folder, name, request.turn())
   proved require if @disk.store.link(request.folder, name) is some(link) {
     @can_lead(Rename { request, name, link, target })
   }

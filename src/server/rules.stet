@@ -75,6 +75,14 @@ spec fn Memory.is_leaving(self, folder: EntryId, name: Name) -> Bool {
   any _, awaited in @renames { awaited.rename.is_from(folder, name) }
 }
 
+// An operation with an earlier turn is next in line for this name, or is renaming it.
+spec fn Server.has_earlier_rival(self, folder: EntryId, name: Name, turn: Turn) -> Bool {
+  (@memory.queues.get(:name(folder, name)) is some([first, ..]) and first.turn() < turn)
+    or any _, awaited in @memory.renames {
+      awaited.rename.is_from(folder, name) and awaited.rename.request.turn() < turn
+    }
+}
+
 spec fn Server.has_proposed(self, ticket: Ticket, awaited: AwaitedHold) -> Bool {
   @proposal(ticket) is some(:hold(peer, hold, source))
     and (peer, hold, source) == (awaited.server, awaited.hold, awaited.rename.source())
