@@ -92,3 +92,10 @@ test "a queue outlasts a very long crash of either server" {
   end = run(tree, "{lines}\n{each(10..30)} crash {each(1, 2)} for 1000000000000")
   for client in 0..3 { expect end.outcomes(client) == [:ok] }
 }
+
+test "so does a queue for a reserved name" {
+  lines = "0 ann rename /far/e /new/e\n15 bo rename /f /new/e/f\n15 cy rename /tmp /new/e"
+  end = run(tree, "{lines}\n{each(10..30)} crash {each(1, 2)} for 1000000000000")
+  expect (end.outcomes(0) + end.outcomes(2)) is [:ok, :exists] | [:exists, :ok]
+  expect end.outcomes(1) == [if end.owners().contains("/new/e/f=") { :ok } else { :missing }]
+}

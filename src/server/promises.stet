@@ -11,8 +11,8 @@ fn Server.consider_hold(edit self, ticket: Ticket, hold: Hold) {
   if not @disk.promises.pending.has(ticket) {
     if @obstacle(hold) is some(answer) { return @tell(ticket.issuer, ticket, :hold_answer(answer)) }
     if @queue_for(hold) is some(resource) {
-      // An arrival is left to time out, since it may be waiting for a server that's down.
-      if hold.purpose is :passage { @tell(ticket.issuer, ticket, :queued) }
+      // A wait for a verdict is left to time out, since that server may be down.
+      if @leaving_turn(hold.folder, hold.name) is not none { @tell(ticket.issuer, ticket, :queued) }
       return @enqueue(resource, :hold(ticket, hold))
     }
 
@@ -41,7 +41,8 @@ fn Server.obstacle(self, hold: Hold) -> HoldAnswer? {
     return if @next_stop(hold.folder) is some(server) { :moved(server) } else { :busy }
   }
 
-  if @is_frozen(hold.folder) or @is_arriving(hold.folder, hold.name) { return :busy }
+  if @is_frozen(hold.folder) { return :busy }
+  if @is_arriving(hold.folder, hold.name) { return none }  // That depends on the verdict.
 
   link = @disk.store.folders[hold.folder].links.get(hold.name)
   if hold.purpose is :arrival(_) { return link.map(_ => HoldAnswer.refused(:exists)) }
@@ -58,14 +59,13 @@ fn Server.obstacle(self, hold: Hold) -> HoldAnswer? {
 
 // Returns what a hold that has no obstacle must still wait for.
 fn Server.queue_for(self, hold: Hold) -> Resource? {
-  match hold.purpose {
-    :passage => if @leaving_turn(hold.folder, hold.name) is not none {
-      return :name(hold.folder, hold.name)
-    }
-    :arrival(_) => if @is_behind(:listing(hold.folder), hold.turn) { return :listing(hold.folder) }
-  }
+  name = Resource.name(hold.folder, hold.name)
+  is_in_use =
+    @is_arriving(hold.folder, hold.name) or @leaving_turn(hold.folder, hold.name) is not none
+  if is_in_use or @is_behind(name, hold.turn) { return name }
 
-  none
+  listing = Resource.listing(hold.folder)
+  if hold.purpose is :arrival(_) and @is_behind(listing, hold.turn) { listing } else { none }
 }
 
 fn Server.promise(edit self, ticket: Ticket, take promise: Promise) {

@@ -171,6 +171,22 @@ test "a passage gives way to an earlier rename of its name, and waits for a late
   expect server.take_messages() == [:verdict(:commit), :hold_answer(:refused(:missing))]
 }
 
+test "a hold on a reserved name waits for the verdict, and a later one can't pass it" {
+  var server = lone_server("")
+  _ = server.hear(arrival("x"))
+  server.receive(1, second_ticket, arrival("x"))
+  expect server.hear(:verdict(:abort)).is_empty()
+
+  turn = Turn { ..their_turn, since: 30 }
+  later = Hold { folder: root, name: "x", purpose: :arrival(newcomer), turn }
+  server.receive(1, Ticket { issuer: 1, number: 2 }, :hold(later))
+  expect server.take_messages().is_empty()
+
+  server.ring(:call_next(:name(root, "x")))
+  expect server.take_messages() == [:hold_answer(:reserved)]
+  expect server.disk.promises.pending.keys() == [second_ticket]
+}
+
 const busy_folder = EntryId { birthplace: 0, serial: 1 }
 const export_ticket = Ticket { issuer: 0, number: 0 }
 
