@@ -87,6 +87,20 @@ test "renames to one name take turns, while other clients keep freeing it" {
   expect longest_wait(end) < 600 and length(end) > 4000
 }
 
+// Slow renames keep /a too busy to export, so it's frozen and thawed again and again.
+test "one freeze after another doesn't keep a long rename from ending" {
+  deep = "/a{"/d".repeat(250)}"
+  far = "/far{"/d".repeat(120)}/x"
+  slow = List.filled_by(4, id => "{id * 180} c{id} rename /a/{id} {far} 12 times\n").join("")
+  end = run(
+    "{tree}\n{deep}/\n{far}\n/a/0\n/a/1\n/a/2\n/a/3",
+    "1000 mv rename /new/d {deep}/d\n0 ls list / 1500 times\n{slow}",
+  )
+  expect end.outcomes() == [:ok]
+  expect end.events.count(((_, event)) => event is :notice(_, :thawed(_, _))) >= 5
+  expect longest_wait(end, 1000) < 3000 and length(end) > 8000
+}
+
 test "a queue outlasts a very long crash of either server" {
   lines = "0 ann rename /far/x /new/x\n20 bo list /new\n30 cy rename /f /new/f"
   end = run(tree, "{lines}\n{each(10..30)} crash {each(1, 2)} for 1000000000000")
