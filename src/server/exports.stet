@@ -17,7 +17,13 @@ type Stage =
   | draining(Handover)
   | sending(Handover)
 
-data Handover { receiver: ServerId, allowance: Load, tops: List<EntryId>, frozen: Set<EntryId> }
+data Handover {
+  receiver: ServerId,
+  allowance: Load,
+  tops: List<EntryId>,
+  frozen: Set<EntryId>,
+  since: Time,  // when the freeze began
+}
 
 fn Server.is_frozen(self, folder: EntryId) -> Bool {
   @memory.export?.stage is some(:draining(handover) | :sending(handover))
@@ -89,7 +95,7 @@ fn Server.on_grant(edit self, ticket: Ticket, allowance: Load) {
   some(:offering(receiver)) = @memory.stage_of(ticket) else return
   tops = balance.choose_branches(@disk.store, @memory.activity, allowance)
   if tops.is_empty() { return @abort_export() }
-  @drain(Handover { receiver, allowance, tops, frozen: Set() })
+  @drain(Handover { receiver, allowance, tops, frozen: Set(), since: @now })
 }
 
 // A rename that ends during the freeze may move a folder into a branch or out of one, so the
@@ -174,7 +180,7 @@ fn Server.on_staged(edit self, ticket: Ticket) {
   }
 
   some(:sending(handover)) = @memory.stage_of(ticket) else return
-  Handover { receiver, allowance, tops, frozen } = copy handover
+  Handover { receiver, allowance, tops, frozen, .. } = copy handover
   @memory.export = none
   @decide(receiver, ticket, :commit)
   @disk.store.release(frozen, receiver)

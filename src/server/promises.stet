@@ -30,11 +30,10 @@ fn Server.consider_hold(edit self, ticket: Ticket, hold: Hold) {
 
 // Returns the reason why the hold can't be given, if there is one.
 fn Server.obstacle(self, hold: Hold) -> HoldAnswer? {
-  // Unless the folder is being exported, a rename has to start again only for an earlier operation.
-  claim if result == :busy
-      and @disk.store.folders.has(hold.folder)
-      and not @is_frozen(hold.folder) {
+  // A rename has to start again only for what began before it, so it can't be put off for ever.
+  claim if result == :busy {
     @has_earlier_rival(hold.folder, hold.name, hold.turn)
+      or @has_earlier_freeze(hold.folder, hold.turn)
   }
 
   if not @disk.store.folders.has(hold.folder) {

@@ -83,6 +83,12 @@ spec fn Server.has_earlier_rival(self, folder: EntryId, name: Name, turn: Turn) 
     }
 }
 
+spec fn Server.has_earlier_freeze(self, folder: EntryId, turn: Turn) -> Bool {
+  @memory.export?.stage is some(:draining(handover) | :sending(handover))
+    and handover.frozen.has(folder)
+    and handover.since <= turn.since
+}
+
 spec fn Server.has_proposed(self, ticket: Ticket, awaited: AwaitedHold) -> Bool {
   @proposal(ticket) is some(:hold(peer, hold, source))
     and (peer, hold, source) == (awaited.server, awaited.hold, awaited.rename.source())
