@@ -46,7 +46,7 @@ pub table Outcome | text: Str {
 pub type Message =
   | hold(Hold)
   | hold_answer(HoldAnswer)
-  | queued  // the hold is waiting for a later rename to end
+  | queued  // the hold is waiting for a later rename or export to end
   | survey  // asks for a peer's load
   | load(Load)
   | offer(sender_load: Load)

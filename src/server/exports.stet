@@ -25,9 +25,14 @@ data Handover {
   since: Time,  // when the freeze began
 }
 
-fn Server.is_frozen(self, folder: EntryId) -> Bool {
-  @memory.export?.stage is some(:draining(handover) | :sending(handover))
-    and handover.frozen.has(folder)
+// Returns none if the folder isn't frozen.
+fn Server.frozen_since(self, folder: EntryId) -> Time? {
+  some(:draining(handover) | :sending(handover)) = @memory.export?.stage else return none
+  if handover.frozen.has(folder) { handover.since } else { none }
+}
+
+fn Server.is_sending(self, folder: EntryId) -> Bool {
+  @memory.export?.stage is some(:sending(handover)) and handover.frozen.has(folder)
 }
 
 // A server looks at its load after each fading of its counts, for as long as it's busy.
@@ -188,6 +193,7 @@ fn Server.on_staged(edit self, ticket: Ticket) {
   load = @memory.activity.only(frozen).total()
   @memory.activity.forget(frozen)
   @notify(:exported(Transfer { receiver, tops, load, allowance }))
+  @wake_queue(:export)
 }
 
 fn Server.abort_export(edit self) {
@@ -199,6 +205,7 @@ fn Server.abort_export(edit self) {
       @decide(handover.receiver, export.ticket, :abort)
       @memory.resting_until = @now + rest_after_thaw
       @notify(:thawed(handover.receiver, handover.tops))
+      @wake_queue(:export)
     }
   }
 }

@@ -8,11 +8,19 @@ fn Server.consider_hold(edit self, ticket: Ticket, hold: Hold) {
 
   if @disk.promises.settled.has(ticket) { return }
 
+  if not @disk.store.folders.has(hold.folder) {
+    server = @next_stop(hold.folder) else return
+    return @tell(ticket.issuer, ticket, :hold_answer(:moved(server)))
+  }
+
   if not @disk.promises.pending.has(ticket) {
     if @obstacle(hold) is some(answer) { return @tell(ticket.issuer, ticket, :hold_answer(answer)) }
     if @queue_for(hold) is some(resource) {
       // A wait for a verdict is left to time out, since that server may be down.
-      if @leaving_turn(hold.folder, hold.name) is not none { @tell(ticket.issuer, ticket, :queued) }
+      if resource is :export or @leaving_turn(hold.folder, hold.name) is not none {
+        @tell(ticket.issuer, ticket, :queued)
+      }
+
       return @enqueue(resource, :hold(ticket, hold))
     }
 
@@ -36,11 +44,7 @@ fn Server.obstacle(self, hold: Hold) -> HoldAnswer? {
       or @has_earlier_freeze(hold.folder, hold.turn)
   }
 
-  if not @disk.store.folders.has(hold.folder) {
-    return if @next_stop(hold.folder) is some(server) { :moved(server) } else { :busy }
-  }
-
-  if @is_frozen(hold.folder) { return :busy }
+  if @frozen_since(hold.folder) is some(since) and since <= hold.turn.since { return :busy }
   if @is_arriving(hold.folder, hold.name) { return none }  // That depends on the verdict.
 
   link = @disk.store.folders[hold.folder].links.get(hold.name)
@@ -58,6 +62,8 @@ fn Server.obstacle(self, hold: Hold) -> HoldAnswer? {
 
 // Returns what a hold that has no obstacle must still wait for.
 fn Server.queue_for(self, hold: Hold) -> Resource? {
+  if @is_sending(hold.folder) { return :export }
+
   name = Resource.name(hold.folder, hold.name)
   is_in_use =
     @is_arriving(hold.folder, hold.name) or @leaving_turn(hold.folder, hold.name) is not none

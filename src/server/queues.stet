@@ -5,10 +5,11 @@
 // and a crash may lose it.
 part of server
 
-// What a rename can keep others from using.
+// What a rename or an export can keep others from using.
 pub type Resource =
   | listing(EntryId)     // lists wait for arrivals, and new arrivals wait behind those lists
   | name(EntryId, Name)  // anyone may wait for a name that a rename moves, reserves or passes
+  | export               // renames that began before a freeze wait while its folders are being sent
 
 type Waiter = request(Request) | hold(Ticket, Hold)
 

@@ -24,7 +24,7 @@ fn Server.serve(edit self, request: Request) {
     }
   }
 
-  if @is_frozen(request.folder) and request.action is not :look_up(_) { return }
+  if @frozen_since(request.folder) is not none and request.action is not :look_up(_) { return }
   if @awaited_by(request) is some(resource) { return @enqueue(resource, :request(request)) }
 
   match request.action {

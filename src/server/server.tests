@@ -126,6 +126,8 @@ test "a receiver stages only a parcel that it agreed to, and serves it only afte
   expect server.hear(parcel_with(5)).is_empty()
   expect server.hear(parcel_with(4)) == [:staged]
   expect server.ask(1, :list, visitor) is none
+  hold = Hold { folder: visitor, name: "x", purpose: :passage, turn: their_turn }
+  expect server.hear(:hold(hold)).is_empty()
 
   server.restart()
   _ = server.hear(:verdict(:commit))
@@ -238,6 +240,44 @@ test "an export waits for a rename that passes through the branch" {
 
   _ = server.hear(:verdict(:commit))
   expect server.time_out() is [:parcel(_)]
+}
+
+fn passage_since(since: Time) -> Message {
+  :hold(Hold {
+    folder: busy_folder,
+    name: "e",
+    purpose: :passage,
+    turn: Turn { ..their_turn, since },
+  })
+}
+
+test "a freeze lets earlier renames go on, and nothing else" {
+  var server = offering_server("/d/e/")
+  _ = server.hear(passage_since(20))
+  _ = server.step(30, :message(1, export_ticket, :grant(5000)))
+  expect server.ask(30, each(Action.list, :create("x", :file)), busy_folder) is none
+
+  server.receive(1, second_ticket, passage_since(30))
+  server.receive(1, Ticket { issuer: 1, number: 2 }, passage_since(29))
+  expect server.take_messages() is [:hold_answer(:busy), :hold_answer(:leads_to(_))]
+}
+
+test "an earlier rename waits while the folders are being sent, and then follows them" {
+  var server = offering_server("/d/e/")
+  _ = server.step(30, :message(1, export_ticket, :grant(5000)))
+  expect server.hear(passage_since(29)) == [:queued]
+
+  is_staged = each(true, false)
+  if is_staged { server.receive(1, export_ticket, :staged) } else { server.abort_export() }
+  expect server.take_effects() is [.., :set_alarm(30, :call_next(:export))]
+  server.ring(:call_next(:export))
+  answer: HoldAnswer = if is_staged {
+    :moved(1)
+  } else {
+    :leads_to(EntryId { birthplace: 0, serial: 2 })
+  }
+
+  expect server.take_messages() == [:hold_answer(answer)]
 }
 
 test "an export is given up if a rename takes it over its allowance" {
