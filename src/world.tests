@@ -110,6 +110,14 @@ test "a crash loses a server's counts" {
   expect run(two_homes, "0 ann list /a\n0 ann list /b\n50 crash 1 for 1").loads == [0, 0, 1000]
 }
 
+test "a crash cancels the alarms that were set before it" {
+  lines = "0 ann list / 200 times\n50 crash 0 for 1"
+  var world =
+    World.new(layout.parse("", 1), workload.parse(lines, 1), Setup { server_count: 1, seed: 1 })
+  while world.now < 500 { _ = world.step() }
+  expect world.agenda.unordered().count(next => next.task is :ring(0, :review_load)) == 1
+}
+
 const three_projects = "/w/a/f\n/w/b/f\n/w/c/f"
 
 const three_busy_clients =
