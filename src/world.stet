@@ -34,6 +34,7 @@ pub type World {
   network: Network,
   agenda: Heap<Scheduled> = Heap(),
   tasks_scheduled: Int = 0,
+  first_live_alarm: List<Int>,  // a server's alarms of a lower order were set before its last crash
   packets_in_flight: Int = 0,
   clients_at_work: Int,
   faults_left: Int = 0,
@@ -58,7 +59,14 @@ pub fn World.new(tree: Layout, workload: Workload, setup: Setup) -> World {
   }
 
   clients_at_work = clients.count(client => not client.is_done())
-  var world = World { cluster, clients, clients_at_work, network: Network.new(setup.seed) }
+  var world = World {
+    cluster,
+    clients,
+    clients_at_work,
+    network: Network.new(setup.seed),
+    first_live_alarm: List.filled(setup.server_count, 0),
+  }
+
   for fault in workload.faults {
     world.schedule(fault.at, :begin(fault.trouble))
     world.schedule(fault.at + fault.length, :end(fault.trouble))
@@ -104,7 +112,7 @@ pub fn World.step(edit self) -> List<Event> {
       @clients[id].wake(@now)
       @follow_client(id)
     }
-    :ring(id, alarm) => @run_server(id, :alarm(alarm))
+    :ring(id, alarm) => if next.order >= @first_live_alarm[id] { @run_server(id, :alarm(alarm)) }
     :begin(trouble) => @begin_trouble(trouble)
     :end(trouble) => @end_trouble(trouble)
   }
@@ -114,10 +122,7 @@ pub fn World.step(edit self) -> List<Event> {
 
 fn World.begin_trouble(edit self, trouble: Trouble) {
   @network.begin(trouble)
-  if trouble is :crash(server) {
-    @agenda.retain(next => not (next.task is :ring(id, _) and id == server), is_earlier)
-  }
-
+  if trouble is :crash(server) { @first_live_alarm[server] = @tasks_scheduled }
   @events.push(:began(trouble))
 }
 
