@@ -56,6 +56,8 @@ fn Server.awaited_by(self, request: Request) -> Resource? {
 }
 
 fn Server.look_up(edit self, request: Request, name: Name) {
+  proved require request.action == :look_up(name)
+
   link = @disk.store.folders[request.folder].links.get(name)
   @reply(request, if link is some(found) { :found(found) } else { :done(:missing) })
 }
@@ -112,5 +114,10 @@ fn Server.count_operation(edit self, folder: EntryId) {
 }
 
 fn Server.reply(edit self, request: Request, take answer: Answer) {
+  // A client is told only what's on the disk, so that no repeat or crash can make it untrue.
+  proved require if answer is :done(outcome) and request.action is not :look_up(_) {
+    has_receipt(@disk.store, request, outcome)
+  }
+
   @effects.push(:send(:reply(@id, request.client, Reply { number: request.number, answer })))
 }

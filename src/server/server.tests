@@ -35,6 +35,21 @@ test "a repeated request gets the same answer, and an outdated one gets none" {
   expect server.ask(3, :list) == :listing([("a", :file)])
 }
 
+test "a late repeat of a refused rename doesn't move an entry that was made since" {
+  var server = lone_server("")
+  expect server.ask(1, :rename("a", ["b"])) == :done(:missing)
+  server.serve(Request {
+    client: 1,
+    number: 1,
+    since: 20,
+    folder: root,
+    action: :create("a", :file),
+  })
+
+  _ = server.take_effects()
+  expect server.ask(1, :rename("a", ["b"])) == :done(:missing) and server.is_idle()
+}
+
 const ticket = Ticket { issuer: 1, number: 0 }
 const their_turn = Turn { is_rename: true, since: 20, client: 1 }
 const newcomer = Link { id: EntryId { birthplace: 1, serial: 9 }, kind: :file }
