@@ -23,6 +23,7 @@ data Rename {
 data AwaitedHold { rename: Rename, server: ServerId, hold: Hold, tries_left: Int = hold_tries }
 
 fn Server.begin_rename(edit self, request: Request, name: Name, target: EntryPath) {
+  proved require request.action == :rename(name, target)
   proved require not @memory.is_sealed(request.folder)
   proved require not @has_earlier_rival(request.folder, name, request.turn())
   proved require if @disk.store.link(request.folder, name) is some(link) {
@@ -34,7 +35,7 @@ fn Server.begin_rename(edit self, request: Request, name: Name, target: EntryPat
 }
 
 fn Server.hold_next(edit self, take rename: Rename, folder: EntryId) {
-  proved require @can_lead(rename)
+  proved require @can_lead(rename) and rename.is_as_asked()
 
   name = rename.target[rename.held.size]
   is_last = rename.held.size == rename.target.size - 1
@@ -105,7 +106,7 @@ fn Server.on_hold_answer(edit self, ticket: Ticket, answer: HoldAnswer) {
 fn Server.commit_rename(edit self, ticket: Ticket, awaited: AwaitedHold) {
   require awaited.hold.purpose is :arrival(_)
   proved require @can_lead(awaited.rename) and @has_proposed(ticket, awaited)
-  proved require @has_heard_ready(ticket)
+  proved require @has_heard_ready(ticket) and awaited.is_as_asked()
 
   // The old name goes in the same step that commits the new one, and that saves the answer.
   claim @gives(ticket, old self)

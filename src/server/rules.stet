@@ -95,6 +95,15 @@ spec fn Server.has_proposed(self, ticket: Ticket, awaited: AwaitedHold) -> Bool 
     and if hold.purpose is :arrival(link) { link == awaited.rename.link }
 }
 
+spec fn Rename.is_as_asked(self) -> Bool { @request.action == :rename(@name, @target) }
+
+// Each name on the target path is held in turn, and only the last is reserved.
+spec fn AwaitedHold.is_as_asked(self) -> Bool {
+  @rename.is_as_asked()
+    and @rename.target.get(@rename.held.size) == @hold.name
+    and (@hold.purpose is :arrival(_)) == (@rename.held.size == @rename.target.size - 1)
+}
+
 // What's true of a rename in the middle of a step, when it's out of `memory.renames`.
 spec fn Server.can_lead(self, rename: Rename) -> Bool {
   @disk.can_move(rename)

@@ -121,6 +121,7 @@ pub type Server {
       and @has_proposed(ticket, awaited)
       and every (_, earlier) in awaited.rename.held { @is_for_passage(earlier) }
   }
+  claim every _, awaited in @memory.renames { awaited.is_as_asked() }
   claim every a, one in @memory.renames {
     every b, other in @memory.renames {
       a == b or not one.rename.is_from(other.rename.request.folder, other.rename.name)
