@@ -97,6 +97,8 @@ fn Server.offer(edit self, receiver: ServerId) {
 }
 
 fn Server.on_grant(edit self, ticket: Ticket, allowance: Load) {
+  proved require @has_heard(ticket, :grant(allowance))
+
   some(:offering(receiver)) = @memory.stage_of(ticket) else return
   tops = balance.choose_branches(@disk.store, @memory.activity, allowance)
   if tops.is_empty() { return @abort_export() }
@@ -106,6 +108,7 @@ fn Server.on_grant(edit self, ticket: Ticket, allowance: Load) {
 // A rename that ends during the freeze may move a folder into a branch or out of one, so the
 // branches are found anew each time, until they're sent.
 fn Server.drain(edit self, take handover: Handover) {
+  proved require @was_granted(handover)
   proved require @memory.sent() is none
 
   handover.frozen = Set.of(@disk.store.branches(handover.tops))
@@ -130,6 +133,8 @@ fn Server.drain(edit self, take handover: Handover) {
 
 // Fixes what the export carries: whole branches as they are now, with no rename in them.
 fn Server.seal(edit self, handover: Handover) {
+  proved require @was_granted(handover)
+  proved require @memory.activity.only(handover.frozen).exact_total() <= handover.allowance
   proved require @memory.sent() is none
   proved require every top in handover.tops { @disk.store.folders.has(top) }
   proved require every id in handover.frozen { @disk.store.folders.has(id) }

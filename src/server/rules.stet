@@ -36,6 +36,10 @@ spec fn Memory.sent(self) -> Handover? {
   if @export is some(export) and export.stage is :sending(handover) { handover } else { none }
 }
 
+spec fn Server.was_granted(self, handover: Handover) -> Bool {
+  @memory.export is some(export) and @has_heard(export.ticket, :grant(handover.allowance))
+}
+
 spec fn Memory.is_sealed(self, folder: EntryId) -> Bool {
   @sent() is some(handover) and handover.frozen.has(folder)
 }

@@ -101,6 +101,11 @@ pub type Server {
   }
   claim every _, awaited in @memory.renames { not @memory.is_sealed(awaited.rename.request.folder) }
 
+  // An export's allowance is one that was granted under its ticket.
+  claim if @memory.export?.stage is some(:draining(handover) | :sending(handover)) {
+    @was_granted(handover)
+  }
+
   // A hold can always be kept, and a reserved name is held for nobody else.
   claim every ticket: Ticket {
     if @disk.hold(ticket) is some(hold) { can_keep(@disk.store, hold) }
@@ -221,6 +226,11 @@ pub fn Server.activity(self) -> read Activity { @memory.activity }
 fn Server.receive(edit self, from: ServerId, ticket: Ticket, take message: Message) {
   claim @follows(old self, :message(from, ticket, old message))
 
+  // An export adds no load before its verdict.
+  claim if (old message) is :offer(_) | :parcel(_) {
+    identical(@memory.activity, old @memory.activity)
+  }
+
   @heard = proof_only(@heard + [Letter { ticket, message }])
   match take message {
     :hold(hold) => @consider_hold(ticket, hold)
@@ -273,6 +283,11 @@ fn Server.answer_query(edit self, peer: ServerId, ticket: Ticket) {
 
 fn Server.tell(edit self, to: ServerId, ticket: Ticket, take message: Message) {
   proved require @stands_by(to, ticket, message)
+
+  // A parcel can't hide load from its receiver.
+  proved require if message is :parcel(parcel) {
+    every id, _ in parcel.folders { parcel.activity.of(id) == @memory.activity.of(id) }
+  }
 
   @effects.push(:send(:peer(@id, to, ticket, message)))
 }
