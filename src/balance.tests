@@ -35,6 +35,15 @@ test chosen {
   [0, 0, 0, 0, 0, 0], 8  => []
 }
 
+test "a branch whose load has faded below a half stays where it is" {
+  store = layout.parse(tree, 1).deal(1)[0]
+  var activity = activity_of([0, 0, 1, 0, 0, 0])
+  activity.fade_until(1000)
+  expect choose_branches(store, activity, 1000) == [folder(2)]
+  activity.fade_until(1200)
+  expect choose_branches(store, activity, 1000).is_empty()
+}
+
 test "the chosen branches don't overlap, and fit" (operations: [u8; 6], room: u8) {
   store = layout.parse(tree, 1).deal(1)[0]
   leaving = store.branches(chosen(operations, room).map(serial => folder(serial)))

@@ -124,6 +124,7 @@ test "a receiver counts what it has agreed to take from others" {
   expect server.hear(:offer(8000)) == [:grant(4000)]
   server.receive(2, Ticket { issuer: 2, number: 0 }, :offer(8000))
   expect server.take_messages() == [:grant(2000)]
+  expect server.hear(:survey) == [:load(6000)]
 }
 
 test "a parcel has to fit its own allowance, and not a larger one for another export" {
@@ -148,6 +149,21 @@ test "a receiver stages only a parcel that it agreed to, and serves it only afte
   _ = server.hear(:verdict(:commit))
   expect server.activity().total() == 4000
   expect server.ask(1, :list, visitor) == :listing([])
+}
+
+test "a server that an import makes busy reviews its load, even if no client comes" {
+  var server = lone_server("")
+  for message in [Message.offer(40_000), parcel_with(20)] { _ = server.hear(message) }
+  expect server.step(0, :message(1, ticket, :verdict(:commit)))
+    is [:set_alarm(200, :review_load), ..]
+}
+
+test "a server looks for a receiver only if its load is at least 10" {
+  var server = lone_server("")
+  operations = each(9, 10)
+  for number in 0..operations { _ = server.ask(number, :list) }
+  server.ring(:review_load)
+  expect server.take_messages().has(:survey) == (operations == 10)
 }
 
 test "a name on another rename's path isn't renamed until the verdict" {
@@ -240,6 +256,17 @@ test "a freeze ends by itself if the receiver goes quiet" {
   for _ in 0..9 { expect server.time_out() is [:parcel(_)] }
   expect server.time_out() == [:verdict(:abort)]
   expect server.ask(32, :create("f", :file), busy_folder) == :done(:ok)
+}
+
+test "after a freeze that it gives up, a server doesn't try again for a second" {
+  var server = offering_server("/d/")
+  for number in 30..60 { _ = server.ask(number, :list) }
+  _ = server.grant(5000)
+  for _ in 0..10 { _ = server.time_out() }
+
+  now = each(999, 1000)
+  _ = server.step(now, :alarm(:review_load))
+  expect server.is_idle() == (now == 999)
 }
 
 test "an export waits for a rename that passes through the branch" {
