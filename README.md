@@ -33,7 +33,8 @@ tree with its owners and loads.
 `load` is a fading count of the operations in a folder, which halves in about a second, and `branch`
 adds all that's below it. `--log` also prints each answer, export and fault. `--servers N` sets the
 number of servers (3, up to 1,000), and `--seed N` gives another run. The exit code is 2 for bad
-input, 3 for lost output, and 1 if the final tree breaks a rule, which would be a bug.
+input, 3 for lost output (141 for a closed pipe), and 1 if the final tree breaks a rule, which would
+be a bug.
 
 ## Input
 Quotes and `#` comments work as in a shell. A slash at the end of a path marks a folder.

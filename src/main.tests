@@ -82,6 +82,13 @@ test "the example in README.md" with scenarios {
   })
 }
 
+test "another seed gives another run" with scenarios {
+  with_files(office_tree.utf8_lossy(), office_trace.utf8_lossy(), () => {
+    other = run_command("tree trace --seed 2")
+    expect other.exit_code == 0 and other.stdout != run_command("tree trace").stdout
+  })
+}
+
 test "bad input ends with 2, and says where it is" with scenarios {
   with_files("/a/\n", "\n0 ann list a\n", () => {
     expect run_command("tree trace") == CommandResult {

@@ -11,9 +11,10 @@ test "each client's jobs are put in order of time" {
 }
 
 test "a fault has a start and a length" {
-  expect parse("5 crash 2 for 10\n0 drop 30% for 7", 3).faults == [
+  expect parse("5 crash 2 for 10\n0 drop 30% for 7\n1 delay 80 for 2", 3).faults == [
     Fault { at: 5, length: 10, trouble: :crash(2) },
     Fault { at: 0, length: 7, trouble: :drop(30) },
+    Fault { at: 1, length: 2, trouble: :delay(80) },
   ]
 }
 

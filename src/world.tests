@@ -54,6 +54,14 @@ test "an operation outlasts a very long crash" {
   expect end.owners() == "/f=0"
 }
 
+test "a run waits for a packet that arrives long after its operation was answered" {
+  work = workload.parse("0 delay 1000000 for 1\n0 ann create /f", 1)
+  var world = World.new(layout.parse("", 1), work, Setup { server_count: 1, seed: 1 })
+  var last_event = 0
+  world.run((at, _) => { last_event = at })
+  expect last_event < 100 and world.now > 1000
+}
+
 const two_homes = "/a/ on 1\n/a/f\n/a/d/g\n/b/ on 2\n/b/h"
 
 test "a renamed file goes to its new folder's owner, and a renamed folder keeps its own" {

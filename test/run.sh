@@ -32,3 +32,10 @@ test "$(grep -c '/f[0-9]*$' out)" = 90000
 test "$(awk 'NF == 2 && $2 ~ /^\// { print $1 }' out | sort -u | wc -l)" -eq 8
 
 "$PROGRAM" tree trace --servers 8 | cmp - out
+
+# The exit code says that output was lost. A closed pipe ends it quietly, as it does other tools.
+"$PROGRAM" tree trace --servers 8 >&- 2> error || echo $? > lost
+test "$(cat lost)" = 3
+grep -q 'the output is incomplete' error
+{ "$PROGRAM" tree trace --servers 8 2> error || echo $? > closed; } | true
+test "$(cat closed error)" = 141
