@@ -57,17 +57,27 @@ test "each entry ends with the model's owner, while four writers move folders ab
 // One operation as its client saw it.
 data Call { step: Step, began: Time, ended: Time, answer: (Outcome, List<Text>) }
 
+// How many calls each client has left, and the model's sorted paths.
+type Position = (List<Int>, List<Text>)
+
 // Searches for an order of all the clients' calls that respects their times, in which the model
 // gives the same answers and ends with the same paths.
-fn has_serial_order(model: Model, calls: [List<Call>], paths: Set<Text>) -> Bool {
+fn has_serial_order(
+  model: Model,
+  calls: [List<Call>],
+  paths: Set<Text>,
+  edit tried: Set<Position>,
+) -> Bool {
   deadline = calls.filter_map(own => own.first()?.ended).min() else return model.paths == paths
+  if not tried.add((calls.map(own => Int(own.size)), model.paths.keys().sorted())) { return false }
+
   for client, own in calls {
     call = own.first() else continue
     var after = copy model, rest = copy calls
     _ = rest[client].remove(0)
     if call.began <= deadline
         and after.apply(call.step) == call.answer
-        and has_serial_order(after, rest, paths) {
+        and has_serial_order(after, rest, paths, edit tried) {
       return true
     }
   }
@@ -110,9 +120,11 @@ test "three writers of the same files act as if they took turns" (seed: Int) {
   }
 
   expect calls.all(own => own.size == 12)
+  var tried = Set<Position>()
   expect has_serial_order(
     Model { paths: paths_after(run(tree, "", seed, servers)) },
     calls,
     paths_after(end),
+    edit tried,
   )
 }
