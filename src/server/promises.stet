@@ -38,18 +38,18 @@ fn Server.consider_hold(edit self, ticket: Ticket, hold: Hold) {
 
 // Returns the reason why the hold can't be given, if there is one.
 fn Server.obstacle(self, hold: Hold) -> HoldAnswer? {
-  // A rename has to start again only for what began before it, so it can't be put off for ever.
+  // A rename is told to start again only for an earlier turn or an earlier freeze.
   claim if result == :busy {
     @has_earlier_rival(hold.folder, hold.name, hold.turn)
       or @has_earlier_freeze(hold.folder, hold.turn)
   }
 
   if @frozen_since(hold.folder) is some(since) and since <= hold.turn.since { return :busy }
-  if @is_arriving(hold.folder, hold.name) { return none }  // That depends on the verdict.
 
   link = @disk.store.folders[hold.folder].links.get(hold.name)
   if hold.purpose is :arrival(_) { return link.map(_ => HoldAnswer.refused(:exists)) }
 
+  if link is none and @is_arriving(hold.folder, hold.name) { return none }  // It may exist soon.
   passage = link else return :refused(:missing)
   if passage.kind is :file { return :refused(:not_folder) }
 
