@@ -3,7 +3,15 @@
 ## Open questions
 - **What makes a folder "separately delegated"?** Here, only that its owner isn't its parent's
   owner. If the two come to have the same owner they are one branch again, and may be exported
-  together. There's no way to pin a folder to a server.
+  together. So with `/a/b/ on 1`, if /a is exported to server 1 and later back to server 0, /a/b
+  ends up on server 0. The alternative is that a folder, once delegated, moves only if it's chosen
+  itself. There's no way to pin a folder to a server.
+- **Should a folder stay in reach while a former owner is down?** Here it may not. Clients and
+  renames look for it where they last found it, or else at its first owner, and wait if that server
+  is down. The alternative is to ask the other servers after a while, which costs more packets.
+- **Should long renames be able to keep a branch from being exported?** Here they can. An export
+  waits 200 ms for the renames under way, and one whose target has some 30 names on other servers
+  takes longer. The alternative is a longer freeze, during which the branch's clients wait.
 - **May a rename replace an entry?** Here it may not: it's refused with `exists`, even if the two
   paths are the same.
 
@@ -21,12 +29,13 @@
 
 ## Other rules
 - A create, a list or a rename counts once in its folder, even if that folder refuses it. A rename
-  that succeeds counts in its target folder too. Looking up the names on a path isn't counted.
+  that succeeds counts in its target folder too, so twice if that's the same one. Looking up the
+  names on a path isn't counted.
 - Counts fade by an eighth every 200 ms. They move with an export, and a crash loses them.
 - A server exports only if its load is at least 10, and over a quarter above the average of itself
   and the peers that answer. After a freeze that it gives up, it doesn't try again for a second.
 - A folder is never split, and takes its undelegated subfolders with it. So one busy folder that
-  has over half of the difference in load stays where it is.
+  has over half of the difference in load stays where it is. So does a branch with under 0.5.
 - A renamed folder keeps its owner, and a new folder has its parent's.
 - An operation acts on the folder that its path led to when the client looked it up, even if that
   folder is renamed meanwhile. A rename's target path is the one that holds when it commits.
@@ -34,8 +43,13 @@
   It also waits for renames that use its name, and a list waits for renames into its folder.
 - Operations that wait for a rename take turns: lookups, creates and lists go first, and then
   renames, oldest first. A later rename can't pass them, even while they wait for a server that's
-  down. A freeze or a crash loses the queue, and they join it again when they next ask.
+  down. A rename that's blocked on its target path by an earlier one, or that waits 100 ms for a
+  reserved name, starts again with the same age. A freeze or a crash loses the queue, and they join
+  it again when they next ask.
+- A rename that began before a freeze may go on through or into the frozen folders, and only waits
+  while they're being sent. One that began later has to start again.
 - A slash at the end of a path makes no difference to a list or a rename.
-- A name can't be `.` or `..`, or have a control character. That goes for clients' names too.
-- The run ends as soon as the trace is over, every fault has ended and nothing is half done. The
-  printed loads are those at that moment.
+- A name can't be `.` or `..`, or have a control character or a mark that changes the direction of
+  text. That goes for clients' names too.
+- The run ends as soon as the trace is over, every fault has ended, every delayed packet has arrived
+  and nothing is half done. The printed loads are those at that moment, so a long delay fades them.

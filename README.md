@@ -70,7 +70,7 @@ src/server/, and src/world.stet runs them on a simulated network.
 - **Rename.** The server with the old name has every name on the target path held by its owner, and
   then commits. So no two renames can put folders inside each other.
 - **Waiting.** An operation that finds a rename in its way joins a queue, which later renames can't
-  pass (src/server/queues.stet).
+  pass (src/server/queues.stet). A freeze turns away only the renames that began after it.
 
 ## What's proved, and what's tested
 The numbers are those of the rules in NOTES.md.
@@ -86,14 +86,20 @@ servers:
 - An export takes all the folders that can be reached from the chosen ones without entering another
   server's folder, as things stand when it's packed, and no others (2).
 - A receiver's load grows by no more than it granted for that very export, and its grant never
-  changes (4). This rests on a check of each parcel, at both ends. The sender drops the counts of
-  just the folders that leave.
+  changes. When the folders are packed, their load on the sender fits a grant for that export, and
+  each parcel has their true counts (4). This rests on a check of each parcel, at both ends. The
+  sender drops the counts of just the folders that leave.
 - The allowance for two loads never makes the receiver the busier one.
 - A reserved name or a staged parcel is kept until its verdict, even through a crash. A verdict is
   final, and an abort changes no folder.
 - A rename removes the old name only once the new one is reserved, and saves `ok` in the same step.
+  Both names are those in the request (3).
+- A server answers a create or a rename only with the outcome that it has saved (part of 5).
 - A request changes no name and begins no rename if its folder has a receipt for it, or for a later
   one of the same client (part of 5).
+- No rename gets a name while the first in that name's queue has an earlier turn. A server tells a
+  rename to start again only for an earlier turn or an earlier freeze, though a rename may also time
+  out (part of 7).
 
 These proofs don't say that a run settles, or that it doesn't stop at a panic. Servers check at run
 time that a message fits its ticket, that they don't already have a folder that they adopt, and that
@@ -104,11 +110,13 @@ the root (1, 3, 6). It's proved that no other tree passes this census, and that 
 once, with its real path and owner. That a sound tree passes is only tested.
 
 **Only tested:**
-- A rename's one name is the one that was asked for, and the client's answer agrees with it (3).
+- A rename's new name is in the folder that its target path leads to, and the client reports the
+  answer that it was given (3).
 - Each operation takes effect once, and a crash doesn't undo it (5).
 - No folder ends up inside itself (6).
 - Recovery ends, and no client is kept waiting by others that go on working (7).
 - The first tree and its owners are those in the input, and the output is right.
+- That counts are added and fade as they should.
 - Which loads are compared, which branches are chosen, and how well load is spread.
 
 The tests crash or cut off a server at each millisecond of a rename and an export. They watch every
@@ -116,4 +124,6 @@ step of random runs on one to eight servers, and compare the answers, the tree a
 plain models.
 
 A crash falls between a server's steps, so torn writes and lost disks aren't simulated. Servers keep
-a few bytes for every rename and export for good.
+some tens of bytes for good, for every export and for every name on a rename's target path. Each
+request searches the renames that are under way on its server, so 10,000 at the same moment take a
+second to simulate, and 40,000 take half a minute.
