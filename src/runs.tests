@@ -3,7 +3,7 @@ import ./activity { Load }
 import ./census { Row }
 import ./client { Completion }
 import ./layout
-import ./names { show_path }
+import ./names { ServerId, show_path }
 import ./protocol { Outcome, Time }
 import ./workload
 import ./world { Event, Setup, World }
@@ -35,4 +35,11 @@ pub fn Run.outcomes(self, client: Int = 0) -> List<Outcome> {
 // Returns each entry below the root with its owner, as in "/a/=1 /a/f=1".
 pub fn Run.owners(self) -> Text {
   @rows[1..].map(row => "{show_path(row.path, row.link.kind)}={row.owner}").join(" ")
+}
+
+// Returns the receiver of each export, in order.
+pub fn Run.receivers(self) -> List<ServerId> {
+  @events.filter_map(((_, event)) => {
+    if event is :notice(_, :exported(transfer)) { some(transfer.receiver) } else { none }
+  })
 }
