@@ -66,6 +66,11 @@ pub fn Layout.deal(self, server_count: Size) -> List<Store> {
   claim census.has_sole_owners(result)
   claim census.has_sole_names(result)
   claim every store in result { store.has_serials_below(@entries.size) }
+  claim every store in result {
+    every id, folder in store.folders {
+      @entries.get(id.serial) is some(entry) and folder.is_delegated == (entry.owner is not none)
+    }
+  }
 
   var stores = List.filled(server_count, Store.new())
   var owners = List.filled(@entries.size, @root().birthplace)
@@ -76,6 +81,7 @@ pub fn Layout.deal(self, server_count: Size) -> List<Store> {
         id.birthplace == server
           and 0 <= id.serial < serial
           and homes.get(id.serial) == id.birthplace
+          and dealt.is_delegated == (@entries[id.serial].owner is not none)
           and every name, link in dealt.links {
             @entries[id.serial].children.get(name) is some(child) and child == link.id.serial
           }
@@ -84,7 +90,7 @@ pub fn Layout.deal(self, server_count: Size) -> List<Store> {
 
     if entry.kind is :file { continue }
     owner = owners[serial]
-    var folder = Folder {}
+    var folder = Folder { is_delegated: entry.owner is not none }
     for name, child in entry.children {
       invariant every done, link in folder.links {
         entry.children.get(done) is some(at) and at == link.id.serial

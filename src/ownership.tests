@@ -6,7 +6,7 @@ import ./names { EntryId, ServerId, show_name, show_path }
 import ./server/server { Notice }
 
 // A folder has no owner between its export's commit and its import.
-data Folder { path: Text, owner: ServerId?, parcel: Ticket? = none }
+data Folder { path: Text, owner: ServerId?, is_delegated: Bool = false, parcel: Ticket? = none }
 
 pub type Ownership { folders: Map<EntryId, Folder>, sending: Map<ServerId, Ticket> = Map() }
 
@@ -30,7 +30,8 @@ fn first_owner(tree: Str, path: Str) -> ServerId {
 pub fn Ownership.new(tree: Str, rows: [Row]) -> Ownership {
   folders = Map.of(rows.filter(row => row.link.kind is :folder), row => {
     path = show_path(row.path, :folder)
-    (row.link.id, Folder { path, owner: first_owner(tree, path) })
+    is_delegated = tree.lines().any(line => line.starts_with("{path} on "))
+    (row.link.id, Folder { path, owner: first_owner(tree, path), is_delegated })
   })
 
   Ownership { folders }
@@ -41,11 +42,15 @@ pub fn Ownership.owner(self, path: Str) -> ServerId? {
   @folders.values().first_where(folder => folder.path == home)?.owner
 }
 
-// Says whether the path is at or below a top, with only this server's folders in between.
+fn Ownership.is_delegated(self, path: Str) -> Bool {
+  @folders.any((_, folder) => folder.path == path and folder.is_delegated)
+}
+
+// Says whether the path is a top, or leads down from one through this server's undelegated folders.
 fn Ownership.is_in_branch(self, path: Str, tops: [Text], server: ServerId) -> Bool {
   path != ""
     and @owner(path) == server
-    and (tops.has(path) or @is_in_branch(parent(path), tops, server))
+    and (tops.has(path) or (not @is_delegated(path) and @is_in_branch(parent(path), tops, server)))
 }
 
 pub fn Ownership.follow(edit self, server: ServerId, notice: Notice) {

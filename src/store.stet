@@ -9,6 +9,9 @@ pub data Folder {
 
   // Each client's latest request here, so that a repeat isn't carried out again.
   receipts: Map<ClientId, Receipt> = Map(),
+
+  // Its line in the tree named an owner, so it moves only if an export chooses it.
+  is_delegated: Bool = false,
 }
 
 pub fn Folder.subfolders(self) -> List<EntryId> {
@@ -34,7 +37,17 @@ pub type Store {
     }
   }
 
+  // No folder gains or loses a delegation.
+  claim every method except [release] { @keeps_delegations(old self) }
+
 spec fn Store.knows(self, id: EntryId) -> Bool { @folders.has(id) or @forwarding.has(id) }
+
+// Says that every folder is still here, and is delegated just if it was.
+pub spec fn Store.keeps_delegations(self, before: Store) -> Bool {
+  every id, folder in before.folders {
+    @folders.has(id) and @folders[id].is_delegated == folder.is_delegated
+  }
+}
 
 // What a name stands for. It's none if the name is free, or its folder isn't here.
 pub spec fn Store.link(self, folder: EntryId, name: Name) -> Link? {
@@ -159,9 +172,10 @@ spec fn Store.is_parent(self, parent: EntryId, child: EntryId) -> Bool {
 pub fn Store.branches(self, tops: [EntryId]) -> List<EntryId> {
   require every top in tops { @folders.has(top) }
 
-  // Each folder is owned here, and is reached from a top through folders that are too. So nothing
-  // at or below a delegated folder is included.
+  // Each folder is owned here, and is reached from a top through folders that are too. Only a top
+  // may be delegated. So nothing at or below a separately delegated descendant is included.
   claim every id in result { @folders.has(id) }
+  claim every id in result { tops.has(id) or not @folders[id].is_delegated }
   claim result.size >= tops.size and result[..tops.size] == tops
   claim every at in tops.size..result.size {
     any earlier in 0..at { @is_parent(result[earlier], result[at]) }

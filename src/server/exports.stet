@@ -138,6 +138,7 @@ fn Server.seal(edit self, handover: Handover) {
   proved require @memory.sent() is none
   proved require every top in handover.tops { @disk.store.folders.has(top) }
   proved require every id in handover.frozen { @disk.store.folders.has(id) }
+  proved require handover.respects_delegations(@disk.store)
   proved require every id: EntryId {
     handover.frozen.has(id) == @disk.store.branches(handover.tops).has(id)
   }
@@ -174,6 +175,7 @@ fn Server.send_parcel(edit self, handover: Handover) {
 fn Server.on_staged(edit self, ticket: Ticket) {
   proved require @has_heard_ready(ticket)
   claim @gives(ticket, old self) or identical(self, old self)
+  claim honors_delegations(@disk.store, old @disk.store, @effects)
 
   // The folders that are given up are those in every copy of the parcel, and haven't changed.
   claim if (old self).verdict(ticket) is none and @verdict(ticket) == :commit {

@@ -67,7 +67,8 @@ fn Server.create(edit self, request: Request, name: Name, kind: Kind) {
   claim if (old @disk.store).link(request.folder, name) is none {
     link = Link { id: EntryId { birthplace: @id, serial: old @disk.next_serial }, kind }
     sets_one_name(@disk.store, old @disk.store, request.folder, name, link)
-      and (kind is :file or @disk.store.folders.has(link.id))
+      and (kind is :file
+        or (@disk.store.folders.get(link.id) is some(made) and not made.is_delegated))
       and has_receipt(@disk.store, request, :ok)
   } else {
     keeps_names(@disk.store, old @disk.store) and has_receipt(@disk.store, request, :exists)

@@ -31,6 +31,26 @@ pub spec fn Shipment.has_left(self, now: Store, was: Store) -> Bool {
   }
 }
 
+// Says that no folder has gained or lost a delegation, and that a delegated one has left only if an
+// export's line in the log names it.
+pub spec fn honors_delegations(now: Store, was: Store, effects: [Effect]) -> Bool {
+  every id, folder in was.folders {
+    if now.folders.has(id) {
+      now.folders[id].is_delegated == folder.is_delegated
+    } else {
+      not folder.is_delegated or any effect in effects {
+        effect is :notify(:exported(transfer)) and transfer.tops.has(id)
+      }
+    }
+  }
+}
+
+spec fn Handover.respects_delegations(self, store: Store) -> Bool {
+  every id in @frozen {
+    @tops.has(id) or (store.folders.has(id) and not store.folders[id].is_delegated)
+  }
+}
+
 // The handover that's been sent, and is waiting for its receiver.
 spec fn Memory.sent(self) -> Handover? {
   if @export is some(export) and export.stage is :sending(handover) { handover } else { none }

@@ -83,6 +83,7 @@ pub type Server {
           and shipment.receiver == handover.receiver
           and shipment.allowance == handover.allowance
           and identical(shipment.ids, handover.frozen)
+          and handover.respects_delegations(shipment.store)
           and every id in handover.frozen {
             @disk.store.folders.has(id)
               and identical(@disk.store.folders.get(id), shipment.store.folders.get(id))
@@ -177,6 +178,9 @@ pub type Server {
   claim every method except [step, receive, on_hold_answer, commit_rename, on_staged, decide] {
     @gives_nothing(old self)
   }
+  claim every method except [step, receive, on_staged] {
+    @disk.store.keeps_delegations(old @disk.store)
+  }
   claim every method except [step, receive] { identical(@heard, old @heard) }
   claim every method except [step, receive, settle] {
     identical(@disk.promises.settled, old @disk.promises.settled)
@@ -205,6 +209,7 @@ pub fn Server.is_idle(self) -> Bool {
 
 pub fn Server.step(edit self, now: Time, take input: Input) -> List<Effect> {
   claim @follows(old self, old input)
+  claim honors_delegations(@disk.store, old @disk.store, result)
   claim every effect in result {
     if effect is :send(:peer(_, to, ticket, message)) { @stands_by(to, ticket, message) }
   }
@@ -225,6 +230,7 @@ pub fn Server.activity(self) -> read Activity { @memory.activity }
 
 fn Server.receive(edit self, from: ServerId, ticket: Ticket, take message: Message) {
   claim @follows(old self, :message(from, ticket, old message))
+  claim honors_delegations(@disk.store, old @disk.store, @effects)
 
   // An export adds no load before its verdict.
   claim if (old message) is :offer(_) | :parcel(_) {
