@@ -1,11 +1,6 @@
 # Notes
 
 ## Open questions
-- **What makes a folder "separately delegated"?** Here, only that its owner isn't its parent's
-  owner. If the two come to have the same owner they are one branch again, and may be exported
-  together. So with `/a/b/ on 1`, if /a is exported to server 1 and later back to server 0, /a/b
-  ends up on server 0. The alternative is that a folder, once delegated, moves only if it's chosen
-  itself. There's no way to pin a folder to a server.
 - **Should a folder stay in reach while a former owner is down?** Here it may not. Clients and
   renames look for it where they last found it, or else at its first owner, and wait if that server
   is down. The alternative is to ask the other servers after a while, which costs more packets.
@@ -26,6 +21,8 @@
 6. No folder ends up inside itself, cut off from the root.
 7. When the faults stop, every operation gets its answer and nothing stays frozen. I don't have to
    wait for other clients to stop working.
+8. A folder that I delegated in the tree changes owner only in an export that chose that very
+   folder.
 
 ## Other rules
 - A create, a list or a rename counts once in its folder, even if that folder refuses it. A rename
@@ -34,6 +31,11 @@
 - Counts fade by an eighth every 200 ms. They move with an export, and a crash loses them.
 - A server exports only if its load is at least 10, and over a quarter above the average of itself
   and the peers that answer. After a freeze that it gives up, it doesn't try again for a second.
+- A folder whose line in the tree says `on N` is separately delegated for the whole run, even while
+  its parent has the same owner. Any other is so only while its owner isn't its parent's. An export
+  from above leaves it behind with all that's below it, and doesn't count their load.
+- A delegation isn't a pin: the folder may itself be chosen, and then the log names it. It stays
+  delegated through exports, crashes and renames, and a new folder under its old name isn't.
 - A folder is never split, and takes its undelegated subfolders with it. So one busy folder that
   has over half of the difference in load stays where it is. So does a branch with under 0.5.
 - A renamed folder keeps its owner, and a new folder has its parent's.

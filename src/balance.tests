@@ -44,9 +44,17 @@ test "a branch whose load has faded below a half stays where it is" {
   expect choose_branches(store, activity, 1000).is_empty()
 }
 
+test "a delegated folder's load doesn't count toward its parent's, and each may be chosen" {
+  store = layout.parse("{tree}\n/a/b/ on 0", 1).deal(1)[0]
+  activity = activity_of([20, 1, 9, 3, 0, 0])
+  expect choose_branches(store, activity, 4000) == [folder(1)]
+  expect choose_branches(store, activity, 13_000) == [folder(2), folder(1)]
+}
+
 test "the chosen branches don't overlap, and fit" (operations: [u8; 6], room: u8) {
-  store = layout.parse(tree, 1).deal(1)[0]
-  leaving = store.branches(chosen(operations, room).map(serial => folder(serial)))
+  store = layout.parse("{tree}\n{each("", "/a/b/ on 0\n/d/ on 0")}", 1).deal(1)[0]
+  tops = choose_branches(store, activity_of(operations), Int(room) * one_operation)
+  leaving = store.branches(tops)
   expect Set.of(leaving).size == leaving.size
   expect leaving.sum(id => Int(operations[id.serial])) <= room
 }

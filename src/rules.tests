@@ -91,7 +91,8 @@ fn check_counts(view: View) {
       none
     })
 
-    expect view.store.lineage(id).get(1) == parents.first()
+    expect view.store.lineage(id).get(1)
+      == if view.store.folders[id].is_delegated { none } else { parents.first() }
   }
 }
 

@@ -153,10 +153,11 @@ pub fn Store.add_receipt(edit self, request: Request, outcome: Outcome) {
   @folders[request.folder].receipts[request.client] = Receipt { number: request.number, outcome }
 }
 
-// Returns the folder and those above it, nearest first, for as long as they're owned here.
+// Returns the tops of the branches that a folder here is in, nearest first: itself and those above
+// it, for as long as they're owned here, and no further than a delegated one.
 pub fn Store.lineage(self, folder: EntryId) -> List<EntryId> {
   var lineage: List<EntryId> = [folder], at = folder
-  while @parents.get(at) is some(parent) {
+  while @parents.get(at) is some(parent) and not @folders[at].is_delegated {
     lineage.push(parent)
     at = parent
   }
@@ -168,7 +169,7 @@ spec fn Store.is_parent(self, parent: EntryId, child: EntryId) -> Bool {
   @folders.get(parent) is some(folder) and any _, link in folder.links { link.id == child }
 }
 
-// Returns the tops and the folders below them, down to wherever another server takes over.
+// Returns the tops and the folders below them, down to wherever one is separately delegated.
 pub fn Store.branches(self, tops: [EntryId]) -> List<EntryId> {
   require every top in tops { @folders.has(top) }
 
@@ -181,15 +182,17 @@ pub fn Store.branches(self, tops: [EntryId]) -> List<EntryId> {
     any earlier in 0..at { @is_parent(result[earlier], result[at]) }
   }
 
-  // And no subfolder that's owned here is left behind.
+  // And no undelegated subfolder that's owned here is left behind.
   claim every id in result {
-    every _, link in @folders[id].links { not @folders.has(link.id) or result.has(link.id) }
+    every _, link in @folders[id].links {
+      not @folders.has(link.id) or @folders[link.id].is_delegated or result.has(link.id)
+    }
   }
 
   var found = copy tops, next = 0
   while next < found.size {
     for _, link in @folders[found[next]].links {
-      if @folders.has(link.id) { found.push(link.id) }
+      if @folders.get(link.id) is some(child) and not child.is_delegated { found.push(link.id) }
     }
 
     next += 1
