@@ -1,13 +1,5 @@
 // A folder that the tree delegates changes owner only in an export that chose it.
-import ./protocol { Time }
-import ./runs { Run, run }
-
-// Gives one folder a quarter of the work and another the rest. If they have the same owner, it
-// exports the lighter one.
-fn burst(at: Time, lighter: Str, heavier: Str) -> Text {
-  "{at} ann list {lighter} 100 times\n"
-    + ["bo", "cy", "di"].map(client => "{at} {client} list {heavier} 100 times\n").join("")
-}
+import ./runs { Run, burst, run }
 
 fn run_on_two(tree: Str, lines: Str) -> Run {
   end = run(tree, lines, servers: 2)

@@ -21,6 +21,13 @@ pub fn run(tree: Str, lines: Str, seed: Int = 1, servers: Size = 3) -> Run {
   Run { events, rows, loads: world.activities().map(activity => activity.total()) }
 }
 
+// Gives one folder a quarter of the work and another the rest. If they have the same owner, it
+// exports the lighter one.
+pub fn burst(at: Time, lighter: Str, heavier: Str) -> Text {
+  "{at} ann list {lighter} 100 times\n"
+    + ["bo", "cy", "di"].map(client => "{at} {client} list {heavier} 100 times\n").join("")
+}
+
 // Returns what one client was told, in order. Clients are numbered as the trace first names them.
 pub fn Run.completions(self, client: Int) -> List<Completion> {
   @events.filter_map(((_, event)) => {
@@ -30,6 +37,12 @@ pub fn Run.completions(self, client: Int) -> List<Completion> {
 
 pub fn Run.outcomes(self, client: Int = 0) -> List<Outcome> {
   @completions(client).map(done => done.outcome)
+}
+
+// Returns when the first client got its last answer.
+pub fn Run.finished_at(self) -> Time {
+  last = @events.last_where(((_, event)) => event is :completed(done) and done.client == 0)
+  last?.0 else panic("the trace has an operation")
 }
 
 // Returns each entry below the root with its owner, as in "/a/=1 /a/f=1".
