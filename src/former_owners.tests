@@ -1,5 +1,9 @@
 // Nobody waits for a server just because it once owned a folder.
-import ./runs { burst, run }
+import random { Rng }
+import ./names { ServerId, show_path }
+import ./protocol { Time }
+import ./runs { Run, burst, run }
+import ./storms
 
 test "a list doesn't wait for a former owner that's down" {
   lines = "20100 me list /a\n20000 crash 1 for 9000\n"
@@ -9,7 +13,7 @@ test "a list doesn't wait for a former owner that's down" {
 }
 
 // Server 1 exports /a to server 2, and long afterwards these lines begin.
-fn after_export(lines: Str) -> runs.Run {
+fn after_export(lines: Str) -> Run {
   run("/a/ on 1\n/x/ on 1\n/f", "{lines}\n0 ed list / 3 times\n{burst(0, "/a", "/x")}")
 }
 
@@ -23,4 +27,102 @@ test "an operation waits for a present owner that's down" {
   end = after_export("20100 me {each("create", "rename /f")} /a/f\n20000 crash 2 for 9000")
   expect end.owners().starts_with("/a/=2 /a/f=2 ")
   expect end.outcomes() == [:ok] and end.finished_at() > 29_000
+}
+
+// A tree and a trace that have moved some folders about. All is quiet again by `now`.
+data History { servers: Size, seed: Int, tree: Text, lines: Text = "", now: Time = 0 }
+
+// Each server gets a home, in which it can be made busy.
+fn History.new(tree: Str, servers: Size, seed: Int) -> History {
+  homes = List.filled_by(servers, id => "/home{id}/ on {id}\n").join("")
+  History { servers, seed, tree: homes + tree }
+}
+
+// The client "me" comes first, so that lines for it don't renumber the others and change the past.
+fn History.go_on(self, lines: Str) -> Run {
+  run(@tree, "0 me list / 0 times\n{@lines}{lines}", @seed, @servers)
+}
+
+fn History.owners(self, folders: [Text]) -> List<ServerId> {
+  @go_on("").rows.filter(row => folders.has(show_path(row.path, :file))).map(row => row.owner)
+}
+
+// Every count has faded away by then.
+const time_per_move = 20_000
+
+// Gives the folder's owner a reason to export it.
+fn History.move(edit self, folder: Text) {
+  home = "/home{@owners([folder])[0]}"
+  @lines.add("{@now} ann list {folder}\n")
+  for client in ["bo", "cy"] { @lines.add("{@now} {client} list {home} 6 times\n") }
+  @lines.add("{@now + 1000} drop 0% for 1\n")  // Or the run could end before the export.
+  @now += time_per_move
+}
+
+const outage = 1_000_000_000
+
+// Each operation, and the folders on its paths.
+const errands: List<(Text, List<Text>)> = [
+  ("list /", ["/"]),
+  ("list /a/b", ["/", "/a", "/a/b"]),
+  ("create /c/d/g", ["/", "/c", "/c/d"]),
+  ("rename /f /g", ["/"]),
+  ("rename /f /c/g", ["/", "/c"]),
+  ("rename /a/b/f /c/d/g", ["/", "/a", "/a/b", "/c", "/c/d"]),
+]
+
+test "an operation needs only the present owners of its folders" (seed: Int) {
+  var rng = random.new(seed)
+  servers = 2 + rng.below(12)
+  folders: List<Text> = ["/", "/a", "/a/b", "/c", "/c/d"]
+  var history = History("/f\n/a/b/f\n/c/d/\n/c/ on {rng.below(servers)}", servers, seed)
+  moves = rng.below(16)
+  for _ in 0..moves { history.move(storms.pick(edit rng, folders)) }
+
+  for (operation, path) in errands {
+    needed = Set.of(history.owners(path))
+    var lines = "{history.now} me {operation}\n"
+    for server in 0..servers {
+      // Owners have to reach each other only for a rename that's across servers.
+      troubles: List<Text> = if not needed.has(server) {
+        ["crash", "isolate"]
+      } else if needed.size == 1 or not operation.starts_with("rename") {
+        ["isolate"]
+      } else {
+        continue
+      }
+
+      if rng.chance(0.8) {
+        lines.add("{history.now} {storms.pick(edit rng, troubles)} {server} for {outage}\n")
+      }
+    }
+
+    end = history.go_on(lines)
+    expect end.receivers().size == moves and end.outcomes() == [:ok]
+    expect end.finished_at() - history.now <= 500 * path.size
+  }
+}
+
+test "a hundred former owners, each of which points to the next, don't add up" {
+  var history = History("/ on 101\n/f\n/a/ on 0", 102, 1)
+  history.lines.add("0 isolate 101 for {100 * time_per_move}\n")  // So that it never gets /a.
+  for _ in 0..100 {
+    former = history.owners(["/a"])[0]
+    history.move("/a")
+    history.lines.add("{history.now} isolate {former} for {outage}\n")
+  }
+
+  expect Set.of(history.go_on("").receivers()).size == 100
+  for at in [history.now, history.now + outage] {
+    for operation in ["list /a", "rename /f /a/f"] {
+      end = history.go_on("{at} me {operation}")
+      expect end.outcomes() == [:ok] and end.finished_at() - at <= 500
+    }
+  }
+}
+
+test "an operation goes on when the present owner is back, though a former one isn't" {
+  faults = "20000 crash 1 for {outage}\n20000 crash 2 for 9000"
+  end = after_export("20100 me {each("create", "rename /f")} /a/f\n{faults}")
+  expect end.outcomes() == [:ok] and 29_000 < end.finished_at() < 32_000
 }
