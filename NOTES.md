@@ -1,9 +1,6 @@
 # Notes
 
 ## Open questions
-- **Should a folder stay in reach while a former owner is down?** Here it may not. Clients and
-  renames look for it where they last found it, or else at its first owner, and wait if that server
-  is down. The alternative is to ask the other servers after a while, which costs more packets.
 - **Should long renames be able to keep a branch from being exported?** Here they can. An export
   waits 200 ms for the renames under way, and one whose target has some 30 names on other servers
   takes longer. The alternative is a longer freeze, during which the branch's clients wait.
@@ -16,13 +13,14 @@
 3. A rename leaves exactly one name, even across servers: the new one if I was told `ok`, and
    otherwise the old one.
 4. An export never exceeds the load that its receiver agreed to take.
-5. My operation takes effect once, however often its messages are lost or repeated, and no crash
-   undoes it once I have the answer.
+5. My operation takes effect once, however many servers get it and however often its messages are
+   lost or repeated, and no crash undoes it once I have the answer.
 6. No folder ends up inside itself, cut off from the root.
 7. When the faults stop, every operation gets its answer and nothing stays frozen. I don't have to
    wait for other clients to stop working.
 8. A folder that I delegated in the tree changes owner only in an export that chose that very
    folder.
+9. I never wait out the crash or isolation of a server just because it once owned a folder.
 
 ## Other rules
 - A create, a list or a rename counts once in its folder, even if that folder refuses it. A rename
@@ -43,6 +41,10 @@
   folder is renamed meanwhile. A rename's target path is the one that holds when it commits.
 - An operation waits, and never fails, while its folder is frozen or a server that it needs is down.
   It also waits for renames that use its name, and a list waits for renames into its folder.
+- Once an export is over at both ends, no operation needs the former owner to reach those folders,
+  and none is answered from an old copy. With no other fault, former owners add at most 500 ms for
+  each folder on its paths. An export isn't over until its receiver has heard the verdict, so if the
+  sender goes down just before that, the folders wait for it.
 - Operations that wait for a rename take turns: lookups, creates and lists go first, and then
   renames, oldest first. A later rename can't pass them, even while they wait for a server that's
   down. A rename that's blocked on its target path by an earlier one, or that waits 100 ms for a

@@ -13,7 +13,11 @@ pub data Completion {
   listing: List<(Name, Kind)>,
 }
 
-pub type Effect = send(to: ServerId, Request) | wake_at(Time) | completed(Completion)
+pub type Effect =
+  | send(to: ServerId, Request)
+  | broadcast(Request)
+  | wake_at(Time)
+  | completed(Completion)
 
 // The request that's waiting for an answer. `depth` names of the path lead to its folder.
 data Pending { request: Request, depth: Size }
@@ -53,6 +57,13 @@ pub fn Client.receive(edit self, now: Time, from: ServerId, take reply: Reply) {
   pending = @pending else return
   if reply.number != pending.request.number { return }
 
+  folder = pending.request.folder
+  if from != @likely_owner(folder) {
+    // Following each copy of a redirection would multiply the requests at every hop.
+    if reply.answer is :moved(_) { return }
+    @hints[folder] = from
+  }
+
   match take reply.answer {
     :found(link) => match link.kind {
       :folder => @enter(now, link.id, pending.depth + 1)
@@ -60,10 +71,8 @@ pub fn Client.receive(edit self, now: Time, from: ServerId, take reply: Reply) {
     }
     :listing(listing) => @complete(now, :ok, listing)
     :done(outcome) => @complete(now, outcome, [])
-
-    // Following each copy of this reply would multiply the requests at every hop.
-    :moved(owner) => if from == @likely_owner(pending.request.folder) {
-      @hints[pending.request.folder] = owner
+    :moved(owner) => {
+      @hints[folder] = owner
       @send(now)
     }
   }
@@ -89,10 +98,15 @@ fn Client.likely_owner(self, folder: EntryId) -> ServerId {
 
 fn Client.send(edit self, now: Time) {
   pending = @pending else panic("only a pending request is sent")
-  @effects.push(:send(@likely_owner(pending.request.folder), pending.request))
+  waited = now - pending.request.since
+  if protocol.should_broadcast(waited) {
+    @effects.push(:broadcast(pending.request))
+  } else {
+    @effects.push(:send(@likely_owner(pending.request.folder), pending.request))
+  }
 
   // The random part keeps clients that get in each other's way from trying again in step.
-  delay = protocol.retry_delay(now - pending.request.since)
+  delay = protocol.retry_delay(waited)
   @set_alarm(now + delay + @rng.below(delay))
 }
 

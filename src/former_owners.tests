@@ -126,3 +126,17 @@ test "an operation goes on when the present owner is back, though a former one i
   end = after_export("20100 me {each("create", "rename /f")} /a/f\n{faults}")
   expect end.outcomes() == [:ok] and 29_000 < end.finished_at() < 32_000
 }
+
+// Packets are quick only at the start of each round, when exports are made. So requests go to all
+// servers, and their late copies reach one owner after another.
+test "a request that all servers get takes effect once, while its folder moves" (seed: Int) {
+  var lines = ""
+  for file in 0..30 { lines.add("0 me create /a/f\n0 me rename /a/f /a/{file}\n") }
+  for at in 0..6000 by 200 { lines.add("{at + 60} delay 2000 for 140\n") }
+  lines.add("0 duplicate 100% for 6000\n{burst(1000, "/a", "/x")}")
+
+  end = run("/a/\n/x/", lines, seed)
+  expect not end.receivers().is_empty()
+  expect end.outcomes() == List.filled(60, protocol.Outcome.ok)
+  expect end.rows.size == 3 + 30 and not end.owners().contains("/a/f")
+}

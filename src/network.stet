@@ -2,7 +2,7 @@
 import random
 import ./faults { Trouble }
 import ./names { ServerId }
-import ./protocol { Packet, Time }
+import ./protocol { Broadcast, Packet, Time }
 
 const longest_trip = 5
 
@@ -19,6 +19,20 @@ pub fn Network.end(edit self, trouble: Trouble) {
 
 pub fn Network.is_down(self, server: ServerId) -> Bool { @troubles.has(:crash(server)) }
 
+// Says whether a broadcast that's arriving gets through to this server.
+pub fn Network.reaches(self, broadcast: Broadcast, server: ServerId) -> Bool {
+  broadcast is :request(_) or not @troubles.has(:isolate(server))
+}
+
+// Says whether isolating this server keeps the packet from being sent.
+fn is_cut_off(packet: Packet, server: ServerId) -> Bool {
+  match packet {
+    :peer(from, to, _, _) => from == server or to == server
+    :broadcast(:search(ticket, _, _)) => ticket.issuer == server
+    :request(_, _) | :reply(_, _, _) | :broadcast(:request(_)) => false
+  }
+}
+
 // Returns the time at which each copy of a packet arrives.
 pub fn Network.arrivals(edit self, now: Time, packet: Packet) -> List<Time> {
   // What a server tells itself never reaches the network.
@@ -28,9 +42,7 @@ pub fn Network.arrivals(edit self, now: Time, packet: Packet) -> List<Time> {
   for trouble in @troubles {
     match trouble {
       :crash(_) => {}  // What matters is whether the server is down when the packet arrives.
-      :isolate(server) => if packet is :peer(from, to, _, _) and (from == server or to == server) {
-        return []
-      }
+      :isolate(server) => if is_cut_off(packet, server) { return [] }
       :drop(percent) => if @rng.below(100) < percent { return [] }
       :duplicate(percent) => if @rng.below(100) < percent { copies = 2 }
       :delay(extra) => longest = max(longest, longest_trip + extra)

@@ -34,3 +34,16 @@ test "an isolated server reaches only itself" {
   expect network.arrivals(0, each(packet(0, 1), packet(1, 2))).is_empty()
   expect network.arrivals(0, each(packet(1, 1), packet(0, 2))).size == 1
 }
+
+test "an isolated server hears clients' broadcasts, but neither sends nor hears a search" {
+  var network = Network.new(1)
+  network.begin(:isolate(1))
+  folder = names.EntryId { birthplace: 0, serial: 0 }
+  server = each(0, 1)
+  search = Broadcast.search(Ticket { issuer: server, number: 0 }, folder, 2)
+  expect network.arrivals(0, :broadcast(search)).is_empty() == (server == 1)
+  expect network.reaches(search, 2) and not network.reaches(search, 1)
+
+  request = protocol.Request { client: 0, number: 1, since: 0, folder, action: :list }
+  expect network.reaches(:request(request), server)
+}

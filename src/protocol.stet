@@ -13,6 +13,19 @@ pub type Packet =
   | request(to: ServerId, Request)
   | reply(from: ServerId, to: ClientId, Reply)
   | peer(from: ServerId, to: ServerId, Ticket, Message)
+  | broadcast(Broadcast)
+
+// One packet to all servers, about one folder. Only that folder's present owner acts on it.
+pub type Broadcast =
+  | request(Request)
+  | search(Ticket, folder: EntryId, asked: ServerId)  // a hold may have gone to a former owner
+
+pub fn Broadcast.folder(self) -> EntryId {
+  match self {
+    :request(request) => request.folder
+    :search(_, folder, _) => folder
+  }
+}
 
 // A client numbers its requests in rising order, and repeats each until it has the answer. A
 // request names a folder by its id, so a repeat reaches the same folder even after a rename.
@@ -46,8 +59,9 @@ pub table Outcome | text: Str {
 pub type Message =
   | hold(Hold)
   | hold_answer(HoldAnswer)
-  | queued  // the hold is waiting for a later rename or export to end
-  | survey  // asks for a peer's load
+  | queued         // the hold is waiting for a later rename or export to end
+  | owns(EntryId)  // answers a search
+  | survey         // asks for a peer's load
   | load(Load)
   | offer(sender_load: Load)
   | grant(allowance: Load)
@@ -76,3 +90,7 @@ pub const reply_timeout = 20
 // How long to wait before asking again. It grows with the time spent waiting, so a long outage
 // costs few packets, and recovery from it takes only a fraction of its length.
 pub fn retry_delay(waited: Time) -> Time { reply_timeout + waited / 8 }
+
+// Says whether it's time to ask all servers about a folder. A silent server may be a former owner,
+// and a line of former owners may be long, so being sent elsewhere doesn't restart the wait.
+pub fn should_broadcast(waited: Time) -> Bool { waited >= 3 * reply_timeout }

@@ -140,6 +140,9 @@ fn World.deliver(edit self, take packet: Packet) {
   match take packet {
     :request(to, request) => @run_server(to, :request(request))
     :peer(from, to, ticket, message) => @run_server(to, :message(from, ticket, message))
+    :broadcast(broadcast) => for id in 0..@cluster.servers.size {
+      if @network.reaches(broadcast, id) { @run_server(id, :broadcast(broadcast)) }
+    }
     :reply(from, to, reply) => {
       @clients[to].receive(@now, from, reply)
       @follow_client(to)
@@ -168,6 +171,7 @@ fn World.follow_client(edit self, id: ClientId) {
   for effect in take @clients[id].take_effects() {
     match take effect {
       :send(to, request) => @send(:request(to, request))
+      :broadcast(request) => @send(:broadcast(:request(request)))
       :wake_at(at) => @schedule(at, :wake_client(id))
       :completed(completion) => {
         if @clients[id].is_done() { @clients_at_work -= 1 }

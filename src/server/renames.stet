@@ -7,6 +7,7 @@
 part of server
 
 // How often to ask for a hold before giving up. The client's next try starts the rename again.
+// The tries have to last long enough for a search, and for its answer.
 const hold_tries = 5
 
 data Rename {
@@ -20,7 +21,13 @@ data Rename {
 }
 
 // A rename that's waiting for a server to give its next hold.
-data AwaitedHold { rename: Rename, server: ServerId, hold: Hold, tries_left: Int = hold_tries }
+data AwaitedHold {
+  rename: Rename,
+  server: ServerId,
+  hold: Hold,
+  since: Time,  // when it began to look for the folder's owner, or last heard from it
+  tries_left: Int = hold_tries,
+}
 
 fn Server.begin_rename(edit self, request: Request, name: Name, target: EntryPath) {
   proved require request.action == :rename(name, target)
@@ -31,10 +38,10 @@ fn Server.begin_rename(edit self, request: Request, name: Name, target: EntryPat
   }
 
   link = @disk.store.folders[request.folder].links.get(name) else return @finish(request, :missing)
-  @hold_next(Rename { request, name, link, target }, @root)
+  @hold_next(Rename { request, name, link, target }, @root, since: @now)
 }
 
-fn Server.hold_next(edit self, take rename: Rename, folder: EntryId) {
+fn Server.hold_next(edit self, take rename: Rename, folder: EntryId, since: Time) {
   proved require @can_lead(rename) and rename.is_as_asked()
 
   name = rename.target[rename.held.size]
@@ -49,11 +56,20 @@ fn Server.hold_next(edit self, take rename: Rename, folder: EntryId) {
   purpose: Purpose = if is_last { :arrival(rename.link) } else { :passage }
   hold = Hold { folder, name, purpose, turn: rename.request.turn() }
   ticket = @issue_ticket()
-  server = @memory.hints.get(folder) else folder.birthplace
+  server = @likely_owner(folder)
   @proposals =
     proof_only(@proposals.with_entry(ticket.number, :hold(server, hold, rename.source())))
-  @memory.renames[ticket] = AwaitedHold { rename, server, hold }
+  @memory.renames[ticket] = AwaitedHold { rename, server, hold, since }
   @ask_for_hold(ticket)
+}
+
+// An isolated server can't ask around, even for a folder that turns out to be its own.
+fn Server.likely_owner(self, folder: EntryId) -> ServerId {
+  if @disk.store.folders.has(folder) {
+    @id
+  } else {
+    @memory.hints.get(folder) else folder.birthplace
+  }
 }
 
 fn Server.ask_for_hold(edit self, ticket: Ticket) {
@@ -61,13 +77,31 @@ fn Server.ask_for_hold(edit self, ticket: Ticket) {
   if awaited.tries_left == 0 { return @on_hold_answer(ticket, :busy) }
 
   awaited.tries_left -= 1
+
+  // The hold itself can't go to all, since just one server may promise anything under a ticket.
+  if protocol.should_broadcast(@now - awaited.since) {
+    @effects.push(:send(:broadcast(:search(ticket, awaited.hold.folder, awaited.server))))
+  }
+
   @tell(awaited.server, ticket, :hold(awaited.hold))
   @set_alarm(protocol.reply_timeout, :ask_for_hold(ticket))
 }
 
+// This goes by the folder, since a rename that was sent on during its search has a new ticket.
+fn Server.on_owner_found(edit self, folder: EntryId, owner: ServerId) {
+  @memory.hints[folder] = owner
+  astray = @memory.renames.filter_map((ticket, awaited) => {
+    if awaited.hold.folder == folder and awaited.server != owner { some(ticket) } else { none }
+  })
+
+  for ticket in astray { @on_hold_answer(ticket, :moved(owner)) }
+}
+
 // A rename along a long path outlasts the tries, and to give up would be to lose the turn.
 fn Server.on_queued(edit self, ticket: Ticket) {
-  if edit @memory.renames.get(ticket) is some(awaited) { awaited.tries_left = hold_tries }
+  edit awaited = @memory.renames.get(ticket) else return
+  awaited.tries_left = hold_tries
+  awaited.since = @now
 }
 
 fn Server.on_hold_answer(edit self, ticket: Ticket, answer: HoldAnswer) {
@@ -83,12 +117,12 @@ fn Server.on_hold_answer(edit self, ticket: Ticket, answer: HoldAnswer) {
   awaited = @memory.renames.swap_remove(ticket) else return
   if answer is :reserved { return @commit_rename(ticket, awaited) }
 
-  AwaitedHold { rename: paused, server, hold, .. } = take awaited
+  AwaitedHold { rename: paused, server, hold, since, .. } = take awaited
   var rename = paused
   if answer is :leads_to(folder) {
     if hold.purpose is not :passage { panic("only a passage leads anywhere") }
     rename.held.push((server, ticket))
-    return @hold_next(rename, folder)
+    return @hold_next(rename, folder, since: @now)
   }
 
   // Even a hold that wasn't given needs its verdict, since a repeat of it may have been.
@@ -97,7 +131,7 @@ fn Server.on_hold_answer(edit self, ticket: Ticket, answer: HoldAnswer) {
     :refused(outcome) => @abort_rename(rename, outcome)
     :moved(owner) => {
       @memory.hints[hold.folder] = owner
-      @hold_next(rename, hold.folder)
+      @hold_next(rename, hold.folder, since)
     }
     else => @abort_rename(rename, none)
   }

@@ -226,7 +226,13 @@ pub spec fn Server.stands_by(self, to: ServerId, ticket: Ticket, message: Messag
         or @has_settled(ticket)
     }
     :verdict(verdict) => @verdict(ticket) == verdict
-    :hold_answer(:moved(_) | :busy) | :queued | :survey | :load(_) | :offer(_) | :query => true
+    :hold_answer(:moved(_) | :busy)
+      | :queued
+      | :owns(_)
+      | :survey
+      | :load(_)
+      | :offer(_)
+      | :query => true
   }
 }
 

@@ -8,13 +8,15 @@ import ../balance
 import ../names { EntryId, EntryPath, Kind, Link, Name, ServerId }
 import ../parcels { Intake, Parcel }
 import ../protocol {
-  Answer, Hold, HoldAnswer, Message, Outcome, Packet, Purpose, Reply, Request, Time, Turn,
+  Answer, Broadcast, Hold, HoldAnswer, Message, Outcome, Packet, Purpose, Reply, Request, Time,
+  Turn,
 }
 import ../store { Folder, Receipt, Store }
 
 pub type Input =
   | request(Request)
   | message(from: ServerId, Ticket, Message)
+  | broadcast(Broadcast)
   | alarm(Alarm)
   | restart
 
@@ -214,10 +216,17 @@ pub fn Server.step(edit self, now: Time, take input: Input) -> List<Effect> {
     if effect is :send(:peer(_, to, ticket, message)) { @stands_by(to, ticket, message) }
   }
 
+  if input is :broadcast(broadcast) and not @disk.store.folders.has(broadcast.folder()) {
+    return []
+  }
+
   @now = now
   @memory.activity.fade_until(now)
   match take input {
-    :request(request) => @serve(request)
+    :request(request) | :broadcast(:request(request)) => @serve(request)
+    :broadcast(:search(ticket, folder, asked)) => if asked != @id {
+      @tell(ticket.issuer, ticket, :owns(folder))
+    }
     :message(from, ticket, message) => @receive(from, ticket, message)
     :alarm(alarm) => @ring(alarm)
     :restart => @restart()
@@ -242,6 +251,7 @@ fn Server.receive(edit self, from: ServerId, ticket: Ticket, take message: Messa
     :hold(hold) => @consider_hold(ticket, hold)
     :hold_answer(answer) => @on_hold_answer(ticket, answer)
     :queued => @on_queued(ticket)
+    :owns(folder) => @on_owner_found(folder, from)
     :survey => @tell(from, ticket, :load(@expected_load()))
     :load(load) => @on_load(from, ticket, load)
     :offer(sender_load) => @consider_offer(ticket, sender_load)

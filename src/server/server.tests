@@ -368,3 +368,16 @@ test "a folder that comes home during an export doesn't join a parcel that's bee
   expect server.disk.store.folders.keys() == [root, theirs]
   expect server.ask(30, :list, busy_folder) == :moved(1)
 }
+
+test "neither a former owner nor one that has only staged the folder answers a broadcast" {
+  var server = offering_server("/d/")
+  _ = server.grant(5000)
+  server.receive(1, export_ticket, :staged)
+  _ = server.hear(:offer(40_000))
+  expect server.hear(parcel_with(1)) == [:staged]
+
+  folder = each(root, busy_folder, visitor)
+  request = Request { client: 1, number: 1, since: 0, folder, action: :list }
+  broadcast = each(Broadcast.request(request), :search(ticket, folder, 1))
+  expect server.step(60, :broadcast(broadcast)).is_empty() == (folder != root)
+}
