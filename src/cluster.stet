@@ -6,7 +6,7 @@ part proofs/cluster
 import ./agreement { Ticket }
 import ./census { Place }
 import ./names { EntryId, ServerId }
-import ./protocol { Message, Packet, Time }
+import ./protocol { Broadcast, Message, Packet, Time }
 import ./server/server { Asset, Effect, Input, Proposal, Server, Slot }
 import ./store { Store }
 
@@ -67,9 +67,22 @@ pub spec fn is_closed(servers: [Server]) -> Bool {
   }
 }
 
-pub type Cluster { pub readonly servers: List<Server> }
+pub spec fn is_only_on(servers: [Server], folder: EntryId, owner: ServerId) -> Bool {
+  every id, server in servers { id == owner or not server.disk.store.folders.has(folder) }
+}
+
+pub type Cluster {
+  pub readonly servers: List<Server>,
+
+  // The server that last imported each folder. No client or server can see this.
+  importers: Map<EntryId, ServerId> = Map(),
+}
   claim is_closed(@servers)
   claim has_fresh_serials(@servers)
+  claim every folder, _ in @importers { has_asset(@servers, :folder(folder)) }
+  claim every folder: EntryId {
+    is_only_on(@servers, folder, @importers.get(folder) else folder.birthplace)
+  }
 
   // No folder has two owners, and no entry has two names, even counting those on their way.
   claim has_no_doubles(@servers)
@@ -107,6 +120,7 @@ pub spec fn Cluster.has_stores(self, stores: [Store]) -> Bool {
 pub fn Cluster.new(take stores: List<Store>, root: EntryId, next_serial: Int) -> Cluster {
   proved require census.has_sole_owners(stores) and census.has_sole_names(stores)
   proved require every store in stores { store.has_serials_below(next_serial) }
+  proved require every id, store in stores { store.was_born_on(id) }
   claim result.has_stores(old stores)
 
   count = stores.size
@@ -136,9 +150,34 @@ pub fn Cluster.step(edit self, id: ServerId, now: Time, take input: Input) -> Li
     if (old self).may_deliver(packet) { @may_deliver(packet) }
   }
 
+  record_imports(edit @importers, @servers[id].imports_on(input), id)
   effects = @servers[id].step(now, input)
   proof step_keeps_assets(old @servers, @servers, id, old input)
+  prove every folder: EntryId {
+    is_only_on(@servers, folder, @importers.get(folder) else folder.birthplace)
+      and if @importers.has(folder) { has_asset(@servers, :folder(folder)) }
+  } by {
+    step_gains_folder(old @servers, @servers, id, old input, folder)
+    prove is_only_on(old @servers, folder, (old @importers).get(folder) else folder.birthplace)
+  }
+
   effects
+}
+
+fn record_imports(edit importers: Map<EntryId, ServerId>, folders: [EntryId], server: ServerId) {
+  claim every id: EntryId {
+    importers.get(id) == if folders.has(id) { some(server) } else { (old importers).get(id) }
+  }
+
+  for id in folders { importers[id] = server }
+}
+
+// Returns the only server that might act on a broadcast, so that it takes one step to simulate.
+pub fn Cluster.listener(self, broadcast: Broadcast) -> ServerId {
+  // To hand it to the others too would change nothing.
+  claim every id, server in @servers { id == result or server.ignores(broadcast) }
+
+  @importers.get(broadcast.folder()) else broadcast.folder().birthplace
 }
 
 pub fn Cluster.stores(self) -> List<Store> {

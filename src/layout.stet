@@ -66,6 +66,7 @@ pub fn Layout.deal(self, server_count: Size) -> List<Store> {
   claim census.has_sole_owners(result)
   claim census.has_sole_names(result)
   claim every store in result { store.has_serials_below(@entries.size) }
+  claim every server, store in result { store.was_born_on(server) }
   claim every store in result {
     every id, folder in store.folders {
       @entries.get(id.serial) is some(entry) and folder.is_delegated == (entry.owner is not none)

@@ -67,6 +67,10 @@ pub spec fn Store.has_serials_below(self, limit: Int) -> Bool {
   }
 }
 
+pub spec fn Store.was_born_on(self, server: Int) -> Bool {
+  every id, _ in @folders { id.birthplace == server }
+}
+
 pub fn Store.new() -> Store { Store {} }
 
 // Becomes the owner of a folder.

@@ -140,7 +140,8 @@ fn World.deliver(edit self, take packet: Packet) {
   match take packet {
     :request(to, request) => @run_server(to, :request(request))
     :peer(from, to, ticket, message) => @run_server(to, :message(from, ticket, message))
-    :broadcast(broadcast) => for id in 0..@cluster.servers.size {
+    :broadcast(broadcast) => {
+      id = @cluster.listener(broadcast)
       if @network.reaches(broadcast, id) { @run_server(id, :broadcast(broadcast)) }
     }
     :reply(from, to, reply) => {

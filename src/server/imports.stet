@@ -32,6 +32,15 @@ fn Server.stage(edit self, ticket: Ticket, take parcel: Parcel) {
   @tell(ticket.issuer, ticket, :staged)
 }
 
+// Returns the folders that this input would make the server adopt.
+pub fn Server.imports_on(self, input: Input) -> List<EntryId> {
+  claim every folder: EntryId { result.has(folder) == @would_import(folder, input) }
+
+  :message(_, ticket, :verdict(:commit)) = input else return []
+  some(:intake(intake)) = @disk.promises.pending.get(ticket) else return []
+  if intake.parcel is some(parcel) { parcel.folders.keys() } else { [] }
+}
+
 fn Server.unpack(edit self, take intake: Intake) {
   claim @memory.activity.exact_total()
     <= (old @memory.activity).exact_total() + (old intake).allowance

@@ -216,9 +216,12 @@ pub fn Server.step(edit self, now: Time, take input: Input) -> List<Effect> {
     if effect is :send(:peer(_, to, ticket, message)) { @stands_by(to, ticket, message) }
   }
 
-  if input is :broadcast(broadcast) and not @disk.store.folders.has(broadcast.folder()) {
-    return []
+  // A server without the folder does nothing at all about a broadcast.
+  claim if (old input) is :broadcast(broadcast) and (old self).ignores(broadcast) {
+    identical(self, old self) and result.is_empty()
   }
+
+  if input is :broadcast(broadcast) and @ignores(broadcast) { return [] }
 
   @now = now
   @memory.activity.fade_until(now)
@@ -233,6 +236,10 @@ pub fn Server.step(edit self, now: Time, take input: Input) -> List<Effect> {
   }
 
   @take_effects()
+}
+
+pub fn Server.ignores(self, broadcast: Broadcast) -> Bool {
+  not @disk.store.folders.has(broadcast.folder())
 }
 
 pub fn Server.activity(self) -> read Activity { @memory.activity }
