@@ -158,7 +158,6 @@ pub fn Cluster.step(edit self, id: ServerId, now: Time, take input: Input) -> Li
       and if @importers.has(folder) { has_asset(@servers, :folder(folder)) }
   } by {
     step_gains_folder(old @servers, @servers, id, old input, folder)
-    prove is_only_on(old @servers, folder, (old @importers).get(folder) else folder.birthplace)
   }
 
   effects
