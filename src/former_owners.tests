@@ -140,3 +140,18 @@ test "a request that all servers get takes effect once, while its folder moves" 
   expect end.outcomes() == List.filled(60, protocol.Outcome.ok)
   expect end.rows.size == 3 + 30 and not end.owners().contains("/a/f")
 }
+
+test "renames that search at the same time each find their own folder's owner" (seed: Int) {
+  targets: List<Text> = ["/a", "/b", "/c"]
+  var history = History(targets.map(path => "{path}/ on 1\n{path}.f\n").join(""), 8, seed)
+  for path in targets { history.move(path) }
+
+  var lines = "{history.now} crash 1 for {outage}\n"
+  for at, path in targets { lines.add("{history.now} mv{at} rename {path}.f {path}/f\n") }
+  answers = history.go_on(lines).events.filter_map(((at, event)) => {
+    if at > history.now and event is :completed(done) { some((at, done.outcome)) } else { none }
+  })
+
+  expect answers.size == 3
+  for (at, outcome) in answers { expect outcome is :ok and at - history.now <= 500 }
+}
