@@ -1,11 +1,10 @@
 # Notes
 
 ## Open questions
-- **Should long renames be able to keep a branch from being exported?** Here they can. An export
-  waits 200 ms for the renames under way, and one whose target has some 30 names on other servers
-  takes longer. The alternative is a longer freeze, during which the branch's clients wait.
-- **May a rename replace an entry?** Here it may not: it's refused with `exists`, even if the two
-  paths are the same.
+- **May the simulated network broadcast?** Here it may: one packet goes to all servers, as on a
+  local network, and that's how a folder's present owner is found. Every retry after 60 ms is one,
+  which would be many packets on a network that can't. The alternative is to keep a directory of
+  owners on every server, which each export has to update.
 
 ## Rules that must always hold
 1. Once recovery ends, every entry has exactly one responsible server.
@@ -52,6 +51,9 @@
   it again when they next ask.
 - A rename that began before a freeze may go on through or into the frozen folders, and only waits
   while they're being sent. One that began later has to start again.
+- Long renames can keep a branch from being exported. An export waits 200 ms for the renames under
+  way, and one whose target has some 30 names on other servers takes longer.
+- A rename never replaces an entry. It's refused with `exists`, even if the two paths are the same.
 - A slash at the end of a path makes no difference to a list or a rename.
 - A name can't be `.` or `..`, or have a control character or a mark that changes the direction of
   text. That goes for clients' names too.

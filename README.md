@@ -41,7 +41,8 @@ Quotes and `#` comments work as in a shell. A slash at the end of a path marks a
 
 The **tree** has a path on each line, and parents are implied. A folder belongs to its parent's
 owner, and the root to server 0, unless its line says otherwise, as in `/work/app/vendor/ on 1`. A
-file belongs to its folder's owner.
+folder with such a line is delegated for the whole run, and moves only if an export chooses that
+very folder. A file belongs to its folder's owner.
 
 Each line of the **trace** begins with a time. Times and lengths are in milliseconds, up to 10^12.
 Each client does its operations one after another, and none before its time.
@@ -69,6 +70,10 @@ src/server/, and src/world.stet runs them on a simulated network.
   to end, and sends them. If that takes more than 200 ms, it gives up and thaws them.
 - **Rename.** The server with the old name has every name on the target path held by its owner, and
   then commits. So no two renames can put folders inside each other.
+- **Finding a folder.** Clients and renames ask where they last found it, and a former owner sends
+  them on. After 60 ms they ask all servers with one broadcast, which only the present owner
+  answers. The simulator skips the servers that would ignore it, so it costs no more with 1,000 of
+  them.
 - **Waiting.** An operation that finds a rename in its way joins a queue, which later renames can't
   pass (src/server/queues.stet). A freeze turns away only the renames that began after it.
 
@@ -80,11 +85,14 @@ servers:
 - No folder ever has two owners, and no entry two names. No folder or name is lost: when the run
   settles, each is on exactly one server (1, 3).
 - The folders that a receiver stages and adopts are exactly those that the sender gives up, with
-  their names and receipts unchanged since they were packed.
+  their names, receipts and delegations unchanged since they were packed.
+- The servers that a broadcast skips would have done nothing about it.
 
 **Proved of each server** (src/server/), or of the functions that it calls:
 - An export takes all the folders that can be reached from the chosen ones without entering another
-  server's folder, as things stand when it's packed, and no others (2).
+  server's folder or a delegated one, as things stand when it's packed, and no others (2).
+- A delegated folder leaves a server only in an export that reports it as chosen. No folder gains or
+  loses a delegation, and one that a client creates has none (8).
 - A receiver's load grows by no more than it granted for that very export, and its grant never
   changes. When the folders are packed, their load on the sender fits a grant for that export, and
   each parcel has their true counts (4). This rests on a check of each parcel, at both ends. The
@@ -115,7 +123,8 @@ once, with its real path and owner. That a sound tree passes is only tested.
 - Each operation takes effect once, and a crash doesn't undo it (5).
 - No folder ends up inside itself (6).
 - Recovery ends, and no client is kept waiting by others that go on working (7).
-- The first tree and its owners are those in the input, and the output is right.
+- No operation waits out a former owner, and getting past them takes under 500 ms a folder (9).
+- The first tree, its owners and its delegations are those in the input, and the output is right.
 - That counts are added and fade as they should.
 - Which loads are compared, which branches are chosen, and how well load is spread.
 
