@@ -1,10 +1,7 @@
 # Notes
 
 ## Open questions
-- **May the simulated network broadcast?** Here it may: one packet goes to all servers, as on a
-  local network, and that's how a folder's present owner is found. Every retry after 60 ms is one,
-  which would be many packets on a network that can't. The alternative is to keep a directory of
-  owners on every server, which each export has to update.
+None.
 
 ## Rules that must always hold
 1. Once recovery ends, every entry has exactly one responsible server.
@@ -20,12 +17,34 @@
 8. A folder that I delegated in the tree changes owner only in an export that chose that very
    folder.
 9. I never wait out the crash or isolation of a server just because it once owned a folder.
+10. With `--cost`, a server never works on two operations at once, and mine takes effect only after
+    its full cost has been worked.
+11. Sending my request again never costs a server more work, or me my place. Only a crash or its
+    folder's export may cause an operation to be worked on again.
+12. Without `--cost`, servers take no time and have no lines. `--waits` only adds its table.
 
 ## Other rules
+- The network may broadcast: one packet goes to all servers.
 - A create, a list or a rename counts once in its folder, even if that folder refuses it. A rename
   that succeeds counts in its target folder too, so twice if that's the same one. Looking up the
   names on a path isn't counted.
 - Counts fade by an eighth every 200 ms. They move with an export, and a crash loses them.
+- Just after each fading, each operation in line counts once more in its folder, unless that's
+  frozen. That comes first in its millisecond, so it counts one whose work ends then, and not one
+  that arrives then.
+- With `--cost`, a create, a list or a rename joins the line of its folder's owner, even if the
+  folder is frozen. For a rename, that's the old name's folder. Lookups and messages between servers
+  are free.
+- A server never idles while its line has an operation. It takes the oldest next, counted from when
+  the client first sent that request, after its lookups. Of two as old, it takes the client that the
+  trace names first. An older one that arrives doesn't interrupt the work in hand.
+- An operation leaves the line when its work ends, and only then is carried out, is refused or waits
+  for something else, none of which takes server time. If its folder is frozen and then thaws, it
+  goes on when its client next asks.
+- A crash loses the line, the work in hand, and the work on operations that have no outcome yet.
+- When an export commits, its folders' operations leave the sender's line, and are sent on to the
+  new owner with their ages. So are those that were worked on and still wait. Each costs the new
+  owner in full. If that packet is lost, they join its line when their clients next ask.
 - A server exports only if its load is at least 10, and over a quarter above the average of itself
   and the peers that answer. After a freeze that it gives up, it doesn't try again for a second.
 - A folder whose line in the tree says `on N` is separately delegated for the whole run, even while
@@ -50,7 +69,8 @@
   reserved name, starts again with the same age. A freeze or a crash loses the queue, and they join
   it again when they next ask.
 - A rename that began before a freeze may go on through or into the frozen folders, and only waits
-  while they're being sent. One that began later has to start again.
+  while they're being sent. One that began later has to start again. A rename begins when its client
+  first sends it, however long it then stands in line.
 - Long renames can keep a branch from being exported. An export waits 200 ms for the renames under
   way, and one whose target has some 30 names on other servers takes longer.
 - A rename never replaces an entry. It's refused with `exists`, even if the two paths are the same.
