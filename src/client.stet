@@ -11,6 +11,7 @@ pub data Completion {
   operation: Operation,
   outcome: Outcome,
   listing: List<(Name, Kind)>,
+  wait: Time,
 }
 
 pub type Effect =
@@ -29,6 +30,7 @@ pub type Client {
   rng: random.Rng,
   hints: Map<EntryId, ServerId> = Map(),  // where folders were last heard to be
   pending: Pending? = none,
+  began: Time = 0,  // when it began its present operation
   last_number: Int = 0,
   alarm: Time = 0,
   effects: List<Effect> = [],
@@ -80,7 +82,10 @@ pub fn Client.receive(edit self, now: Time, from: ServerId, take reply: Reply) {
 
 fn Client.begin_job(edit self, now: Time) {
   job = @jobs.first() else return
-  if job.at > now { @set_alarm(job.at) } else { @enter(now, @root, 0) }
+  if job.at > now { return @set_alarm(job.at) }
+
+  @began = now
+  @enter(now, @root, 0)
 }
 
 fn Client.enter(edit self, now: Time, folder: EntryId, depth: Size) {
@@ -112,7 +117,8 @@ fn Client.send(edit self, now: Time) {
 
 fn Client.complete(edit self, now: Time, outcome: Outcome, take listing: List<(Name, Kind)>) {
   operation = @jobs[0].operation
-  @effects.push(:completed(Completion { client: @id, operation, outcome, listing }))
+  wait = now - @began
+  @effects.push(:completed(Completion { client: @id, operation, outcome, listing, wait }))
   @pending = none
   @jobs[0].times -= 1
   if @jobs[0].times == 0 { _ = @jobs.pop_front() }

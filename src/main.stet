@@ -6,6 +6,7 @@ import ./input
 import ./journal { Journal }
 import ./layout
 import ./report
+import ./waits { Waits }
 import ./workload
 import ./world { Setup, World }
 
@@ -18,6 +19,7 @@ data Options {
   servers: ServerCount = 3,  // how many servers there are
   seed: Int = 1,             // the same seed gives the same run
   log: Bool,                 // also print each thing that happens
+  waits: Bool,               // also print how long operations waited
 }
 
 Options is cli.Cli { tree as "TREE", trace as "TRACE" }
@@ -37,9 +39,14 @@ fn run(options: Options) {
   var world = World.new(tree, work, Setup { server_count: options.servers, seed: options.seed })
   var journal =
     Journal.new(work.jobs.keys(), census.list_entries(world.cluster.stores(), tree.root()))
+  var waited = Waits.new()
   io.with_stdout(add => {
     world.run((at, event) => {
       journal.record(event)
+      if options.waits and event is :completed(done) {
+        waited.record(done.operation.action, done.wait)
+      }
+
       if options.log and journal.line(at, event) is some(line) { add(line) }
     })
 
@@ -47,6 +54,8 @@ fn run(options: Options) {
     if options.log { add("\n") }
     activities = world.activities()
     add("{report.tree(rows, activities)}\n{report.servers(rows, activities)}\n")
+    summaries = waited.summaries()
+    if not summaries.is_empty() { add("{report.wait_times(summaries)}\n") }
     add(journal.summary(world.now))
   })
 }

@@ -101,3 +101,52 @@ test "bad input ends with 2, and says where it is" with scenarios {
     expect run_command("tree trace --servers 0").exit_code == 2
   })
 }
+
+test "--waits prints a row for each kind of operation that occurred" with scenarios {
+  lines = """
+    0 crash 1 for 300
+    0 ann list /a
+    0 ann list / 100 times
+    0 ann list /none
+    200 bo create /a/f 2 times
+    60000 drop 0% for 1
+    """
+  with_files("/a/ on 1\n/f\n", lines, () => {
+    expect run_command("tree trace --servers 2 --waits").stdout == """
+      server  load  branch  entry
+           0   0.0     0.0  /
+           1   0.0     0.0  /a/
+           1                /a/f
+           0                /f
+
+      server  load  entries
+           0   0.0        2
+           1   0.0        2
+
+      wait (ms)  count  median  p99  longest
+      create         2      11  128      128
+      list         102       6   10      332
+      all          104       6  128      332
+
+      operations: 102 ok, 2 refused
+      exports: 0 done, 0 given up
+      settled at: 60001 ms
+
+      """
+  })
+}
+
+test "--waits only adds its table" with scenarios {
+  with_files(office_tree.utf8_lossy(), office_trace.utf8_lossy(), () => {
+    output = run_command("tree trace --log --waits").stdout
+    var parts = output.split_text("\n\n").map(part => "{part}")
+    expect parts.remove(3).starts_with("wait (ms)")
+    expect parts.join("\n\n") == run_command("tree trace --log").stdout
+  })
+}
+
+test "with no operations, there's no table of waits" with scenarios {
+  with_files("", "0 ann list / 0 times\n0 crash 0 for 5\n", () => {
+    expect run_command("tree trace --waits") == run_command("tree trace")
+  })
+}

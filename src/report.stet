@@ -3,6 +3,7 @@ import unicode
 import ./activity { Activity, show_load }
 import ./census { Row }
 import ./names { show_path }
+import ./waits { Summary }
 
 // A folder's `load` is its own count, and `branch` adds everything below it, whoever owns that.
 pub fn tree(rows: [Row], activities: [Activity]) -> Text {
@@ -34,4 +35,13 @@ pub fn servers(rows: [Row], activities: [Activity]) -> Text {
   }
 
   unicode.format_table(cells, [:right, :right, :right])
+}
+
+pub fn wait_times(summaries: [Summary]) -> Text {
+  var cells: List<List<Text>> = [["wait (ms)", "count", "median", "p99", "longest"]]
+  for row in summaries {
+    cells.push([row.group.name, "{row.count}", "{row.median}", "{row.p99}", "{row.longest}"])
+  }
+
+  unicode.format_table(cells, [:left, :right, :right, :right, :right])
 }

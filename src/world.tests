@@ -172,3 +172,10 @@ test "a rename into or out of a branch is kept, whenever it meets the export" {
   expect end.outcomes(4) == [:ok]
   expect end.owners().contains(" {renamed}=") and end.rows.size == 6
 }
+
+test "a wait runs from the later of an operation's time and the previous answer" (seed: Int) {
+  end = run(two_homes, "5 ann list /a/d 2 times\n6 ann list /x\n900 ann rename /a/f /b/f", seed)
+  answers = end.events.filter(((_, event)) => event is :completed(_)).map(((at, _)) => at)
+  expect end.completions(0).map(done => done.wait)
+    == [answers[0] - 5, answers[1] - answers[0], answers[2] - answers[1], answers[3] - 900]
+}
