@@ -5,6 +5,7 @@ part proofs/cluster
 
 import ./agreement { Ticket }
 import ./census { Place }
+import ./line { Cost }
 import ./names { EntryId, ServerId }
 import ./protocol { Broadcast, Message, Packet, Time }
 import ./server/server { Asset, Effect, Input, Proposal, Server, Slot }
@@ -117,7 +118,12 @@ pub spec fn Cluster.has_stores(self, stores: [Store]) -> Bool {
 }
 
 // Every serial in the stores has to be below `next_serial`.
-pub fn Cluster.new(take stores: List<Store>, root: EntryId, next_serial: Int) -> Cluster {
+pub fn Cluster.new(
+  take stores: List<Store>,
+  root: EntryId,
+  next_serial: Int,
+  cost: Cost?,
+) -> Cluster {
   proved require census.has_sole_owners(stores) and census.has_sole_names(stores)
   proved require every store in stores { store.has_serials_below(next_serial) }
   proved require every id, store in stores { store.was_born_on(id) }
@@ -128,7 +134,7 @@ pub fn Cluster.new(take stores: List<Store>, root: EntryId, next_serial: Int) ->
   for id, store in take stores {
     invariant servers.size == id
 
-    servers.push(Server.new(id, count, root, store, next_serial))
+    servers.push(Server.new(id, count, root, store, next_serial, cost))
   }
 
   proof starts_sound(servers, old stores, next_serial)

@@ -40,7 +40,9 @@ pub fn Journal.record(edit self, event: Event) {
     }
     :notice(_, :exported(_)) => @exported += 1
     :notice(_, :thawed(_, _)) => @thawed += 1
-    :notice(_, :sealed(_, _) | :imported(_)) | :began(_) | :ended(_) => {}
+    :notice(_, :sealed(_, _) | :imported(_) | :joined(_, _) | :worked(_))
+      | :began(_)
+      | :ended(_) => {}
   }
 }
 
@@ -57,7 +59,8 @@ pub fn Journal.summary(self, end: Time) -> Text {
 pub fn Journal.line(self, at: Time, event: Event) -> Text? {
   description = match event {
     :completed(done) => @describe_completion(done)
-    :notice(_, :named(_, _, _) | :sealed(_, _) | :imported(_)) => return none
+    :notice(_, :named(_, _, _) | :sealed(_, _) | :imported(_) | :joined(_, _) | :worked(_)) =>
+      return none
     :notice(server, :exported(transfer)) => {
       loads = "load {show_load(transfer.load)} of {show_load(transfer.allowance)} agreed"
       "server {server} exports {@paths(transfer.tops)} to server {transfer.receiver}: {loads}"

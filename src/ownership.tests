@@ -67,7 +67,7 @@ pub fn Ownership.follow(edit self, server: ServerId, notice: Notice) {
     }
     :exported(_) => @hand_over(@sending[server], none)
     :imported(ticket) => @hand_over(ticket, server)
-    :thawed(_, _) => {}
+    :thawed(_, _) | :joined(_, _) | :worked(_) => {}
   }
 }
 

@@ -3,6 +3,7 @@ import ./activity { Load }
 import ./census { Row }
 import ./client { Completion }
 import ./layout
+import ./line { Cost }
 import ./names { ServerId, show_path }
 import ./protocol { Outcome, Time }
 import ./workload
@@ -11,10 +12,10 @@ import ./world { Event, Setup, World }
 pub data Run { events: List<(Time, Event)>, rows: List<Row>, loads: List<Load> }
 
 // Runs a trace. The census at the end fails if the tree breaks a rule.
-pub fn run(tree: Str, lines: Str, seed: Int = 1, servers: Size = 3) -> Run {
+pub fn run(tree: Str, lines: Str, seed: Int = 1, servers: Size = 3, cost: Cost? = none) -> Run {
   start = layout.parse(tree, servers)
   var world =
-    World.new(start, workload.parse(lines, servers), Setup { server_count: servers, seed })
+    World.new(start, workload.parse(lines, servers), Setup { server_count: servers, seed, cost })
   var events = List<(Time, Event)>()
   world.run((at, event) => events.push((at, event)))
   rows = census.list_entries(world.cluster.stores(), start.root())
@@ -54,5 +55,13 @@ pub fn Run.owners(self) -> Text {
 pub fn Run.receivers(self) -> List<ServerId> {
   @events.filter_map(((_, event)) => {
     if event is :notice(_, :exported(transfer)) { some(transfer.receiver) } else { none }
+  })
+}
+
+// Returns each time at which the server finished work on an operation, and whose that was.
+pub fn Run.work(self, server: ServerId) -> List<(Time, Int)> {
+  @events.filter_map(((at, event)) => {
+    :notice(id, :worked(request)) = event else return none
+    if id == server { some((at, Int(request.client))) } else { none }
   })
 }

@@ -4,13 +4,14 @@ import ./client { Client, Completion }
 import ./cluster { Cluster, has_asset }
 import ./faults { Trouble }
 import ./layout { Layout }
+import ./line { Cost }
 import ./names { ServerId }
 import ./network { Network }
 import ./protocol { ClientId, Packet, Time }
 import ./server/server { Alarm, Asset, Input, Notice }
 import ./workload { Workload }
 
-pub data Setup { server_count: Size, seed: Int }
+pub data Setup { server_count: Size, seed: Int, cost: Cost? = none }
 
 // Something that happened, for the log.
 pub type Event = completed(Completion) | notice(ServerId, Notice) | began(Trouble) | ended(Trouble)
@@ -52,7 +53,7 @@ pub type World {
 
 // Clients are numbered in the order of the workload's keys.
 pub fn World.new(tree: Layout, workload: Workload, setup: Setup) -> World {
-  cluster = Cluster.new(tree.deal(setup.server_count), tree.root(), tree.entries.size)
+  cluster = Cluster.new(tree.deal(setup.server_count), tree.root(), tree.entries.size, setup.cost)
   var clients = List<Client>()
   for _, jobs in workload.jobs {
     clients.push(Client.new(clients.size, tree.root(), jobs, setup.seed))

@@ -24,6 +24,7 @@ fn Server.serve(edit self, request: Request) {
     }
   }
 
+  if @needs_work(request) { return @join_line(request) }
   if @frozen_since(request.folder) is not none and request.action is not :look_up(_) { return }
   if @awaited_by(request) is some(resource) { return @enqueue(resource, :request(request)) }
 
@@ -107,6 +108,7 @@ fn Server.record(edit self, request: Request, outcome: Outcome) {
   latest = @disk.store.folders[request.folder].receipts.get(request.client)
   if latest?.number != request.number { @count_operation(request.folder) }
   @disk.store.add_receipt(request, outcome)
+  if edit @memory.line is some(line) { line.forget(request) }
 }
 
 fn Server.count_operation(edit self, folder: EntryId) {

@@ -1,10 +1,11 @@
 // The rules that each server follows. A server sees only its own state and what's delivered to it,
 // and acts by leaving effects for the world to carry out.
-part requests, promises, renames, queues, exports, imports, rules, assets
+part requests, work, promises, renames, queues, exports, imports, rules, assets
 
 import ../activity { Activity, Load }
 import ../agreement { Ledger, Promises, Ticket, Verdict }
 import ../balance
+import ../line { Cost, Line }
 import ../names { EntryId, EntryPath, Kind, Link, Name, ServerId }
 import ../parcels { Intake, Parcel }
 import ../protocol {
@@ -29,6 +30,8 @@ pub type Notice =
   | exported(Transfer)
   | imported(Ticket)
   | thawed(receiver: ServerId, tops: List<EntryId>)
+  | joined(Request, length: Int)  // an operation made the line this long
+  | worked(Request)
 
 pub data Transfer { receiver: ServerId, tops: List<EntryId>, load: Load, allowance: Load }
 
@@ -37,6 +40,7 @@ pub type Alarm =
   | query(Ticket, since: Time)
   | ask_for_hold(Ticket)
   | call_next(Resource)
+  | finish_work
   | review_load
   | advance_export(Ticket)
 
@@ -50,6 +54,7 @@ pub data Disk {
 
 // What a crash loses.
 data Memory {
+  line: Line?,  // none if servers take no time
   activity: Activity = Activity.new(),
   renames: Map<Ticket, AwaitedHold> = Map(),
   queues: Map<Resource, List<Waiter>> = Map(),  // each is in order of turns, and none is empty
@@ -61,12 +66,14 @@ data Memory {
   hints: Map<EntryId, ServerId> = Map(),
 }
 
+fn Memory.new(cost: Cost?) -> Memory { Memory { line: cost.map(each => Line.new(each)) } }
+
 pub type Server {
   pub readonly id: ServerId,
   server_count: Size,
   root: EntryId,
   pub readonly disk: Disk,
-  memory: Memory = Memory {},
+  memory: Memory,
   now: Time = 0,
   effects: List<Effect> = [],
 
@@ -195,8 +202,9 @@ pub fn Server.new(
   root: EntryId,
   take store: Store,
   next_serial: Int,
+  cost: Cost? = none,
 ) -> Server {
-  Server { id, server_count, root, disk: Disk { store, next_serial } }
+  Server { id, server_count, root, disk: Disk { store, next_serial }, memory: Memory.new(cost) }
 }
 
 fn Server.take_effects(edit self) -> List<Effect> { replace(edit @effects, []) }
@@ -207,6 +215,7 @@ pub fn Server.is_idle(self) -> Bool {
     and @memory.renames.is_empty()
     and @memory.queues.is_empty()
     and @memory.export is none
+    and @memory.line?.in_hand is none
 }
 
 pub fn Server.step(edit self, now: Time, take input: Input) -> List<Effect> {
@@ -275,6 +284,7 @@ fn Server.ring(edit self, alarm: Alarm) {
     :query(ticket, since) => @query(ticket, since)
     :ask_for_hold(ticket) => @ask_for_hold(ticket)
     :call_next(resource) => @call_next(resource)
+    :finish_work => @finish_work()
     :review_load => @review_load()
     :advance_export(ticket) => @advance_export(ticket)
   }
@@ -282,7 +292,7 @@ fn Server.ring(edit self, alarm: Alarm) {
 
 // Starts again after a crash, from the disk alone.
 fn Server.restart(edit self) {
-  @memory = Memory {}
+  @memory = Memory.new(@memory.line?.cost)
   @disk.ledger.abort_open()
   for ticket in @disk.promises.pending.keys() { @query(ticket, @now) }
 }

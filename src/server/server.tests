@@ -381,3 +381,16 @@ test "neither a former owner nor one that has only staged the folder answers a b
   broadcast = each(Broadcast.request(request), :search(ticket, folder, 1))
   expect server.step(60, :broadcast(broadcast)).is_empty() == (folder != root)
 }
+
+test "a request is answered only after its work, which no copy of it repeats" {
+  var server = lone_server("")
+  server.memory = Memory.new(10)
+  action = each(Action.list, :create("f", :file), :rename("x", ["y"]))
+  expect server.ask(1, action) is none and server.ask(1, action) is none and not server.is_idle()
+  expect server.step(9, :alarm(:finish_work)).is_empty()
+  expect server.step(10, :alarm(:finish_work)) is [:notify(:worked(_)), .., :send(:reply(_, _, _))]
+
+  if each(true, false) { server.restart() }
+  expect server.ask(1, action) is not none and server.is_idle()
+  expect server.ask(2, action) is none
+}

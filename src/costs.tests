@@ -1,0 +1,31 @@
+// Whole runs in which servers take time.
+import ./runs { run }
+
+// Clients c0, c1 and so on each do the operation, beginning `gap` ms apart.
+fn crowd(count: Size, operation: Str, gap: Int = 0) -> Text {
+  List.filled_by(count, id => "{id * gap} c{id} {operation}\n").join("")
+}
+
+test "a server works through its line without a break, oldest first" (seed: Int) {
+  work = run("", crowd(8, "list /", gap: 6), seed, 1, cost: 100).work(0)
+  expect 101 <= work[0].0 <= 105
+  expect work == List.filled_by(8, client => (work[0].0 + 100 * client, client))
+}
+
+test "a lookup doesn't wait in line, so a refusal on the way costs nothing" {
+  end = run("/f", "50 ann list {each("/none", "/f/x")}\n{crowd(5, "list /")}", cost: 100)
+  expect end.finished_at() <= 60 and end.work(0).size == 5
+}
+
+test "a crash loses the work in hand, and after it the oldest still goes first" (seed: Int) {
+  work = run("", "{crowd(8, "list /", gap: 6)}150 crash 0 for 1", seed, 1, cost: 100).work(0)
+  expect work.size == 8 and work[1].0 >= 251
+
+  // The first to ask again finds the server idle.
+  expect work[2..].map(((_, client)) => client).is_sorted()
+}
+
+test "a rename that keeps starting again through a very long crash is worked on once" {
+  end = run("/f\n/b/ on 2", "0 ann rename /f /b/f\n0 crash 2 for 1000000000000", cost: 100)
+  expect end.outcomes() == [:ok] and end.work(0).size == 1 and end.work(2).is_empty()
+}
