@@ -4,10 +4,13 @@ import ./activity { show_load }
 import ./census { Row }
 import ./client { Completion }
 import ./faults { Trouble }
-import ./names { EntryId, EntryPath, Name, show_name, show_path }
+import ./names { EntryId, EntryPath, Name, ServerId, show_name, show_path }
 import ./protocol { Time }
 import ./workload { Operation }
 import ./world { Event }
+
+// What a server's line has done in the whole run. It's kept here, where no crash can lose it.
+pub data Service { served: Int = 0, peak: Int = 0 }
 
 pub type Journal {
   clients: List<Text>,
@@ -18,10 +21,11 @@ pub type Journal {
   refused: Int = 0,
   exported: Int = 0,
   thawed: Int = 0,
+  pub readonly services: List<Service>,
 }
 
 // `rows` is the tree at the start.
-pub fn Journal.new(take clients: List<Text>, rows: [Row]) -> Journal {
+pub fn Journal.new(take clients: List<Text>, rows: [Row], server_count: Size) -> Journal {
   var places = Map<EntryId, (EntryId, Name)>()
   for row in rows {
     if row.link.kind is :folder and row.parent is some(parent) {
@@ -29,7 +33,7 @@ pub fn Journal.new(take clients: List<Text>, rows: [Row]) -> Journal {
     }
   }
 
-  Journal { clients, places }
+  Journal { clients, places, services: List.filled(server_count, Service {}) }
 }
 
 pub fn Journal.record(edit self, event: Event) {
@@ -40,9 +44,9 @@ pub fn Journal.record(edit self, event: Event) {
     }
     :notice(_, :exported(_)) => @exported += 1
     :notice(_, :thawed(_, _)) => @thawed += 1
-    :notice(_, :sealed(_, _) | :imported(_) | :joined(_, _) | :worked(_))
-      | :began(_)
-      | :ended(_) => {}
+    :notice(id, :joined(_, length)) => @services[id].peak = max(@services[id].peak, length)
+    :notice(id, :worked(_)) => @services[id].served += 1
+    :notice(_, :sealed(_, _) | :imported(_)) | :began(_) | :ended(_) => {}
   }
 }
 

@@ -5,6 +5,7 @@ import ./census
 import ./input
 import ./journal { Journal }
 import ./layout
+import ./line { Cost }
 import ./report
 import ./waits { Waits }
 import ./workload
@@ -18,11 +19,12 @@ data Options {
   trace: cli.File,           // the operations and the faults, one on each line
   servers: ServerCount = 3,  // how many servers there are
   seed: Int = 1,             // the same seed gives the same run
+  cost: Cost?,               // how long a server works on each operation, from 1 to 100
   log: Bool,                 // also print each thing that happens
   waits: Bool,               // also print how long operations waited
 }
 
-Options is cli.Cli { tree as "TREE", trace as "TRACE" }
+Options is cli.Cli { tree as "TREE", trace as "TRACE", cost as "--cost MS" }
 
 type BadInput { message: LogLine }
 
@@ -36,9 +38,13 @@ fn read_input<T: Owned>(file: cli.File, parse: fn(Str) -> T fails input.InvalidL
 fn run(options: Options) {
   tree = read_input(options.tree, text => layout.parse(text, options.servers))
   work = read_input(options.trace, text => workload.parse(text, options.servers))
-  var world = World.new(tree, work, Setup { server_count: options.servers, seed: options.seed })
-  var journal =
-    Journal.new(work.jobs.keys(), census.list_entries(world.cluster.stores(), tree.root()))
+  setup = Setup { server_count: options.servers, seed: options.seed, cost: options.cost }
+  var world = World.new(tree, work, setup)
+  var journal = Journal.new(
+    work.jobs.keys(),
+    census.list_entries(world.cluster.stores(), tree.root()),
+    options.servers,
+  )
   var waited = Waits.new()
   io.with_stdout(add => {
     world.run((at, event) => {
@@ -53,7 +59,8 @@ fn run(options: Options) {
     rows = census.list_entries(world.cluster.stores(), tree.root())
     if options.log { add("\n") }
     activities = world.activities()
-    add("{report.tree(rows, activities)}\n{report.servers(rows, activities)}\n")
+    services = if options.cost is none { none } else { some(journal.services[..]) }
+    add("{report.tree(rows, activities)}\n{report.servers(rows, activities, services)}\n")
     summaries = waited.summaries()
     if not summaries.is_empty() { add("{report.wait_times(summaries)}\n") }
     add(journal.summary(world.now))

@@ -150,3 +150,197 @@ test "with no operations, there's no table of waits" with scenarios {
     expect run_command("tree trace --waits") == run_command("tree trace")
   })
 }
+
+test "--cost is a whole number from 1 to 100" with scenarios {
+  with_files("", "", () => {
+    for cost in ["1", "100"] {
+      expect run_command("tree trace --cost {cost}").exit_code == 0
+    }
+
+    for cost in ["0", "101", "-1", "2.5", "5ms", "x", "''", ""] {
+      refusal = run_command("tree trace --cost {cost}")
+      expect refusal.exit_code == 2 and refusal.stdout == "" and refusal.stderr.contains("--cost")
+    }
+  })
+}
+
+test "operations in one line take effect in the order that they were sent" with scenarios {
+  lines = """
+    0 di list /a
+    20 cy create /a/f
+    40 bo rename /a/f /a/g
+    60 ann create /a/f
+    60000 drop 0% for 1
+    """
+  with_files("/a/ on 1\n", lines, () => {
+    expect run_command("tree trace --servers 2 --cost 100").stdout == """
+      server  load  branch  entry
+           0   0.0     0.0  /
+           1   0.0     0.0  /a/
+           1                /a/f
+           1                /a/g
+
+      server  load  entries  served  peak
+           0   0.0        1       0     0
+           1   0.0        3       4     4
+
+      operations: 4 ok, 0 refused
+      exports: 0 done, 0 given up
+      settled at: 60001 ms
+
+      """
+  })
+}
+
+test "two clients that share a server take longer than one that has its own" with scenarios {
+  lines = """
+    0 ann list /a 10 times
+    0 ann create /ann
+    0 bo list /a 10 times
+    0 cy list /b 10 times
+    0 cy create /cy
+    1450 check rename /cy /cy-in-time
+    1450 check rename /ann /ann-in-time
+    60000 drop 0% for 1
+    """
+  with_files("/a/ on 1\n/b/ on 2\n", lines, () => {
+    expect run_command("tree trace --servers 3 --cost 100").stdout == """
+      server  load  branch  entry
+           0   0.0     0.0  /
+           1   0.0     0.0  /a/
+           0                /ann
+           2   0.0     0.0  /b/
+           0                /cy-in-time
+
+      server  load  entries  served  peak
+           0   0.0        3       4     1
+           1   0.0        1      20     2
+           2   0.0        1      10     1
+
+      operations: 33 ok, 1 refused
+      exports: 0 done, 0 given up
+      settled at: 60001 ms
+
+      """
+  })
+}
+
+test "lost, repeated and late packets cost no more work" with scenarios {
+  lines = """
+    0 drop 30% for 20000
+    0 duplicate 60% for 20000
+    0 delay 300 for 20000
+    0 ann list /a 8 times
+    0 ann create /a/g 2 times
+    0 ann rename /a/g /a/h
+    0 ann rename /a/h /none/h
+    0 ann list /none
+    0 ann create /a/f/x
+    60000 drop 0% for 1
+    """
+  with_files("/a/f\n", lines, () => {
+    expect run_command("tree trace --servers 1 --cost 100").stdout == """
+      server  load  branch  entry
+           0   0.0     0.0  /
+           0   0.0     0.0  /a/
+           0                /a/f
+           0                /a/h
+
+      server  load  entries  served  peak
+           0   0.0        4      12     1
+
+      operations: 10 ok, 4 refused
+      exports: 0 done, 0 given up
+      settled at: 60001 ms
+
+      """
+  })
+}
+
+test "lookups and holds pass a long line" with scenarios {
+  crowd = List.filled_by(20, id => "0 c{id} list /\n").join("")
+  lines = """
+    100 ann create /a/f
+    100 ann rename /a/f /a/g
+    100 ann create /a/done
+    700 check rename /a/done /a/in-time
+    60000 drop 0% for 1
+    """
+  with_files("/a/ on 1\n", crowd + lines, () => {
+    expect run_command("tree trace --servers 2 --cost 100").stdout == """
+      server  load  branch  entry
+           0   0.0     0.0  /
+           1   0.0     0.0  /a/
+           1                /a/g
+           1                /a/in-time
+
+      server  load  entries  served  peak
+           0   0.0        1      20    20
+           1   0.0        3       4     1
+
+      operations: 24 ok, 0 refused
+      exports: 0 done, 0 given up
+      settled at: 60001 ms
+
+      """
+  })
+}
+
+test "served and peak count through a crash" with scenarios {
+  crowd = List.filled_by(5, id => "0 c{id} create /a/f{id}\n").join("")
+  lines = """
+    260 crash 1 for 1000
+    60000 drop 0% for 1
+    """
+  with_files("/a/ on 1\n", crowd + lines, () => {
+    expect run_command("tree trace --servers 2 --cost 100").stdout == """
+      server  load  branch  entry
+           0   0.0     0.0  /
+           1   0.0     0.0  /a/
+           1                /a/f0
+           1                /a/f1
+           1                /a/f2
+           1                /a/f3
+           1                /a/f4
+
+      server  load  entries  served  peak
+           0   0.0        1       0     0
+           1   0.0        6       5     5
+
+      operations: 5 ok, 0 refused
+      exports: 0 done, 0 given up
+      settled at: 60001 ms
+
+      """
+  })
+}
+
+test "a rename that waits for another server doesn't hold up the line" with scenarios {
+  lines = """
+    0 crash 2 for 5000
+    10 ann rename /a/f /b/f
+    300 bo create /a/done
+    1000 check rename /a/done /a/in-time
+    60000 drop 0% for 1
+    """
+  with_files("/a/ on 1\n/a/f\n/b/ on 2\n", lines, () => {
+    expect run_command("tree trace --servers 3 --cost 100").stdout == """
+      server  load  branch  entry
+           0   0.0     0.0  /
+           1   0.0     0.0  /a/
+           1                /a/in-time
+           2   0.0     0.0  /b/
+           2                /b/f
+
+      server  load  entries  served  peak
+           0   0.0        1       0     0
+           1   0.0        2       3     1
+           2   0.0        2       0     0
+
+      operations: 3 ok, 0 refused
+      exports: 0 done, 0 given up
+      settled at: 60001 ms
+
+      """
+  })
+}

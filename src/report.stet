@@ -2,6 +2,7 @@
 import unicode
 import ./activity { Activity, show_load }
 import ./census { Row }
+import ./journal { Service }
 import ./names { show_path }
 import ./waits { Summary }
 
@@ -25,7 +26,8 @@ pub fn tree(rows: [Row], activities: [Activity]) -> Text {
   unicode.format_table(cells, [:right, :right, :right])
 }
 
-pub fn servers(rows: [Row], activities: [Activity]) -> Text {
+// `services` is none if servers take no time.
+pub fn servers(rows: [Row], activities: [Activity], services: [Service]?) -> Text {
   var entries = List.filled(activities.size, 0)
   for row in rows { entries[row.owner] += 1 }
 
@@ -34,7 +36,12 @@ pub fn servers(rows: [Row], activities: [Activity]) -> Text {
     cells.push(["{id}", show_load(activity.total()), "{entries[id]}"])
   }
 
-  unicode.format_table(cells, [:right, :right, :right])
+  if services is some(all) {
+    cells[0].append(["served", "peak"])
+    for id, service in all { cells[id + 1].append(["{service.served}", "{service.peak}"]) }
+  }
+
+  unicode.format_table(cells, [:right, :right, :right, :right, :right])
 }
 
 pub fn wait_times(summaries: [Summary]) -> Text {
