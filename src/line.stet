@@ -58,6 +58,22 @@ pub fn Line.finish(edit self, now: Time) -> Request? {
   request
 }
 
+// Gives up these folders' operations, whether in line or worked on, and returns them oldest first.
+pub fn Line.withdraw(edit self, folders: Set<EntryId>, now: Time) -> List<Request> {
+  var leaving = @waiting.unordered().filter(request => folders.has(request.folder))
+  leaving.append(@worked.keys().filter(request => folders.has(request.folder)))
+  @waiting.retain(request => not folders.has(request.folder), is_older)
+  @worked.retain(request => not folders.has(request.folder))
+  @folders.retain((folder, _) => not folders.has(folder))
+  if @in_hand is some(work) and folders.has(work.request.folder) {
+    leaving.push(work.request)
+    @in_hand = begin_oldest(edit @waiting, now)
+  }
+
+  leaving.sort_with(is_older)
+  leaving
+}
+
 fn begin_oldest(edit waiting: Heap<Request>, now: Time) -> Work? {
   Work { request: try waiting.pop(is_older), began: now }
 }

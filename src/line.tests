@@ -26,3 +26,14 @@ test "a copy changes nothing, whether its operation is done, in hand or waiting"
   expect not line.join(list(each(0..3), 0), 15)
   expect line.finish(20) == list(1, 0) and line.finish(30) == list(2, 0) and line.length() == 0
 }
+
+test "an export takes just its folders' operations, and the next work begins at once" {
+  var line = Line.new(10)
+  for client, serial in [1, 1, 2, 1, 1] { _ = line.join(list(client, client, serial), 5) }
+  expect line.finish(15) == list(0, 0, 1)
+
+  expect line.withdraw(Set.of([folder(3)]), 17).is_empty() and line.in_hand?.began == 15
+  expect line.withdraw(Set.of([folder(1)]), 18).map(request => request.since) == [0, 1, 3, 4]
+  expect line.length() == 1 and line.folders.keys() == [folder(2)] and line.worked.is_empty()
+  expect line.finish(25) is none and line.finish(28) == list(2, 2, 2)
+}

@@ -69,6 +69,7 @@ pub type Message =
   | staged  // the receiver has saved the parcel
   | query   // asks the ticket's issuer for its verdict
   | verdict(Verdict)
+  | backlog(List<Request>)  // follows an export's commit, with its unanswered operations
 
 // A rename holds each name on its target path until the verdict.
 pub data Hold { folder: EntryId, name: Name, purpose: Purpose, turn: Turn }

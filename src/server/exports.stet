@@ -200,6 +200,7 @@ fn Server.on_staged(edit self, ticket: Ticket) {
   load = @memory.activity.only(frozen).total()
   @memory.activity.forget(frozen)
   @notify(:exported(Transfer { receiver, tops, load, allowance }))
+  @send_backlog(receiver, ticket, frozen)
   @wake_queue(:export)
 }
 

@@ -135,6 +135,7 @@ fn Server.settle(edit self, ticket: Ticket, verdict: Verdict) {
     :intake(intake) => {
       @unpack(intake)
       @notify(:imported(ticket))
+      if @memory.backlogs.swap_remove(ticket) is some(requests) { @on_backlog(ticket, requests) }
     }
   }
 }

@@ -238,6 +238,7 @@ pub spec fn Server.stands_by(self, to: ServerId, ticket: Ticket, message: Messag
       | :survey
       | :load(_)
       | :offer(_)
+      | :backlog(_)
       | :query => true
   }
 }

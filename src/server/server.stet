@@ -57,7 +57,8 @@ data Memory {
   line: Line?,  // none if servers take no time
   activity: Activity = Activity.new(),
   renames: Map<Ticket, AwaitedHold> = Map(),
-  queues: Map<Resource, List<Waiter>> = Map(),  // each is in order of turns, and none is empty
+  queues: Map<Resource, List<Waiter>> = Map(),   // each is in order of turns, and none is empty
+  backlogs: Map<Ticket, List<Request>> = Map(),  // these came ahead of their exports' verdicts
   export: Export? = none,
   is_watching: Bool = false,  // whether the alarm to review the load is set
   resting_until: Time = 0,
@@ -276,6 +277,7 @@ fn Server.receive(edit self, from: ServerId, ticket: Ticket, take message: Messa
     :staged => @on_staged(ticket)
     :query => @answer_query(from, ticket)
     :verdict(verdict) => @settle(ticket, verdict)
+    :backlog(requests) => @on_backlog(ticket, requests)
   }
 }
 

@@ -394,3 +394,44 @@ test "a request is answered only after its work, which no copy of it repeats" {
   expect server.ask(1, action) is not none and server.is_idle()
   expect server.ask(2, action) is none
 }
+
+// Client 1's request is the oldest, then client 2's, and so on.
+fn list_by(client: Size, folder: EntryId) -> Request {
+  Request { client, number: 1, since: client, folder, action: :list }
+}
+
+test "an export's commit sends its operations on, and drops the work in hand" {
+  var server = offering_server("/d/")
+  server.memory.line = Line.new(100)
+  _ = server.grant(5000)
+  for client, folder in [busy_folder, root, busy_folder] {
+    _ = server.step(10, :request(list_by(client + 1, folder)))
+  }
+
+  effects = server.step(50, :message(1, export_ticket, :staged))
+  backlog = Message.backlog([list_by(1, busy_folder), list_by(3, busy_folder)])
+  expect effects.has(:send(:peer(0, 1, export_ticket, backlog)))
+  expect effects.has(:set_alarm(150, :finish_work))
+  expect server.step(110, :alarm(:finish_work)).is_empty()
+  expect server.step(150, :alarm(:finish_work)).has(:notify(:worked(list_by(2, root))))
+  expect server.is_idle()
+}
+
+test "a backlog joins the new owner's line once, whether before or after the verdict" {
+  var server = lone_server("")
+  server.memory = Memory.new(10)
+  for message in [Message.offer(8000), parcel_with(1)] { _ = server.hear(message) }
+
+  moved_again = EntryId { birthplace: 1, serial: 8 }
+  backlog = Message.backlog([list_by(1, visitor), list_by(2, visitor), list_by(3, moved_again)])
+  var messages: List<Message> = [:verdict(:commit), backlog, backlog]
+  messages.swap(0, each(0..3))
+  for message in messages { _ = server.hear(message) }
+  for client in 1..=2 {
+    expect server.step(10 * client, :alarm(:finish_work))[0]
+      == :notify(:worked(list_by(client, visitor)))
+    _ = server.hear(backlog)
+  }
+
+  expect server.is_idle() and server.memory.backlogs.is_empty()
+}

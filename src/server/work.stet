@@ -32,3 +32,25 @@ fn Server.finish_work(edit self) {
   @await_work()
   @serve(request)
 }
+
+// The operations go straight to the new owner, since a client that has waited long seldom asks.
+fn Server.send_backlog(edit self, receiver: ServerId, ticket: Ticket, folders: Set<EntryId>) {
+  edit line = @memory.line else return
+  requests = line.withdraw(folders, @now)
+  if requests.is_empty() { return }
+
+  @tell(receiver, ticket, :backlog(requests))
+  @await_work()
+}
+
+fn Server.on_backlog(edit self, ticket: Ticket, take requests: List<Request>) {
+  if @disk.promises.pending.has(ticket) {
+    @memory.backlogs[ticket] = requests
+    return
+  }
+
+  // If the packet is late, an operation may have been answered, or its folder may have moved again.
+  for request in requests {
+    if @disk.store.folders.has(request.folder) and @needs_work(request) { @join_line(request) }
+  }
+}
