@@ -26,8 +26,8 @@ pub fn Activity.total(self) -> Load {
 // The total, for claims, where it can't overflow.
 pub spec fn Activity.exact_total(self) -> Int { @counts.values().sum() }
 
-pub fn Activity.count_operation(edit self, folder: EntryId) {
-  @counts.get_or_insert(folder, 0) += one_operation
+pub fn Activity.count_operation(edit self, folder: EntryId, times: Size = 1) {
+  @counts.get_or_insert(folder, 0) += times * one_operation
 }
 
 pub fn Activity.fade_until(edit self, now: Time) {

@@ -29,3 +29,11 @@ test "a rename that keeps starting again through a very long crash is worked on 
   end = run("/f\n/b/ on 2", "0 ann rename /f /b/f\n0 crash 2 for 1000000000000", cost: 100)
   expect end.outcomes() == [:ok] and end.work(0).size == 1 and end.work(2).is_empty()
 }
+
+// Five have joined the line by 15 ms. Four wait at 200 ms, and two at 400 ms.
+test "a line counts at every fading, even on a server that's far from busy" {
+  lines = List.filled_by(5, id => "10 c{id} list /\n").join("")
+  at_200 = 875 + 4000
+  at_400 = (at_200 + 2000) * 7 / 8 + 2000
+  expect run("", lines, servers: 1, cost: 100).loads == [at_400 + 2000]
+}

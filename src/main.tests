@@ -344,3 +344,28 @@ test "a rename that waits for another server doesn't hold up the line" with scen
       """
   })
 }
+
+test "a long line makes a server export, though it has finished little" with scenarios {
+  crowd = List.filled_by(12, id => "0 c{id} list /x\n").join("")
+  lines = """
+    50 ann list /a 3 times
+    60000 drop 0% for 1
+    """
+  with_files("/a/\n/x/\n", crowd + lines, () => {
+    expect run_command("tree trace --servers 2 --cost 100").stdout == """
+      server  load  branch  entry
+           0   0.0     0.0  /
+           1   0.0     0.0  /a/
+           0   0.0     0.0  /x/
+
+      server  load  entries  served  peak
+           0   0.0        2      12    13
+           1   0.0        1       3     1
+
+      operations: 15 ok, 0 refused
+      exports: 1 done, 0 given up
+      settled at: 60001 ms
+
+      """
+  })
+}

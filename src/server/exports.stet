@@ -35,7 +35,7 @@ fn Server.is_sending(self, folder: EntryId) -> Bool {
   @memory.export?.stage is some(:sending(handover)) and handover.frozen.has(folder)
 }
 
-// A server looks at its load after each fading of its counts, for as long as it's busy.
+// A server looks at its load after each fading of its counts, for as long as it's busy or working.
 fn Server.watch_load(edit self) {
   if @memory.is_watching { return }
   @memory.is_watching = true
@@ -44,9 +44,9 @@ fn Server.watch_load(edit self) {
 
 fn Server.review_load(edit self) {
   @memory.is_watching = false
-  if @memory.activity.total() < balance.busy_load { return }
-  @watch_load()
-  if @memory.export is not none or @now < @memory.resting_until { return }
+  is_busy = @memory.activity.total() >= balance.busy_load
+  if is_busy or @is_working() { @watch_load() }
+  if not is_busy or @memory.export is not none or @now < @memory.resting_until { return }
 
   ticket = @issue_ticket()
   @memory.export = Export { ticket, stage: :surveying(Map()) }

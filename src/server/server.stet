@@ -216,7 +216,7 @@ pub fn Server.is_idle(self) -> Bool {
     and @memory.renames.is_empty()
     and @memory.queues.is_empty()
     and @memory.export is none
-    and @memory.line?.in_hand is none
+    and not @is_working()
 }
 
 pub fn Server.step(edit self, now: Time, take input: Input) -> List<Effect> {
@@ -233,8 +233,11 @@ pub fn Server.step(edit self, now: Time, take input: Input) -> List<Effect> {
 
   if input is :broadcast(broadcast) and @ignores(broadcast) { return [] }
 
+  is_new_round = now / activity.round_length > @now / activity.round_length
   @now = now
   @memory.activity.fade_until(now)
+  if is_new_round { @count_line() }
+
   match take input {
     :request(request) | :broadcast(:request(request)) => @serve(request)
     :broadcast(:search(ticket, folder, asked)) => if asked != @id {

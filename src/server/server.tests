@@ -435,3 +435,31 @@ test "a backlog joins the new owner's line once, whether before or after the ver
 
   expect server.is_idle() and server.memory.backlogs.is_empty()
 }
+
+test "a fading counts the line before anything else in its millisecond, and only once" {
+  var server = lone_server("")
+  server.memory = Memory.new(100)
+  for client in 1..=2 { _ = server.step(100, :request(list_by(client, root))) }
+  expect server.activity().total() == 0
+
+  var inputs: List<Input> = [:alarm(:review_load), :alarm(:finish_work), :request(list_by(3, root))]
+  inputs.swap(0, each(0..3))
+  for input in inputs { _ = server.step(200, input) }
+  expect server.activity().total() == 2000 + 1000  // Two waited, and one was carried out.
+}
+
+test "a frozen folder's operations are worked on, but add no load and get no answer" {
+  var server = offering_server("/d/")
+  server.memory.line = Line.new(100)
+  _ = server.grant(5000)
+  for client, folder in [busy_folder, busy_folder, root] {
+    _ = server.step(150, :request(list_by(client + 1, folder)))
+  }
+
+  _ = server.step(200, :alarm(:review_load))
+  expect server.step(250, :alarm(:finish_work)) is [:notify(:worked(_)), :set_alarm(350, _)]
+  expect server.activity().of(busy_folder) == 4375 and server.activity().of(root) == 13_125 + 1000
+
+  server.abort_export()
+  expect server.step(260, :request(list_by(1, busy_folder))) is [.., :send(:reply(_, 1, _))]
+}

@@ -16,7 +16,10 @@ fn Server.join_line(edit self, request: Request) {
   length = line.length()
   @notify(:joined(request, length))
   if length == 1 { @await_work() }
+  @watch_load()
 }
+
+fn Server.is_working(self) -> Bool { @memory.line is some(line) and line.in_hand is not none }
 
 // Call this whenever other work may have come in hand. An alarm too many does no harm.
 fn Server.await_work(edit self) {
@@ -52,5 +55,13 @@ fn Server.on_backlog(edit self, ticket: Ticket, take requests: List<Request>) {
   // If the packet is late, an operation may have been answered, or its folder may have moved again.
   for request in requests {
     if @disk.store.folders.has(request.folder) and @needs_work(request) { @join_line(request) }
+  }
+}
+
+// Waiting is load. A server that's working watches its load, so it steps at every fading.
+fn Server.count_line(edit self) {
+  line = @memory.line else return
+  for folder, requests in line.folders {
+    if @frozen_since(folder) is none { @memory.activity.count_operation(folder, requests.size) }
   }
 }
