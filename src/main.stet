@@ -19,7 +19,7 @@ data Options {
   trace: cli.File,           // the operations and the faults, one on each line
   servers: ServerCount = 3,  // how many servers there are
   seed: Int = 1,             // the same seed gives the same run
-  cost: Cost?,               // how long a server works on each operation, from 1 to 100
+  cost: Cost?,               // how long a server works on each operation
   log: Bool,                 // also print each thing that happens
   waits: Bool,               // also print how long operations waited
 }
