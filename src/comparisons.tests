@@ -38,6 +38,7 @@ test "one writer sees a plain catalog, through any exports and faults" (seed: In
     lines + storms.readers(edit rng) + storms.faults(edit rng, servers),
     seed,
     servers,
+    each(none, some(storms.cost(seed))),
   )
 
   var model = Model { paths: paths_after(run(tree, "", seed, servers)) }
@@ -51,7 +52,8 @@ test "each entry ends with the model's owner, while four writers move folders ab
   servers = storms.server_count(edit rng)
   tree = storms.tree(edit rng, servers)
   lines = storms.writers(edit rng) + storms.readers(edit rng) + storms.faults(edit rng, servers)
-  check_owners(tree, servers, run(tree, lines, seed, servers))
+  cost = each(none, some(storms.cost(seed)))
+  check_owners(tree, servers, run(tree, lines, seed, servers, cost))
 }
 
 // One operation as its client saw it.
@@ -109,6 +111,7 @@ test "three writers of the same files act as if they took turns" (seed: Int) {
     lines + storms.readers(edit rng) + storms.faults(edit rng, servers),
     seed,
     servers,
+    each(none, some(storms.cost(seed))),
   )
   var calls = List.filled(3, List<Call>())
   for (ended, event) in end.events {

@@ -42,6 +42,8 @@ pub fn Ownership.owner(self, path: Str) -> ServerId? {
   @folders.values().first_where(folder => folder.path == home)?.owner
 }
 
+pub fn Ownership.owner_of(self, folder: EntryId) -> ServerId? { @folders[folder].owner }
+
 fn Ownership.is_delegated(self, path: Str) -> Bool {
   @folders.any((_, folder) => folder.path == path and folder.is_delegated)
 }

@@ -5,6 +5,7 @@ import ./activity { Activity }
 import ./agreement { Ticket }
 import ./census
 import ./layout
+import ./line { Cost }
 import ./names { EntryId }
 import ./parcels { Intake }
 import ./protocol { Time }
@@ -110,13 +111,13 @@ fn check_departures(before: [View], now: [View], events: [Event]) {
 // `overlaps` counts the handovers whose receiver had agreed to another export too.
 data Tally { handovers: Int = 0, overlaps: Int = 0, renames: Int = 0 }
 
-fn watch(seed: Int) -> Tally {
+fn watch(seed: Int, cost: Cost? = none) -> Tally {
   var rng = random.new(seed)
   servers = storms.server_count(edit rng)
   tree = layout.parse(storms.tree(edit rng, servers), servers)
   lines = storms.writers(edit rng) + storms.readers(edit rng) + storms.faults(edit rng, servers)
   work = workload.parse(lines, servers)
-  var world = World.new(tree, work, Setup { server_count: servers, seed })
+  var world = World.new(tree, work, Setup { server_count: servers, seed, cost })
   var before = views(world), tally = Tally {}, created = 0, answered = 0
   var on_the_way = List<Departure>()
   while not world.is_settled() {
@@ -148,6 +149,11 @@ fn watch(seed: Int) -> Tally {
 
 test "the rules hold at every step, while four writers move folders about" (seed: Int) {
   _ = watch(seed)
+}
+
+test "they hold too when servers take time" (seed: Int) {
+  set_time_limit(120s)
+  _ = watch(seed, storms.cost(seed))
 }
 
 test "these runs do export and rename" {

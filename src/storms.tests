@@ -1,5 +1,6 @@
 // Makes random trees and traces, in which exports, renames and faults keep running into each other.
 import random { Rng }
+import ./line { Cost }
 import ./model { Step }
 
 pub const folders: List<Text> = ["/a", "/b", "/c", "/a/a", "/a/b", "/b/a", "/a/a/a"]
@@ -10,6 +11,13 @@ pub fn pick(edit rng: Rng, words: [Text]) -> Text { words[rng.below(words.size)]
 pub fn server_count(edit rng: Rng) -> Size {
   counts: [Size; 8] = [1, 2, 2, 3, 3, 4, 5, 8]
   counts[rng.below(counts.size)]
+}
+
+// It's drawn apart from the rest, so that a seed gives the same trace with and without a cost.
+pub fn cost(seed: Int) -> Cost {
+  var rng = random.stream(seed, 1000)
+  costs: [Cost; 6] = [1, 2, 5, 13, 40, 100]
+  costs[rng.below(costs.size)]
 }
 
 // The folders above, some of them delegated.

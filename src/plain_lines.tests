@@ -1,0 +1,105 @@
+// A plain model of the servers' lines, written from NOTES.md. It's told when each operation joins a
+// line, and works out for itself whether it may, and which work has to end when.
+import random
+import ./ownership { Ownership }
+import ./protocol { Request, Time }
+import ./runs { run }
+import ./storms
+import ./world { Event }
+
+// The first request has been in hand since `began`.
+data PlainLine { requests: List<Request> = [], began: Time = 0, worked: List<Request> = [] }
+
+fn PlainLine.remove(edit self, now: Time, leaves: fn(Request) -> Bool) {
+  is_free = @requests.first() is some(first) and leaves(first)
+  @requests.retain(request => not leaves(request))
+  if is_free {
+    @requests.sort_by(request => (request.since, request.client))
+    @began = now
+  }
+}
+
+data Lines {
+  cost: Time,
+  ownership: Ownership,
+  servers: List<PlainLine>,
+  unanswered: List<Request> = [],  // these have been worked on in full
+  answered: Set<Request> = Set(),
+  exported: Int = 0,  // how many operations were in line at their folder's export
+  crashed: Int = 0,   // and at a crash
+}
+
+fn Lines.follow(edit self, now: Time, event: Event) {
+  expect @servers.all(line => line.requests.is_empty() or now <= line.began + @cost)
+
+  if event is :notice(server, notice) { @ownership.follow(server, notice) }
+  match event {
+    :notice(server, :joined(request, length)) => {
+      expect @ownership.owner_of(request.folder) == server and request.action is not :look_up(_)
+      expect not @answered.has(request)
+      expect not @servers.any(line => line.requests.has(request) or line.worked.has(request))
+
+      edit line = @servers[server]
+      if line.requests.is_empty() { line.began = now }
+      line.requests.push(request)
+      expect length == line.requests.size
+    }
+    :notice(server, :worked(request)) => {
+      edit line = @servers[server]
+      expect line.requests.first() == request and now == line.began + @cost
+      line.remove(now, other => other == request)
+      line.worked.push(request)
+      @unanswered.push_unique(request)
+    }
+    :notice(server, :named(_, name, _)) => {
+      expect @unanswered.any(request => {
+        @servers[server].worked.has(request) and match request.action {
+          :create(created, _) => created == name
+          :rename(_, target) => target.last() == name
+          else => false
+        }
+      })
+    }
+    :notice(server, :exported(_)) => {
+      edit line = @servers[server]
+      @exported += line.requests.count(request => @ownership.owner_of(request.folder) != server)
+      line.remove(now, request => @ownership.owner_of(request.folder) != server)
+      line.worked.retain(request => @ownership.owner_of(request.folder) == server)
+    }
+    :began(:crash(server)) => {
+      @crashed += @servers[server].requests.size
+      @servers[server] = PlainLine {}
+    }
+    :completed(done) => if @unanswered.find_where(request => request.client == done.client)
+        is some(at) {
+      expect @unanswered[at].action == done.operation.action and done.wait > @cost
+      @answered.add(@unanswered.remove(at))
+    } else {
+      expect done.outcome is :missing | :not_folder  // It was refused on the way.
+    }
+    else => {}
+  }
+}
+
+fn check_lines(seed: Int) -> Lines {
+  var rng = random.new(seed)
+  servers = storms.server_count(edit rng)
+  tree = storms.tree(edit rng, servers)
+  work = storms.writers(edit rng) + storms.readers(edit rng) + storms.faults(edit rng, servers)
+  cost = storms.cost(seed)
+  ownership = Ownership.new(tree, run(tree, "", servers: servers).rows)
+  var lines = Lines { cost, ownership, servers: List.filled(servers, PlainLine {}) }
+  for (now, event) in run(tree, work, seed, servers, cost).events { lines.follow(now, event) }
+
+  expect lines.unanswered.is_empty() and lines.servers.all(line => line.requests.is_empty())
+  lines
+}
+
+test "servers work as plain lines do, through any exports and faults" (seed: Int) {
+  _ = check_lines(seed)
+}
+
+test "in these runs, exports and crashes do find operations in line" {
+  ends = List.filled_by(20, seed => check_lines(seed))
+  expect ends.sum(lines => lines.exported) >= 20 and ends.sum(lines => lines.crashed) >= 20
+}
