@@ -103,6 +103,9 @@ fn Server.query(edit self, ticket: Ticket, since: Time) {
 fn Server.settle(edit self, ticket: Ticket, verdict: Verdict) {
   proved require @has_heard(ticket, :verdict(verdict))
   claim if verdict is :commit { @takes(ticket, old self) }
+  claim every other: Ticket {
+    @has_settled(other) == (other == ticket or (old self).has_settled(other))
+  }
 
   // A commit does just what was promised, and an abort does nothing.
   claim if verdict is :commit
