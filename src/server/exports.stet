@@ -176,6 +176,7 @@ fn Server.on_staged(edit self, ticket: Ticket) {
   proved require @has_heard_ready(ticket)
   claim @gives(ticket, old self) or identical(self, old self)
   claim honors_delegations(@disk.store, old @disk.store, @effects)
+  claim @works_in_turn(old self, @now)
 
   // The folders that are given up are those in every copy of the parcel, and haven't changed.
   claim if (old self).verdict(ticket) is none and @verdict(ticket) == :commit {
@@ -195,12 +196,12 @@ fn Server.on_staged(edit self, ticket: Ticket) {
   Handover { receiver, allowance, tops, frozen, .. } = copy handover
   @memory.export = none
   @decide(receiver, ticket, :commit)
+  @send_backlog(receiver, ticket, frozen)
   @disk.store.release(frozen, receiver)
 
   load = @memory.activity.only(frozen).total()
   @memory.activity.forget(frozen)
   @notify(:exported(Transfer { receiver, tops, load, allowance }))
-  @send_backlog(receiver, ticket, frozen)
   @wake_queue(:export)
 }
 

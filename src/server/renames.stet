@@ -31,11 +31,14 @@ data AwaitedHold {
 
 fn Server.begin_rename(edit self, request: Request, name: Name, target: EntryPath) {
   proved require request.action == :rename(name, target)
+  proved require @memory.line is none or @memory.has_worked(request)
   proved require not @memory.is_sealed(request.folder)
   proved require not @has_earlier_rival(request.folder, name, request.turn())
   proved require if @disk.store.link(request.folder, name) is some(link) {
     @can_lead(Rename { request, name, link, target })
   }
+
+  claim @memory.has_same_line(old @memory)
 
   link = @disk.store.folders[request.folder].links.get(name) else return @finish(request, :missing)
   @hold_next(Rename { request, name, link, target }, @root, since: @now)
@@ -43,6 +46,7 @@ fn Server.begin_rename(edit self, request: Request, name: Name, target: EntryPat
 
 fn Server.hold_next(edit self, take rename: Rename, folder: EntryId, since: Time) {
   proved require @can_lead(rename) and rename.is_as_asked()
+  claim @memory.has_same_line(old @memory)
 
   name = rename.target[rename.held.size]
   is_last = rename.held.size == rename.target.size - 1

@@ -9,6 +9,16 @@ fn Server.serve(edit self, request: Request) {
     keeps_names(@disk.store, old @disk.store) and identical(@memory.renames, old @memory.renames)
   }
 
+  // A copy of a request that's in line, worked on or answered takes no place, and nor does a
+  // lookup.
+  claim if (old @memory).is_in_line(request)
+      or (old self).is_paid(request)
+      or request.action is :look_up(_) {
+    @memory.has_same_line(old @memory)
+  } else {
+    @memory.is_in_line(request) == @disk.store.folders.has(request.folder)
+  }
+
   if not @disk.store.folders.has(request.folder) {
     if @next_stop(request.folder) is some(server) { @reply(request, :moved(server)) }
     return
@@ -65,6 +75,7 @@ fn Server.look_up(edit self, request: Request, name: Name) {
 
 fn Server.create(edit self, request: Request, name: Name, kind: Kind) {
   proved require not @memory.is_sealed(request.folder) and not @is_arriving(request.folder, name)
+  proved require @memory.line is none or @memory.has_worked(request)
   claim if (old @disk.store).link(request.folder, name) is none {
     link = Link { id: EntryId { birthplace: @id, serial: old @disk.next_serial }, kind }
     sets_one_name(@disk.store, old @disk.store, request.folder, name, link)
@@ -86,6 +97,7 @@ fn Server.create(edit self, request: Request, name: Name, kind: Kind) {
 }
 
 fn Server.list(edit self, request: Request) {
+  proved require @is_paid(request)
   proved require not @memory.is_sealed(request.folder)
 
   @record(request, :ok)

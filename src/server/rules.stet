@@ -277,3 +277,75 @@ spec fn Disk.keeps_promise(self, ticket: Ticket, was: Disk) -> Bool {
     }
   }
 }
+
+spec fn Memory.in_hand(self) -> Work? {
+  if @line is some(line) { line.in_hand } else { none }
+}
+
+spec fn Memory.is_in_line(self, request: Request) -> Bool {
+  @line is some(line) and line.has(request)
+}
+
+spec fn Memory.has_same_line(self, was: Memory) -> Bool {
+  every request: Request { @is_in_line(request) == was.is_in_line(request) }
+}
+
+spec fn Memory.has_worked(self, request: Request) -> Bool {
+  @line is some(line) and line.worked.has(request)
+}
+
+// The request costs nothing more: work is free, or is done, or the request is a repeat.
+spec fn Server.is_paid(self, request: Request) -> Bool {
+  @memory.line is none
+    or @memory.has_worked(request)
+    or (latest_receipt(@disk.store, request) is some(receipt) and request.number <= receipt.number)
+}
+
+// Operations may have joined the line, but none has left it or been interrupted.
+spec fn Server.only_joins(self, was: Server) -> Bool {
+  (@memory.in_hand() == was.memory.in_hand()
+      or (was.memory.in_hand() is none and @memory.in_hand()?.began == @now))
+    and (every request: Request {
+      if was.memory.is_in_line(request) { @memory.is_in_line(request) }
+    })
+    and every request: Request {
+      if @memory.has_worked(request) { was.memory.has_worked(request) }
+    }
+}
+
+// The request is in hand, and has been for its full cost.
+spec fn Memory.is_due(self, request: Request, now: Time) -> Bool {
+  @line is some(line)
+    and line.in_hand is some(work)
+    and work.request == request
+    and now >= work.began + line.cost
+}
+
+spec fn Server.may_drop(self, request: Request, was: Server, now: Time) -> Bool {
+  was.memory.is_due(request, now) or not @disk.store.folders.has(request.folder)
+}
+
+// What a step may do to the line, short of a crash. Work is never backdated, and is done only when
+// it's due. An operation stays in hand, and in line, until then or until its folder leaves.
+pub spec fn Server.works_in_turn(self, was: Server, now: Time) -> Bool {
+  (if @memory.in_hand() is some(work) {
+    was.memory.in_hand() == work or work.began == now
+  } else {
+    true
+  })
+    and (if was.memory.in_hand() is some(earlier) {
+      @memory.in_hand() == earlier or @may_drop(earlier.request, was, now)
+    } else {
+      true
+    })
+    and (every request: Request {
+      if was.memory.is_in_line(request) {
+        @memory.is_in_line(request) or @may_drop(request, was, now)
+      }
+    })
+    and every request: Request {
+      if @memory.has_worked(request) {
+        was.memory.has_worked(request) or was.memory.is_due(request, now)
+      }
+    }
+}

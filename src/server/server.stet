@@ -5,7 +5,7 @@ part requests, work, promises, renames, queues, exports, imports, rules, assets
 import ../activity { Activity, Load }
 import ../agreement { Ledger, Promises, Ticket, Verdict }
 import ../balance
-import ../line { Cost, Line }
+import ../line { Cost, Line, Work }
 import ../names { EntryId, EntryPath, Kind, Link, Name, ServerId }
 import ../parcels { Intake, Parcel }
 import ../protocol {
@@ -175,6 +175,19 @@ pub type Server {
   }
   claim every method { @keeps_its_word(old self) }
 
+  // It has no operation for a folder that has left, so an export leaves none behind.
+  claim every request: Request {
+    if @memory.is_in_line(request) or @memory.has_worked(request) {
+      @disk.store.folders.has(request.folder)
+    }
+  }
+
+  // Only the end of its work, a crash or an export takes an operation out of line.
+  claim every method { @memory.line?.cost == (old @memory).line?.cost }
+  claim every method except [step, ring, finish_work, restart, receive, on_staged, send_backlog] {
+    @only_joins(old self)
+  }
+
   // Only a commit moves a folder or a name.
   claim every method except [
     step,
@@ -226,6 +239,8 @@ pub fn Server.step(edit self, now: Time, take input: Input) -> List<Effect> {
     if effect is :send(:peer(_, to, ticket, message)) { @stands_by(to, ticket, message) }
   }
 
+  claim (old input) is :restart or @works_in_turn(old self, now)
+
   // A server without the folder does nothing at all about a broadcast.
   claim if (old input) is :broadcast(broadcast) and (old self).ignores(broadcast) {
     identical(self, old self) and result.is_empty()
@@ -260,6 +275,7 @@ pub fn Server.activity(self) -> read Activity { @memory.activity }
 fn Server.receive(edit self, from: ServerId, ticket: Ticket, take message: Message) {
   claim @follows(old self, :message(from, ticket, old message))
   claim honors_delegations(@disk.store, old @disk.store, @effects)
+  claim @works_in_turn(old self, @now)
 
   // An export adds no load before its verdict.
   claim if (old message) is :offer(_) | :parcel(_) {
@@ -285,6 +301,8 @@ fn Server.receive(edit self, from: ServerId, ticket: Ticket, take message: Messa
 }
 
 fn Server.ring(edit self, alarm: Alarm) {
+  claim @works_in_turn(old self, @now)
+
   match alarm {
     :query(ticket, since) => @query(ticket, since)
     :ask_for_hold(ticket) => @ask_for_hold(ticket)

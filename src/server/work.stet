@@ -10,6 +10,9 @@ fn Server.needs_work(self, request: Request) -> Bool {
 }
 
 fn Server.join_line(edit self, request: Request) {
+  proved require @disk.store.folders.has(request.folder)
+  proved require not @is_paid(request) and request.action is not :look_up(_)
+
   edit line = @memory.line else panic("only a server with a line has work to do")
   if not line.join(request, @now) { return }
 
