@@ -37,3 +37,18 @@ test "a line counts at every fading, even on a server that's far from busy" {
   at_400 = (at_200 + 2000) * 7 / 8 + 2000
   expect run("", lines, servers: 1, cost: 100).loads == [at_400 + 2000]
 }
+
+// By the time that server 1 can be reached, these clients ask only every second or so.
+test "operations go on at their new owner at once, without waiting for a retry" (seed: Int) {
+  few = List.filled_by(5, id => "{50 + 20 * id} a{id} list /a\n").join("")
+  end = run("/a/\n/x/", "{few}{crowd(100, "list /x")}0 isolate 1 for 5000", seed, 2, cost: 100)
+  (exported_at, _) = end.events.first_where(((_, event)) => event is :notice(0, :exported(_)))
+    else panic("an export")
+  work = end.work(1)
+  expect 5000 < exported_at and 101 <= work[0].0 - exported_at <= 105
+  expect work.map(((at, _)) => at) == List.filled_by(5, place => work[0].0 + 100 * place)
+
+  // A retry may overtake the backlog, and find the new owner idle. The rest go oldest first.
+  clients = work.map(((_, client)) => client)
+  expect clients.sorted() == [0, 1, 2, 3, 4] and clients[1..].is_sorted()
+}
