@@ -36,6 +36,38 @@ number of servers (3, up to 1,000), and `--seed N` gives another run. The exit c
 input, 3 for lost output (141 for a closed pipe), and 1 if the final tree breaks a rule, which would
 be a bug.
 
+## Cost and waits
+A server answers any number of requests at once, unless you give `--cost MS`, from 1 to 100. Then
+each create, list and rename stands in line at its folder's owner, which works on one at a time for
+that long, oldest first. Lookups and messages between servers are free. Standing in line counts as
+load, and an export takes its folders' operations along. NOTES.md has the exact rules.
+
+`--waits` adds a table of how long operations took, with or without a cost. With `--cost 5 --waits`,
+the run above has these two tables:
+
+    server   load  entries  served  peak
+         0  101.4        4     225     4
+         1   47.5        5      96     2
+         2   54.3        3      83     1
+
+    wait (ms)  count  median  p99  longest
+    create         2      27   27       27
+    list         400      24   75      211
+    rename         2      79  101      101
+    all          404      24   80      211
+
+`served` is how often a server finished work on an operation, and `peak` is its longest line, with
+the operation in hand. Both cover the whole run. A crash or an export can have an operation worked
+on twice, and one that's refused on the way to its folder isn't worked on at all.
+
+A wait runs from the later of the operation's time and its client's previous answer, until the
+client has the answer, even a refusal. `median` and `p99` are the smallest waits that at least 50%
+and 99% of the row's don't exceed.
+
+**Retries slow down, so an answer can come well after a long outage ends.** A client asks again
+after 20 to 40 ms, plus an eighth to a quarter of the time that it has waited. So after an outage of
+a minute, an answer can take 15 s more, and the waits include that.
+
 ## Input
 Quotes and `#` comments work as in a shell. A slash at the end of a path marks a folder.
 
@@ -76,6 +108,9 @@ src/server/, and src/world.stet runs them on a simulated network.
   them.
 - **Waiting.** An operation that finds a rename in its way joins a queue, which later renames can't
   pass (src/server/queues.stet). A freeze turns away only the renames that began after it.
+- **Working.** With a cost, a request first goes through its server's line (src/line.stet and
+  src/server/work.stet). The server remembers that it was worked on until it has a receipt, so no
+  copy of it joins the line again.
 
 ## What's proved, and what's tested
 The numbers are those of the rules in NOTES.md.
@@ -108,6 +143,14 @@ servers:
 - No rename gets a name while the first in that name's queue has an earlier turn. A server tells a
   rename to start again only for an earlier turn or an earlier freeze, though a rename may also time
   out (part of 7).
+- With a cost, a server has one operation in hand whenever its line has any, and takes the oldest
+  next. Short of a crash, an operation stays in line, and in hand, until its full cost has passed or
+  its folder has left. Only once that cost has passed does the server create the entry, begin the
+  rename or first list the folder (10).
+- A request that reaches its folder's owner joins the line, unless it's a lookup, is in line
+  already, is remembered as worked on or has a receipt. Those add nobody to the line and remove
+  nobody, and no request has two places (part of 11).
+- An export takes all of its folders' operations out of the line, and no others.
 
 These proofs don't say that a run settles, or that it doesn't stop at a panic. Servers check at run
 time that a message fits its ticket, that they don't already have a folder that they adopt, and that
@@ -124,15 +167,21 @@ once, with its real path and owner. That a sound tree passes is only tested.
 - No folder ends up inside itself (6).
 - Recovery ends, and no client is kept waiting by others that go on working (7).
 - No operation waits out a former owner, and getting past them takes under 500 ms a folder (9).
+- Work ends as soon as its cost has passed, and is remembered until the operation has a receipt, so
+  only a crash or an export has it done again (11).
+- An export's operations reach the new owner, and a request's age is that of its first sending.
+- A run without `--cost` is as it was, and `--waits` only adds its table (12).
 - The first tree, its owners and its delegations are those in the input, and the output is right.
-- That counts are added and fade as they should.
+- That counts are added and fade as they should, including those for standing in line.
 - Which loads are compared, which branches are chosen, and how well load is spread.
 
 The tests crash or cut off a server at each millisecond of a rename and an export. They watch every
-step of random runs on one to eight servers, and compare the answers, the tree and its owners with
-plain models.
+step of random runs on one to eight servers, with and without a cost, and compare the answers, the
+tree, its owners and the lines with plain models.
 
 A crash falls between a server's steps, so torn writes and lost disks aren't simulated. Servers keep
 some tens of bytes for good, for every export and for every name on a rename's target path. Each
 request searches the renames that are under way on its server, so 10,000 at the same moment take a
-second to simulate, and 40,000 take half a minute.
+second to simulate, and 40,000 take half a minute. With a cost, 10,000 clients in one line take
+under a second on a few servers. Each busy server surveys all the others five times a second, so if
+those clients' folders spread over 1,000 servers, that takes 20 s.
