@@ -1,7 +1,12 @@
 # Notes
 
 ## Open questions
-None.
+- **May a rename that's `timed out` still leave the new name?** Rule 3 says no, and the ticket for
+  `--timeout` doesn't lift it, so it stands. But a client that has sent a rename can't tell a lost
+  request from a lost `ok`. So it has to hear from the old name's server before it gives up, which
+  takes 2 to 10 ms, or the rest of the outage if that server is out of reach. If the rename
+  committed in time, the answer is a late `ok`. If you say yes, renames can give up right at the
+  limit, as creates do, and rule 3 would only promise one of the two names.
 
 ## Rules that must always hold
 1. Once recovery ends, every entry has exactly one responsible server.
@@ -10,7 +15,8 @@ None.
    otherwise the old one.
 4. An export never exceeds the load that its receiver agreed to take.
 5. My operation takes effect once, however many servers get it and however often its messages are
-   lost or repeated, and no crash undoes it once I have the answer.
+   lost or repeated, and no crash undoes it once I have the answer. If it timed out, it takes effect
+   at most once.
 6. No folder ends up inside itself, cut off from the root.
 7. When the faults stop, every operation gets its answer and nothing stays frozen. I don't have to
    wait for other clients to stop working.
@@ -22,6 +28,10 @@ None.
 11. Sending my request again never costs a server more work, or me my place. Only a crash or its
     folder's export may cause an operation to be worked on again.
 12. Without `--cost`, servers take no time and have no lines. `--waits` only adds its table.
+13. Every operation gets exactly one answer, and none is `timed out` before it has waited the full
+    limit.
+14. A late answer to an operation that I gave up is never taken for the answer to my next.
+15. Without `--timeout`, no client gives up, and the option costs a run nothing.
 
 ## Other rules
 - The network may broadcast: one packet goes to all servers.
@@ -57,8 +67,22 @@ None.
 - A renamed folder keeps its owner, and a new folder has its parent's.
 - An operation acts on the folder that its path led to when the client looked it up, even if that
   folder is renamed meanwhile. A rename's target path is the one that holds when it commits.
-- An operation waits, and never fails, while its folder is frozen or a server that it needs is down.
-  It also waits for renames that use its name, and a list waits for renames into its folder.
+- An operation waits, and fails only by `--timeout`, while its folder is frozen or a server that it
+  needs is down. It also waits for renames that use its name, and a list waits for renames into its
+  folder.
+- With `--timeout`, a client gives up in the millisecond that its wait reaches the limit, unless it
+  has sent a rename. An answer in that millisecond is too late.
+- No server is told that a create or a list timed out. It keeps its place in a line or a queue, goes
+  along with an export, and may be carried out long after. It's dropped if the same client's later
+  operation has had an outcome in that folder.
+- A rename commits only before its limit. At the limit its client asks again at once, and its
+  retries start again from 20 ms. The old name's server then answers at once, even from a line or a
+  frozen folder. That answer is `ok` if the rename committed, and otherwise `timed out`, even if it
+  was refused.
+- A rename that's in line at its limit keeps its place and is worked on, to no effect. A request for
+  one that's past its limit doesn't join the line.
+- A client that timed out at a folder asks all servers for it from then on, until one answers in
+  time. So even a short limit doesn't tie it to a former owner that's down.
 - Once an export is over at both ends, no operation needs the former owner to reach those folders,
   and none is answered from an old copy. With no other fault, former owners add at most 500 ms for
   each folder on its paths. An export isn't over until its receiver has heard the verdict, so if the
