@@ -1,8 +1,11 @@
 // The rules that each client follows. It does one operation at a time: it looks up each name on the
 // path, and then asks the last folder's owner to act.
+//
+// With a timeout it gives up at the deadline, unless it has sent a rename. That may have committed,
+// and any answer but `ok` promises the old name. So the client goes on asking until it knows.
 import random
 import ./names { EntryId, Kind, Name, ServerId }
-import ./protocol { ClientId, Outcome, Reply, Request, Time }
+import ./protocol { ClientId, Outcome, Reply, Request, Time, Timeout }
 import ./workload { Job, Operation }
 
 // `listing` is empty unless the operation is a list.
@@ -23,11 +26,16 @@ pub type Effect =
 // The request that's waiting for an answer. `depth` names of the path lead to its folder.
 data Pending { request: Request, depth: Size }
 
+fn Pending.gives_up(self, now: Time) -> Bool {
+  @request.is_overdue(now) and @request.action is not :rename(_, _)
+}
+
 pub type Client {
   id: ClientId,
   root: EntryId,
   jobs: Deque<Job>,
   rng: random.Rng,
+  timeout: Timeout?,
   hints: Map<EntryId, ServerId> = Map(),  // where folders were last heard to be
   pending: Pending? = none,
   began: Time = 0,  // when it began its present operation
@@ -37,13 +45,19 @@ pub type Client {
 }
 
 // Wake a new client at time 0.
-pub fn Client.new(id: ClientId, root: EntryId, jobs: [Job], seed: Int) -> Client {
+pub fn Client.new(
+  id: ClientId,
+  root: EntryId,
+  jobs: [Job],
+  seed: Int,
+  timeout: Timeout? = none,
+) -> Client {
   var queue = Deque<Job>()
   for job in jobs {
     if job.times > 0 { queue.push_back(job) }
   }
 
-  Client { id, root, jobs: queue, rng: random.stream(seed, id) }
+  Client { id, root, jobs: queue, rng: random.stream(seed, id), timeout }
 }
 
 pub fn Client.is_done(self) -> Bool { @jobs.is_empty() }
@@ -52,12 +66,14 @@ pub fn Client.take_effects(edit self) -> List<Effect> { replace(edit @effects, [
 
 pub fn Client.wake(edit self, now: Time) {
   if now != @alarm { return }  // A newer alarm has replaced this one.
-  if @pending is none { @begin_job(now) } else { @send(now) }
+  pending = @pending else return @begin_job(now)
+  if pending.gives_up(now) { @give_up(now) } else { @send(now) }
 }
 
 pub fn Client.receive(edit self, now: Time, from: ServerId, take reply: Reply) {
   pending = @pending else return
   if reply.number != pending.request.number { return }
+  if pending.gives_up(now) { return @give_up(now) }
 
   folder = pending.request.folder
   if from != @likely_owner(folder) {
@@ -72,6 +88,7 @@ pub fn Client.receive(edit self, now: Time, from: ServerId, take reply: Reply) {
       :file => @complete(now, :not_folder, [])
     }
     :listing(listing) => @complete(now, :ok, listing)
+    :done(outcome) if outcome is not :ok and pending.request.is_overdue(now) => @give_up(now)
     :done(outcome) => @complete(now, outcome, [])
     :moved(owner) => {
       @hints[folder] = owner
@@ -92,7 +109,8 @@ fn Client.enter(edit self, now: Time, folder: EntryId, depth: Size) {
   operation = @jobs[0].operation
   action = if operation.folder.get(depth) is some(name) { :look_up(name) } else { operation.action }
   @last_number += 1
-  request = Request { client: @id, number: @last_number, since: now, folder, action }
+  deadline = @timeout.map(limit => @began + limit)
+  request = Request { client: @id, number: @last_number, since: now, folder, action, deadline }
   @pending = Pending { request, depth }
   @send(now)
 }
@@ -112,8 +130,17 @@ fn Client.send(edit self, now: Time) {
 
   // The random part keeps clients that get in each other's way from trying again in step.
   delay = protocol.retry_delay(waited)
-  @set_alarm(now + delay + @rng.below(delay))
+  retry = now + delay + @rng.below(delay)
+  @set_alarm(
+    if pending.request.deadline is some(deadline) and now < deadline {
+      min(retry, deadline)
+    } else {
+      retry
+    }
+  )
 }
+
+fn Client.give_up(edit self, now: Time) { @complete(now, :timed_out, []) }
 
 fn Client.complete(edit self, now: Time, outcome: Outcome, take listing: List<(Name, Kind)>) {
   operation = @jobs[0].operation

@@ -22,3 +22,43 @@ test "a client that gets no answer asks all servers, and remembers which one ans
   client.receive(now + 5, 2, Reply { number: 1, answer: :listing([]) })
   expect client.take_effects() is [:completed(_), :send(2, _), :wake_at(_)]
 }
+
+// A client that has sent its first request, at time 0.
+fn hurried(action: protocol.Action, timeout: Timeout) -> Client {
+  job = Job { at: 0, operation: Operation { folder: [], action }, times: 2 }
+  var client = Client.new(0, EntryId { birthplace: 0, serial: 0 }, [job], 1, timeout)
+  client.wake(0)
+  _ = client.take_effects()
+  client
+}
+
+test "a late answer isn't taken for the answer to the next operation" {
+  var client = hurried(:create("f", :file), 10)
+  late = Reply { number: 1, answer: :done(:ok) }
+  if each(true, false) { client.receive(10, 0, late) }
+  client.wake(10)
+  expect client.take_effects()
+    is [:completed(Completion { outcome: :timed_out, wait: 10, .. }), _, :wake_at(20)]
+
+  client.receive(11, 0, late)
+  expect client.take_effects().is_empty()
+}
+
+// What a client makes of the answer to a rename whose limit is 10 ms.
+fn rename_outcome(at: Time, answer: Outcome) -> Outcome? {
+  var client = hurried(:rename("f", ["g"]), 10)
+  while client.alarm < at { client.wake(client.alarm) }
+  client.receive(at, 0, Reply { number: 1, answer: :done(answer) })
+  client.take_effects()
+    .filter_map(effect => if effect is :completed(done) { some(done.outcome) } else { none })
+    .first()
+}
+
+test rename_outcome {
+  9, :ok       => :ok
+  10, :ok      => :ok
+  900, :ok     => :ok
+  9, :exists   => :exists
+  10, :exists  => :timed_out
+  900, :exists => :timed_out
+}

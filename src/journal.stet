@@ -19,6 +19,7 @@ pub type Journal {
   places: Map<EntryId, (EntryId, Name)>,
   succeeded: Int = 0,
   refused: Int = 0,
+  timed_out: Int = 0,
   exported: Int = 0,
   thawed: Int = 0,
   pub readonly services: List<Service>,
@@ -38,7 +39,11 @@ pub fn Journal.new(take clients: List<Text>, rows: [Row], server_count: Size) ->
 
 pub fn Journal.record(edit self, event: Event) {
   match event {
-    :completed(done) => if done.outcome is :ok { @succeeded += 1 } else { @refused += 1 }
+    :completed(done) => match done.outcome {
+      :ok => @succeeded += 1
+      :missing | :exists | :not_folder | :into_itself => @refused += 1
+      :timed_out => @timed_out += 1
+    }
     :notice(_, :named(parent, name, link)) => {
       if link.kind is :folder { @places[link.id] = (parent, name) }
     }
@@ -50,9 +55,10 @@ pub fn Journal.record(edit self, event: Event) {
   }
 }
 
-pub fn Journal.summary(self, end: Time) -> Text {
+pub fn Journal.summary(self, end: Time, has_timeout: Bool) -> Text {
+  timed_out = if has_timeout { ", {@timed_out} timed out" } else { "" }
   """
-    operations: {@succeeded} ok, {@refused} refused
+    operations: {@succeeded} ok, {@refused} refused{timed_out}
     exports: {@exported} done, {@thawed} given up
     settled at: {end} ms
 

@@ -6,6 +6,7 @@ import ./input
 import ./journal { Journal }
 import ./layout
 import ./line { Cost }
+import ./protocol { Timeout }
 import ./report
 import ./waits { Waits }
 import ./workload
@@ -20,11 +21,14 @@ data Options {
   servers: ServerCount = 3,  // how many servers there are
   seed: Int = 1,             // the same seed gives the same run
   cost: Cost?,               // how long a server works on each operation
+  timeout: Timeout?,         // how long a client waits before it gives an operation up
   log: Bool,                 // also print each thing that happens
   waits: Bool,               // also print how long operations waited
 }
 
-Options is cli.Cli { tree as "TREE", trace as "TRACE", cost as "--cost MS" }
+Options is cli.Cli {
+  tree as "TREE", trace as "TRACE", cost as "--cost MS", timeout as "--timeout MS"
+}
 
 type BadInput { message: LogLine }
 
@@ -38,7 +42,13 @@ fn read_input<T: Owned>(file: cli.File, parse: fn(Str) -> T fails input.InvalidL
 fn run(options: Options) {
   tree = read_input(options.tree, text => layout.parse(text, options.servers))
   work = read_input(options.trace, text => workload.parse(text, options.servers))
-  setup = Setup { server_count: options.servers, seed: options.seed, cost: options.cost }
+  setup = Setup {
+    server_count: options.servers,
+    seed: options.seed,
+    cost: options.cost,
+    timeout: options.timeout,
+  }
+
   var world = World.new(tree, work, setup)
   var journal = Journal.new(
     work.jobs.keys(),
@@ -63,7 +73,7 @@ fn run(options: Options) {
     add("{report.tree(rows, activities)}\n{report.servers(rows, activities, services)}\n")
     summaries = waited.summaries()
     if not summaries.is_empty() { add("{report.wait_times(summaries)}\n") }
-    add(journal.summary(world.now))
+    add(journal.summary(world.now, has_timeout: options.timeout is not none))
   })
 }
 

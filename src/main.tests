@@ -369,3 +369,230 @@ test "a long line makes a server export, though it has finished little" with sce
       """
   })
 }
+
+test "--timeout is a whole number from 1 to 10^12" with scenarios {
+  with_files("/a/\n", "0 ann list /a\n", () => {
+    for limit in ["1", "1000000000000"] {
+      expect run_command("tree trace --timeout {limit}").exit_code == 0
+    }
+
+    for limit in ["0", "1000000000001", "-1", "2.5", "5ms", "x", "''", ""] {
+      refusal = run_command("tree trace --timeout {limit}")
+      expect refusal.exit_code == 2
+        and refusal.stdout == ""
+        and refusal.stderr.contains("--timeout")
+    }
+  })
+}
+
+test "each repeat times out by itself, and the log and the waits show it" with scenarios {
+  lines = """
+    0 crash 0 for 5000
+    100 ann list /a 3 times
+    """
+  with_files("/a/\n", lines, () => {
+    result = run_command("tree trace --servers 1 --timeout 1000 --log --waits")
+    expect result.exit_code == 0
+    expect result.stdout == """
+           0  crash of server 0 begins
+        1100  ann list /a/: timed out
+        2100  ann list /a/: timed out
+        3100  ann list /a/: timed out
+        5000  crash of server 0 ends
+
+      server  load  branch  entry
+           0   0.0     0.0  /
+           0   0.0     0.0  /a/
+
+      server  load  entries
+           0   0.0        2
+
+      wait (ms)  count  median   p99  longest
+      list           3    1000  1000     1000
+      all            3    1000  1000     1000
+
+      operations: 0 ok, 0 refused, 3 timed out
+      exports: 0 done, 0 given up
+      settled at: 5000 ms
+
+      """
+  })
+}
+
+test "one limit covers an operation's lookups and retries" with scenarios {
+  lines = """
+    0 crash 1 for 400
+    5 crash 2 for 5000
+    10 ann list /a/b
+    """
+  with_files("/a/ on 1\n/a/b/ on 2\n", lines, () => {
+    result = run_command("tree trace --timeout 1000 --log")
+    expect result.exit_code == 0
+    expect result.stdout == """
+           0  crash of server 1 begins
+           5  crash of server 2 begins
+         400  crash of server 1 ends
+        1010  ann list /a/b/: timed out
+        5005  crash of server 2 ends
+
+      server  load  branch  entry
+           0   0.0     0.0  /
+           1   0.0     0.0  /a/
+           2   0.0     0.0  /a/b/
+
+      server  load  entries
+           0   0.0        1
+           1   0.0        1
+           2   0.0        1
+
+      operations: 0 ok, 0 refused, 1 timed out
+      exports: 0 done, 0 given up
+      settled at: 5005 ms
+
+      """
+  })
+}
+
+test "a client that times out goes on to its next operation" with scenarios {
+  lines = """
+    0 crash 1 for 5000
+    10 ann create /a/f
+    10 ann create /done
+    10 ann list /none
+    1500 check rename /done /in-time
+    60000 drop 0% for 1
+    """
+  with_files("/a/ on 1\n", lines, () => {
+    result = run_command("tree trace --servers 2 --timeout 1000")
+    expect result.exit_code == 0
+    expect result.stdout == """
+      server  load  branch  entry
+           0   0.0     0.0  /
+           1   0.0     0.0  /a/
+           0                /in-time
+
+      server  load  entries
+           0   0.0        2
+           1   0.0        1
+
+      operations: 2 ok, 1 refused, 1 timed out
+      exports: 0 done, 0 given up
+      settled at: 60001 ms
+
+      """
+  })
+}
+
+test "a rename that times out on the way to its folder never happens" with scenarios {
+  lines = """
+    0 crash 0 for 5000
+    10 ann create /a/new
+    10 ann rename /a/f /a/g
+    6000 ann rename /a/f /a/h
+    60000 drop 0% for 1
+    """
+  with_files("/a/ on 1\n/a/f\n", lines, () => {
+    result = run_command("tree trace --servers 2 --timeout 2000")
+    expect result.exit_code == 0
+    expect result.stdout == """
+      server  load  branch  entry
+           0   0.0     0.0  /
+           1   0.0     0.0  /a/
+           1                /a/h
+
+      server  load  entries
+           0   0.0        1
+           1   0.0        2
+
+      operations: 1 ok, 0 refused, 2 timed out
+      exports: 0 done, 0 given up
+      settled at: 60001 ms
+
+      """
+  })
+}
+
+test "an operation that times out in line is still served" with scenarios {
+  lines = """
+    0 c0 list /
+    10 c1 list /
+    20 c2 list /
+    30 c3 list /
+    40 c4 list /
+    60000 drop 0% for 1
+    """
+  with_files("/f\n", lines, () => {
+    result = run_command("tree trace --servers 1 --cost 100 --timeout 250")
+    expect result.exit_code == 0
+    expect result.stdout == """
+      server  load  branch  entry
+           0   0.0     0.0  /
+           0                /f
+
+      server  load  entries  served  peak
+           0   0.0        2       5     5
+
+      operations: 2 ok, 0 refused, 3 timed out
+      exports: 0 done, 0 given up
+      settled at: 60001 ms
+
+      """
+  })
+}
+
+test "an answer in the millisecond of the limit is too late" with scenarios {
+  lines = """
+    0 ann list / 200 times
+    60000 drop 0% for 1
+    """
+  with_files("/f\n", lines, () => {
+    result = run_command("tree trace --servers 1 --timeout 2 --waits")
+    expect result.exit_code == 0
+    expect result.stdout == """
+      server  load  branch  entry
+           0   0.0     0.0  /
+           0                /f
+
+      server  load  entries
+           0   0.0        2
+
+      wait (ms)  count  median  p99  longest
+      list         200       2    2        2
+      all          200       2    2        2
+
+      operations: 0 ok, 0 refused, 200 timed out
+      exports: 0 done, 0 given up
+      settled at: 60001 ms
+
+      """
+  })
+}
+
+test "the summary counts timeouts even if there are none" with scenarios {
+  lines = """
+    0 crash 1 for 3000
+    10 ann rename /a/f /b/g
+    10 ann create /b/g
+    60000 drop 0% for 1
+    """
+  with_files("/a/ on 1\n/a/f\n/b/\n", lines, () => {
+    result = run_command("tree trace --servers 2 --timeout 1000000000000")
+    expect result.exit_code == 0
+    expect result.stdout == """
+      server  load  branch  entry
+           0   0.0     0.0  /
+           1   0.0     0.0  /a/
+           0   0.0     0.0  /b/
+           0                /b/g
+
+      server  load  entries
+           0   0.0        3
+           1   0.0        1
+
+      operations: 1 ok, 1 refused, 0 timed out
+      exports: 0 done, 0 given up
+      settled at: 60001 ms
+
+      """
+  })
+}

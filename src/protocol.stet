@@ -7,6 +7,9 @@ import ./parcels { Parcel }
 // Simulated milliseconds since the start.
 pub type Time = Int
 
+// How long a client waits for an operation before it gives up.
+pub type Timeout = Time where 1 <= it <= 1_000_000_000_000
+
 pub type ClientId = Size
 
 pub type Packet =
@@ -27,10 +30,18 @@ pub fn Broadcast.folder(self) -> EntryId {
   }
 }
 
-// A client numbers its requests in rising order, and repeats each until it has the answer. A
-// request names a folder by its id, so a repeat reaches the same folder even after a rename.
-// `since` is when it was first sent.
-pub data Request { client: ClientId, number: Int, since: Time, folder: EntryId, action: Action }
+// A client numbers its requests in rising order, and repeats each until it has the answer or gives
+// up. A request names a folder by its id, so a repeat reaches the same folder even after a rename.
+pub data Request {
+  client: ClientId,
+  number: Int,
+  since: Time,  // when it was first sent
+  folder: EntryId,
+  action: Action,
+  deadline: Time? = none,  // when its operation will have waited the limit
+}
+
+pub fn Request.is_overdue(self, now: Time) -> Bool { @deadline is some(at) and now >= at }
 
 // The order in which waiting operations are served. Lists go first, since they hold nothing.
 pub data Turn { is_rename: Bool, since: Time, client: ClientId }
@@ -53,6 +64,7 @@ pub table Outcome | text: Str {
   exists          | "exists"
   not_folder      | "not a folder"
   into_itself     | "into itself"
+  timed_out       | "timed out"
 }
 
 // What one server tells another about a ticket.

@@ -7,11 +7,11 @@ import ./layout { Layout }
 import ./line { Cost }
 import ./names { ServerId }
 import ./network { Network }
-import ./protocol { ClientId, Packet, Time }
+import ./protocol { ClientId, Packet, Time, Timeout }
 import ./server/server { Alarm, Asset, Input, Notice }
 import ./workload { Workload }
 
-pub data Setup { server_count: Size, seed: Int, cost: Cost? = none }
+pub data Setup { server_count: Size, seed: Int, cost: Cost? = none, timeout: Timeout? = none }
 
 // Something that happened, for the log.
 pub type Event = completed(Completion) | notice(ServerId, Notice) | began(Trouble) | ended(Trouble)
@@ -56,7 +56,7 @@ pub fn World.new(tree: Layout, workload: Workload, setup: Setup) -> World {
   cluster = Cluster.new(tree.deal(setup.server_count), tree.root(), tree.entries.size, setup.cost)
   var clients = List<Client>()
   for _, jobs in workload.jobs {
-    clients.push(Client.new(clients.size, tree.root(), jobs, setup.seed))
+    clients.push(Client.new(clients.size, tree.root(), jobs, setup.seed, setup.timeout))
   }
 
   clients_at_work = clients.count(client => not client.is_done())
