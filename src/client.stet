@@ -128,16 +128,13 @@ fn Client.send(edit self, now: Time) {
     @effects.push(:send(@likely_owner(pending.request.folder), pending.request))
   }
 
+  // Past its deadline a rename has a new question, whether it happened, so its retries start over.
+  deadline = pending.request.deadline
+  delay = protocol.retry_delay(if deadline is some(at) and now >= at { now - at } else { waited })
+
   // The random part keeps clients that get in each other's way from trying again in step.
-  delay = protocol.retry_delay(waited)
   retry = now + delay + @rng.below(delay)
-  @set_alarm(
-    if pending.request.deadline is some(deadline) and now < deadline {
-      min(retry, deadline)
-    } else {
-      retry
-    }
-  )
+  @set_alarm(if deadline is some(at) and now < at { min(retry, at) } else { retry })
 }
 
 fn Client.give_up(edit self, now: Time) { @complete(now, :timed_out, []) }

@@ -43,6 +43,11 @@ pub data Request {
 
 pub fn Request.is_overdue(self, now: Time) -> Bool { @deadline is some(at) and now >= at }
 
+// Servers hold only renames to their deadlines.
+pub fn Request.is_overdue_rename(self, now: Time) -> Bool {
+  @action is :rename(_, _) and @is_overdue(now)
+}
+
 // The order in which waiting operations are served. Lists go first, since they hold nothing.
 pub data Turn { is_rename: Bool, since: Time, client: ClientId }
 

@@ -5,17 +5,29 @@ import ./client { Completion }
 import ./layout
 import ./line { Cost }
 import ./names { ServerId, show_path }
-import ./protocol { Outcome, Time }
+import ./protocol { Outcome, Time, Timeout }
 import ./workload
 import ./world { Event, Setup, World }
 
 pub data Run { events: List<(Time, Event)>, rows: List<Row>, loads: List<Load> }
 
 // Runs a trace. The census at the end fails if the tree breaks a rule.
-pub fn run(tree: Str, lines: Str, seed: Int = 1, servers: Size = 3, cost: Cost? = none) -> Run {
+pub fn run(
+  tree: Str,
+  lines: Str,
+  seed: Int = 1,
+  servers: Size = 3,
+  cost: Cost? = none,
+  timeout: Timeout? = none,
+) -> Run {
   start = layout.parse(tree, servers)
-  var world =
-    World.new(start, workload.parse(lines, servers), Setup { server_count: servers, seed, cost })
+  var world = World.new(start, workload.parse(lines, servers), Setup {
+    server_count: servers,
+    seed,
+    cost,
+    timeout,
+  })
+
   var events = List<(Time, Event)>()
   world.run((at, event) => events.push((at, event)))
   rows = census.list_entries(world.cluster.stores(), start.root())

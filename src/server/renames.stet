@@ -4,6 +4,8 @@
 // With the whole path held, no other rename can move the target inside the entry that's moving, so
 // two renames can't make a ring of folders between them. The commit removes the old name in the
 // same step, and the new name is out of everyone's reach until its server has heard of that.
+//
+// A rename that reaches its deadline first is aborted, so that its client can safely give up.
 part of server
 
 // How often to ask for a hold before giving up. The client's next try starts the rename again.
@@ -78,7 +80,9 @@ fn Server.likely_owner(self, folder: EntryId) -> ServerId {
 
 fn Server.ask_for_hold(edit self, ticket: Ticket) {
   edit awaited = @memory.renames.get(ticket) else return
-  if awaited.tries_left == 0 { return @on_hold_answer(ticket, :busy) }
+  if awaited.tries_left == 0 or awaited.rename.request.is_overdue(@now) {
+    return @on_hold_answer(ticket, :busy)
+  }
 
   awaited.tries_left -= 1
 
@@ -111,14 +115,23 @@ fn Server.on_queued(edit self, ticket: Ticket) {
 fn Server.on_hold_answer(edit self, ticket: Ticket, answer: HoldAnswer) {
   proved require answer is not :reserved or @has_heard_ready(ticket)
 
-  // The old name goes when the new one has been reserved, and not otherwise.
-  claim if answer is :reserved and (old @memory.renames).has(ticket) {
+  // The old name goes when the new one has been reserved in time, and not otherwise.
+  claim if answer is :reserved
+      and (old @memory.renames).get(ticket) is some(waiting)
+      and not waiting.rename.request.is_overdue(@now) {
     @gives(ticket, old self)
   } else {
     @only_creates(old self) and @gives_nothing(old self)
   }
 
   awaited = @memory.renames.swap_remove(ticket) else return
+
+  // Not even a refusal is saved, since its receipt could replace that of the client's next request.
+  if awaited.rename.request.is_overdue(@now) {
+    @decide(awaited.server, ticket, :abort)
+    return @abort_rename(awaited.rename, none)
+  }
+
   if answer is :reserved { return @commit_rename(ticket, awaited) }
 
   AwaitedHold { rename: paused, server, hold, since, .. } = take awaited

@@ -10,9 +10,10 @@ fn Server.serve(edit self, request: Request) {
   }
 
   // A copy of a request that's in line, worked on or answered takes no place, and nor does a
-  // lookup.
+  // lookup or a rename that's past its deadline.
   claim if (old @memory).is_in_line(request)
       or (old self).is_paid(request)
+      or request.is_overdue_rename(@now)
       or request.action is :look_up(_) {
     @memory.has_same_line(old @memory)
   } else {
@@ -34,6 +35,7 @@ fn Server.serve(edit self, request: Request) {
     }
   }
 
+  if request.is_overdue_rename(@now) { return @turn_away(request) }
   if @needs_work(request) { return @join_line(request) }
   if @frozen_since(request.folder) is not none and request.action is not :look_up(_) { return }
   if @awaited_by(request) is some(resource) { return @enqueue(resource, :request(request)) }
@@ -43,6 +45,16 @@ fn Server.serve(edit self, request: Request) {
     :create(name, kind) => @create(request, name, kind)
     :list => @list(request)
     :rename(name, target) => @begin_rename(request, name, target)
+  }
+}
+
+// The rename has no receipt, so it didn't commit in time, and now it never will. Its client is
+// waiting to hear just that, so the answer waits for neither the line nor a freeze.
+fn Server.turn_away(edit self, request: Request) {
+  if @needs_work(request) or @frozen_since(request.folder) is not none {
+    @reply(request, :done(:timed_out))
+  } else {
+    @finish(request, :timed_out)
   }
 }
 
@@ -129,9 +141,10 @@ fn Server.count_operation(edit self, folder: EntryId) {
 }
 
 fn Server.reply(edit self, request: Request, take answer: Answer) {
-  // A client is told only what's on the disk, so that no repeat or crash can make it untrue.
+  // A client is told only what's on the disk, or follows from the disk and the clock, so that no
+  // repeat or crash can make it untrue.
   proved require if answer is :done(outcome) and request.action is not :look_up(_) {
-    has_receipt(@disk.store, request, outcome)
+    has_receipt(@disk.store, request, outcome) or (outcome is :timed_out and @has_lapsed(request))
   }
 
   @effects.push(:send(:reply(@id, request.client, Reply { number: request.number, answer })))

@@ -170,6 +170,15 @@ spec fn has_receipt(store: Store, request: Request, outcome: Outcome) -> Bool {
   latest_receipt(store, request) == Receipt { number: request.number, outcome }
 }
 
+// The rename's folder is here, and has no receipt for it or a later request, though its time is up.
+spec fn Server.has_lapsed(self, request: Request) -> Bool {
+  request.action is :rename(_, _)
+    and request.deadline is some(deadline)
+    and @now >= deadline
+    and @disk.store.folders.has(request.folder)
+    and if latest_receipt(@disk.store, request) is some(receipt) { receipt.number < request.number }
+}
+
 pub spec fn Server.has_issued(self, ticket: Ticket) -> Bool {
   ticket.issuer == @id and ticket.number < @disk.ledger.issued
 }

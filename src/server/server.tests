@@ -463,3 +463,62 @@ test "a frozen folder's operations are worked on, but add no load and get no ans
   server.abort_export()
   expect server.step(260, :request(list_by(1, busy_folder))) is [.., :send(:reply(_, 1, _))]
 }
+
+const late_rename = Request {
+  client: 0,
+  number: 30,
+  since: 0,
+  folder: root,
+  action: :rename("f", ["g"]),
+  deadline: 10,
+}
+
+fn Server.hear_hold_answer(edit self, now: Time, answer: HoldAnswer) -> List<Effect> {
+  @step(now, :message(0, Ticket { issuer: 0, number: 0 }, :hold_answer(answer)))
+}
+
+test "a rename commits only before its deadline" {
+  var server = lone_server("/f")
+  _ = server.step(0, :request(late_rename))
+  now = each(9, 10)
+  _ = server.hear_hold_answer(now, :reserved)
+  expect server.disk.store.folders[root].links.has("f") == (now == 10) and server.is_idle()
+}
+
+test "an overdue rename lets go of its names, though its hold gets no answer" {
+  var server = lone_server("/f")
+  _ = server.step(0, :request(late_rename))
+  _ = server.step(20, :alarm(:ask_for_hold(Ticket { issuer: 0, number: 0 })))
+  expect server.is_idle()
+}
+
+test "an overdue rename's refusal doesn't replace the receipt of its client's next request" {
+  var server = lone_server("/f")
+  _ = server.step(0, :request(late_rename))
+  _ = server.step(10, :request(late_rename))
+  expect server.ask(31, :create("x", :file)) == :done(:ok)
+  _ = server.hear_hold_answer(15, :refused(:exists))
+  expect server.ask(31, :create("x", :file)) == :done(:ok)
+}
+
+test "an overdue rename is answered even while its folder is being sent" {
+  var server = offering_server("/d/f")
+  expect server.grant(5000) is [:parcel(_)]
+  before = copy server.disk.store.folders
+  expect server.step(10, :request(Request { ..late_rename, folder: busy_folder }))
+    == [:send(:reply(0, 0, Reply { number: 30, answer: :done(:timed_out) }))]
+  expect server.disk.store.folders == before
+}
+
+test "an overdue rename that comes with an export is worked on once" {
+  var server = lone_server("")
+  server.memory = Memory.new(10)
+  for message in [Message.offer(8000), parcel_with(1), :verdict(:commit)] {
+    _ = server.hear(message)
+  }
+
+  request = Request { ..late_rename, folder: visitor }
+  _ = server.step(10, :message(1, ticket, :backlog([request])))
+  expect server.step(20, :alarm(:finish_work))[0] == :notify(:worked(request))
+  expect server.hear(:backlog([request])).is_empty() and server.is_idle()
+}

@@ -1,0 +1,58 @@
+// Whole runs in which clients give up.
+import ./runs { run }
+
+const two_homes = "/a/ on 1\n/a/f\n/b/ on 2"
+const with_old_name = "/a/=1 /a/f=1 /b/=2"
+const with_new_name = "/a/=1 /b/=2 /b/f=2"
+
+test "a rename has its new name just if it's ok, wherever its limit and a fault fall" {
+  trouble = each("crash 1", "crash 2", "isolate 1", "drop 100%", "delay 90")
+  lines = "0 ann rename /a/f /b/f\n{each(0..30)} {trouble} for 300"
+  limit = each(10, 15, 20, 25, 100)
+  end = run(two_homes, lines, timeout: limit)
+  [done] = end.completions(0) else panic("one answer")
+  if done.outcome is :ok {
+    expect end.owners() == with_new_name
+  } else {
+    expect done.outcome is :timed_out and done.wait >= limit and end.owners() == with_old_name
+  }
+}
+
+test "a rename into a server that's down is given up one round trip after its limit" (seed: Int) {
+  lines = "0 ann rename /a/f /b/f\n0 crash 2 for 60000"
+  end = run(two_homes, lines, seed, cost: each(none, some(100)), timeout: 5000)
+  expect end.outcomes() == [:timed_out] and 5002 <= end.finished_at() <= 5010
+  expect end.owners() == with_old_name
+}
+
+test "if the question at the limit is lost, the client soon asks again" (seed: Int) {
+  lines = "0 ann rename /a/f /b/f\n0 crash 2 for 60000\n5000 drop 100% for 1"
+  end = run(two_homes, lines, seed, timeout: 5000)
+  expect end.outcomes() == [:timed_out] and 5022 <= end.finished_at() <= 5050
+}
+
+test "a rename that was sent to a server that's down waits for it, and costs it nothing" {
+  end = run(two_homes, "0 ann rename /a/f /b/f\n0 crash 1 for 5000", cost: 100, timeout: 1000)
+  expect end.outcomes() == [:timed_out] and end.finished_at() > 5000
+  expect end.owners() == with_old_name and end.work(1).is_empty()
+}
+
+test "a rename whose ok is lost until after its limit is still ok" (seed: Int) {
+  end = run("/f", "0 ann rename /f /g\n1 drop 100% for 5000", seed, timeout: 1000)
+  expect end.outcomes() == [:ok] and end.finished_at() > 5000 and end.owners() == "/g=0"
+}
+
+// The lists take until some 300 ms, and so ann's operation is worked on from then.
+const three_lists = "0 bo list /\n0 cy list /\n0 di list /"
+
+test "a rename that times out in line is worked on, and changes nothing" (seed: Int) {
+  end = run("/f", "10 ann rename /f /g\n{three_lists}", seed, 1, cost: 100, timeout: 150)
+  expect end.outcomes() == [:timed_out] and end.finished_at() <= 170
+  expect end.work(0)[3] is (401..=405, 0) and end.owners() == "/f=0"
+}
+
+test "a create that times out in line is worked on, and carried out" (seed: Int) {
+  end = run("", "10 ann create /f\n{three_lists}", seed, 1, cost: 100, timeout: 150)
+  expect end.outcomes() == [:timed_out] and end.finished_at() == 160
+  expect end.work(0)[3] is (401..=405, 0) and end.owners() == "/f=0"
+}
