@@ -37,6 +37,9 @@ pub type Client {
   rng: random.Rng,
   timeout: Timeout?,
   hints: Map<EntryId, ServerId> = Map(),  // where folders were last heard to be
+
+  // The folders where it gave up. A limit may be too short for any one request to be broadcast.
+  silent: Set<EntryId> = Set(),
   pending: Pending? = none,
   began: Time = 0,  // when it began its present operation
   last_number: Int = 0,
@@ -82,6 +85,8 @@ pub fn Client.receive(edit self, now: Time, from: ServerId, take reply: Reply) {
     @hints[folder] = from
   }
 
+  if reply.answer is not :moved(_) { @silent.swap_remove(folder) }
+
   match take reply.answer {
     :found(link) => match link.kind {
       :folder => @enter(now, link.id, pending.depth + 1)
@@ -122,7 +127,7 @@ fn Client.likely_owner(self, folder: EntryId) -> ServerId {
 fn Client.send(edit self, now: Time) {
   pending = @pending else panic("only a pending request is sent")
   waited = now - pending.request.since
-  if protocol.should_broadcast(waited) {
+  if protocol.should_broadcast(waited) or @silent.has(pending.request.folder) {
     @effects.push(:broadcast(pending.request))
   } else {
     @effects.push(:send(@likely_owner(pending.request.folder), pending.request))
@@ -137,7 +142,11 @@ fn Client.send(edit self, now: Time) {
   @set_alarm(if deadline is some(at) and now < at { min(retry, at) } else { retry })
 }
 
-fn Client.give_up(edit self, now: Time) { @complete(now, :timed_out, []) }
+fn Client.give_up(edit self, now: Time) {
+  pending = @pending else panic("only a pending request is given up")
+  @silent.add(pending.request.folder)
+  @complete(now, :timed_out, [])
+}
 
 fn Client.complete(edit self, now: Time, outcome: Outcome, take listing: List<(Name, Kind)>) {
   operation = @jobs[0].operation

@@ -62,3 +62,12 @@ test rename_outcome {
   10, :exists  => :timed_out
   900, :exists => :timed_out
 }
+
+test "after a timeout, a client asks all servers for that folder until one answers" {
+  var client = hurried(:list, 10)
+  client.jobs[0].times = 3
+  client.wake(10)
+  expect client.take_effects() is [:completed(_), :broadcast(_), :wake_at(_)]
+  client.receive(15, 2, Reply { number: 2, answer: :listing([]) })
+  expect client.take_effects() is [:completed(_), :send(2, _), :wake_at(_)]
+}

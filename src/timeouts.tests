@@ -1,5 +1,6 @@
 // Whole runs in which clients give up.
-import ./runs { run }
+import ./protocol { Outcome }
+import ./runs { burst, run }
 
 const two_homes = "/a/ on 1\n/a/f\n/b/ on 2"
 const with_old_name = "/a/=1 /a/f=1 /b/=2"
@@ -55,4 +56,12 @@ test "a create that times out in line is worked on, and carried out" (seed: Int)
   end = run("", "10 ann create /f\n{three_lists}", seed, 1, cost: 100, timeout: 150)
   expect end.outcomes() == [:timed_out] and end.finished_at() == 160
   expect end.work(0)[3] is (401..=405, 0) and end.owners() == "/f=0"
+}
+
+// Server 1 has exported /a by then. A limit of 50 ms is up before a request is broadcast.
+test "a short limit doesn't tie a client to a former owner that's down" (seed: Int) {
+  lines = "20100 me list /a 20 times\n20000 crash 1 for 9000\n{burst(0, "/a", "/x")}"
+  end = run("/a/ on 1\n/x/ on 1", lines, seed, 2, timeout: 50)
+  expect end.owners() == "/a/=0 /x/=1"
+  expect end.outcomes() == [Outcome.timed_out] + List.filled(19, Outcome.ok)
 }
