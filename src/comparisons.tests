@@ -1,10 +1,11 @@
 // Compares what clients are told, and the tree at the end, with the plain models.
 import random
 import ./client { Completion }
+import ./line { Cost }
 import ./model { Model, Step }
 import ./names { show_name, show_path }
 import ./ownership { Ownership }
-import ./protocol { Outcome, Time }
+import ./protocol { Outcome, Time, Timeout }
 import ./runs { Run, run }
 import ./storms
 
@@ -47,6 +48,33 @@ test "one writer sees a plain catalog, through any exports and faults" (seed: In
   check_owners(tree, servers, end)
 }
 
+test "one writer's renames that time out never happen, and the rest are as in the model" (
+  seed: Int,
+) {
+  var rng = random.new(seed)
+  servers = storms.server_count(edit rng)
+  tree = storms.tree(edit rng, servers)
+  steps = List.filled_by(90, _ => storms.any_step(edit rng)).filter(step => step is not :create(_))
+  lines = steps.map(step => "0 ann {step.words()}\n").join("")
+  end = run(
+    tree,
+    lines + storms.readers(edit rng) + storms.faults(edit rng, servers),
+    seed,
+    servers,
+    each(none, some(storms.cost(seed))),
+    storms.timeout(seed),
+  )
+
+  var model = Model { paths: paths_after(run(tree, "", seed, servers)) }
+  expect end.completions(0).size == steps.size
+  for at, done in end.completions(0) {
+    if done.outcome is not :timed_out { expect answer(done) == model.apply(steps[at]) }
+  }
+
+  expect paths_after(end) == model.paths
+  check_owners(tree, servers, end)
+}
+
 test "each entry ends with the model's owner, while four writers move folders about" (seed: Int) {
   var rng = random.new(seed)
   servers = storms.server_count(edit rng)
@@ -63,14 +91,18 @@ data Call { step: Step, began: Time, ended: Time, answer: (Outcome, List<Text>) 
 type Position = (List<Int>, List<Text>)
 
 // Searches for an order of all the clients' calls that respects their times, in which the model
-// gives the same answers and ends with the same paths.
+// gives the same answers and ends with the same paths. A call that timed out may be left out, or
+// come at any time after it began.
 fn has_serial_order(
   model: Model,
   calls: [List<Call>],
   paths: Set<Text>,
   edit tried: Set<Position>,
 ) -> Bool {
-  deadline = calls.filter_map(own => own.first()?.ended).min() else return model.paths == paths
+  answered =
+    calls.filter_map(own => own.first_where(call => call.answer.0 is not :timed_out)?.ended)
+  if answered.is_empty() and model.paths == paths { return true }
+  deadline = answered.min() else Int.max_value()
   if not tried.add((calls.map(own => Int(own.size)), model.paths.keys().sorted())) { return false }
 
   for client, own in calls {
@@ -78,7 +110,7 @@ fn has_serial_order(
     var after = copy model, rest = copy calls
     _ = rest[client].remove(0)
     if call.began <= deadline
-        and after.apply(call.step) == call.answer
+        and (after.apply(call.step) == call.answer or call.answer.0 is :timed_out)
         and has_serial_order(after, rest, paths, edit tried) {
       return true
     }
@@ -96,7 +128,7 @@ fn file_step(edit rng: random.Rng) -> Step {
   }
 }
 
-test "three writers of the same files act as if they took turns" (seed: Int) {
+fn check_turns(seed: Int, cost: Cost?, timeout: Timeout? = none) {
   var rng = random.new(seed), lines = ""
   servers = storms.server_count(edit rng)
   tree = storms.tree(edit rng, servers) + "\n/a/x"
@@ -111,7 +143,8 @@ test "three writers of the same files act as if they took turns" (seed: Int) {
     lines + storms.readers(edit rng) + storms.faults(edit rng, servers),
     seed,
     servers,
-    each(none, some(storms.cost(seed))),
+    cost,
+    timeout,
   )
   var calls = List.filled(3, List<Call>())
   for (ended, event) in end.events {
@@ -123,6 +156,14 @@ test "three writers of the same files act as if they took turns" (seed: Int) {
   }
 
   expect calls.all(own => own.size == 12)
+
+  // Of the calls that timed out, only a create can have an effect, and nothing waits for it.
+  strays = calls.flat_map(
+    own => own.filter(call => call.answer.0 is :timed_out and call.step is :create(_))
+  )
+  for edit own in calls { own.retain(call => call.answer.0 is not :timed_out) }
+  for call in strays { calls.push([call]) }
+
   var tried = Set<Position>()
   expect has_serial_order(
     Model { paths: paths_after(run(tree, "", seed, servers)) },
@@ -130,4 +171,12 @@ test "three writers of the same files act as if they took turns" (seed: Int) {
     paths_after(end),
     edit tried,
   )
+}
+
+test "three writers of the same files act as if they took turns" (seed: Int) {
+  check_turns(seed, each(none, some(storms.cost(seed))))
+}
+
+test "they still do when some of their operations time out" (seed: Int) {
+  check_turns(seed, each(none, some(storms.cost(seed))), storms.timeout(seed))
 }

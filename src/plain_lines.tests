@@ -2,7 +2,7 @@
 // line, and works out for itself whether it may, and which work has to end when.
 import random
 import ./ownership { Ownership }
-import ./protocol { Request, Time }
+import ./protocol { ClientId, Request, Time, Timeout }
 import ./runs { run }
 import ./storms
 import ./world { Event }
@@ -21,10 +21,12 @@ fn PlainLine.remove(edit self, now: Time, leaves: fn(Request) -> Bool) {
 
 data Lines {
   cost: Time,
+  timeout: Timeout?,
   ownership: Ownership,
   servers: List<PlainLine>,
   unanswered: List<Request> = [],  // these have been worked on in full
   answered: Set<Request> = Set(),
+  given_up: Set<(ClientId, Time?)> = Set(),
   exported: Int = 0,  // how many operations were in line at their folder's export
   crashed: Int = 0,   // and at a crash
 }
@@ -55,7 +57,7 @@ fn Lines.follow(edit self, now: Time, event: Event) {
       expect @unanswered.any(request => {
         @servers[server].worked.has(request) and match request.action {
           :create(created, _) => created == name
-          :rename(_, target) => target.last() == name
+          :rename(_, target) => target.last() == name and now < (request.deadline else now + 1)
           else => false
         }
       })
@@ -70,33 +72,46 @@ fn Lines.follow(edit self, now: Time, event: Event) {
       @crashed += @servers[server].requests.size
       @servers[server] = PlainLine {}
     }
-    :completed(done) => if @unanswered.find_where(request => request.client == done.client)
-        is some(at) {
-      expect @unanswered[at].action == done.operation.action and done.wait > @cost
-      @answered.add(@unanswered.remove(at))
-    } else {
-      expect done.outcome is :missing | :not_folder  // It was refused on the way.
+    :completed(done) => {
+      // A deadline tells a client's operations apart. One that times out changes no line.
+      key = (done.client, @timeout.map(limit => now - done.wait + limit))
+      if done.outcome is :timed_out {
+        @given_up.add(key)
+      } else if @unanswered.find_where(request => (request.client, request.deadline) == key)
+          is some(at) {
+        expect @unanswered[at].action == done.operation.action and done.wait > @cost
+        @answered.add(@unanswered.remove(at))
+      } else {
+        expect done.outcome is :missing | :not_folder  // It was refused on the way.
+      }
     }
     else => {}
   }
 }
 
-fn check_lines(seed: Int) -> Lines {
+fn check_lines(seed: Int, timeout: Timeout? = none) -> Lines {
   var rng = random.new(seed)
   servers = storms.server_count(edit rng)
   tree = storms.tree(edit rng, servers)
   work = storms.writers(edit rng) + storms.readers(edit rng) + storms.faults(edit rng, servers)
   cost = storms.cost(seed)
   ownership = Ownership.new(tree, run(tree, "", servers: servers).rows)
-  var lines = Lines { cost, ownership, servers: List.filled(servers, PlainLine {}) }
-  for (now, event) in run(tree, work, seed, servers, cost).events { lines.follow(now, event) }
+  var lines = Lines { cost, timeout, ownership, servers: List.filled(servers, PlainLine {}) }
+  for (now, event) in run(tree, work, seed, servers, cost, timeout).events {
+    lines.follow(now, event)
+  }
 
-  expect lines.unanswered.is_empty() and lines.servers.all(line => line.requests.is_empty())
+  expect lines.unanswered.all(request => lines.given_up.has((request.client, request.deadline)))
+  expect lines.servers.all(line => line.requests.is_empty())
   lines
 }
 
 test "servers work as plain lines do, through any exports and faults" (seed: Int) {
   _ = check_lines(seed)
+}
+
+test "an operation that times out keeps its place in a plain line" (seed: Int) {
+  _ = check_lines(seed, storms.timeout(seed))
 }
 
 test "in these runs, exports and crashes do find operations in line" {

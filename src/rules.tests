@@ -4,15 +4,16 @@ import random
 import ./activity { Activity }
 import ./agreement { Ticket }
 import ./census
+import ./client { Completion }
 import ./layout
 import ./line { Cost }
 import ./names { EntryId }
 import ./parcels { Intake }
-import ./protocol { Time }
+import ./protocol { Time, Timeout }
 import ./server/server { Transfer }
 import ./storms
 import ./store { Folder, Store }
-import ./workload
+import ./workload { Operation }
 import ./world { Event, Setup, World }
 
 data View { store: Store, activity: Activity, intakes: Map<Ticket, Intake> }
@@ -108,31 +109,70 @@ fn check_departures(before: [View], now: [View], events: [Event]) {
   }
 }
 
-// `overlaps` counts the handovers whose receiver had agreed to another export too.
-data Tally { handovers: Int = 0, overlaps: Int = 0, renames: Int = 0 }
+// If a receipt gave way to an older one, a repeat of its request would be carried out again.
+fn check_receipts(before: [View], now: [View]) {
+  for server, view in before {
+    for id, folder in view.store.folders {
+      kept = now[server].store.folders.get(id) else continue
+      for client, receipt in folder.receipts {
+        expect kept.receipts[client] == receipt or kept.receipts[client].number > receipt.number
+      }
+    }
+  }
+}
 
-fn watch(seed: Int, cost: Cost? = none) -> Tally {
+// Only a rename is answered after its limit, and then it's either ok or timed out.
+fn check_wait(done: Completion, timeout: Timeout?) {
+  if timeout is some(limit) and done.wait >= limit {
+    if done.operation.action is :rename(_, _) {
+      expect done.outcome is :ok | :timed_out
+    } else {
+      expect done.outcome is :timed_out and done.wait == limit
+    }
+  } else {
+    expect done.outcome is not :timed_out
+  }
+}
+
+data Tally {
+  handovers: Int = 0,
+  overlaps: Int = 0,  // the handovers whose receiver had agreed to another export too
+  renames: Int = 0,
+  late_renames: Int = 0,  // those of them that were ok after their limit
+  timeouts: Int = 0,
+}
+
+fn watch(seed: Int, cost: Cost? = none, timeout: Timeout? = none) -> Tally {
   var rng = random.new(seed)
   servers = storms.server_count(edit rng)
   tree = layout.parse(storms.tree(edit rng, servers), servers)
   lines = storms.writers(edit rng) + storms.readers(edit rng) + storms.faults(edit rng, servers)
   work = workload.parse(lines, servers)
-  var world = World.new(tree, work, Setup { server_count: servers, seed, cost })
-  var before = views(world), tally = Tally {}, created = 0, answered = 0
+  var world = World.new(tree, work, Setup { server_count: servers, seed, cost, timeout })
+  var before = views(world), tally = Tally {}, created = 0, maybe_created = 0
+  var answered = List.filled(work.jobs.size, List<Operation>())
   var on_the_way = List<Departure>()
   while not world.is_settled() {
     expect world.now < 60_000
     events = world.step()
     for event in events {
       :completed(done) = event else continue
-      answered += 1
+      answered[done.client].push(done.operation)
+      check_wait(done, timeout)
+      if done.outcome is :timed_out {
+        tally.timeouts += 1
+        if done.operation.action is :create(_, _) { maybe_created += 1 }
+      }
+
       if done.outcome is not :ok { continue }
       if done.operation.action is :create(_, _) { created += 1 }
       if done.operation.action is :rename(_, _) { tally.renames += 1 }
+      if timeout is some(limit) and done.wait >= limit { tally.late_renames += 1 }
     }
 
     now = views(world)
     expect_no_doubles(now)
+    check_receipts(before, now)
     check_departures(before, now, events)
     on_the_way.append(find_departures(before, now, events))
     check_handovers(before, now, world.now, edit on_the_way, edit tally)
@@ -141,9 +181,10 @@ fn watch(seed: Int, cost: Cost? = none) -> Tally {
   }
 
   expect on_the_way.is_empty()
-  expect answered == work.jobs.values().sum(jobs => jobs.sum(job => job.times))
-  expect census.list_entries(world.cluster.stores(), tree.root()).size
-    == tree.entries.size + created
+  expect answered == work.jobs.values()
+    .map(jobs => jobs.flat_map(job => List.filled_by(job.times, _ => copy job.operation)))
+  added = census.list_entries(world.cluster.stores(), tree.root()).size - tree.entries.size
+  expect created <= added <= created + maybe_created
   tally
 }
 
@@ -154,6 +195,18 @@ test "the rules hold at every step, while four writers move folders about" (seed
 test "they hold too when servers take time" (seed: Int) {
   set_time_limit(120s)
   _ = watch(seed, storms.cost(seed))
+}
+
+test "and when clients give up" (seed: Int, has_cost: Bool) {
+  set_time_limit(120s)
+  _ = watch(seed, if has_cost { some(storms.cost(seed)) } else { none }, storms.timeout(seed))
+}
+
+test "in those runs, operations do time out, and some renames are ok late" {
+  tallies = List.filled_by(10, seed => watch(seed, timeout: storms.timeout(seed)))
+  expect tallies.sum(tally => tally.timeouts) >= 100
+  expect tallies.any(tally => tally.late_renames > 0)
+  expect tallies.any(tally => tally.handovers > 0)
 }
 
 test "these runs do export and rename" {

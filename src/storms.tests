@@ -2,6 +2,7 @@
 import random { Rng }
 import ./line { Cost }
 import ./model { Step }
+import ./protocol { Timeout }
 
 pub const folders: List<Text> = ["/a", "/b", "/c", "/a/a", "/a/b", "/b/a", "/a/a/a"]
 
@@ -18,6 +19,13 @@ pub fn cost(seed: Int) -> Cost {
   var rng = random.stream(seed, 1000)
   costs: [Cost; 6] = [1, 2, 5, 13, 40, 100]
   costs[rng.below(costs.size)]
+}
+
+// From less than a round trip to longer than most faults.
+pub fn timeout(seed: Int) -> Timeout {
+  var rng = random.stream(seed, 1001)
+  limits: [Timeout; 8] = [3, 10, 20, 30, 45, 80, 150, 400]
+  limits[rng.below(limits.size)]
 }
 
 // The folders above, some of them delegated.

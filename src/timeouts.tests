@@ -1,6 +1,8 @@
 // Whole runs in which clients give up.
+import random
 import ./protocol { Outcome }
 import ./runs { burst, run }
+import ./storms
 
 const two_homes = "/a/ on 1\n/a/f\n/b/ on 2"
 const with_old_name = "/a/=1 /a/f=1 /b/=2"
@@ -19,17 +21,18 @@ test "a rename has its new name just if it's ok, wherever its limit and a fault 
   }
 }
 
-test "a rename into a server that's down is given up one round trip after its limit" (seed: Int) {
+// A retry that's on its way at the limit may fetch the answer sooner.
+test "a rename into a server that's down is given up within a round trip of its limit" (seed: Int) {
   lines = "0 ann rename /a/f /b/f\n0 crash 2 for 60000"
   end = run(two_homes, lines, seed, cost: each(none, some(100)), timeout: 5000)
-  expect end.outcomes() == [:timed_out] and 5002 <= end.finished_at() <= 5010
+  expect end.outcomes() == [:timed_out] and 5000 < end.finished_at() <= 5010
   expect end.owners() == with_old_name
 }
 
 test "if the question at the limit is lost, the client soon asks again" (seed: Int) {
   lines = "0 ann rename /a/f /b/f\n0 crash 2 for 60000\n5000 drop 100% for 1"
   end = run(two_homes, lines, seed, timeout: 5000)
-  expect end.outcomes() == [:timed_out] and 5022 <= end.finished_at() <= 5050
+  expect end.outcomes() == [:timed_out] and 5000 < end.finished_at() <= 5050
 }
 
 test "a rename that was sent to a server that's down waits for it, and costs it nothing" {
@@ -64,4 +67,18 @@ test "a short limit doesn't tie a client to a former owner that's down" (seed: I
   end = run("/a/ on 1\n/x/ on 1", lines, seed, 2, timeout: 50)
   expect end.owners() == "/a/=0 /x/=1"
   expect end.outcomes() == [Outcome.timed_out] + List.filled(19, Outcome.ok)
+}
+
+test "a limit that's never reached changes nothing, through any exports and faults" (seed: Int) {
+  var rng = random.new(seed)
+  servers = storms.server_count(edit rng)
+  tree = storms.tree(edit rng, servers)
+  lines = storms.writers(edit rng) + storms.readers(edit rng) + storms.faults(edit rng, servers)
+  cost = each(none, some(storms.cost(seed)))
+  patient = run(tree, lines, seed, servers, cost)
+  limited = run(tree, lines, seed, servers, cost, timeout: 1_000_000_000_000)
+  expect limited.rows == patient.rows and limited.loads == patient.loads
+  for client in 0..16 {
+    expect limited.completions(client) == patient.completions(client)
+  }
 }
