@@ -25,8 +25,8 @@ fn Server.enqueue(edit self, resource: Resource, take waiter: Waiter) {
   proved require if waiter is :hold(ticket, hold) { @has_heard(ticket, :hold(hold)) }
 
   turn = waiter.turn()
-  edit queue = @memory.queues.get_or_insert(resource, [])
-  at = queue.partition_point(other => other.turn() < turn)
+  edit queue = @memory.queues.get_or_insert(resource, Deque())
+  at = queue.size.partition_point(place => queue[place].turn() < turn)
   if queue.get(at)?.turn() == turn { queue[at] = waiter } else { queue.insert(at, waiter) }
 }
 

@@ -101,7 +101,9 @@ spec fn Memory.is_leaving(self, folder: EntryId, name: Name) -> Bool {
 
 // An operation with an earlier turn is next in line for this name, or is renaming it.
 spec fn Server.has_earlier_rival(self, folder: EntryId, name: Name, turn: Turn) -> Bool {
-  (@memory.queues.get(:name(folder, name)) is some([first, ..]) and first.turn() < turn)
+  (@memory.queues.get(:name(folder, name)) is some(queue)
+      and queue.first() is some(first)
+      and first.turn() < turn)
     or any _, awaited in @memory.renames {
       awaited.rename.is_from(folder, name) and awaited.rename.request.turn() < turn
     }

@@ -57,7 +57,7 @@ data Memory {
   line: Line?,  // none if servers take no time
   activity: Activity = Activity.new(),
   renames: Map<Ticket, AwaitedHold> = Map(),
-  queues: Map<Resource, List<Waiter>> = Map(),   // each is in order of turns, and none is empty
+  queues: Map<Resource, Deque<Waiter>> = Map(),  // each is in order of turns, and none is empty
   backlogs: Map<Ticket, List<Request>> = Map(),  // these came ahead of their exports' verdicts
   export: Export? = none,
   is_watching: Bool = false,  // whether the alarm to review the load is set
@@ -161,7 +161,7 @@ pub type Server {
     if @has_given(ticket) { @has_heard_ready(ticket) }
   }
   claim every _, queue in @memory.queues {
-    every waiter in queue {
+    every waiter in queue.items() {
       if waiter is :hold(ticket, hold) { @has_heard(ticket, :hold(hold)) }
     }
   }
