@@ -46,6 +46,45 @@ pub type Client {
   alarm: Time = 0,
   effects: List<Effect> = [],
 }
+  // An answer uses up one operation, and nothing else does.
+  claim every method except [take_effects] { @operations() == (old self).operations() }
+
+  // No number is used twice, so a reply fits only the request that it was for.
+  claim every method {
+    @last_number >= old @last_number
+      and if @pending is some(now) {
+        now.request == (old @pending)?.request or now.request.number > old @last_number
+      }
+  }
+  claim if @pending is some(pending) { pending.request.number == @last_number }
+
+  // One limit covers all of an operation's requests.
+  claim if @pending is some(pending) {
+    pending.request.deadline == if @timeout is some(limit) { some(@began + limit) } else { none }
+  }
+
+  // Nothing times out early, or without a limit.
+  claim every effect in @effects {
+    if effect is :completed(done) and done.outcome is :timed_out {
+      @timeout is some(limit) and done.wait >= limit
+    }
+  }
+
+// Those that are answered in `effects`, and those that are still to be.
+spec fn Client.operations(self) -> Int {
+  @effects.count(effect => effect is :completed(_)) + @jobs.items().sum(job => job.times)
+}
+
+// The first thing that it has done since then is to give this answer.
+spec fn Client.has_answered(self, outcome: Outcome, was: Client) -> Bool {
+  @effects.get(was.effects.size) is some(:completed(done)) and done.outcome == outcome
+}
+
+spec fn Client.awaits_rename(self) -> Bool { @pending?.request.action is some(:rename(_, _)) }
+
+spec fn Client.is_out_of_time(self, now: Time) -> Bool {
+  @pending is not none and @timeout is some(limit) and now - @began >= limit
+}
 
 // Wake a new client at time 0.
 pub fn Client.new(
@@ -68,12 +107,31 @@ pub fn Client.is_done(self) -> Bool { @jobs.is_empty() }
 pub fn Client.take_effects(edit self) -> List<Effect> { replace(edit @effects, []) }
 
 pub fn Client.wake(edit self, now: Time) {
+  // It never gives up a rename that it has sent just because time has passed.
+  claim if (old self).awaits_rename() {
+    @pending == old @pending and @jobs == old @jobs
+  } else if (old self).is_out_of_time(now) and now == old @alarm {
+    @has_answered(:timed_out, old self)
+  }
+
   if now != @alarm { return }  // A newer alarm has replaced this one.
   pending = @pending else return @begin_job(now)
   if pending.gives_up(now) { @give_up(now) } else { @send(now) }
 }
 
 pub fn Client.receive(edit self, now: Time, from: ServerId, take reply: Reply) {
+  // A reply to any other request changes nothing.
+  claim if (old @pending)?.request.number != (old reply).number { identical(self, old self) }
+
+  // An answer at the limit is too late, except that a rename's `ok` never is.
+  claim if (old @pending)?.request.number == (old reply).number {
+    if (old self).awaits_rename() {
+      if (old reply).answer == :done(:ok) { @has_answered(:ok, old self) }
+    } else if (old self).is_out_of_time(now) {
+      @has_answered(:timed_out, old self)
+    }
+  }
+
   pending = @pending else return
   if reply.number != pending.request.number { return }
   if pending.gives_up(now) { return @give_up(now) }
@@ -94,6 +152,7 @@ pub fn Client.receive(edit self, now: Time, from: ServerId, take reply: Reply) {
     }
     :listing(listing) => @complete(now, :ok, listing)
     :done(outcome) if outcome is not :ok and pending.request.is_overdue(now) => @give_up(now)
+    :done(:timed_out) => panic("a server says this only after the deadline")
     :done(outcome) => @complete(now, outcome, [])
     :moved(owner) => {
       @hints[folder] = owner
@@ -103,6 +162,8 @@ pub fn Client.receive(edit self, now: Time, from: ServerId, take reply: Reply) {
 }
 
 fn Client.begin_job(edit self, now: Time) {
+  proved require @pending is none
+
   job = @jobs.first() else return
   if job.at > now { return @set_alarm(job.at) }
 
@@ -125,6 +186,9 @@ fn Client.likely_owner(self, folder: EntryId) -> ServerId {
 }
 
 fn Client.send(edit self, now: Time) {
+  // It wakes at the limit, if its next retry would be later.
+  claim if @timeout is some(limit) and now < @began + limit { @alarm <= @began + limit }
+
   pending = @pending else panic("only a pending request is sent")
   waited = now - pending.request.since
   if protocol.should_broadcast(waited) or @silent.has(pending.request.folder) {
@@ -143,18 +207,25 @@ fn Client.send(edit self, now: Time) {
 }
 
 fn Client.give_up(edit self, now: Time) {
+  proved require @is_out_of_time(now)
+
   pending = @pending else panic("only a pending request is given up")
   @silent.add(pending.request.folder)
   @complete(now, :timed_out, [])
 }
 
 fn Client.complete(edit self, now: Time, outcome: Outcome, take listing: List<(Name, Kind)>) {
+  proved require if outcome is :timed_out { @is_out_of_time(now) }
+
   operation = @jobs[0].operation
   wait = now - @began
   @effects.push(:completed(Completion { client: @id, operation, outcome, listing, wait }))
   @pending = none
   @jobs[0].times -= 1
+  prove @jobs.items()[1..] == (old @jobs).items()[1..]
+  prove @operations() == (old self).operations()
   if @jobs[0].times == 0 { _ = @jobs.pop_front() }
+  prove @operations() == (old self).operations()
   @begin_job(now)
 }
 

@@ -79,6 +79,8 @@ fn Server.likely_owner(self, folder: EntryId) -> ServerId {
 }
 
 fn Server.ask_for_hold(edit self, ticket: Ticket) {
+  claim @memory.has_same_line(old @memory)
+
   edit awaited = @memory.renames.get(ticket) else return
   if awaited.tries_left == 0 or awaited.rename.request.is_overdue(@now) {
     return @on_hold_answer(ticket, :busy)
@@ -124,6 +126,8 @@ fn Server.on_hold_answer(edit self, ticket: Ticket, answer: HoldAnswer) {
     @only_creates(old self) and @gives_nothing(old self)
   }
 
+  claim @memory.has_same_line(old @memory)
+
   awaited = @memory.renames.swap_remove(ticket) else return
 
   // Not even a refusal is saved, since its receipt could replace that of the client's next request.
@@ -158,6 +162,9 @@ fn Server.commit_rename(edit self, ticket: Ticket, awaited: AwaitedHold) {
   require awaited.hold.purpose is :arrival(_)
   proved require @can_lead(awaited.rename) and @has_proposed(ticket, awaited)
   proved require @has_heard_ready(ticket) and awaited.is_as_asked()
+
+  // Once its client may have been told `timed out`, a rename can't commit.
+  proved require if awaited.rename.request.deadline is some(deadline) { @now < deadline }
 
   // The old name goes in the same step that commits the new one, and that saves the answer.
   claim @gives(ticket, old self)

@@ -51,6 +51,9 @@ fn Server.serve(edit self, request: Request) {
 // The rename has no receipt, so it didn't commit in time, and now it never will. Its client is
 // waiting to hear just that, so the answer waits for neither the line nor a freeze.
 fn Server.turn_away(edit self, request: Request) {
+  proved require @has_lapsed(request)
+  claim keeps_names(@disk.store, old @disk.store)
+
   if @needs_work(request) or @frozen_since(request.folder) is not none {
     @reply(request, :done(:timed_out))
   } else {
