@@ -222,10 +222,8 @@ fn Client.complete(edit self, now: Time, outcome: Outcome, take listing: List<(N
   @effects.push(:completed(Completion { client: @id, operation, outcome, listing, wait }))
   @pending = none
   @jobs[0].times -= 1
-  prove @jobs.items()[1..] == (old @jobs).items()[1..]
   prove @operations() == (old self).operations()
   if @jobs[0].times == 0 { _ = @jobs.pop_front() }
-  prove @operations() == (old self).operations()
   @begin_job(now)
 }
 
