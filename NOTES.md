@@ -80,7 +80,8 @@
   frozen folder. That answer is `ok` if the rename committed, and otherwise `timed out`, even if it
   was refused.
 - A rename that's in line at its limit keeps its place and is worked on, to no effect. A request for
-  one that's past its limit doesn't join the line.
+  one that's past its limit doesn't join the line. A rename that timed out counts in its folder like
+  a refusal, unless it was never worked on, its folder was frozen or it was dropped as a create is.
 - A client that timed out at a folder asks all servers for it from then on, until one answers in
   time. So even a short limit doesn't tie it to a former owner that's down.
 - Once an export is over at both ends, no operation needs the former owner to reach those folders,

@@ -68,6 +68,22 @@ and 99% of the row's don't exceed.
 after 20 to 40 ms, plus an eighth to a quarter of the time that it has waited. So after an outage of
 a minute, an answer can take 15 s more, and the waits include that.
 
+## Timeouts
+A client waits for ever, unless you give `--timeout MS`, from 1 to 10^12. Once an operation's wait
+reaches that, its answer is `timed out`, and its client goes on to the next. An answer in that very
+millisecond is too late. The log and the waits show it like any other, and the summary counts it:
+
+    operations: 7 ok, 1 refused, 2 timed out
+
+An operation that's in line keeps its place, and counts in `served`. **A create that timed out may
+still happen,** since no server is told.
+
+**A rename that timed out never happens, so its answer can come after the limit.** A client that has
+sent one has to hear from the old name's server first. That takes up to 10 ms, even if the rename
+is in line or its target's server is down. But if the old name's server is out of reach, the client
+waits until it's back. If the rename turns out to have committed before the limit, the answer is
+`ok`, however late. See the open question in NOTES.md.
+
 ## Input
 Quotes and `#` comments work as in a shell. A slash at the end of a path marks a folder.
 
@@ -91,7 +107,7 @@ Each client does its operations one after another, and none before its time.
 | `100 duplicate 20% for 300` | That share arrives twice |
 | `100 delay 80 for 300` | Packets take up to 80 ms more than the usual 1 to 5 |
 
-The answer is `ok`, `missing`, `exists`, `not a folder` or `into itself`.
+The answer is `ok`, `missing`, `exists`, `not a folder`, `into itself` or `timed out`.
 
 ## How it works
 Exports and renames both use two-phase commit (src/agreement.stet). Each server's rules are in
@@ -111,6 +127,9 @@ src/server/, and src/world.stet runs them on a simulated network.
 - **Working.** With a cost, a request first goes through its server's line (src/line.stet and
   src/server/work.stet). The server remembers that it was worked on until it has a receipt, so no
   copy of it joins the line again.
+- **Giving up.** A request carries its operation's deadline, and no server commits a rename from
+  then on. So the owner of the old name can tell from its receipts that a rename will never happen.
+  This relies on the one clock that all simulated machines share.
 
 ## What's proved, and what's tested
 The numbers are those of the rules in NOTES.md.
@@ -137,7 +156,10 @@ servers:
   final, and an abort changes no folder.
 - A rename removes the old name only once the new one is reserved, and saves `ok` in the same step.
   Both names are those in the request (3).
-- A server answers a create or a rename only with the outcome that it has saved (part of 5).
+- A server answers a create or a rename only with the outcome that it has saved (part of 5). The
+  exception is `timed out`, for a rename whose deadline has passed and whose folder is there, with
+  no receipt for it or a later request.
+- No rename commits at or after its deadline (part of 3).
 - A request changes no name and begins no rename if its folder has a receipt for it, or for a later
   one of the same client (part of 5).
 - No rename gets a name while the first in that name's queue has an earlier turn. A server tells a
@@ -147,10 +169,19 @@ servers:
   next. Short of a crash, an operation stays in line, and in hand, until its full cost has passed or
   its folder has left. Only once that cost has passed does the server create the entry, begin the
   rename or first list the folder (10).
-- A request that reaches its folder's owner joins the line, unless it's a lookup, is in line
-  already, is remembered as worked on or has a receipt. Those add nobody to the line and remove
-  nobody, and no request has two places (part of 11).
+- A request that reaches its folder's owner joins the line, unless it's a lookup or an overdue
+  rename, is in line already, is remembered as worked on or has a receipt. Those add nobody to the
+  line and remove nobody, and no request has two places (part of 11).
 - An export takes all of its folders' operations out of the line, and no others.
+
+**Proved of each client** (src/client.stet):
+- Each answer uses up one operation, and no operation is used up without one (part of 13).
+- No answer is `timed out` without a limit, or with a wait below it (13). For a server's word that a
+  rename timed out, this rests on a check of each reply.
+- No request's number is used twice, and a reply with another number changes nothing (14).
+- Unless it has sent a rename, a client at its limit times out on its alarm or on any reply to its
+  request. One that has sent a rename never gives it up on an alarm, and always reports its `ok`
+  (part of 3).
 
 These proofs don't say that a run settles, or that it doesn't stop at a panic. Servers check at run
 time that a message fits its ticket, that they don't already have a folder that they adopt, and that
@@ -163,21 +194,24 @@ once, with its real path and owner. That a sound tree passes is only tested.
 **Only tested:**
 - A rename's new name is in the folder that its target path leads to, and the client reports the
   answer that it was given (3).
-- Each operation takes effect once, and a crash doesn't undo it (5).
+- A rename that timed out leaves the old name, from end to end (3).
+- A client gives up right at its limit, or for a rename within a round trip if it can reach the
+  server. A limit that's never reached changes no answer, wait, owner or load.
+- Each operation takes effect once, or at most once if it timed out, and a crash doesn't undo it (5).
 - No folder ends up inside itself (6).
 - Recovery ends, and no client is kept waiting by others that go on working (7).
 - No operation waits out a former owner, and getting past them takes under 500 ms a folder (9).
 - Work ends as soon as its cost has passed, and is remembered until the operation has a receipt, so
   only a crash or an export has it done again (11).
 - An export's operations reach the new owner, and a request's age is that of its first sending.
-- A run without `--cost` is as it was, and `--waits` only adds its table (12).
+- A run without `--cost` or `--timeout` is as it was, and `--waits` only adds its table (12, 15).
 - The first tree, its owners and its delegations are those in the input, and the output is right.
 - That counts are added and fade as they should, including those for standing in line.
 - Which loads are compared, which branches are chosen, and how well load is spread.
 
 The tests crash or cut off a server at each millisecond of a rename and an export. They watch every
-step of random runs on one to eight servers, with and without a cost, and compare the answers, the
-tree, its owners and the lines with plain models.
+step of random runs on one to eight servers, with and without a cost and a timeout, and compare the
+answers, the tree, its owners and the lines with plain models.
 
 A crash falls between a server's steps, so torn writes and lost disks aren't simulated. Servers keep
 some tens of bytes for good, for every export and for every name on a rename's target path. Each
