@@ -197,7 +197,7 @@ once, with its real path and owner. That a sound tree passes is only tested.
 - A rename that timed out leaves the old name, from end to end (3).
 - A client gives up right at its limit, or for a rename within a round trip if it can reach the
   server. A limit that's never reached changes no answer, wait, owner or load.
-- Each operation takes effect once, or at most once if it timed out, and a crash doesn't undo it (5).
+- Each operation takes effect once (at most once if it timed out), and no crash undoes it (5).
 - No folder ends up inside itself (6).
 - Recovery ends, and no client is kept waiting by others that go on working (7).
 - No operation waits out a former owner, and getting past them takes under 500 ms a folder (9).
