@@ -132,80 +132,89 @@ src/server/, and src/world.stet runs them on a simulated network.
   This relies on the one clock that all simulated machines share.
 
 ## What's proved, and what's tested
-The numbers are those of the rules in NOTES.md.
+The numbers are those of the rules in NOTES.md. A *receipt* is the outcome that a folder has saved
+for a client's latest request there. A *verdict* is the decision to commit or abort an export or a
+rename.
 
 **Proved of the whole simulation** (src/cluster.stet), for any tree, trace, faults and number of
 servers:
 - No folder ever has two owners, and no entry two names. No folder or name is lost: when the run
   settles, each is on exactly one server (1, 3).
-- The folders that a receiver stages and adopts are exactly those that the sender gives up, with
-  their names, receipts and delegations unchanged since they were packed.
+- An export's receiver gets exactly the folders that the sender gives up, with their names, receipts
+  and delegations unchanged since they were packed.
 - The servers that a broadcast skips would have done nothing about it.
 
 **Proved of each server** (src/server/), or of the functions that it calls:
-- An export takes all the folders that can be reached from the chosen ones without entering another
-  server's folder or a delegated one, as things stand when it's packed, and no others (2).
+- An export takes the chosen folders and those below them, as things stand when it's packed. It
+  stops at another server's folder or a delegated one, and takes nothing else (2).
 - A delegated folder leaves a server only in an export that reports it as chosen. No folder gains or
   loses a delegation, and one that a client creates has none (8).
-- A receiver's load grows by no more than it granted for that very export, and its grant never
-  changes. When the folders are packed, their load on the sender fits a grant for that export, and
-  each parcel has their true counts (4). This rests on a check of each parcel, at both ends. The
-  sender drops the counts of just the folders that leave.
-- The allowance for two loads never makes the receiver the busier one.
-- A reserved name or a staged parcel is kept until its verdict, even through a crash. A verdict is
-  final, and an abort changes no folder.
+- The load that arrives with an export is no more than its receiver granted for it, and a grant
+  never changes. The sender packs the folders' true counts, and drops just those (4). Both ends
+  check each export against its grant. Operations that come along from the sender's line add load
+  later, which the grant doesn't limit.
+- The formula for a grant never makes the receiver the busier of the two.
+- A server that has reserved a name, or saved an export's folders, keeps them until the verdict,
+  even through a crash. A verdict is final, and an abort changes no folder.
 - A rename removes the old name only once the new one is reserved, and saves `ok` in the same step.
   Both names are those in the request (3).
 - A server answers a create or a rename only with the outcome that it has saved (part of 5). The
-  exception is `timed out`, for a rename whose deadline has passed and whose folder is there, with
-  no receipt for it or a later request.
+  exception is `timed out`, which a folder's owner may say of a rename that's past its deadline, if
+  it has no receipt for that request or a later one.
 - No rename commits at or after its deadline (part of 3).
 - A request changes no name and begins no rename if its folder has a receipt for it, or for a later
   one of the same client (part of 5).
-- No rename gets a name while the first in that name's queue has an earlier turn. A server tells a
-  rename to start again only for an earlier turn or an earlier freeze, though a rename may also time
-  out (part of 7).
-- With a cost, a server has one operation in hand whenever its line has any, and takes the oldest
-  next. Short of a crash, an operation stays in line, and in hand, until its full cost has passed or
-  its folder has left. Only once that cost has passed does the server create the entry, begin the
-  rename or first list the folder (10).
-- A request that reaches its folder's owner joins the line, unless it's a lookup or an overdue
-  rename, is in line already, is remembered as worked on or has a receipt. Those add nobody to the
-  line and remove nobody, and no request has two places (part of 11).
+- No rename gets a name while the first in that name's queue is ahead of it in turn. A server tells
+  a rename to start again only for an operation that's ahead of it, or an earlier freeze (part of
+  7). That operation may be one that has already timed out. A rename also starts again if another
+  server doesn't answer it within 100 ms.
+- With a cost, a server is always at work while its line has an operation, and takes the oldest
+  next. Short of a crash, an operation keeps its place until its full cost has been worked or its
+  folder has left. Only after that work does the server create the entry, begin the rename or first
+  list the folder (10).
+- With a cost, a client's request joins the line of its folder's owner, and never has two places.
+  It leaves the line as it was if it's a lookup or a rename past its deadline, is in line already,
+  is remembered as worked on or has a receipt (part of 11).
 - An export takes all of its folders' operations out of the line, and no others.
 
 **Proved of each client** (src/client.stet):
 - Each answer uses up one operation, and no operation is used up without one (part of 13).
-- No answer is `timed out` without a limit, or with a wait below it (13). For a server's word that a
-  rename timed out, this rests on a check of each reply.
-- No request's number is used twice, and a reply with another number changes nothing (14).
-- Unless it has sent a rename, a client at its limit times out on its alarm or on any reply to its
-  request. One that has sent a rename never gives it up on an alarm, and always reports its `ok`
-  (part of 3).
+- No answer is `timed out` without a limit, or with a wait below it (part of 13). The client checks
+  this each time that a server says that a rename timed out.
+- No request's number is used twice, and a reply with another number changes nothing (part of 14).
+- Unless it has sent a rename, a client that's at its limit times out when its timer rings or a
+  reply to its request comes. One that has sent a rename never gives it up on its timer alone, and
+  always reports an `ok` that it gets (part of 3).
 
 These proofs don't say that a run settles, or that it doesn't stop at a panic. Servers check at run
-time that a message fits its ticket, that they don't already have a folder that they adopt, and that
-they don't decide a ticket twice.
+time that a message fits the export or rename that it's about, that they don't already have a folder
+that they receive, and that they don't give a verdict twice.
 
 **Checked at the end of every run:** each entry has one owner and one name, and can be reached from
 the root (1, 3, 6). It's proved that no other tree passes this census, and that it lists every entry
 once, with its real path and owner. That a sound tree passes is only tested.
 
 **Only tested:**
-- A rename's new name is in the folder that its target path leads to, and the client reports the
-  answer that it was given (3).
+- A rename's new name is in the folder that its target path leads to. It's saved as `ok` only if it
+  happened, and the client reports the answer that it was given (3).
+- Lookups, listings and a rename's reasons for refusal are right.
+- A wait is counted from the right moment (13), and a server's reply has the number of the request
+  that it answers (14).
 - A rename that timed out leaves the old name, from end to end (3).
 - A client gives up right at its limit, or for a rename within a round trip if it can reach the
-  server. A limit that's never reached changes no answer, wait, owner or load.
+  server. With a short limit, a rename can be later (bug 4 in REVIEWS.md).
+- A limit that's never reached changes no answer, wait, owner or load.
 - Each operation takes effect once (at most once if it timed out), and no crash undoes it (5).
 - No folder ends up inside itself (6).
 - Recovery ends, and no client is kept waiting by others that go on working (7).
-- No operation waits out a former owner, and getting past them takes under 500 ms a folder (9).
+- No operation waits out a former owner, and getting past them takes under 500 ms a folder (9). This
+  fails for renames with a limit of 60 ms or less (bug 3 in REVIEWS.md).
 - Work ends as soon as its cost has passed, and is remembered until the operation has a receipt, so
   only a crash or an export has it done again (11).
 - An export's operations reach the new owner, and a request's age is that of its first sending.
 - A run without `--cost` or `--timeout` is as it was, and `--waits` only adds its table (12, 15).
-- The first tree, its owners and its delegations are those in the input, and the output is right.
+- The first tree, its owners, its delegations and the clients' operations are those in the input,
+  and the output is right.
 - That counts are added and fade as they should, including those for standing in line.
 - Which loads are compared, which branches are chosen, and how well load is spread.
 
