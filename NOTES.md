@@ -1,13 +1,5 @@
 # Notes
 
-## Open questions
-- **May a rename that's `timed out` still leave the new name?** Rule 3 says no, and the ticket for
-  `--timeout` doesn't lift it, so it stands. But a client that has sent a rename can't tell a lost
-  request from a lost `ok`. So it has to hear from the old name's server before it gives up, which
-  takes up to 10 ms, or the rest of the outage if that server is out of reach. If the rename
-  committed in time, the answer is a late `ok`. If you say yes, renames can give up right at the
-  limit, as creates do, and rule 3 would only promise one of the two names.
-
 ## Rules that must always hold
 1. Once recovery ends, every entry has exactly one responsible server.
 2. Exporting a folder leaves separately delegated descendants with their owners.

@@ -82,7 +82,7 @@ still happen,** since no server is told.
 sent one has to hear from the old name's server first. That takes up to 10 ms, even if the rename
 is in line or its target's server is down. But if the old name's server is out of reach, the client
 waits until it's back. If the rename turns out to have committed before the limit, the answer is
-`ok`, however late. See the open question in NOTES.md.
+`ok`, however late.
 
 ## Input
 Quotes and `#` comments work as in a shell. A slash at the end of a path marks a folder.
