@@ -596,3 +596,101 @@ test "the summary counts timeouts even if there are none" with scenarios {
       """
   })
 }
+
+test "lists that begin after an isolation don't wait for the rename that it cut short"
+    with scenarios {
+  lines = """
+    0 cy rename /b/f /a/f
+    18 isolate 1 for 600000
+    630000 bo list /a 20 times
+    2000000 drop 0% for 1
+    """
+  with_files("/a/\n/b/ on 1\n/b/f\n", lines, () => {
+    result = run_command("tree trace --timeout 3000")
+    expect result.exit_code == 0
+    expect result.stdout == """
+      server  load  branch  entry
+           0   0.0     0.0  /
+           0   0.0     0.0  /a/
+           0                /a/f
+           1   0.0     0.0  /b/
+
+      server  load  entries
+           0   0.0        3
+           1   0.0        1
+           2   0.0        0
+
+      operations: 21 ok, 0 refused, 0 timed out
+      exports: 0 done, 0 given up
+      settled at: 2000001 ms
+
+      """
+  })
+}
+
+test "nor does one that begins after a very long crash" with scenarios {
+  lines = """
+    0 cy rename /b/f /a/f
+    18 crash 1 for 100000000000
+    100000001000 bo list /a
+    100000001000 bo create /done
+    100000003000 check rename /done /in-time
+    900000000000 drop 0% for 1
+    """
+  with_files("/a/\n/b/ on 1\n/b/f\n", lines, () => {
+    result = run_command("tree trace")
+    expect result.exit_code == 0
+    expect result.stdout == """
+      server  load  branch  entry
+           0   0.0     0.0  /
+           0   0.0     0.0  /a/
+           0                /a/f
+           1   0.0     0.0  /b/
+           0                /in-time
+
+      server  load  entries
+           0   0.0        4
+           1   0.0        1
+           2   0.0        0
+
+      operations: 4 ok, 0 refused
+      exports: 0 done, 0 given up
+      settled at: 900000000001 ms
+
+      """
+  })
+}
+
+test "a list that begins after an isolation doesn't wait for the export that it cut short"
+    with scenarios {
+  lines = """
+    0 p list /x 18 times
+    0 r list /x 18 times
+    0 q list /y 18 times
+    234 isolate 1 for 600000
+    601000 bo list /y
+    601000 bo create /done
+    603000 check rename /done /in-time
+    2000000 drop 0% for 1
+    """
+  with_files("/x/ on 1\n/y/ on 1\n", lines, () => {
+    result = run_command("tree trace --servers 2")
+    expect result.exit_code == 0
+    expect result.stdout == """
+      server  load  branch  entry
+           0   0.0     0.0  /
+           0                /in-time
+           1   0.0     0.0  /x/
+           0   0.0     0.0  /y/
+
+      server  load  entries
+           0   0.0        3
+           1   0.0        1
+
+      operations: 57 ok, 0 refused
+      exports: 1 done, 0 given up
+      settled at: 2000001 ms
+
+      """
+  })
+}
