@@ -80,6 +80,9 @@
   and none is answered from an old copy. With no other fault, former owners add at most 500 ms for
   each folder on its paths. An export isn't over until its receiver has heard the verdict, so if the
   sender goes down just before that, the folders wait for it.
+- For an operation that begins after all faults have ended, a rename or an export that they left
+  half done adds at most 500 ms for each folder on its paths, however long they lasted. Any wait in
+  line comes on top of that, even behind operations that came with the export.
 - Operations that wait for a rename take turns: lookups, creates and lists go first, and then
   renames, oldest first. A later rename can't pass them, even while they wait for a server that's
   down. A rename that's blocked on its target path by an earlier one, or that waits 100 ms for a

@@ -66,7 +66,9 @@ and 99% of the row's don't exceed.
 
 **Retries slow down, so an answer can come well after a long outage ends.** A client asks again
 after 20 to 40 ms, plus an eighth to a quarter of the time that it has waited. So after an outage of
-a minute, an answer can take 15 s more, and the waits include that.
+a minute, an answer can take 15 s more, and the waits include that. This only affects operations
+that waited through the outage. For one that begins after all faults have ended, a rename or an
+export that they left half done adds at most 500 ms for each folder on its paths.
 
 ## Timeouts
 A client waits for ever, unless you give `--timeout MS`, from 1 to 10^12. Once an operation's wait
@@ -122,6 +124,8 @@ src/server/, and src/world.stet runs them on a simulated network.
   them on. After 60 ms they ask all servers with one broadcast, which only the present owner
   answers. The simulator skips the servers that would ignore it, so it costs no more with 1,000 of
   them.
+- **Recovering.** A server that hasn't heard how a rename or an export ended asks less and less
+  often. It also asks whenever that's in an operation's way (src/server/queries.stet).
 - **Waiting.** An operation that finds a rename in its way joins a queue, which later renames can't
   pass (src/server/queues.stet). A freeze turns away only the renames that began after it.
 - **Working.** With a cost, a request first goes through its server's line (src/line.stet and

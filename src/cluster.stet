@@ -68,21 +68,24 @@ pub spec fn is_closed(servers: [Server]) -> Bool {
   }
 }
 
-pub spec fn is_only_on(servers: [Server], folder: EntryId, owner: ServerId) -> Bool {
-  every id, server in servers { id == owner or not server.disk.store.folders.has(folder) }
+spec fn is_listed(receivers: Map<EntryId, Set<ServerId>>, folder: EntryId, id: ServerId) -> Bool {
+  receivers.get(folder) is some(ids) and ids.has(id)
 }
 
 pub type Cluster {
   pub readonly servers: List<Server>,
 
-  // The server that last imported each folder. No client or server can see this.
-  importers: Map<EntryId, ServerId> = Map(),
+  // The servers that each folder has ever been sent to. No client or server can see this.
+  receivers: Map<EntryId, Set<ServerId>> = Map(),
 }
   claim is_closed(@servers)
   claim has_fresh_serials(@servers)
-  claim every folder, _ in @importers { has_asset(@servers, :folder(folder)) }
-  claim every folder: EntryId {
-    is_only_on(@servers, folder, @importers.get(folder) else folder.birthplace)
+  claim every server in @servers {
+    every folder: EntryId {
+      if server.may_own(folder) {
+        server.id == folder.birthplace or is_listed(@receivers, folder, server.id)
+      }
+    }
   }
 
   // No folder has two owners, and no entry has two names, even counting those on their way.
@@ -156,33 +159,43 @@ pub fn Cluster.step(edit self, id: ServerId, now: Time, take input: Input) -> Li
     if (old self).may_deliver(packet) { @may_deliver(packet) }
   }
 
-  record_imports(edit @importers, @servers[id].imports_on(input), id)
-  effects = @servers[id].step(now, input)
-  proof step_keeps_assets(old @servers, @servers, id, old input)
-  prove every folder: EntryId {
-    is_only_on(@servers, folder, @importers.get(folder) else folder.birthplace)
-      and if @importers.has(folder) { has_asset(@servers, :folder(folder)) }
-  } by {
-    step_gains_folder(old @servers, @servers, id, old input, folder)
+  if input is :message(_, _, :parcel(parcel)) {
+    record_receiver(edit @receivers, parcel.folders.keys(), id)
   }
 
+  effects = @servers[id].step(now, input)
+  proof step_keeps_assets(old @servers, @servers, id, old input)
   effects
 }
 
-fn record_imports(edit importers: Map<EntryId, ServerId>, folders: [EntryId], server: ServerId) {
-  claim every id: EntryId {
-    importers.get(id) == if folders.has(id) { some(server) } else { (old importers).get(id) }
+fn record_receiver(
+  edit receivers: Map<EntryId, Set<ServerId>>,
+  folders: [EntryId],
+  server: ServerId,
+) {
+  claim every folder in folders { is_listed(receivers, folder, server) }
+  claim every folder, ids in old receivers {
+    every id in ids { is_listed(receivers, folder, id) }
   }
 
-  for id in folders { importers[id] = server }
+  for folder in folders { receivers.get_or_insert(folder, Set()).add(server) }
 }
 
-// Returns the only server that might act on a broadcast, so that it takes one step to simulate.
-pub fn Cluster.listener(self, broadcast: Broadcast) -> ServerId {
+// Returns the only servers that might act on a broadcast, so that it takes few steps to simulate.
+pub fn Cluster.listeners(self, broadcast: Broadcast) -> List<ServerId> {
   // To hand it to the others too would change nothing.
-  claim every id, server in @servers { id == result or server.ignores(broadcast) }
+  claim every server in @servers { result.has(server.id) or server.ignores(broadcast) }
 
-  @importers.get(broadcast.folder()) else broadcast.folder().birthplace
+  folder = broadcast.folder()
+  var ids = if @receivers.get(folder) is some(receivers) {
+    receivers.keys()
+  } else {
+    List<ServerId>()
+  }
+
+  ids.push_unique(folder.birthplace)
+  ids.retain(id => not @servers[id].ignores(broadcast))
+  ids
 }
 
 pub fn Cluster.stores(self) -> List<Store> {

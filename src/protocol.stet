@@ -18,7 +18,7 @@ pub type Packet =
   | peer(from: ServerId, to: ServerId, Ticket, Message)
   | broadcast(Broadcast)
 
-// One packet to all servers, about one folder. Only that folder's present owner acts on it.
+// One packet to all servers, about one folder. Only that folder's present owner answers it.
 pub type Broadcast =
   | request(Request)
   | search(Ticket, folder: EntryId, asked: ServerId)  // a hold may have gone to a former owner

@@ -141,8 +141,7 @@ fn World.deliver(edit self, take packet: Packet) {
   match take packet {
     :request(to, request) => @run_server(to, :request(request))
     :peer(from, to, ticket, message) => @run_server(to, :message(from, ticket, message))
-    :broadcast(broadcast) => {
-      id = @cluster.listener(broadcast)
+    :broadcast(broadcast) => for id in @cluster.listeners(broadcast) {
       if @network.reaches(broadcast, id) { @run_server(id, :broadcast(broadcast)) }
     }
     :reply(from, to, reply) => {

@@ -41,31 +41,6 @@ proof fn step_keeps_assets(was: [Server], now: [Server], id: ServerId, input: In
   }
 }
 
-// A server gains a folder only by creating it or importing it, and then no other has it.
-proof fn step_gains_folder(
-  was: [Server],
-  now: [Server],
-  id: ServerId,
-  input: Input,
-  folder: EntryId,
-) {
-  require is_step(was, now, id), was[id].id == id, now[id].follows(was[id], input)
-  require has_fresh_serials(was), has_no_doubles(now), now.size <= 1 << 48
-  claim if was[id].would_import(folder, input) {
-    is_only_on(now, folder, id) and has_asset(now, :folder(folder))
-  } else {
-    not now[id].disk.store.folders.has(folder)
-      or was[id].disk.store.folders.has(folder)
-      or (folder.birthplace == id and not has_asset(was, :folder(folder)))
-  }
-
-  slot = Slot { folder, name: none }
-  prove if was[id].would_import(folder, input) { asset_at(now, :kept(id, slot)) == :folder(folder) }
-  prove every at, server in now {
-    server.disk.store.folders.has(folder) == (asset_at(now, :kept(at, slot)) == :folder(folder))
-  }
-}
-
 spec fn stays_genuine(was: [Server], now: [Server]) -> Bool {
   every to: ServerId {
     every ticket: Ticket {

@@ -32,13 +32,19 @@ fn Server.stage(edit self, ticket: Ticket, take parcel: Parcel) {
   @tell(ticket.issuer, ticket, :staged)
 }
 
-// Returns the folders that this input would make the server adopt.
-pub fn Server.imports_on(self, input: Input) -> List<EntryId> {
-  claim every folder: EntryId { result.has(folder) == @would_import(folder, input) }
+fn Promise.brings(self, folder: EntryId) -> Bool {
+  self is :intake(intake) and intake.parcel is some(parcel) and parcel.folders.has(folder)
+}
 
-  :message(_, ticket, :verdict(:commit)) = input else return []
-  some(:intake(intake)) = @disk.promises.pending.get(ticket) else return []
-  if intake.parcel is some(parcel) { parcel.folders.keys() } else { [] }
+fn Server.has_staged(self, folder: EntryId) -> Bool {
+  @disk.promises.pending.any((_, promise) => promise.brings(folder))
+}
+
+// There may be several, if it hasn't yet heard that earlier ones were given up.
+fn Server.imports_of(self, folder: EntryId) -> List<Ticket> {
+  @disk.promises.pending.filter_map((ticket, promise) => {
+    if promise.brings(folder) { some(ticket) } else { none }
+  })
 }
 
 fn Server.unpack(edit self, take intake: Intake) {
@@ -53,10 +59,6 @@ fn Server.unpack(edit self, take intake: Intake) {
 
 // Says where to look for a folder that isn't here. Returns none if it may be about to arrive.
 fn Server.next_stop(self, folder: EntryId) -> ServerId? {
-  is_staged = @disk.promises.pending.any((_, promise) => {
-    promise is :intake(intake) and intake.parcel is some(parcel) and parcel.folders.has(folder)
-  })
-
-  if is_staged { return none }
+  if @has_staged(folder) { return none }
   @disk.store.forwarding.get(folder) else panic("a search only visits the folder's past owners")
 }

@@ -9,12 +9,16 @@ fn Server.consider_hold(edit self, ticket: Ticket, hold: Hold) {
   if @disk.promises.settled.has(ticket) { return }
 
   if not @disk.store.folders.has(hold.folder) {
-    server = @next_stop(hold.folder) else return
+    server = @next_stop(hold.folder) else return @hurry(@imports_of(hold.folder))
     return @tell(ticket.issuer, ticket, :hold_answer(:moved(server)))
   }
 
   if not @disk.promises.pending.has(ticket) {
-    if @obstacle(hold) is some(answer) { return @tell(ticket.issuer, ticket, :hold_answer(answer)) }
+    if @obstacle(hold) is some(answer) {
+      if answer is :busy { @hurry_holds(:name(hold.folder, hold.name)) }
+      return @tell(ticket.issuer, ticket, :hold_answer(answer))
+    }
+
     if @queue_for(hold) is some(resource) {
       // A wait for a verdict is left to time out, since that server may be down.
       if resource is :export or @leaving_turn(hold.folder, hold.name) is not none {
@@ -93,13 +97,6 @@ fn Server.promise(edit self, ticket: Ticket, take promise: Promise) {
   @set_alarm(protocol.retry_delay(0), :query(ticket, @now))
 }
 
-// The verdict is sent only once, so whoever has made a promise keeps asking for it.
-fn Server.query(edit self, ticket: Ticket, since: Time) {
-  if not @disk.promises.pending.has(ticket) { return }
-  @tell(ticket.issuer, ticket, :query)
-  @set_alarm(protocol.retry_delay(@now - since), :query(ticket, since))
-}
-
 fn Server.settle(edit self, ticket: Ticket, verdict: Verdict) {
   proved require @has_heard(ticket, :verdict(verdict))
   claim if verdict is :commit { @takes(ticket, old self) }
@@ -124,6 +121,7 @@ fn Server.settle(edit self, ticket: Ticket, verdict: Verdict) {
   }
 
   promise = @disk.promises.settle(ticket) else return
+  @stop_asking(ticket)
   if promise is :hold(ended) {
     @wake_queue(:listing(ended.folder))
     @wake_queue(:name(ended.folder, ended.name))

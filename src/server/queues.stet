@@ -11,6 +11,14 @@ pub type Resource =
   | name(EntryId, Name)  // anyone may wait for a name that a rename moves, reserves or passes
   | export               // renames that began before a freeze wait while its folders are being sent
 
+fn Resource.is_held_by(self, hold: Hold) -> Bool {
+  match self {
+    :listing(folder) => hold.folder == folder and hold.purpose is :arrival(_)
+    :name(folder, name) => hold.folder == folder and hold.name == name
+    :export => false
+  }
+}
+
 type Waiter = request(Request) | hold(Ticket, Hold)
 
 fn Waiter.turn(self) -> Turn {
@@ -28,6 +36,7 @@ fn Server.enqueue(edit self, resource: Resource, take waiter: Waiter) {
   edit queue = @memory.queues.get_or_insert(resource, Deque())
   at = queue.size.partition_point(place => queue[place].turn() < turn)
   if queue.get(at)?.turn() == turn { queue[at] = waiter } else { queue.insert(at, waiter) }
+  @hurry_holds(resource)
 }
 
 // Says whether someone with an earlier turn is waiting.

@@ -21,8 +21,8 @@ fn Server.serve(edit self, request: Request) {
   }
 
   if not @disk.store.folders.has(request.folder) {
-    if @next_stop(request.folder) is some(server) { @reply(request, :moved(server)) }
-    return
+    server = @next_stop(request.folder) else return @hurry(@imports_of(request.folder))
+    return @reply(request, :moved(server))
   }
 
   if @disk.store.folders[request.folder].receipts.get(request.client) is some(receipt) {

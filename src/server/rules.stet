@@ -198,10 +198,11 @@ pub spec fn Server.is_ready(self, ticket: Ticket) -> Bool {
   @disk.hold(ticket) is not none or @disk.staged(ticket) is not none
 }
 
-pub spec fn Server.would_import(self, folder: EntryId, input: Input) -> Bool {
-  input is :message(_, ticket, :verdict(:commit))
-    and @disk.staged(ticket) is some(parcel)
-    and parcel.folders.has(folder)
+// The server has the folder, or has saved it for an export whose verdict it hasn't heard.
+pub spec fn Server.may_own(self, folder: EntryId) -> Bool {
+  @disk.store.folders.has(folder) or any ticket: Ticket {
+    @disk.staged(ticket) is some(parcel) and parcel.folders.has(folder)
+  }
 }
 
 pub spec fn Server.has_settled(self, ticket: Ticket) -> Bool { @disk.promises.settled.has(ticket) }

@@ -1,6 +1,6 @@
 // The rules that each server follows. A server sees only its own state and what's delivered to it,
 // and acts by leaving effects for the world to carry out.
-part requests, work, promises, renames, queues, exports, imports, rules, assets
+part requests, work, promises, queries, renames, queues, exports, imports, rules, assets
 
 import ../activity { Activity, Load }
 import ../agreement { Ledger, Promises, Ticket, Verdict }
@@ -62,6 +62,9 @@ data Memory {
   export: Export? = none,
   is_watching: Bool = false,  // whether the alarm to review the load is set
   resting_until: Time = 0,
+
+  // The promises whose verdicts are long in coming, and when each was last asked about.
+  stranded: Map<Ticket, Time> = Map(),
 
   // Where other servers' folders were last heard to be.
   hints: Map<EntryId, ServerId> = Map(),
@@ -241,7 +244,7 @@ pub fn Server.step(edit self, now: Time, take input: Input) -> List<Effect> {
 
   claim (old input) is :restart or @works_in_turn(old self, now)
 
-  // A server without the folder does nothing at all about a broadcast.
+  // A server that neither has the folder nor has staged it does nothing at all about a broadcast.
   claim if (old input) is :broadcast(broadcast) and (old self).ignores(broadcast) {
     identical(self, old self) and result.is_empty()
   }
@@ -255,7 +258,9 @@ pub fn Server.step(edit self, now: Time, take input: Input) -> List<Effect> {
 
   match take input {
     :request(request) | :broadcast(:request(request)) => @serve(request)
-    :broadcast(:search(ticket, folder, asked)) => if asked != @id {
+    :broadcast(:search(ticket, folder, asked)) => if not @disk.store.folders.has(folder) {
+      @hurry(@imports_of(folder))
+    } else if asked != @id {
       @tell(ticket.issuer, ticket, :owns(folder))
     }
     :message(from, ticket, message) => @receive(from, ticket, message)
@@ -267,7 +272,7 @@ pub fn Server.step(edit self, now: Time, take input: Input) -> List<Effect> {
 }
 
 pub fn Server.ignores(self, broadcast: Broadcast) -> Bool {
-  not @disk.store.folders.has(broadcast.folder())
+  not @disk.store.folders.has(broadcast.folder()) and not @has_staged(broadcast.folder())
 }
 
 pub fn Server.activity(self) -> read Activity { @memory.activity }
