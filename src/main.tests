@@ -694,3 +694,69 @@ test "a list that begins after an isolation doesn't wait for the export that it 
       """
   })
 }
+
+test "a rename that has timed out doesn't fail later ones" with scenarios {
+  lines = """
+    0 cy rename /b/f /a/f
+    14 crash 1 for 60000
+    100 ann rename /a /z
+    5000 bo rename /g /a/g
+    50000 di rename /g /a/g
+    2000000 drop 0% for 1
+    """
+  with_files("/a/\n/b/ on 1\n/b/f\n/g\n", lines, () => {
+    result = run_command("tree trace --timeout 3000")
+    expect result.exit_code == 0
+    expect result.stdout == """
+      server  load  branch  entry
+           0   0.0     0.0  /
+           0   0.0     0.0  /a/
+           0                /a/g
+           1   0.0     0.0  /b/
+           1                /b/f
+
+      server  load  entries
+           0   0.0        3
+           1   0.0        2
+           2   0.0        0
+
+      operations: 1 ok, 1 refused, 2 timed out
+      exports: 0 done, 0 given up
+      settled at: 2000001 ms
+
+      """
+  })
+}
+
+test "a rename that hasn't timed out keeps its turn" with scenarios {
+  lines = """
+    0 cy rename /b/f /a/f
+    18 isolate 1 for 60000
+    100 ann rename /a /z
+    5000 bo rename /g /a/g
+    50000 di rename /g /a/g
+    2000000 drop 0% for 1
+    """
+  with_files("/a/\n/b/ on 1\n/b/f\n/g\n", lines, () => {
+    result = run_command("tree trace --timeout 1000000")
+    expect result.exit_code == 0
+    expect result.stdout == """
+      server  load  branch  entry
+           0   0.0     0.0  /
+           1   0.0     0.0  /b/
+           0                /g
+           0   0.0     0.0  /z/
+           0                /z/f
+
+      server  load  entries
+           0   0.0        4
+           1   0.0        1
+           2   0.0        0
+
+      operations: 2 ok, 2 refused, 0 timed out
+      exports: 0 done, 0 given up
+      settled at: 2000001 ms
+
+      """
+  })
+}
