@@ -82,3 +82,30 @@ test "a limit that's never reached changes nothing, through any exports and faul
     expect limited.completions(client) == patient.completions(client)
   }
 }
+
+// Cy's rename is cut off with some of its names held, and ann's may wait for any of them. Her own
+// server is cut off too, so it can't take back what it has asked for.
+test "a rename that timed out while it waited changes no answer of mine" (seed: Int) {
+  var rng = random.new(seed)
+  tree = "/a/\n/b/ on 1\n/b/d/\n/c/ on 2\n/c/f\n/g"
+  scenes: List<(Text, Text, List<Text>)> = [
+    ("/a/d", "/a /z", ["rename /g /a/g"]),
+    ("/d", "/c/f /d", ["rename /g /d", "create /d", "list /"]),
+    ("/d", "/c/f /d/f", ["rename /d /e"]),
+  ]
+
+  for (target, paths, errands) in scenes {
+    for at in 5..25 {
+      limit = 200 + rng.below(3000)
+      lines = """
+        {5000 + rng.below(9000)} me {storms.pick(edit rng, errands)}
+        0 cy rename /b/d {target}
+        {at} isolate 1 for {if target == "/d" { 4000 } else { 60_000 }}
+        150 isolate 2 for 60000
+        """
+      alone = run(tree, lines, seed, timeout: limit)
+      end = run(tree, "{lines}\n100 ann rename {paths}", seed, timeout: limit)
+      if end.outcomes(2) == [:timed_out] { expect end.outcomes() == alone.outcomes() }
+    }
+  }
+}

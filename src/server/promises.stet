@@ -42,9 +42,9 @@ fn Server.consider_hold(edit self, ticket: Ticket, hold: Hold) {
 
 // Returns the reason why the hold can't be given, if there is one.
 fn Server.obstacle(self, hold: Hold) -> HoldAnswer? {
-  // A rename is told to start again only for an earlier turn or an earlier freeze.
+  // A rename is told to start again only for an earlier freeze, or an earlier turn that isn't over.
   claim if result == :busy {
-    @has_earlier_rival(hold.folder, hold.name, hold.turn)
+    @has_live_rival(hold.folder, hold.name, hold.turn)
       or @has_earlier_freeze(hold.folder, hold.turn)
   }
 
@@ -88,9 +88,9 @@ fn Server.promise(edit self, ticket: Ticket, take promise: Promise) {
       and not @memory.is_sealed(hold.folder)
   }
 
-  // No rename gets a name ahead of an earlier operation that's waiting for it.
+  // No rename gets a name ahead of an earlier operation that's waiting for it, or past its deadline.
   proved require if promise is :hold(hold) {
-    not @has_earlier_rival(hold.folder, hold.name, hold.turn)
+    not @has_earlier_rival(hold.folder, hold.name, hold.turn) and @is_live(hold.turn)
   }
 
   @disk.promises.put(ticket, promise)

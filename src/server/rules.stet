@@ -109,6 +109,23 @@ spec fn Server.has_earlier_rival(self, folder: EntryId, name: Name, turn: Turn) 
     }
 }
 
+// The same, but a rename counts only until its deadline.
+spec fn Server.has_live_rival(self, folder: EntryId, name: Name, turn: Turn) -> Bool {
+  (@memory.queues.get(:name(folder, name)) is some(queue)
+      and queue.first() is some(first)
+      and first.turn() < turn
+      and @is_live(first.turn()))
+    or any _, awaited in @memory.renames {
+      awaited.rename.is_from(folder, name)
+        and awaited.rename.request.turn() < turn
+        and @is_live(awaited.rename.request.turn())
+    }
+}
+
+spec fn Server.is_live(self, turn: Turn) -> Bool {
+  not turn.is_rename or @now < turn.deadline
+}
+
 spec fn Server.has_earlier_freeze(self, folder: EntryId, turn: Turn) -> Bool {
   @memory.export?.stage is some(:draining(handover) | :sending(handover))
     and handover.frozen.has(folder)

@@ -522,3 +522,9 @@ test "an overdue rename that comes with an export is worked on once" {
   expect server.step(20, :alarm(:finish_work))[0] == :notify(:worked(request))
   expect server.hear(:backlog([request])).is_empty() and server.is_idle()
 }
+
+test "a rename lets go of its old name as soon as its client is told that it timed out" {
+  var server = lone_server("/f")
+  for now in [0, 10] { _ = server.step(now, :request(late_rename)) }
+  expect server.is_idle()
+}
