@@ -24,6 +24,8 @@
     limit.
 14. A late answer to an operation that I gave up is never taken for the answer to my next.
 15. Without `--timeout`, no client gives up, and the option costs a run nothing.
+16. How long an outage lasted doesn't decide how long I wait, if I begin after it.
+17. A rename that has timed out keeps no turn ahead of mine.
 
 ## Other rules
 - The network may broadcast: one packet goes to all servers.
@@ -88,6 +90,9 @@
   down. A rename that's blocked on its target path by an earlier one, or that waits 100 ms for a
   reserved name, starts again with the same age. A freeze or a crash loses the queue, and they join
   it again when they next ask.
+- A rename keeps its turn until its limit, even if its client hears `timed out` later. From then on
+  it's given no name, and renames that gave way to it go on when they next ask. A name that it
+  already holds on another server stays held until that server can hear the verdict.
 - A rename that began before a freeze may go on through or into the frozen folders, and only waits
   while they're being sent. One that began later has to start again. A rename begins when its client
   first sends it, however long it then stands in line.

@@ -49,20 +49,22 @@ pub fn Request.is_overdue_rename(self, now: Time) -> Bool {
 }
 
 // The order in which waiting operations are served. Lists go first, since they hold nothing.
-pub data Turn {
-  is_rename: Bool,
-  since: Time,
-  client: ClientId,
-  deadline: Time = no_deadline,
-}
+pub data Turn { is_rename: Bool, since: Time, client: ClientId, deadline: Time = no_deadline }
 
 // An optional has no order, so this stands for none.
 const no_deadline = Int.max_value()
 
 pub Turn is Ordered
 
+pub fn Turn.is_over(self, now: Time) -> Bool { @is_rename and now >= @deadline }
+
 pub fn Request.turn(self) -> Turn {
-  Turn { is_rename: @action is :rename(_, _), since: @since, client: @client, deadline: @deadline else no_deadline }
+  Turn {
+    is_rename: @action is :rename(_, _),
+    since: @since,
+    client: @client,
+    deadline: @deadline else no_deadline,
+  }
 }
 
 pub type Action = look_up(Name) | create(Name, Kind) | list | rename(Name, target: EntryPath)

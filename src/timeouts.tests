@@ -87,7 +87,7 @@ test "a limit that's never reached changes nothing, through any exports and faul
 // server is cut off too, so it can't take back what it has asked for.
 test "a rename that timed out while it waited changes no answer of mine" (seed: Int) {
   var rng = random.new(seed)
-  tree = "/a/\n/b/ on 1\n/b/d/\n/c/ on 2\n/c/f\n/g"
+  tree = "/a/\n/b/ on 1\n/b/d/ on 0\n/c/ on 2\n/c/f\n/g"
   scenes: List<(Text, Text, List<Text>)> = [
     ("/a/d", "/a /z", ["rename /g /a/g"]),
     ("/d", "/c/f /d", ["rename /g /d", "create /d", "list /"]),

@@ -14,6 +14,9 @@ fn Server.consider_hold(edit self, ticket: Ticket, hold: Hold) {
   }
 
   if not @disk.promises.pending.has(ticket) {
+    if hold.turn.is_over(@now) { return }
+
+    @drop_overdue(:name(hold.folder, hold.name))
     if @obstacle(hold) is some(answer) {
       if answer is :busy { @hurry_holds(:name(hold.folder, hold.name)) }
       return @tell(ticket.issuer, ticket, :hold_answer(answer))
@@ -60,7 +63,9 @@ fn Server.obstacle(self, hold: Hold) -> HoldAnswer? {
   // A rename gives way to an earlier one, and waits only for a later one. So no two wait for each
   // other.
   gives_way = @is_behind(:name(hold.folder, hold.name), hold.turn)
-    or (@leaving_turn(hold.folder, hold.name) is some(turn) and turn < hold.turn)
+    or (@leaving_turn(hold.folder, hold.name) is some(turn)
+      and turn < hold.turn
+      and not turn.is_over(@now))
   if gives_way { :busy } else { none }
 }
 
@@ -88,7 +93,8 @@ fn Server.promise(edit self, ticket: Ticket, take promise: Promise) {
       and not @memory.is_sealed(hold.folder)
   }
 
-  // No rename gets a name ahead of an earlier operation that's waiting for it, or past its deadline.
+  // No rename gets a name ahead of an earlier operation that's waiting for it, or past its
+  // deadline.
   proved require if promise is :hold(hold) {
     not @has_earlier_rival(hold.folder, hold.name, hold.turn) and @is_live(hold.turn)
   }

@@ -39,6 +39,14 @@ fn Server.enqueue(edit self, resource: Resource, take waiter: Waiter) {
   @hurry_holds(resource)
 }
 
+// A rename's turn ends at its deadline. Only the first in a queue holds anyone up, so it's enough
+// to drop those at the front before looking there.
+fn Server.drop_overdue(edit self, resource: Resource) {
+  edit queue = @memory.queues.get(resource) else return
+  while queue.first() is some(first) and first.turn().is_over(@now) { queue.pop_front() }
+  if queue.is_empty() { @memory.queues.swap_remove(resource) }
+}
+
 // Says whether someone with an earlier turn is waiting.
 fn Server.is_behind(self, resource: Resource, turn: Turn) -> Bool {
   @memory.queues.get(resource) is some(queue) and queue[0].turn() < turn
@@ -52,8 +60,8 @@ fn Server.wake_queue(edit self, resource: Resource) {
 fn Server.call_next(edit self, resource: Resource) {
   edit queue = @memory.queues.get(resource) else return
   next = queue.remove(0)
-  others = queue.size
-  if others == 0 { @memory.queues.swap_remove(resource) }
+  @drop_overdue(resource)
+  others = @memory.queues.get(resource)?.size
 
   match next {
     :request(request) => @serve(request)

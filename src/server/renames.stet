@@ -179,6 +179,13 @@ fn Server.commit_rename(edit self, ticket: Ticket, awaited: AwaitedHold) {
   @wake_queue(:name(rename.request.folder, rename.name))
 }
 
+// Has the rename let go of its names, if it's under way.
+fn Server.stop_rename(edit self, request: Request) {
+  for ticket, awaited in @memory.renames {
+    if awaited.rename.request == request { return @on_hold_answer(ticket, :busy) }
+  }
+}
+
 // With no outcome, the client is left to ask again.
 fn Server.abort_rename(edit self, rename: Rename, outcome: Outcome?) {
   proved require @can_lead(rename)

@@ -35,9 +35,14 @@ fn Server.serve(edit self, request: Request) {
     }
   }
 
-  if request.is_overdue_rename(@now) { return @turn_away(request) }
+  if request.is_overdue_rename(@now) {
+    @turn_away(request)
+    return @stop_rename(request)
+  }
+
   if @needs_work(request) { return @join_line(request) }
   if @frozen_since(request.folder) is not none and request.action is not :look_up(_) { return }
+  if request.action is :rename(name, _) { @drop_overdue(:name(request.folder, name)) }
   if @awaited_by(request) is some(resource) { return @enqueue(resource, :request(request)) }
 
   match request.action {

@@ -122,9 +122,7 @@ spec fn Server.has_live_rival(self, folder: EntryId, name: Name, turn: Turn) -> 
     }
 }
 
-spec fn Server.is_live(self, turn: Turn) -> Bool {
-  not turn.is_rename or @now < turn.deadline
-}
+spec fn Server.is_live(self, turn: Turn) -> Bool { not turn.is_rename or @now < turn.deadline }
 
 spec fn Server.has_earlier_freeze(self, folder: EntryId, turn: Turn) -> Bool {
   @memory.export?.stage is some(:draining(handover) | :sending(handover))
