@@ -760,3 +760,42 @@ test "a rename that hasn't timed out keeps its turn" with scenarios {
       """
   })
 }
+
+test "a stuck rename doesn't stop a server from exporting another branch" with scenarios {
+  lines = """
+    0 cy rename /t/f /a/old/f
+    21 crash 2 for 600000
+    5000 p list /a 1000 times
+    5000 q list /a 1000 times
+    5000 r list /b 1000 times
+    5000 s list / 1000 times
+    5000 t list / 1000 times
+    5000 u list / 1000 times
+    5000 v list / 1000 times
+    5000 w list / 1000 times
+    2000000 drop 0% for 1
+    """
+  with_files("/t/ on 2\n/t/f\n/a/old/\n/b/\n", lines, () => {
+    result = run_command("tree trace --timeout 150")
+    expect result.exit_code == 0
+    expect result.stdout == """
+      server  load  branch  entry
+           0   0.0     0.0  /
+           0   0.0     0.0  /a/
+           0   0.0     0.0  /a/old/
+           1   0.0     0.0  /b/
+           2   0.0     0.0  /t/
+           2                /t/f
+
+      server  load  entries
+           0   0.0        3
+           1   0.0        1
+           2   0.0        2
+
+      operations: 8000 ok, 0 refused, 1 timed out
+      exports: 1 done, 0 given up
+      settled at: 2000001 ms
+
+      """
+  })
+}
