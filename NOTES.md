@@ -26,6 +26,7 @@
 15. Without `--timeout`, no client gives up, and the option costs a run nothing.
 16. How long an outage lasted doesn't decide how long I wait, if I begin after it.
 17. A rename that has timed out keeps no turn ahead of mine.
+18. A stuck rename never keeps a branch that it doesn't touch from being exported.
 
 ## Other rules
 - The network may broadcast: one packet goes to all servers.
@@ -98,6 +99,12 @@
   first sends it, however long it then stands in line.
 - Long renames can keep a branch from being exported. An export waits 200 ms for the renames under
   way, and one whose target has some 30 names on other servers takes longer.
+- Once a rename has been stuck for a second on a server that's out of reach, no new freeze is given
+  up because of it. A server passes over the branches in which it holds a name, old or new or on the
+  way, and chooses among the others as usual. When it's over, its branches can be exported again.
+- A rename counts as stuck once it has had to start again after 100 ms without an answer, and then
+  it waits outside a freeze even if it began earlier. It also counts as stuck wherever it has held a
+  name on its target path for some 600 ms, or through a crash.
 - A rename never replaces an entry. It's refused with `exists`, even if the two paths are the same.
 - A slash at the end of a path makes no difference to a list or a rename.
 - A name can't be `.` or `..`, or have a control character or a mark that changes the direction of

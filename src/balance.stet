@@ -27,17 +27,24 @@ pub fn allowance(sender: Load, own: Load) -> Load {
 }
 
 // Returns the tops of separate branches, heaviest first, whose loads together fit the allowance.
-pub fn choose_branches(store: Store, activity: Activity, allowance: Load) -> List<EntryId> {
+// None of them has a folder that's `staying`.
+pub fn choose_branches(
+  store: Store,
+  activity: Activity,
+  allowance: Load,
+  staying: Set<EntryId> = Set(),
+) -> List<EntryId> {
   // The sort is stable, so of a folder and its parent with the same load, the smaller branch wins.
   candidates = branch_loads(store, activity).into_list().sorted_by(((_, load)) => -load)
-  var tops = Set<EntryId>(), above_tops = Set<EntryId>(), room = allowance
+  var tops = Set<EntryId>(), ruled_out = Set<EntryId>(), room = allowance
+  for folder in staying { ruled_out.extend(store.lineage(folder)) }
   for (top, load) in candidates {
-    if not least_branch_load <= load <= room or above_tops.has(top) { continue }
+    if not least_branch_load <= load <= room or ruled_out.has(top) { continue }
     lineage = store.lineage(top)
     if lineage.any(folder => tops.has(folder)) { continue }
 
     tops.add(top)
-    above_tops.extend(lineage)
+    ruled_out.extend(lineage)
     room -= load
   }
 

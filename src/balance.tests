@@ -58,3 +58,17 @@ test "the chosen branches don't overlap, and fit" (operations: [u8; 6], room: u8
   expect Set.of(leaving).size == leaving.size
   expect leaving.sum(id => Int(operations[id.serial])) <= room
 }
+
+test "no chosen branch has a folder that's staying" (operations: [u8; 6], room: u8) {
+  store = layout.parse("{tree}\n{each("", "/a/b/ on 0\n/d/ on 0")}", 1).deal(1)[0]
+  staying = folder(each(0..6))
+  tops =
+    choose_branches(store, activity_of(operations), Int(room) * one_operation, Set.of([staying]))
+  expect not store.branches(tops).has(staying)
+}
+
+test "the branches below and beside a folder that's staying may be chosen" {
+  store = layout.parse(tree, 1).deal(1)[0]
+  expect choose_branches(store, activity_of([9, 5, 3, 0, 2, 0]), 10_000, Set.of([folder(1)]))
+    == [folder(2), folder(4)]
+}

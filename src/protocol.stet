@@ -99,7 +99,13 @@ pub type Message =
   | backlog(List<Request>)  // follows an export's commit, with its unanswered operations
 
 // A rename holds each name on its target path until the verdict.
-pub data Hold { folder: EntryId, name: Name, purpose: Purpose, turn: Turn }
+pub data Hold {
+  folder: EntryId,
+  name: Name,
+  purpose: Purpose,
+  turn: Turn,
+  is_stuck: Bool = false,  // the rename has had to start again for lack of an answer
+}
 
 pub type Purpose =
   | passage        // the name has to go on leading to the same folder

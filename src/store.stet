@@ -10,6 +10,10 @@ pub data Folder {
   // Each client's latest request here, so that a repeat isn't carried out again.
   receipts: Map<ClientId, Receipt> = Map(),
 
+  // The number of each client's latest rename from here that ran out of tries for a hold. It's kept
+  // with the folder, since the rename goes on starting again through exports and crashes.
+  stuck_renames: Map<ClientId, Int> = Map(),
+
   // Its line in the tree named an owner, so it moves only if an export chooses it.
   is_delegated: Bool = false,
 }
@@ -155,6 +159,20 @@ pub fn Store.add_receipt(edit self, request: Request, outcome: Outcome) {
   claim @differs_only_in(request.folder, old self)
 
   @folders[request.folder].receipts[request.client] = Receipt { number: request.number, outcome }
+}
+
+pub fn Store.mark_stuck(edit self, rename: Request) {
+  claim @folders.get(rename.folder) is some(now)
+    and (old @folders).get(rename.folder) is some(was)
+    and identical(now.links, was.links)
+    and identical(now.receipts, was.receipts)
+  claim @differs_only_in(rename.folder, old self)
+
+  @folders[rename.folder].stuck_renames[rename.client] = rename.number
+}
+
+pub fn Store.is_stuck(self, rename: Request) -> Bool {
+  @folders[rename.folder].stuck_renames.get(rename.client) == rename.number
 }
 
 // Returns the tops of the branches that a folder here is in, nearest first: itself and those above

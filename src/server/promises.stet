@@ -73,6 +73,9 @@ fn Server.obstacle(self, hold: Hold) -> HoldAnswer? {
 fn Server.queue_for(self, hold: Hold) -> Resource? {
   if @is_sending(hold.folder) { return :export }
 
+  // Stuck renames could take turns at holding the folder for the whole freeze.
+  if hold.is_stuck and @frozen_since(hold.folder) is not none { return :export }
+
   name = Resource.name(hold.folder, hold.name)
   is_in_use =
     @is_arriving(hold.folder, hold.name) or @leaving_turn(hold.folder, hold.name) is not none

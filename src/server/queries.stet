@@ -35,6 +35,11 @@ fn Server.hurry_holds(edit self, resource: Resource) {
   }
 }
 
+// Any stranded hold may be in an export's way. One query to each issuer is enough.
+fn Server.hurry_issuers(edit self) {
+  @hurry(Map.of(@memory.stranded.keys(), ticket => (ticket.issuer, ticket)).values())
+}
+
 // A prompt verdict on a stranded promise is a sign that an outage is over.
 fn Server.stop_asking(edit self, ticket: Ticket) {
   asked = @memory.stranded.swap_remove(ticket) else return

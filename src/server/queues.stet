@@ -9,7 +9,7 @@ part of server
 pub type Resource =
   | listing(EntryId)     // lists wait for arrivals, and new arrivals wait behind those lists
   | name(EntryId, Name)  // anyone may wait for a name that a rename moves, reserves or passes
-  | export               // renames that began before a freeze wait while its folders are being sent
+  | export               // renames from before a freeze wait if they're stuck, or it's being sent
 
 fn Resource.is_held_by(self, hold: Hold) -> Bool {
   match self {

@@ -60,7 +60,8 @@ fn Server.hold_next(edit self, take rename: Rename, folder: EntryId, since: Time
   }
 
   purpose: Purpose = if is_last { :arrival(rename.link) } else { :passage }
-  hold = Hold { folder, name, purpose, turn: rename.request.turn() }
+  is_stuck = @disk.store.is_stuck(rename.request)
+  hold = Hold { folder, name, purpose, turn: rename.request.turn(), is_stuck }
   ticket = @issue_ticket()
   server = @likely_owner(folder)
   @proposals =
@@ -82,7 +83,9 @@ fn Server.ask_for_hold(edit self, ticket: Ticket) {
   claim @memory.has_same_line(old @memory)
 
   edit awaited = @memory.renames.get(ticket) else return
-  if awaited.tries_left == 0 or awaited.rename.request.is_overdue(@now) {
+  if awaited.rename.request.is_overdue(@now) { return @on_hold_answer(ticket, :busy) }
+  if awaited.tries_left == 0 {
+    @disk.store.mark_stuck(awaited.rename.request)
     return @on_hold_answer(ticket, :busy)
   }
 

@@ -322,7 +322,10 @@ fn Server.ring(edit self, alarm: Alarm) {
 fn Server.restart(edit self) {
   @memory = Memory.new(@memory.line?.cost)
   @disk.ledger.abort_open()
-  for ticket in @disk.promises.pending.keys() { @query(ticket, @now) }
+  for ticket in @disk.promises.pending.keys() {
+    @memory.stranded[ticket] = @now  // It may have waited for any length of time.
+    @query(ticket, @now)
+  }
 }
 
 fn Server.issue_ticket(edit self) -> Ticket { Ticket { issuer: @id, number: @disk.ledger.issue() } }

@@ -528,3 +528,20 @@ test "a rename lets go of its old name as soon as its client is told that it tim
   for now in [0, 10] { _ = server.step(now, :request(late_rename)) }
   expect server.is_idle()
 }
+
+test "a stuck rename waits outside a freeze, and doesn't have to start again" {
+  var server = offering_server("/d/e/")
+  _ = server.hear(passage_since(20))
+  _ = server.step(30, :message(1, export_ticket, :grant(5000)))
+  hold = Hold {
+    folder: busy_folder,
+    name: "e",
+    purpose: :passage,
+    turn: their_turn,
+    is_stuck: true,
+  }
+
+  server.receive(1, second_ticket, :hold(hold))
+  expect server.hear(:verdict(:commit)) == [:queued]
+  expect server.time_out() is [:parcel(_)]
+}
