@@ -69,6 +69,18 @@ test "a short limit doesn't tie a client to a former owner that's down" (seed: I
   expect end.outcomes() == [Outcome.timed_out] + List.filled(19, Outcome.ok)
 }
 
+test "nor does it tie a repeated rename to its target's former owner" {
+  lines = """
+    0 p list /x 100 times
+    0 q list /y 100 times
+    5000 crash 1 for 60000
+    7000 ann list /y 3 times
+    8000 ann rename /s/f /y/f 1000 times
+    """
+  end = run("/x/ on 1\n/y/ on 1\n/s/ on 2\n/s/f", lines, timeout: each(50..130))
+  expect end.outcomes(2)[3..8].has(:ok) and end.owners().ends_with(" /y/=0 /y/f=0")
+}
+
 test "a limit that's never reached changes nothing, through any exports and faults" (seed: Int) {
   var rng = random.new(seed)
   servers = storms.server_count(edit rng)
