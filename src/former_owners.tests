@@ -1,7 +1,7 @@
 // Nobody waits for a server just because it once owned a folder.
 import random { Rng }
 import ./names { ServerId, show_path }
-import ./protocol { Time }
+import ./protocol { Time, Timeout }
 import ./runs { Run, burst, run }
 import ./storms
 
@@ -30,7 +30,14 @@ test "an operation waits for a present owner that's down" {
 }
 
 // A tree and a trace that have moved some folders about. All is quiet again by `now`.
-data History { servers: Size, seed: Int, tree: Text, lines: Text = "", now: Time = 0 }
+data History {
+  servers: Size,
+  seed: Int,
+  tree: Text,
+  lines: Text = "",
+  now: Time = 0,
+  timeout: Timeout? = none,
+}
 
 // Each server gets a home, in which it can be made busy.
 fn History.new(tree: Str, servers: Size, seed: Int) -> History {
@@ -40,7 +47,7 @@ fn History.new(tree: Str, servers: Size, seed: Int) -> History {
 
 // The client "me" comes first, so that lines for it don't renumber the others and change the past.
 fn History.go_on(self, lines: Str) -> Run {
-  run(@tree, "0 me list / 0 times\n{@lines}{lines}", @seed, @servers)
+  run(@tree, "0 me list / 0 times\n{@lines}{lines}", @seed, @servers, timeout: @timeout)
 }
 
 fn History.owners(self, folders: [Text]) -> List<ServerId> {
@@ -100,6 +107,32 @@ test "an operation needs only the present owners of its folders" (seed: Int) {
     end = history.go_on(lines)
     expect end.receivers().size == moves and end.outcomes() == [:ok]
     expect end.finished_at() - history.now <= 500 * path.size
+  }
+}
+
+test "with a short limit, former owners fail a repeated operation at most once a folder" (
+  seed: Int,
+) {
+  var rng = random.new(seed)
+  servers = 2 + rng.below(12)
+  folders: List<Text> = ["/", "/a", "/a/b", "/c", "/c/d"]
+  var history = History("/f\n/a/b/f\n/c/d/\n/c/ on {rng.below(servers)}", servers, seed)
+  history.timeout = 56 + rng.below(60)  // The longest errand takes at most 55 ms to commit.
+  for _ in 0..rng.below(16) { history.move(storms.pick(edit rng, folders)) }
+
+  for (operation, path) in errands {
+    needed = history.owners(path)
+
+    // The root is on both of a rename's paths.
+    var lines = "{history.now} me {operation} {path.size + 2} times\n"
+    for server in 0..servers {
+      if not needed.has(server) and rng.chance(0.8) {
+        trouble = storms.pick(edit rng, ["crash", "isolate"])
+        lines.add("{history.now} {trouble} {server} for {outage}\n")
+      }
+    }
+
+    expect history.go_on(lines).outcomes().has(:ok)
   }
 }
 
