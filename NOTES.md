@@ -79,6 +79,9 @@
   a refusal, unless it was never worked on, its folder was frozen or it was dropped as a create is.
 - A client that timed out at a folder asks all servers for it from then on, until one answers in
   time. So even a short limit doesn't tie it to a former owner that's down.
+- If a rename times out while it waits for a folder on its target path, its server asks all servers
+  for that folder, and the next rename goes to its present owner. So former owners fail a repeated
+  rename at most once for each folder on its paths.
 - Once an export is over at both ends, no operation needs the former owner to reach those folders,
   and none is answered from an old copy. With no other fault, former owners add at most 500 ms for
   each folder on its paths. An export isn't over until its receiver has heard the verdict, so if the

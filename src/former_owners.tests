@@ -132,7 +132,10 @@ test "with a short limit, former owners fail a repeated operation at most once a
       }
     }
 
-    expect history.go_on(lines).outcomes().has(:ok)
+    // A create that timed out may have happened.
+    outcomes = history.go_on(lines).outcomes()
+    is_made = operation.starts_with("create") and outcomes is [:timed_out, .., :exists]
+    expect outcomes.has(:ok) or is_made
   }
 }
 

@@ -31,6 +31,11 @@ data AwaitedHold {
   tries_left: Int = hold_tries,
 }
 
+// The hold itself can't go to all, since just one server may promise anything under a ticket.
+fn AwaitedHold.search(self, ticket: Ticket) -> Effect {
+  :send(:broadcast(:search(ticket, @hold.folder, @server)))
+}
+
 fn Server.begin_rename(edit self, request: Request, name: Name, target: EntryPath) {
   proved require request.action == :rename(name, target)
   proved require @memory.line is none or @memory.has_worked(request)
@@ -91,10 +96,7 @@ fn Server.ask_for_hold(edit self, ticket: Ticket) {
 
   awaited.tries_left -= 1
 
-  // The hold itself can't go to all, since just one server may promise anything under a ticket.
-  if protocol.should_broadcast(@now - awaited.since) {
-    @effects.push(:send(:broadcast(:search(ticket, awaited.hold.folder, awaited.server))))
-  }
+  if protocol.should_broadcast(@now - awaited.since) { @effects.push(awaited.search(ticket)) }
 
   @tell(awaited.server, ticket, :hold(awaited.hold))
   @set_alarm(protocol.reply_timeout, :ask_for_hold(ticket))
@@ -135,6 +137,8 @@ fn Server.on_hold_answer(edit self, ticket: Ticket, answer: HoldAnswer) {
 
   // Not even a refusal is saved, since its receipt could replace that of the client's next request.
   if awaited.rename.request.is_overdue(@now) {
+    // A limit may be too short for any one rename to search, so this one does it for the next.
+    if answer is :busy | :moved(_) { @effects.push(awaited.search(ticket)) }
     @decide(awaited.server, ticket, :abort)
     return @abort_rename(awaited.rename, none)
   }
