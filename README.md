@@ -34,7 +34,7 @@ tree with its owners and loads.
 adds all that's below it. `--log` also prints each answer, export and fault. `--servers N` sets the
 number of servers (3, up to 1,000), and `--seed N` gives another run. The exit code is 2 for bad
 input, 3 for lost output (141 for a closed pipe), and 1 if the final tree breaks a rule, which would
-be a bug.
+be a bug. Without `--log`, a list takes the same time and memory however large its folder is.
 
 ## Cost and waits
 A server answers any number of requests at once, unless you give `--cost MS`, from 1 to 100. Then

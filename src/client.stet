@@ -8,7 +8,7 @@ import ./names { EntryId, Kind, Name, ServerId }
 import ./protocol { ClientId, Outcome, Reply, Request, Time, Timeout }
 import ./workload { Job, Operation }
 
-// `listing` is empty unless the operation is a list.
+// `listing` is empty unless the operation is a list, in a run that has listings.
 pub data Completion {
   client: ClientId,
   operation: Operation,

@@ -47,6 +47,7 @@ fn run(options: Options) {
     seed: options.seed,
     cost: options.cost,
     timeout: options.timeout,
+    has_listings: options.log,
   }
 
   var world = World.new(tree, work, setup)

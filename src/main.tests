@@ -799,3 +799,10 @@ test "a stuck rename doesn't stop a server from exporting another branch" with s
       """
   })
 }
+
+test "--log only adds its lines" with scenarios {
+  with_files(office_tree.utf8_lossy(), office_trace.utf8_lossy(), () => {
+    command = "tree trace{each("", " --cost 5 --timeout 100 --waits")}"
+    expect run_command("{command} --log").stdout.ends_with("\n\n{run_command(command).stdout}")
+  })
+}

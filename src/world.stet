@@ -11,7 +11,15 @@ import ./protocol { ClientId, Packet, Time, Timeout }
 import ./server/server { Alarm, Asset, Input, Notice }
 import ./workload { Workload }
 
-pub data Setup { server_count: Size, seed: Int, cost: Cost? = none, timeout: Timeout? = none }
+pub data Setup {
+  server_count: Size,
+  seed: Int,
+  cost: Cost? = none,
+  timeout: Timeout? = none,
+
+  // Whether lists' answers have their names. Nothing in a run depends on those, and they're many.
+  has_listings: Bool = true,
+}
 
 // Something that happened, for the log.
 pub type Event = completed(Completion) | notice(ServerId, Notice) | began(Trouble) | ended(Trouble)
@@ -53,7 +61,13 @@ pub type World {
 
 // Clients are numbered in the order of the workload's keys.
 pub fn World.new(tree: Layout, workload: Workload, setup: Setup) -> World {
-  cluster = Cluster.new(tree.deal(setup.server_count), tree.root(), tree.entries.size, setup.cost)
+  cluster = Cluster.new(
+    tree.deal(setup.server_count),
+    tree.root(),
+    tree.entries.size,
+    setup.cost,
+    setup.has_listings,
+  )
   var clients = List<Client>()
   for _, jobs in workload.jobs {
     clients.push(Client.new(clients.size, tree.root(), jobs, setup.seed, setup.timeout))
