@@ -68,25 +68,33 @@ pub spec fn is_closed(servers: [Server]) -> Bool {
   }
 }
 
-spec fn is_listed(receivers: Map<EntryId, Set<ServerId>>, folder: EntryId, id: ServerId) -> Bool {
+// The servers that each folder has ever been sent to.
+type Receivers = Map<EntryId, Set<ServerId>>
+
+spec fn is_listed(receivers: Receivers, folder: EntryId, id: ServerId) -> Bool {
   receivers.get(folder) is some(ids) and ids.has(id)
+}
+
+// A folder can only be at its birthplace, or on one of its receivers.
+spec fn is_tracked(servers: [Server], receivers: Receivers) -> Bool {
+  every id, server in servers {
+    every folder: EntryId {
+      if server.may_own(folder) {
+        id == folder.birthplace or is_listed(receivers, folder, server.id)
+      }
+    }
+  }
 }
 
 pub type Cluster {
   pub readonly servers: List<Server>,
 
-  // The servers that each folder has ever been sent to. No client or server can see this.
-  receivers: Map<EntryId, Set<ServerId>> = Map(),
+  // No client or server can see this.
+  receivers: Receivers = Map(),
 }
   claim is_closed(@servers)
   claim has_fresh_serials(@servers)
-  claim every server in @servers {
-    every folder: EntryId {
-      if server.may_own(folder) {
-        server.id == folder.birthplace or is_listed(@receivers, folder, server.id)
-      }
-    }
-  }
+  claim is_tracked(@servers, @receivers)
 
   // No folder has two owners, and no entry has two names, even counting those on their way.
   claim has_no_doubles(@servers)
@@ -166,14 +174,11 @@ pub fn Cluster.step(edit self, id: ServerId, now: Time, take input: Input) -> Li
 
   effects = @servers[id].step(now, input)
   proof step_keeps_assets(old @servers, @servers, id, old input)
+  proof step_keeps_track(old @servers, @servers, id, old input, @receivers)
   effects
 }
 
-fn record_receiver(
-  edit receivers: Map<EntryId, Set<ServerId>>,
-  folders: [EntryId],
-  server: ServerId,
-) {
+fn record_receiver(edit receivers: Receivers, folders: [EntryId], server: ServerId) {
   claim every folder in folders { is_listed(receivers, folder, server) }
   claim every folder, ids in old receivers {
     every id in ids { is_listed(receivers, folder, id) }

@@ -41,6 +41,43 @@ proof fn step_keeps_assets(was: [Server], now: [Server], id: ServerId, input: In
   }
 }
 
+spec fn brings(input: Input, folder: EntryId) -> Bool {
+  input is :message(_, _, :parcel(parcel)) and parcel.folders.has(folder)
+}
+
+// A server gains a folder only by creating it, or from a parcel.
+proof fn step_gains_folder(was: Server, now: Server, input: Input, folder: EntryId) {
+  require now.follows(was, input)
+  claim if now.may_own(folder) {
+    was.may_own(folder) or folder.birthplace == now.id or brings(input, folder)
+  }
+
+  slot = Slot { folder, name: none }
+  prove now.disk.store.folders.has(folder) == (now.kept(slot) == :folder(folder))
+}
+
+proof fn step_keeps_track(
+  was: [Server],
+  now: [Server],
+  id: ServerId,
+  input: Input,
+  receivers: Receivers,
+) {
+  require is_step(was, now, id), was[id].id == id, now[id].follows(was[id], input)
+  require is_tracked(was, receivers)
+  require every folder: EntryId {
+    if brings(input, folder) { is_listed(receivers, folder, id) }
+  }
+
+  claim is_tracked(now, receivers)
+
+  prove every folder: EntryId {
+    if now[id].may_own(folder) { id == folder.birthplace or is_listed(receivers, folder, id) }
+  } by {
+    step_gains_folder(was[id], now[id], input, folder)
+  }
+}
+
 spec fn stays_genuine(was: [Server], now: [Server]) -> Bool {
   every to: ServerId {
     every ticket: Ticket {

@@ -45,6 +45,8 @@ fn Server.consider_hold(edit self, ticket: Ticket, hold: Hold) {
 
 // Returns the reason why the hold can't be given, if there is one.
 fn Server.obstacle(self, hold: Hold) -> HoldAnswer? {
+  proved require @has_live_front(:name(hold.folder, hold.name))
+
   // A rename is told to start again only for an earlier freeze, or an earlier turn that isn't over.
   claim if result == :busy {
     @has_live_rival(hold.folder, hold.name, hold.turn)

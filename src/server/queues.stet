@@ -42,6 +42,13 @@ fn Server.enqueue(edit self, resource: Resource, take waiter: Waiter) {
 // A rename's turn ends at its deadline. Only the first in a queue holds anyone up, so it's enough
 // to drop those at the front before looking there.
 fn Server.drop_overdue(edit self, resource: Resource) {
+  claim @has_live_front(resource)
+
+  // Nobody else loses a turn.
+  claim every waiter in (old @memory).waiters(resource) {
+    if @is_live(waiter.turn()) { @memory.waiters(resource).has(waiter) }
+  }
+
   edit queue = @memory.queues.get(resource) else return
   while queue.first() is some(first) and first.turn().is_over(@now) { queue.pop_front() }
   if queue.is_empty() { @memory.queues.swap_remove(resource) }

@@ -124,6 +124,18 @@ spec fn Server.has_live_rival(self, folder: EntryId, name: Name, turn: Turn) -> 
 
 spec fn Server.is_live(self, turn: Turn) -> Bool { not turn.is_rename or @now < turn.deadline }
 
+spec fn Server.has_live_front(self, resource: Resource) -> Bool {
+  if @memory.queues.get(resource) is some(queue) and queue.first() is some(first) {
+    @is_live(first.turn())
+  } else {
+    true
+  }
+}
+
+spec fn Memory.waiters(self, resource: Resource) -> [Waiter] {
+  if @queues.get(resource) is some(queue) { queue.items() } else { [] }
+}
+
 spec fn Server.has_earlier_freeze(self, folder: EntryId, turn: Turn) -> Bool {
   @memory.export?.stage is some(:draining(handover) | :sending(handover))
     and handover.frozen.has(folder)
@@ -213,13 +225,6 @@ pub spec fn Server.is_ready(self, ticket: Ticket) -> Bool {
   @disk.hold(ticket) is not none or @disk.staged(ticket) is not none
 }
 
-// The server has the folder, or has saved it for an export whose verdict it hasn't heard.
-pub spec fn Server.may_own(self, folder: EntryId) -> Bool {
-  @disk.store.folders.has(folder) or any ticket: Ticket {
-    @disk.staged(ticket) is some(parcel) and parcel.folders.has(folder)
-  }
-}
-
 pub spec fn Server.has_settled(self, ticket: Ticket) -> Bool { @disk.promises.settled.has(ticket) }
 
 pub data Letter { ticket: Ticket, message: Message }
@@ -237,6 +242,13 @@ pub spec fn Server.has_heard_ready(self, ticket: Ticket) -> Bool {
 pub spec fn Server.was_asked(self, ticket: Ticket) -> Bool {
   any letter in @heard {
     letter.ticket == ticket and letter.message is :hold(_) | :parcel(_)
+  }
+}
+
+// The server has the folder, or has ever been sent it.
+pub spec fn Server.may_own(self, folder: EntryId) -> Bool {
+  @disk.store.folders.has(folder) or any letter in @heard {
+    letter.message is :parcel(parcel) and parcel.folders.has(folder)
   }
 }
 

@@ -281,6 +281,8 @@ pub fn Server.step(edit self, now: Time, take input: Input) -> List<Effect> {
 }
 
 pub fn Server.ignores(self, broadcast: Broadcast) -> Bool {
+  claim result or @may_own(broadcast.folder())
+
   not @disk.store.folders.has(broadcast.folder()) and not @has_staged(broadcast.folder())
 }
 
