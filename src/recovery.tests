@@ -80,6 +80,16 @@ test "the waits for many such renames don't add up" (seed: Int) {
   expect done.outcome is :ok
 }
 
+test "nor do they if all those renames were queued for the name that I want" {
+  var tree = "/f\n/b/ on 1\n", lines = "600030 me rename /f /x\n{each(4..7)} crash 1 for 600000\n"
+  for id in 0..1000 {
+    tree.add("/b/{id}\n")
+    lines.add("0 c{id} rename /b/{id} /x\n")
+  }
+
+  expect run(tree, lines, each(1..4)).completions(0)[0].wait <= 500
+}
+
 test "I don't wait for another server's outage to end as well" {
   lines = """
     600019 me list /a
