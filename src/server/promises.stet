@@ -136,6 +136,9 @@ fn Server.settle(edit self, ticket: Ticket, verdict: Verdict) {
   if promise is :hold(ended) {
     @wake_queue(:listing(ended.folder))
     @wake_queue(:name(ended.folder, ended.name))
+    if verdict is :abort and ended.purpose is :arrival(_) {
+      @query_waiters(:name(ended.folder, ended.name))
+    }
   }
 
   if verdict is :abort { return }

@@ -45,3 +45,13 @@ fn Server.stop_asking(edit self, ticket: Ticket) {
   asked = @memory.stranded.swap_remove(ticket) else return
   if @now - asked < protocol.reply_timeout { @hurry(@memory.stranded.keys()) }
 }
+
+// Whatever aborted a reservation may have ended the renames that wait for its name too. To find
+// that out as each gets the name would take a round trip apiece.
+fn Server.query_waiters(edit self, resource: Resource) {
+  queue = @memory.queues.get(resource) else return
+  tickets = queue.filter_map(waiter => if waiter is :hold(ticket, _) { some(ticket) } else { none })
+  for ticket in tickets {
+    if not @disk.promises.settled.has(ticket) { @tell(ticket.issuer, ticket, :query) }
+  }
+}

@@ -208,7 +208,7 @@ test "a hold on a reserved name waits for the verdict, and a later one can't pas
   var server = lone_server("")
   _ = server.hear(arrival("x"))
   server.receive(1, second_ticket, arrival("x"))
-  expect server.hear(:verdict(:abort)).is_empty()
+  expect server.hear(:verdict(:abort)) == [:query]
 
   turn = Turn { ..their_turn, since: 30 }
   later = Hold { folder: root, name: "x", purpose: :arrival(newcomer), turn }
