@@ -117,17 +117,19 @@ src/server/, and src/world.stet runs them on a simulated network.
 
 - **Export.** A busy server asks its peers for their loads, and the quietest agrees to take up to
   half of the difference. The sender picks branches that fit, freezes them, waits for their renames
-  to end, and sends them. If that takes more than 200 ms, it gives up and thaws them.
+  to end, and sends them. If that takes more than 200 ms, it gives up and thaws them. It passes over
+  the branches that a stuck rename holds, and keeps such a rename out of those that it has frozen.
 - **Rename.** The server with the old name has every name on the target path held by its owner, and
   then commits. So no two renames can put folders inside each other.
 - **Finding a folder.** Clients and renames ask where they last found it, and a former owner sends
   them on. After 60 ms they ask all servers with one broadcast, which only the present owner
-  answers. The simulator skips the servers that would ignore it, so it costs no more with 1,000 of
-  them.
+  answers. A timeout that comes sooner leads to a broadcast too. The simulator skips the servers
+  that would ignore one, so it costs no more with 1,000 of them.
 - **Recovering.** A server that hasn't heard how a rename or an export ended asks less and less
   often. It also asks whenever that's in an operation's way (src/server/queries.stet).
 - **Waiting.** An operation that finds a rename in its way joins a queue, which later renames can't
-  pass (src/server/queues.stet). A freeze turns away only the renames that began after it.
+  pass (src/server/queues.stet). A rename's turn there ends at its deadline. A freeze turns away
+  only the renames that began after it.
 - **Working.** With a cost, a request first goes through its server's line (src/line.stet and
   src/server/work.stet). The server remembers that it was worked on until it has a receipt, so no
   copy of it joins the line again.
@@ -170,8 +172,10 @@ servers:
   one of the same client (part of 5).
 - No rename gets a name while the first in that name's queue is ahead of it in turn. A server tells
   a rename to start again only for an operation that's ahead of it, or an earlier freeze (part of
-  7). That operation may be one that has already timed out. A rename also starts again if another
-  server doesn't answer it within 100 ms.
+  7). That operation may be a lookup or a create that has already timed out. A rename also starts
+  again if another server doesn't answer it within 100 ms.
+- A rename that's past its deadline is given no name on its target path, and no other is told to
+  start again for it (part of 17). Dropping it from a queue drops nobody else.
 - With a cost, a server is always at work while its line has an operation, and takes the oldest
   next. Short of a crash, an operation keeps its place until its full cost has been worked or its
   folder has left. Only after that work does the server create the entry, begin the rename or first
@@ -211,8 +215,15 @@ once, with its real path and owner. That a sound tree passes is only tested.
 - Each operation takes effect once (at most once if it timed out), and no crash undoes it (5).
 - No folder ends up inside itself (6).
 - Recovery ends, and no client is kept waiting by others that go on working (7).
-- No operation waits out a former owner, and getting past them takes under 500 ms a folder (9). This
-  fails for renames with a limit of 60 ms or less (bug 3 in REVIEWS.md).
+- No operation waits out a former owner, and getting past them takes under 500 ms a folder, or with
+  a short limit, at most one timeout a folder (9).
+- What an outage leaves half done adds at most 500 ms a folder to an operation that begins after it
+  (16).
+- Nobody stays in a queue behind a rename that has timed out, and a turn's deadline is that of its
+  operation (17).
+- A rename that has been stuck for a second costs no freeze, and holds back only its own branches,
+  and only until it's over (18).
+- Without `--log`, lists of a large folder are quick, and the rest of the output is the same.
 - Work ends as soon as its cost has passed, and is remembered until the operation has a receipt, so
   only a crash or an export has it done again (11).
 - An export's operations reach the new owner, and a request's age is that of its first sending.

@@ -1,4 +1,6 @@
 # Reviews
+Bugs 1, 2, 3, 5 and 6 have since been fixed. The owner has also decided that a rename that's `timed
+out` never leaves the new name, so it still waits out the outage of its old name's server.
 
 ## 2027-01-08, after `--timeout`
 I ran 106,000 random traces through the built program, on 1 to 12 servers, with every kind of fault,
