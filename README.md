@@ -68,7 +68,8 @@ and 99% of the row's don't exceed.
 after 20 to 40 ms, plus an eighth to a quarter of the time that it has waited. So after an outage of
 a minute, an answer can take 15 s more, and the waits include that. This only affects operations
 that waited through the outage. For one that begins after all faults have ended, a rename or an
-export that they left half done adds at most 500 ms for each folder on its paths.
+export that they left half done adds at most 500 ms for each folder on its paths. Any wait in line
+comes on top of that, even behind operations that came with the export.
 
 ## Timeouts
 A client waits for ever, unless you give `--timeout MS`, from 1 to 10^12. Once an operation's wait
@@ -175,7 +176,7 @@ servers:
   7). That operation may be a lookup or a create that has already timed out. A rename also starts
   again if another server doesn't answer it within 100 ms.
 - A rename that's past its deadline is given no name on its target path, and no other is told to
-  start again for it (part of 17). Dropping it from a queue drops nobody else.
+  start again for it (part of 16). Dropping it from a queue drops nobody else.
 - With a cost, a server is always at work while its line has an operation, and takes the oldest
   next. Short of a crash, an operation keeps its place until its full cost has been worked or its
   folder has left. Only after that work does the server create the entry, begin the rename or first
@@ -218,16 +219,16 @@ once, with its real path and owner. That a sound tree passes is only tested.
 - No operation waits out a former owner, and getting past them takes under 500 ms a folder, or with
   a short limit, at most one timeout a folder (9).
 - What an outage leaves half done adds at most 500 ms a folder to an operation that begins after it
-  (16).
+  (15).
 - Nobody stays in a queue behind a rename that has timed out, and a turn's deadline is that of its
-  operation (17).
+  operation (16).
 - A rename that has been stuck for a second costs no freeze, and holds back only its own branches,
-  and only until it's over (18).
+  and only until it's over (17).
 - Without `--log`, lists of a large folder are quick, and the rest of the output is the same.
 - Work ends as soon as its cost has passed, and is remembered until the operation has a receipt, so
   only a crash or an export has it done again (11).
 - An export's operations reach the new owner, and a request's age is that of its first sending.
-- A run without `--cost` or `--timeout` is as it was, and `--waits` only adds its table (12, 15).
+- A run without `--cost` or `--timeout` is as it was, and `--waits` only adds its table (12).
 - The first tree, its owners, its delegations and the clients' operations are those in the input,
   and the output is right.
 - That counts are added and fade as they should, including those for standing in line.
