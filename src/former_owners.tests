@@ -4,6 +4,7 @@ import ./names { ServerId, show_path }
 import ./protocol { Time, Timeout }
 import ./runs { Run, burst, run }
 import ./storms
+import ./traces { idle_until }
 
 test "a list doesn't wait for a former owner that's down" {
   lines = "20100 me list /a\n20000 crash 1 for 9000\n"
@@ -62,7 +63,7 @@ fn History.move(edit self, folder: Text) {
   home = "/home{@owners([folder])[0]}"
   @lines.add("{@now} ann list {folder}\n")
   for client in ["bo", "cy"] { @lines.add("{@now} {client} list {home} 6 times\n") }
-  @lines.add("{@now + 1000} drop 0% for 1\n")  // Or the run could end before the export.
+  @lines.add(idle_until(@now + 1000))  // Or the run could end before the export.
   @now += time_per_move
 }
 

@@ -1,5 +1,6 @@
 // These tests run the real main on a simulated machine.
 import server/scenarios { CommandResult, run_command }
+import ./traces { idle_until, probe }
 
 fn with_files(tree: Str, lines: Str, scene: fn()) {
   scenarios.run(main, autostart: false, files: [("tree", tree), ("trace", lines)], scene)
@@ -109,7 +110,7 @@ test "--waits prints a row for each kind of operation that occurred" with scenar
     0 ann list / 100 times
     0 ann list /none
     200 bo create /a/f 2 times
-    60000 drop 0% for 1
+    {idle_until(60_000)}
     """
   with_files("/a/ on 1\n/f\n", lines, () => {
     expect run_command("tree trace --servers 2 --waits").stdout == """
@@ -170,7 +171,7 @@ test "operations in one line take effect in the order that they were sent" with 
     20 cy create /a/f
     40 bo rename /a/f /a/g
     60 ann create /a/f
-    60000 drop 0% for 1
+    {idle_until(60_000)}
     """
   with_files("/a/ on 1\n", lines, () => {
     expect run_command("tree trace --servers 2 --cost 100").stdout == """
@@ -199,9 +200,9 @@ test "two clients that share a server take longer than one that has its own" wit
     0 bo list /a 10 times
     0 cy list /b 10 times
     0 cy create /cy
-    1450 check rename /cy /cy-in-time
-    1450 check rename /ann /ann-in-time
-    60000 drop 0% for 1
+    {probe(1450, "/cy", "/cy-in-time")}
+    {probe(1450, "/ann", "/ann-in-time")}
+    {idle_until(60_000)}
     """
   with_files("/a/ on 1\n/b/ on 2\n", lines, () => {
     expect run_command("tree trace --servers 3 --cost 100").stdout == """
@@ -236,7 +237,7 @@ test "lost, repeated and late packets cost no more work" with scenarios {
     0 ann rename /a/h /none/h
     0 ann list /none
     0 ann create /a/f/x
-    60000 drop 0% for 1
+    {idle_until(60_000)}
     """
   with_files("/a/f\n", lines, () => {
     expect run_command("tree trace --servers 1 --cost 100").stdout == """
@@ -263,8 +264,8 @@ test "lookups and holds pass a long line" with scenarios {
     100 ann create /a/f
     100 ann rename /a/f /a/g
     100 ann create /a/done
-    700 check rename /a/done /a/in-time
-    60000 drop 0% for 1
+    {probe(700, "/a/done", "/a/in-time")}
+    {idle_until(60_000)}
     """
   with_files("/a/ on 1\n", crowd + lines, () => {
     expect run_command("tree trace --servers 2 --cost 100").stdout == """
@@ -290,7 +291,7 @@ test "served and peak count through a crash" with scenarios {
   crowd = List.filled_by(5, id => "0 c{id} create /a/f{id}\n").join("")
   lines = """
     260 crash 1 for 1000
-    60000 drop 0% for 1
+    {idle_until(60_000)}
     """
   with_files("/a/ on 1\n", crowd + lines, () => {
     expect run_command("tree trace --servers 2 --cost 100").stdout == """
@@ -320,8 +321,8 @@ test "a rename that waits for another server doesn't hold up the line" with scen
     0 crash 2 for 5000
     10 ann rename /a/f /b/f
     300 bo create /a/done
-    1000 check rename /a/done /a/in-time
-    60000 drop 0% for 1
+    {probe(1000, "/a/done", "/a/in-time")}
+    {idle_until(60_000)}
     """
   with_files("/a/ on 1\n/a/f\n/b/ on 2\n", lines, () => {
     expect run_command("tree trace --servers 3 --cost 100").stdout == """
@@ -349,7 +350,7 @@ test "a long line makes a server export, though it has finished little" with sce
   crowd = List.filled_by(12, id => "0 c{id} list /x\n").join("")
   lines = """
     50 ann list /a 3 times
-    60000 drop 0% for 1
+    {idle_until(60_000)}
     """
   with_files("/a/\n/x/\n", crowd + lines, () => {
     expect run_command("tree trace --servers 2 --cost 100").stdout == """
@@ -459,8 +460,8 @@ test "a client that times out goes on to its next operation" with scenarios {
     10 ann create /a/f
     10 ann create /done
     10 ann list /none
-    1500 check rename /done /in-time
-    60000 drop 0% for 1
+    {probe(1500, "/done", "/in-time")}
+    {idle_until(60_000)}
     """
   with_files("/a/ on 1\n", lines, () => {
     result = run_command("tree trace --servers 2 --timeout 1000")
@@ -489,7 +490,7 @@ test "a rename that times out on the way to its folder never happens" with scena
     10 ann create /a/new
     10 ann rename /a/f /a/g
     6000 ann rename /a/f /a/h
-    60000 drop 0% for 1
+    {idle_until(60_000)}
     """
   with_files("/a/ on 1\n/a/f\n", lines, () => {
     result = run_command("tree trace --servers 2 --timeout 2000")
@@ -519,7 +520,7 @@ test "an operation that times out in line is still served" with scenarios {
     20 c2 list /
     30 c3 list /
     40 c4 list /
-    60000 drop 0% for 1
+    {idle_until(60_000)}
     """
   with_files("/f\n", lines, () => {
     result = run_command("tree trace --servers 1 --cost 100 --timeout 250")
@@ -543,7 +544,7 @@ test "an operation that times out in line is still served" with scenarios {
 test "an answer in the millisecond of the limit is too late" with scenarios {
   lines = """
     0 ann list / 200 times
-    60000 drop 0% for 1
+    {idle_until(60_000)}
     """
   with_files("/f\n", lines, () => {
     result = run_command("tree trace --servers 1 --timeout 2 --waits")
@@ -573,7 +574,7 @@ test "the summary counts timeouts even if there are none" with scenarios {
     0 crash 1 for 3000
     10 ann rename /a/f /b/g
     10 ann create /b/g
-    60000 drop 0% for 1
+    {idle_until(60_000)}
     """
   with_files("/a/ on 1\n/a/f\n/b/\n", lines, () => {
     result = run_command("tree trace --servers 2 --timeout 1000000000000")
@@ -603,7 +604,7 @@ test "lists that begin after an isolation don't wait for the rename that it cut 
     0 cy rename /b/f /a/f
     18 isolate 1 for 600000
     630000 bo list /a 20 times
-    2000000 drop 0% for 1
+    {idle_until(2_000_000)}
     """
   with_files("/a/\n/b/ on 1\n/b/f\n", lines, () => {
     result = run_command("tree trace --timeout 3000")
@@ -634,8 +635,8 @@ test "nor does one that begins after a very long crash" with scenarios {
     18 crash 1 for 100000000000
     100000001000 bo list /a
     100000001000 bo create /done
-    100000003000 check rename /done /in-time
-    900000000000 drop 0% for 1
+    {probe(100_000_003_000, "/done", "/in-time")}
+    {idle_until(900_000_000_000)}
     """
   with_files("/a/\n/b/ on 1\n/b/f\n", lines, () => {
     result = run_command("tree trace")
@@ -670,8 +671,8 @@ test "a list that begins after an isolation doesn't wait for the export that it 
     234 isolate 1 for 600000
     601000 bo list /y
     601000 bo create /done
-    603000 check rename /done /in-time
-    2000000 drop 0% for 1
+    {probe(603_000, "/done", "/in-time")}
+    {idle_until(2_000_000)}
     """
   with_files("/x/ on 1\n/y/ on 1\n", lines, () => {
     result = run_command("tree trace --servers 2")
@@ -702,7 +703,7 @@ test "a rename that has timed out doesn't fail later ones" with scenarios {
     100 ann rename /a /z
     5000 bo rename /g /a/g
     50000 di rename /g /a/g
-    2000000 drop 0% for 1
+    {idle_until(2_000_000)}
     """
   with_files("/a/\n/b/ on 1\n/b/f\n/g\n", lines, () => {
     result = run_command("tree trace --timeout 3000")
@@ -735,7 +736,7 @@ test "a rename that hasn't timed out keeps its turn" with scenarios {
     100 ann rename /a /z
     5000 bo rename /g /a/g
     50000 di rename /g /a/g
-    2000000 drop 0% for 1
+    {idle_until(2_000_000)}
     """
   with_files("/a/\n/b/ on 1\n/b/f\n/g\n", lines, () => {
     result = run_command("tree trace --timeout 1000000")
@@ -773,7 +774,7 @@ test "a stuck rename doesn't stop a server from exporting another branch" with s
     5000 u list / 1000 times
     5000 v list / 1000 times
     5000 w list / 1000 times
-    2000000 drop 0% for 1
+    {idle_until(2_000_000)}
     """
   with_files("/t/ on 2\n/t/f\n/a/old/\n/b/\n", lines, () => {
     result = run_command("tree trace --timeout 150")
