@@ -1,10 +1,6 @@
 // Whole runs in which servers take time.
 import ./runs { run }
-
-// Clients c0, c1 and so on each do the operation, beginning `gap` ms apart.
-fn crowd(count: Size, operation: Str, gap: Int = 0) -> Text {
-  List.filled_by(count, id => "{id * gap} c{id} {operation}\n").join("")
-}
+import ./traces { crowd }
 
 test "a server works through its line without a break, oldest first" (seed: Int) {
   work = run("", crowd(8, "list /", gap: 6), seed, 1, cost: 100).work(0)
@@ -32,7 +28,7 @@ test "a rename that keeps starting again through a very long crash is worked on 
 
 // Five have joined the line by 15 ms. Four wait at 200 ms, and two at 400 ms.
 test "a line counts at every fading, even on a server that's far from busy" {
-  lines = List.filled_by(5, id => "10 c{id} list /\n").join("")
+  lines = crowd(5, "list /", start: 10)
   at_200 = 875 + 4000
   at_400 = (at_200 + 2000) * 7 / 8 + 2000
   expect run("", lines, servers: 1, cost: 100).loads == [at_400 + 2000]

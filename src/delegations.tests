@@ -1,5 +1,6 @@
 // A folder that the tree delegates changes owner only in an export that chose it.
-import ./runs { Run, burst, run }
+import ./runs { Run, run }
+import ./traces { burst }
 
 fn run_on_two(tree: Str, lines: Str) -> Run {
   end = run(tree, lines, servers: 2)

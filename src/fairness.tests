@@ -1,6 +1,7 @@
 // Rule 7 has to hold while the other clients go on working, and not just because the trace ends.
 import ./protocol { Time }
 import ./runs { Run, run }
+import ./traces { crowd }
 
 const tree = "/tmp/\n/f\n/new/ on 1\n/new/d/x\n/far/ on 2\n/far/e/x\n/far/x"
 
@@ -48,8 +49,9 @@ test "a stream of renames through a folder doesn't keep a rename of it waiting" 
   expect longest_wait(end, 500) < 200 and length(end) > 2000
 }
 
-// A refused rename holds its names as any other does, and can be repeated.
-fn crowd(even: Str, odd: Str) -> Text {
+// Half of 32 clients repeat each of these renames. A refused rename holds its names as any other
+// does, and can be repeated.
+fn repeated_renames(even: Str, odd: Str) -> Text {
   List
     .filled_by(32, id => "0 c{id} rename {if id % 2 == 0 { even } else { odd }} 40 times\n")
     .join("")
@@ -58,19 +60,19 @@ fn crowd(even: Str, odd: Str) -> Text {
 test "renames of one name take turns, with each other and with one that passes through it" (
   seed: Int,
 ) {
-  end = run(tree, "500 mv rename /f /new/f\n{crowd("/new /far/x", "/new /far/x")}", seed)
+  end = run(tree, "500 mv rename /f /new/f\n{repeated_renames("/new /far/x", "/new /far/x")}", seed)
   expect end.outcomes() == [:ok]
   expect longest_wait(end, 500) < 1000 and length(end) > 5000
 }
 
 test "renames that each pass through the others' old name take turns" (seed: Int) {
-  end = run(tree, crowd("/new/d /far/e/x", "/far/e /new/d/x"), seed)
+  end = run(tree, repeated_renames("/new/d /far/e/x", "/far/e /new/d/x"), seed)
   expect longest_wait(end) < 3000 and length(end) > 15_000
 }
 
 test "a rename keeps its turn while it waits for slow ones" (seed: Int) {
   deep = "/far{"/d".repeat(60)}/x"
-  slow = List.filled_by(4, id => "0 c{id} rename /new {deep} 15 times\n").join("")
+  slow = crowd(4, "rename /new {deep} 15 times")
   end = run("{tree}\n{deep}", "0 mv rename /f /new/d 5 times\n{slow}", seed)
   expect longest_wait(end) < 3000 and length(end) > 15_000
 }
@@ -91,7 +93,7 @@ test "renames to one name take turns, while other clients keep freeing it" {
 test "one freeze after another doesn't keep a long rename from ending" {
   deep = "/a{"/d".repeat(250)}"
   far = "/far{"/d".repeat(120)}/x"
-  slow = List.filled_by(4, id => "{id * 180} c{id} rename /a/{id} {far} 12 times\n").join("")
+  slow = crowd(4, "rename /a/# {far} 12 times", gap: 180)
   end = run(
     "{tree}\n{deep}/\n{far}\n/a/0\n/a/1\n/a/2\n/a/3",
     "1000 mv rename /new/d {deep}/d\n0 ls list / 1500 times\n{slow}",

@@ -2,9 +2,9 @@
 import random { Rng }
 import ./names { ServerId, show_path }
 import ./protocol { Time, Timeout }
-import ./runs { Run, burst, run }
+import ./runs { Run, run }
 import ./storms
-import ./traces { idle_until }
+import ./traces { burst, idle_until }
 
 test "a list doesn't wait for a former owner that's down" {
   lines = "20100 me list /a\n20000 crash 1 for 9000\n"

@@ -1,6 +1,6 @@
 // These tests run the real main on a simulated machine.
 import server/scenarios { CommandResult, run_command }
-import ./traces { idle_until, probe }
+import ./traces { crowd, idle_until, probe }
 
 fn with_files(tree: Str, lines: Str, scene: fn()) {
   scenarios.run(main, autostart: false, files: [("tree", tree), ("trace", lines)], scene)
@@ -259,15 +259,15 @@ test "lost, repeated and late packets cost no more work" with scenarios {
 }
 
 test "lookups and holds pass a long line" with scenarios {
-  crowd = List.filled_by(20, id => "0 c{id} list /\n").join("")
   lines = """
+    {crowd(20, "list /")}
     100 ann create /a/f
     100 ann rename /a/f /a/g
     100 ann create /a/done
     {probe(700, "/a/done", "/a/in-time")}
     {idle_until(60_000)}
     """
-  with_files("/a/ on 1\n", crowd + lines, () => {
+  with_files("/a/ on 1\n", lines, () => {
     expect run_command("tree trace --servers 2 --cost 100").stdout == """
       server  load  branch  entry
            0   0.0     0.0  /
@@ -288,12 +288,12 @@ test "lookups and holds pass a long line" with scenarios {
 }
 
 test "served and peak count through a crash" with scenarios {
-  crowd = List.filled_by(5, id => "0 c{id} create /a/f{id}\n").join("")
   lines = """
+    {crowd(5, "create /a/f#")}
     260 crash 1 for 1000
     {idle_until(60_000)}
     """
-  with_files("/a/ on 1\n", crowd + lines, () => {
+  with_files("/a/ on 1\n", lines, () => {
     expect run_command("tree trace --servers 2 --cost 100").stdout == """
       server  load  branch  entry
            0   0.0     0.0  /
@@ -347,12 +347,12 @@ test "a rename that waits for another server doesn't hold up the line" with scen
 }
 
 test "a long line makes a server export, though it has finished little" with scenarios {
-  crowd = List.filled_by(12, id => "0 c{id} list /x\n").join("")
   lines = """
+    {crowd(12, "list /x")}
     50 ann list /a 3 times
     {idle_until(60_000)}
     """
-  with_files("/a/\n/x/\n", crowd + lines, () => {
+  with_files("/a/\n/x/\n", lines, () => {
     expect run_command("tree trace --servers 2 --cost 100").stdout == """
       server  load  branch  entry
            0   0.0     0.0  /
@@ -515,11 +515,7 @@ test "a rename that times out on the way to its folder never happens" with scena
 
 test "an operation that times out in line is still served" with scenarios {
   lines = """
-    0 c0 list /
-    10 c1 list /
-    20 c2 list /
-    30 c3 list /
-    40 c4 list /
+    {crowd(5, "list /", gap: 10)}
     {idle_until(60_000)}
     """
   with_files("/f\n", lines, () => {

@@ -47,7 +47,7 @@ test "renames that an outage cut short add at most 500 ms a folder afterwards" (
 }
 
 // Server 1 exports /y/ to server 0 at about 230 ms.
-const two_homes = "/f\n/x/ on 1\n/y/ on 1\n/y/g"
+const sender_tree = "/f\n/x/ on 1\n/y/ on 1\n/y/g"
 const export = "0 p list /x 18 times\n0 r list /x 18 times\n0 q list /y 18 times\n"
 
 test "so does an export" (seed: Int) {
@@ -64,7 +64,7 @@ test "so does an export" (seed: Int) {
       {at} {trouble(edit rng, 2)} for {length + 1000}
       {export}
       """
-    end = run(two_homes, lines, seed, 2, timeout: 950)
+    end = run(sender_tree, lines, seed, 2, timeout: 950)
     expect end.completions(0).last() is some(done) and done.outcome is :ok and done.wait <= 500
   }
 }

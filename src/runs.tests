@@ -34,13 +34,6 @@ pub fn run(
   Run { events, rows, loads: world.activities().map(activity => activity.total()) }
 }
 
-// Gives one folder a quarter of the work and another the rest. If they have the same owner, it
-// exports the lighter one.
-pub fn burst(at: Time, lighter: Str, heavier: Str) -> Text {
-  "{at} ann list {lighter} 100 times\n"
-    + ["bo", "cy", "di"].map(client => "{at} {client} list {heavier} 100 times\n").join("")
-}
-
 // Returns what one client was told, in order. Clients are numbered as the trace first names them.
 pub fn Run.completions(self, client: Int) -> List<Completion> {
   @events.filter_map(((_, event)) => {

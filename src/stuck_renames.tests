@@ -1,8 +1,9 @@
 // A stuck rename costs no freeze, and holds back no branch that it doesn't touch.
 import random
 import ./protocol { Time }
-import ./runs { Run, burst, run }
+import ./runs { Run, run }
 import ./storms
+import ./traces { burst }
 import ./line
 
 // The quiet server 1 is never out of reach, and server 2 is the one that will be.

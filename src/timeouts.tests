@@ -1,10 +1,11 @@
 // Whole runs in which clients give up.
 import random
 import ./protocol { Outcome }
-import ./runs { burst, run }
+import ./runs { run }
 import ./storms
+import ./traces { burst }
 
-const two_homes = "/a/ on 1\n/a/f\n/b/ on 2"
+const source_and_target = "/a/ on 1\n/a/f\n/b/ on 2"
 const with_old_name = "/a/=1 /a/f=1 /b/=2"
 const with_new_name = "/a/=1 /b/=2 /b/f=2"
 
@@ -12,7 +13,7 @@ test "a rename has its new name just if it's ok, wherever its limit and a fault 
   trouble = each("crash 1", "crash 2", "isolate 1", "drop 100%", "delay 90")
   lines = "0 ann rename /a/f /b/f\n{each(0..30)} {trouble} for 300"
   limit = each(10, 15, 20, 25, 100)
-  end = run(two_homes, lines, timeout: limit)
+  end = run(source_and_target, lines, timeout: limit)
   [done] = end.completions(0) else panic("one answer")
   if done.outcome is :ok {
     expect end.owners() == with_new_name
@@ -24,19 +25,24 @@ test "a rename has its new name just if it's ok, wherever its limit and a fault 
 // A retry that's on its way at the limit may fetch the answer sooner.
 test "a rename into a server that's down is given up within a round trip of its limit" (seed: Int) {
   lines = "0 ann rename /a/f /b/f\n0 crash 2 for 60000"
-  end = run(two_homes, lines, seed, cost: each(none, some(100)), timeout: 5000)
+  end = run(source_and_target, lines, seed, cost: each(none, some(100)), timeout: 5000)
   expect end.outcomes() == [:timed_out] and 5000 < end.finished_at() <= 5010
   expect end.owners() == with_old_name
 }
 
 test "if the question at the limit is lost, the client soon asks again" (seed: Int) {
   lines = "0 ann rename /a/f /b/f\n0 crash 2 for 60000\n5000 drop 100% for 1"
-  end = run(two_homes, lines, seed, timeout: 5000)
+  end = run(source_and_target, lines, seed, timeout: 5000)
   expect end.outcomes() == [:timed_out] and 5000 < end.finished_at() <= 5050
 }
 
 test "a rename that was sent to a server that's down waits for it, and costs it nothing" {
-  end = run(two_homes, "0 ann rename /a/f /b/f\n0 crash 1 for 5000", cost: 100, timeout: 1000)
+  end = run(
+    source_and_target,
+    "0 ann rename /a/f /b/f\n0 crash 1 for 5000",
+    cost: 100,
+    timeout: 1000,
+  )
   expect end.outcomes() == [:timed_out] and end.finished_at() > 5000
   expect end.owners() == with_old_name and end.work(1).is_empty()
 }
