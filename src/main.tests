@@ -6,31 +6,41 @@ fn with_files(tree: Str, lines: Str, scene: fn()) {
   scenarios.run(main, autostart: false, files: [("tree", tree), ("trace", lines)], scene)
 }
 
+// Returns what the command prints, and expects it to succeed. The test needs `with scenarios`.
+pub fn output(tree: Str, lines: Str, options: Str = "") -> Text {
+  var printed = ""
+  with_files(tree, lines, () => {
+    result = run_command("tree trace {options}")
+    expect result.exit_code == 0
+    printed = result.stdout
+  })
+
+  printed
+}
+
 test "prints the log, and then the tree with its owners and loads" with scenarios {
   lines = "0 ann create '/a/my notes'\n50 bo list /a\n90 bo list /x\n"
-  with_files("/a/z/\n/a/ on 2\n", lines, () => {
-    expect run_command("tree trace --log").stdout == """
-          12  ann create '/a/my notes': ok
-          58  bo list /a/: ok 'my notes' z/
-          98  bo list /x/: missing
+  expect output("/a/z/\n/a/ on 2\n", lines, "--log") == """
+        12  ann create '/a/my notes': ok
+        58  bo list /a/: ok 'my notes' z/
+        98  bo list /x/: missing
 
-      server  load  branch  entry
-           0   0.0     2.0  /
-           2   2.0     2.0  /a/
-           2                '/a/my notes'
-           2   0.0     0.0  /a/z/
+    server  load  branch  entry
+         0   0.0     2.0  /
+         2   2.0     2.0  /a/
+         2                '/a/my notes'
+         2   0.0     0.0  /a/z/
 
-      server  load  entries
-           0   0.0        1
-           1   0.0        0
-           2   2.0        3
+    server  load  entries
+         0   0.0        1
+         1   0.0        0
+         2   2.0        3
 
-      operations: 2 ok, 1 refused
-      exports: 0 done, 0 given up
-      settled at: 98 ms
+    operations: 2 ok, 1 refused
+    exports: 0 done, 0 given up
+    settled at: 98 ms
 
-      """
-  })
+    """
 }
 
 test "the log names an exported folder by its latest path" with scenarios {
@@ -54,33 +64,31 @@ const office_tree: [u8] = embed "../examples/office.tree"
 const office_trace: [u8] = embed "../examples/office.trace"
 
 test "the example in README.md" with scenarios {
-  with_files(office_tree.utf8_lossy(), office_trace.utf8_lossy(), () => {
-    expect run_command("tree trace").stdout == """
-      server   load  branch  entry
-           0    0.0   204.8  /
-           0    0.0   204.8  /work/
-           1   51.4    51.7  /work/app/
-           1                 /work/app/main.c
-           1                 /work/app/manual.md
-           1    0.3     0.3  /work/app/vendor/
-           1                 /work/app/vendor/png.c
-           1                 /work/app/vendor/zlib.c
-           0   49.2    49.2  /work/docs/
-           2  104.0   104.0  /work/site/
-           0    0.0     0.0  /work/site/archive/
-           2                 /work/site/index.html
+  expect output(office_tree.utf8_lossy(), office_trace.utf8_lossy()) == """
+    server   load  branch  entry
+         0    0.0   204.8  /
+         0    0.0   204.8  /work/
+         1   51.4    51.7  /work/app/
+         1                 /work/app/main.c
+         1                 /work/app/manual.md
+         1    0.3     0.3  /work/app/vendor/
+         1                 /work/app/vendor/png.c
+         1                 /work/app/vendor/zlib.c
+         0   49.2    49.2  /work/docs/
+         2  104.0   104.0  /work/site/
+         0    0.0     0.0  /work/site/archive/
+         2                 /work/site/index.html
 
-      server   load  entries
-           0   49.2        4
-           1   51.7        6
-           2  104.0        2
+    server   load  entries
+         0   49.2        4
+         1   51.7        6
+         2  104.0        2
 
-      operations: 404 ok, 0 refused
-      exports: 2 done, 0 given up
-      settled at: 2274 ms
+    operations: 404 ok, 0 refused
+    exports: 2 done, 0 given up
+    settled at: 2274 ms
 
-      """
-  })
+    """
 }
 
 test "another seed gives another run" with scenarios {
@@ -112,29 +120,27 @@ test "--waits prints a row for each kind of operation that occurred" with scenar
     200 bo create /a/f 2 times
     {idle_until(60_000)}
     """
-  with_files("/a/ on 1\n/f\n", lines, () => {
-    expect run_command("tree trace --servers 2 --waits").stdout == """
-      server  load  branch  entry
-           0   0.0     0.0  /
-           1   0.0     0.0  /a/
-           1                /a/f
-           0                /f
+  expect output("/a/ on 1\n/f\n", lines, "--servers 2 --waits") == """
+    server  load  branch  entry
+         0   0.0     0.0  /
+         1   0.0     0.0  /a/
+         1                /a/f
+         0                /f
 
-      server  load  entries
-           0   0.0        2
-           1   0.0        2
+    server  load  entries
+         0   0.0        2
+         1   0.0        2
 
-      wait (ms)  count  median  p99  longest
-      create         2      11  128      128
-      list         102       6   10      332
-      all          104       6  128      332
+    wait (ms)  count  median  p99  longest
+    create         2      11  128      128
+    list         102       6   10      332
+    all          104       6  128      332
 
-      operations: 102 ok, 2 refused
-      exports: 0 done, 0 given up
-      settled at: 60001 ms
+    operations: 102 ok, 2 refused
+    exports: 0 done, 0 given up
+    settled at: 60001 ms
 
-      """
-  })
+    """
 }
 
 test "--waits only adds its table" with scenarios {
@@ -173,24 +179,22 @@ test "operations in one line take effect in the order that they were sent" with 
     60 ann create /a/f
     {idle_until(60_000)}
     """
-  with_files("/a/ on 1\n", lines, () => {
-    expect run_command("tree trace --servers 2 --cost 100").stdout == """
-      server  load  branch  entry
-           0   0.0     0.0  /
-           1   0.0     0.0  /a/
-           1                /a/f
-           1                /a/g
+  expect output("/a/ on 1\n", lines, "--servers 2 --cost 100") == """
+    server  load  branch  entry
+         0   0.0     0.0  /
+         1   0.0     0.0  /a/
+         1                /a/f
+         1                /a/g
 
-      server  load  entries  served  peak
-           0   0.0        1       0     0
-           1   0.0        3       4     4
+    server  load  entries  served  peak
+         0   0.0        1       0     0
+         1   0.0        3       4     4
 
-      operations: 4 ok, 0 refused
-      exports: 0 done, 0 given up
-      settled at: 60001 ms
+    operations: 4 ok, 0 refused
+    exports: 0 done, 0 given up
+    settled at: 60001 ms
 
-      """
-  })
+    """
 }
 
 test "two clients that share a server take longer than one that has its own" with scenarios {
@@ -204,26 +208,24 @@ test "two clients that share a server take longer than one that has its own" wit
     {probe(1450, "/ann", "/ann-in-time")}
     {idle_until(60_000)}
     """
-  with_files("/a/ on 1\n/b/ on 2\n", lines, () => {
-    expect run_command("tree trace --servers 3 --cost 100").stdout == """
-      server  load  branch  entry
-           0   0.0     0.0  /
-           1   0.0     0.0  /a/
-           0                /ann
-           2   0.0     0.0  /b/
-           0                /cy-in-time
+  expect output("/a/ on 1\n/b/ on 2\n", lines, "--servers 3 --cost 100") == """
+    server  load  branch  entry
+         0   0.0     0.0  /
+         1   0.0     0.0  /a/
+         0                /ann
+         2   0.0     0.0  /b/
+         0                /cy-in-time
 
-      server  load  entries  served  peak
-           0   0.0        3       4     1
-           1   0.0        1      20     2
-           2   0.0        1      10     1
+    server  load  entries  served  peak
+         0   0.0        3       4     1
+         1   0.0        1      20     2
+         2   0.0        1      10     1
 
-      operations: 33 ok, 1 refused
-      exports: 0 done, 0 given up
-      settled at: 60001 ms
+    operations: 33 ok, 1 refused
+    exports: 0 done, 0 given up
+    settled at: 60001 ms
 
-      """
-  })
+    """
 }
 
 test "lost, repeated and late packets cost no more work" with scenarios {
@@ -239,23 +241,21 @@ test "lost, repeated and late packets cost no more work" with scenarios {
     0 ann create /a/f/x
     {idle_until(60_000)}
     """
-  with_files("/a/f\n", lines, () => {
-    expect run_command("tree trace --servers 1 --cost 100").stdout == """
-      server  load  branch  entry
-           0   0.0     0.0  /
-           0   0.0     0.0  /a/
-           0                /a/f
-           0                /a/h
+  expect output("/a/f\n", lines, "--servers 1 --cost 100") == """
+    server  load  branch  entry
+         0   0.0     0.0  /
+         0   0.0     0.0  /a/
+         0                /a/f
+         0                /a/h
 
-      server  load  entries  served  peak
-           0   0.0        4      12     1
+    server  load  entries  served  peak
+         0   0.0        4      12     1
 
-      operations: 10 ok, 4 refused
-      exports: 0 done, 0 given up
-      settled at: 60001 ms
+    operations: 10 ok, 4 refused
+    exports: 0 done, 0 given up
+    settled at: 60001 ms
 
-      """
-  })
+    """
 }
 
 test "lookups and holds pass a long line" with scenarios {
@@ -267,24 +267,22 @@ test "lookups and holds pass a long line" with scenarios {
     {probe(700, "/a/done", "/a/in-time")}
     {idle_until(60_000)}
     """
-  with_files("/a/ on 1\n", lines, () => {
-    expect run_command("tree trace --servers 2 --cost 100").stdout == """
-      server  load  branch  entry
-           0   0.0     0.0  /
-           1   0.0     0.0  /a/
-           1                /a/g
-           1                /a/in-time
+  expect output("/a/ on 1\n", lines, "--servers 2 --cost 100") == """
+    server  load  branch  entry
+         0   0.0     0.0  /
+         1   0.0     0.0  /a/
+         1                /a/g
+         1                /a/in-time
 
-      server  load  entries  served  peak
-           0   0.0        1      20    20
-           1   0.0        3       4     1
+    server  load  entries  served  peak
+         0   0.0        1      20    20
+         1   0.0        3       4     1
 
-      operations: 24 ok, 0 refused
-      exports: 0 done, 0 given up
-      settled at: 60001 ms
+    operations: 24 ok, 0 refused
+    exports: 0 done, 0 given up
+    settled at: 60001 ms
 
-      """
-  })
+    """
 }
 
 test "served and peak count through a crash" with scenarios {
@@ -293,27 +291,25 @@ test "served and peak count through a crash" with scenarios {
     260 crash 1 for 1000
     {idle_until(60_000)}
     """
-  with_files("/a/ on 1\n", lines, () => {
-    expect run_command("tree trace --servers 2 --cost 100").stdout == """
-      server  load  branch  entry
-           0   0.0     0.0  /
-           1   0.0     0.0  /a/
-           1                /a/f0
-           1                /a/f1
-           1                /a/f2
-           1                /a/f3
-           1                /a/f4
+  expect output("/a/ on 1\n", lines, "--servers 2 --cost 100") == """
+    server  load  branch  entry
+         0   0.0     0.0  /
+         1   0.0     0.0  /a/
+         1                /a/f0
+         1                /a/f1
+         1                /a/f2
+         1                /a/f3
+         1                /a/f4
 
-      server  load  entries  served  peak
-           0   0.0        1       0     0
-           1   0.0        6       5     5
+    server  load  entries  served  peak
+         0   0.0        1       0     0
+         1   0.0        6       5     5
 
-      operations: 5 ok, 0 refused
-      exports: 0 done, 0 given up
-      settled at: 60001 ms
+    operations: 5 ok, 0 refused
+    exports: 0 done, 0 given up
+    settled at: 60001 ms
 
-      """
-  })
+    """
 }
 
 test "a rename that waits for another server doesn't hold up the line" with scenarios {
@@ -324,26 +320,24 @@ test "a rename that waits for another server doesn't hold up the line" with scen
     {probe(1000, "/a/done", "/a/in-time")}
     {idle_until(60_000)}
     """
-  with_files("/a/ on 1\n/a/f\n/b/ on 2\n", lines, () => {
-    expect run_command("tree trace --servers 3 --cost 100").stdout == """
-      server  load  branch  entry
-           0   0.0     0.0  /
-           1   0.0     0.0  /a/
-           1                /a/in-time
-           2   0.0     0.0  /b/
-           2                /b/f
+  expect output("/a/ on 1\n/a/f\n/b/ on 2\n", lines, "--servers 3 --cost 100") == """
+    server  load  branch  entry
+         0   0.0     0.0  /
+         1   0.0     0.0  /a/
+         1                /a/in-time
+         2   0.0     0.0  /b/
+         2                /b/f
 
-      server  load  entries  served  peak
-           0   0.0        1       0     0
-           1   0.0        2       3     1
-           2   0.0        2       0     0
+    server  load  entries  served  peak
+         0   0.0        1       0     0
+         1   0.0        2       3     1
+         2   0.0        2       0     0
 
-      operations: 3 ok, 0 refused
-      exports: 0 done, 0 given up
-      settled at: 60001 ms
+    operations: 3 ok, 0 refused
+    exports: 0 done, 0 given up
+    settled at: 60001 ms
 
-      """
-  })
+    """
 }
 
 test "a long line makes a server export, though it has finished little" with scenarios {
@@ -352,23 +346,21 @@ test "a long line makes a server export, though it has finished little" with sce
     50 ann list /a 3 times
     {idle_until(60_000)}
     """
-  with_files("/a/\n/x/\n", lines, () => {
-    expect run_command("tree trace --servers 2 --cost 100").stdout == """
-      server  load  branch  entry
-           0   0.0     0.0  /
-           1   0.0     0.0  /a/
-           0   0.0     0.0  /x/
+  expect output("/a/\n/x/\n", lines, "--servers 2 --cost 100") == """
+    server  load  branch  entry
+         0   0.0     0.0  /
+         1   0.0     0.0  /a/
+         0   0.0     0.0  /x/
 
-      server  load  entries  served  peak
-           0   0.0        2      12    13
-           1   0.0        1       3     1
+    server  load  entries  served  peak
+         0   0.0        2      12    13
+         1   0.0        1       3     1
 
-      operations: 15 ok, 0 refused
-      exports: 1 done, 0 given up
-      settled at: 60001 ms
+    operations: 15 ok, 0 refused
+    exports: 1 done, 0 given up
+    settled at: 60001 ms
 
-      """
-  })
+    """
 }
 
 test "--timeout is a whole number from 1 to 10^12" with scenarios {
@@ -391,33 +383,29 @@ test "each repeat times out by itself, and the log and the waits show it" with s
     0 crash 0 for 5000
     100 ann list /a 3 times
     """
-  with_files("/a/\n", lines, () => {
-    result = run_command("tree trace --servers 1 --timeout 1000 --log --waits")
-    expect result.exit_code == 0
-    expect result.stdout == """
-           0  crash of server 0 begins
-        1100  ann list /a/: timed out
-        2100  ann list /a/: timed out
-        3100  ann list /a/: timed out
-        5000  crash of server 0 ends
+  expect output("/a/\n", lines, "--servers 1 --timeout 1000 --log --waits") == """
+         0  crash of server 0 begins
+      1100  ann list /a/: timed out
+      2100  ann list /a/: timed out
+      3100  ann list /a/: timed out
+      5000  crash of server 0 ends
 
-      server  load  branch  entry
-           0   0.0     0.0  /
-           0   0.0     0.0  /a/
+    server  load  branch  entry
+         0   0.0     0.0  /
+         0   0.0     0.0  /a/
 
-      server  load  entries
-           0   0.0        2
+    server  load  entries
+         0   0.0        2
 
-      wait (ms)  count  median   p99  longest
-      list           3    1000  1000     1000
-      all            3    1000  1000     1000
+    wait (ms)  count  median   p99  longest
+    list           3    1000  1000     1000
+    all            3    1000  1000     1000
 
-      operations: 0 ok, 0 refused, 3 timed out
-      exports: 0 done, 0 given up
-      settled at: 5000 ms
+    operations: 0 ok, 0 refused, 3 timed out
+    exports: 0 done, 0 given up
+    settled at: 5000 ms
 
-      """
-  })
+    """
 }
 
 test "one limit covers an operation's lookups and retries" with scenarios {
@@ -426,32 +414,28 @@ test "one limit covers an operation's lookups and retries" with scenarios {
     5 crash 2 for 5000
     10 ann list /a/b
     """
-  with_files("/a/ on 1\n/a/b/ on 2\n", lines, () => {
-    result = run_command("tree trace --timeout 1000 --log")
-    expect result.exit_code == 0
-    expect result.stdout == """
-           0  crash of server 1 begins
-           5  crash of server 2 begins
-         400  crash of server 1 ends
-        1010  ann list /a/b/: timed out
-        5005  crash of server 2 ends
+  expect output("/a/ on 1\n/a/b/ on 2\n", lines, "--timeout 1000 --log") == """
+         0  crash of server 1 begins
+         5  crash of server 2 begins
+       400  crash of server 1 ends
+      1010  ann list /a/b/: timed out
+      5005  crash of server 2 ends
 
-      server  load  branch  entry
-           0   0.0     0.0  /
-           1   0.0     0.0  /a/
-           2   0.0     0.0  /a/b/
+    server  load  branch  entry
+         0   0.0     0.0  /
+         1   0.0     0.0  /a/
+         2   0.0     0.0  /a/b/
 
-      server  load  entries
-           0   0.0        1
-           1   0.0        1
-           2   0.0        1
+    server  load  entries
+         0   0.0        1
+         1   0.0        1
+         2   0.0        1
 
-      operations: 0 ok, 0 refused, 1 timed out
-      exports: 0 done, 0 given up
-      settled at: 5005 ms
+    operations: 0 ok, 0 refused, 1 timed out
+    exports: 0 done, 0 given up
+    settled at: 5005 ms
 
-      """
-  })
+    """
 }
 
 test "a client that times out goes on to its next operation" with scenarios {
@@ -463,25 +447,21 @@ test "a client that times out goes on to its next operation" with scenarios {
     {probe(1500, "/done", "/in-time")}
     {idle_until(60_000)}
     """
-  with_files("/a/ on 1\n", lines, () => {
-    result = run_command("tree trace --servers 2 --timeout 1000")
-    expect result.exit_code == 0
-    expect result.stdout == """
-      server  load  branch  entry
-           0   0.0     0.0  /
-           1   0.0     0.0  /a/
-           0                /in-time
+  expect output("/a/ on 1\n", lines, "--servers 2 --timeout 1000") == """
+    server  load  branch  entry
+         0   0.0     0.0  /
+         1   0.0     0.0  /a/
+         0                /in-time
 
-      server  load  entries
-           0   0.0        2
-           1   0.0        1
+    server  load  entries
+         0   0.0        2
+         1   0.0        1
 
-      operations: 2 ok, 1 refused, 1 timed out
-      exports: 0 done, 0 given up
-      settled at: 60001 ms
+    operations: 2 ok, 1 refused, 1 timed out
+    exports: 0 done, 0 given up
+    settled at: 60001 ms
 
-      """
-  })
+    """
 }
 
 test "a rename that times out on the way to its folder never happens" with scenarios {
@@ -492,25 +472,21 @@ test "a rename that times out on the way to its folder never happens" with scena
     6000 ann rename /a/f /a/h
     {idle_until(60_000)}
     """
-  with_files("/a/ on 1\n/a/f\n", lines, () => {
-    result = run_command("tree trace --servers 2 --timeout 2000")
-    expect result.exit_code == 0
-    expect result.stdout == """
-      server  load  branch  entry
-           0   0.0     0.0  /
-           1   0.0     0.0  /a/
-           1                /a/h
+  expect output("/a/ on 1\n/a/f\n", lines, "--servers 2 --timeout 2000") == """
+    server  load  branch  entry
+         0   0.0     0.0  /
+         1   0.0     0.0  /a/
+         1                /a/h
 
-      server  load  entries
-           0   0.0        1
-           1   0.0        2
+    server  load  entries
+         0   0.0        1
+         1   0.0        2
 
-      operations: 1 ok, 0 refused, 2 timed out
-      exports: 0 done, 0 given up
-      settled at: 60001 ms
+    operations: 1 ok, 0 refused, 2 timed out
+    exports: 0 done, 0 given up
+    settled at: 60001 ms
 
-      """
-  })
+    """
 }
 
 test "an operation that times out in line is still served" with scenarios {
@@ -518,23 +494,19 @@ test "an operation that times out in line is still served" with scenarios {
     {crowd(5, "list /", gap: 10)}
     {idle_until(60_000)}
     """
-  with_files("/f\n", lines, () => {
-    result = run_command("tree trace --servers 1 --cost 100 --timeout 250")
-    expect result.exit_code == 0
-    expect result.stdout == """
-      server  load  branch  entry
-           0   0.0     0.0  /
-           0                /f
+  expect output("/f\n", lines, "--servers 1 --cost 100 --timeout 250") == """
+    server  load  branch  entry
+         0   0.0     0.0  /
+         0                /f
 
-      server  load  entries  served  peak
-           0   0.0        2       5     5
+    server  load  entries  served  peak
+         0   0.0        2       5     5
 
-      operations: 2 ok, 0 refused, 3 timed out
-      exports: 0 done, 0 given up
-      settled at: 60001 ms
+    operations: 2 ok, 0 refused, 3 timed out
+    exports: 0 done, 0 given up
+    settled at: 60001 ms
 
-      """
-  })
+    """
 }
 
 test "an answer in the millisecond of the limit is too late" with scenarios {
@@ -542,27 +514,23 @@ test "an answer in the millisecond of the limit is too late" with scenarios {
     0 ann list / 200 times
     {idle_until(60_000)}
     """
-  with_files("/f\n", lines, () => {
-    result = run_command("tree trace --servers 1 --timeout 2 --waits")
-    expect result.exit_code == 0
-    expect result.stdout == """
-      server  load  branch  entry
-           0   0.0     0.0  /
-           0                /f
+  expect output("/f\n", lines, "--servers 1 --timeout 2 --waits") == """
+    server  load  branch  entry
+         0   0.0     0.0  /
+         0                /f
 
-      server  load  entries
-           0   0.0        2
+    server  load  entries
+         0   0.0        2
 
-      wait (ms)  count  median  p99  longest
-      list         200       2    2        2
-      all          200       2    2        2
+    wait (ms)  count  median  p99  longest
+    list         200       2    2        2
+    all          200       2    2        2
 
-      operations: 0 ok, 0 refused, 200 timed out
-      exports: 0 done, 0 given up
-      settled at: 60001 ms
+    operations: 0 ok, 0 refused, 200 timed out
+    exports: 0 done, 0 given up
+    settled at: 60001 ms
 
-      """
-  })
+    """
 }
 
 test "the summary counts timeouts even if there are none" with scenarios {
@@ -572,26 +540,22 @@ test "the summary counts timeouts even if there are none" with scenarios {
     10 ann create /b/g
     {idle_until(60_000)}
     """
-  with_files("/a/ on 1\n/a/f\n/b/\n", lines, () => {
-    result = run_command("tree trace --servers 2 --timeout 1000000000000")
-    expect result.exit_code == 0
-    expect result.stdout == """
-      server  load  branch  entry
-           0   0.0     0.0  /
-           1   0.0     0.0  /a/
-           0   0.0     0.0  /b/
-           0                /b/g
+  expect output("/a/ on 1\n/a/f\n/b/\n", lines, "--servers 2 --timeout 1000000000000") == """
+    server  load  branch  entry
+         0   0.0     0.0  /
+         1   0.0     0.0  /a/
+         0   0.0     0.0  /b/
+         0                /b/g
 
-      server  load  entries
-           0   0.0        3
-           1   0.0        1
+    server  load  entries
+         0   0.0        3
+         1   0.0        1
 
-      operations: 1 ok, 1 refused, 0 timed out
-      exports: 0 done, 0 given up
-      settled at: 60001 ms
+    operations: 1 ok, 1 refused, 0 timed out
+    exports: 0 done, 0 given up
+    settled at: 60001 ms
 
-      """
-  })
+    """
 }
 
 test "lists that begin after an isolation don't wait for the rename that it cut short"
@@ -602,27 +566,23 @@ test "lists that begin after an isolation don't wait for the rename that it cut 
     630000 bo list /a 20 times
     {idle_until(2_000_000)}
     """
-  with_files("/a/\n/b/ on 1\n/b/f\n", lines, () => {
-    result = run_command("tree trace --timeout 3000")
-    expect result.exit_code == 0
-    expect result.stdout == """
-      server  load  branch  entry
-           0   0.0     0.0  /
-           0   0.0     0.0  /a/
-           0                /a/f
-           1   0.0     0.0  /b/
+  expect output("/a/\n/b/ on 1\n/b/f\n", lines, "--timeout 3000") == """
+    server  load  branch  entry
+         0   0.0     0.0  /
+         0   0.0     0.0  /a/
+         0                /a/f
+         1   0.0     0.0  /b/
 
-      server  load  entries
-           0   0.0        3
-           1   0.0        1
-           2   0.0        0
+    server  load  entries
+         0   0.0        3
+         1   0.0        1
+         2   0.0        0
 
-      operations: 21 ok, 0 refused, 0 timed out
-      exports: 0 done, 0 given up
-      settled at: 2000001 ms
+    operations: 21 ok, 0 refused, 0 timed out
+    exports: 0 done, 0 given up
+    settled at: 2000001 ms
 
-      """
-  })
+    """
 }
 
 test "nor does one that begins after a very long crash" with scenarios {
@@ -634,28 +594,24 @@ test "nor does one that begins after a very long crash" with scenarios {
     {probe(100_000_003_000, "/done", "/in-time")}
     {idle_until(900_000_000_000)}
     """
-  with_files("/a/\n/b/ on 1\n/b/f\n", lines, () => {
-    result = run_command("tree trace")
-    expect result.exit_code == 0
-    expect result.stdout == """
-      server  load  branch  entry
-           0   0.0     0.0  /
-           0   0.0     0.0  /a/
-           0                /a/f
-           1   0.0     0.0  /b/
-           0                /in-time
+  expect output("/a/\n/b/ on 1\n/b/f\n", lines) == """
+    server  load  branch  entry
+         0   0.0     0.0  /
+         0   0.0     0.0  /a/
+         0                /a/f
+         1   0.0     0.0  /b/
+         0                /in-time
 
-      server  load  entries
-           0   0.0        4
-           1   0.0        1
-           2   0.0        0
+    server  load  entries
+         0   0.0        4
+         1   0.0        1
+         2   0.0        0
 
-      operations: 4 ok, 0 refused
-      exports: 0 done, 0 given up
-      settled at: 900000000001 ms
+    operations: 4 ok, 0 refused
+    exports: 0 done, 0 given up
+    settled at: 900000000001 ms
 
-      """
-  })
+    """
 }
 
 test "a list that begins after an isolation doesn't wait for the export that it cut short"
@@ -670,26 +626,22 @@ test "a list that begins after an isolation doesn't wait for the export that it 
     {probe(603_000, "/done", "/in-time")}
     {idle_until(2_000_000)}
     """
-  with_files("/x/ on 1\n/y/ on 1\n", lines, () => {
-    result = run_command("tree trace --servers 2")
-    expect result.exit_code == 0
-    expect result.stdout == """
-      server  load  branch  entry
-           0   0.0     0.0  /
-           0                /in-time
-           1   0.0     0.0  /x/
-           0   0.0     0.0  /y/
+  expect output("/x/ on 1\n/y/ on 1\n", lines, "--servers 2") == """
+    server  load  branch  entry
+         0   0.0     0.0  /
+         0                /in-time
+         1   0.0     0.0  /x/
+         0   0.0     0.0  /y/
 
-      server  load  entries
-           0   0.0        3
-           1   0.0        1
+    server  load  entries
+         0   0.0        3
+         1   0.0        1
 
-      operations: 57 ok, 0 refused
-      exports: 1 done, 0 given up
-      settled at: 2000001 ms
+    operations: 57 ok, 0 refused
+    exports: 1 done, 0 given up
+    settled at: 2000001 ms
 
-      """
-  })
+    """
 }
 
 test "a rename that has timed out doesn't fail later ones" with scenarios {
@@ -701,28 +653,24 @@ test "a rename that has timed out doesn't fail later ones" with scenarios {
     50000 di rename /g /a/g
     {idle_until(2_000_000)}
     """
-  with_files("/a/\n/b/ on 1\n/b/f\n/g\n", lines, () => {
-    result = run_command("tree trace --timeout 3000")
-    expect result.exit_code == 0
-    expect result.stdout == """
-      server  load  branch  entry
-           0   0.0     0.0  /
-           0   0.0     0.0  /a/
-           0                /a/g
-           1   0.0     0.0  /b/
-           1                /b/f
+  expect output("/a/\n/b/ on 1\n/b/f\n/g\n", lines, "--timeout 3000") == """
+    server  load  branch  entry
+         0   0.0     0.0  /
+         0   0.0     0.0  /a/
+         0                /a/g
+         1   0.0     0.0  /b/
+         1                /b/f
 
-      server  load  entries
-           0   0.0        3
-           1   0.0        2
-           2   0.0        0
+    server  load  entries
+         0   0.0        3
+         1   0.0        2
+         2   0.0        0
 
-      operations: 1 ok, 1 refused, 2 timed out
-      exports: 0 done, 0 given up
-      settled at: 2000001 ms
+    operations: 1 ok, 1 refused, 2 timed out
+    exports: 0 done, 0 given up
+    settled at: 2000001 ms
 
-      """
-  })
+    """
 }
 
 test "a rename that hasn't timed out keeps its turn" with scenarios {
@@ -734,28 +682,24 @@ test "a rename that hasn't timed out keeps its turn" with scenarios {
     50000 di rename /g /a/g
     {idle_until(2_000_000)}
     """
-  with_files("/a/\n/b/ on 1\n/b/f\n/g\n", lines, () => {
-    result = run_command("tree trace --timeout 1000000")
-    expect result.exit_code == 0
-    expect result.stdout == """
-      server  load  branch  entry
-           0   0.0     0.0  /
-           1   0.0     0.0  /b/
-           0                /g
-           0   0.0     0.0  /z/
-           0                /z/f
+  expect output("/a/\n/b/ on 1\n/b/f\n/g\n", lines, "--timeout 1000000") == """
+    server  load  branch  entry
+         0   0.0     0.0  /
+         1   0.0     0.0  /b/
+         0                /g
+         0   0.0     0.0  /z/
+         0                /z/f
 
-      server  load  entries
-           0   0.0        4
-           1   0.0        1
-           2   0.0        0
+    server  load  entries
+         0   0.0        4
+         1   0.0        1
+         2   0.0        0
 
-      operations: 2 ok, 2 refused, 0 timed out
-      exports: 0 done, 0 given up
-      settled at: 2000001 ms
+    operations: 2 ok, 2 refused, 0 timed out
+    exports: 0 done, 0 given up
+    settled at: 2000001 ms
 
-      """
-  })
+    """
 }
 
 test "a stuck rename doesn't stop a server from exporting another branch" with scenarios {
@@ -772,29 +716,25 @@ test "a stuck rename doesn't stop a server from exporting another branch" with s
     5000 w list / 1000 times
     {idle_until(2_000_000)}
     """
-  with_files("/t/ on 2\n/t/f\n/a/old/\n/b/\n", lines, () => {
-    result = run_command("tree trace --timeout 150")
-    expect result.exit_code == 0
-    expect result.stdout == """
-      server  load  branch  entry
-           0   0.0     0.0  /
-           0   0.0     0.0  /a/
-           0   0.0     0.0  /a/old/
-           1   0.0     0.0  /b/
-           2   0.0     0.0  /t/
-           2                /t/f
+  expect output("/t/ on 2\n/t/f\n/a/old/\n/b/\n", lines, "--timeout 150") == """
+    server  load  branch  entry
+         0   0.0     0.0  /
+         0   0.0     0.0  /a/
+         0   0.0     0.0  /a/old/
+         1   0.0     0.0  /b/
+         2   0.0     0.0  /t/
+         2                /t/f
 
-      server  load  entries
-           0   0.0        3
-           1   0.0        1
-           2   0.0        2
+    server  load  entries
+         0   0.0        3
+         1   0.0        1
+         2   0.0        2
 
-      operations: 8000 ok, 0 refused, 1 timed out
-      exports: 1 done, 0 given up
-      settled at: 2000001 ms
+    operations: 8000 ok, 0 refused, 1 timed out
+    exports: 1 done, 0 given up
+    settled at: 2000001 ms
 
-      """
-  })
+    """
 }
 
 test "--log only adds its lines" with scenarios {
