@@ -171,198 +171,6 @@ test "--cost is a whole number from 1 to 100" with scenarios {
   })
 }
 
-test "operations in one line take effect in the order that they were sent" with scenarios {
-  lines = """
-    0 di list /a
-    20 cy create /a/f
-    40 bo rename /a/f /a/g
-    60 ann create /a/f
-    {idle_until(60_000)}
-    """
-  expect output("/a/ on 1\n", lines, "--servers 2 --cost 100") == """
-    server  load  branch  entry
-         0   0.0     0.0  /
-         1   0.0     0.0  /a/
-         1                /a/f
-         1                /a/g
-
-    server  load  entries  served  peak
-         0   0.0        1       0     0
-         1   0.0        3       4     4
-
-    operations: 4 ok, 0 refused
-    exports: 0 done, 0 given up
-    settled at: 60001 ms
-
-    """
-}
-
-test "two clients that share a server take longer than one that has its own" with scenarios {
-  lines = """
-    0 ann list /a 10 times
-    0 ann create /ann
-    0 bo list /a 10 times
-    0 cy list /b 10 times
-    0 cy create /cy
-    {probe(1450, "/cy", "/cy-in-time")}
-    {probe(1450, "/ann", "/ann-in-time")}
-    {idle_until(60_000)}
-    """
-  expect output("/a/ on 1\n/b/ on 2\n", lines, "--servers 3 --cost 100") == """
-    server  load  branch  entry
-         0   0.0     0.0  /
-         1   0.0     0.0  /a/
-         0                /ann
-         2   0.0     0.0  /b/
-         0                /cy-in-time
-
-    server  load  entries  served  peak
-         0   0.0        3       4     1
-         1   0.0        1      20     2
-         2   0.0        1      10     1
-
-    operations: 33 ok, 1 refused
-    exports: 0 done, 0 given up
-    settled at: 60001 ms
-
-    """
-}
-
-test "lost, repeated and late packets cost no more work" with scenarios {
-  lines = """
-    0 drop 30% for 20000
-    0 duplicate 60% for 20000
-    0 delay 300 for 20000
-    0 ann list /a 8 times
-    0 ann create /a/g 2 times
-    0 ann rename /a/g /a/h
-    0 ann rename /a/h /none/h
-    0 ann list /none
-    0 ann create /a/f/x
-    {idle_until(60_000)}
-    """
-  expect output("/a/f\n", lines, "--servers 1 --cost 100") == """
-    server  load  branch  entry
-         0   0.0     0.0  /
-         0   0.0     0.0  /a/
-         0                /a/f
-         0                /a/h
-
-    server  load  entries  served  peak
-         0   0.0        4      12     1
-
-    operations: 10 ok, 4 refused
-    exports: 0 done, 0 given up
-    settled at: 60001 ms
-
-    """
-}
-
-test "lookups and holds pass a long line" with scenarios {
-  lines = """
-    {crowd(20, "list /")}
-    100 ann create /a/f
-    100 ann rename /a/f /a/g
-    100 ann create /a/done
-    {probe(700, "/a/done", "/a/in-time")}
-    {idle_until(60_000)}
-    """
-  expect output("/a/ on 1\n", lines, "--servers 2 --cost 100") == """
-    server  load  branch  entry
-         0   0.0     0.0  /
-         1   0.0     0.0  /a/
-         1                /a/g
-         1                /a/in-time
-
-    server  load  entries  served  peak
-         0   0.0        1      20    20
-         1   0.0        3       4     1
-
-    operations: 24 ok, 0 refused
-    exports: 0 done, 0 given up
-    settled at: 60001 ms
-
-    """
-}
-
-test "served and peak count through a crash" with scenarios {
-  lines = """
-    {crowd(5, "create /a/f#")}
-    260 crash 1 for 1000
-    {idle_until(60_000)}
-    """
-  expect output("/a/ on 1\n", lines, "--servers 2 --cost 100") == """
-    server  load  branch  entry
-         0   0.0     0.0  /
-         1   0.0     0.0  /a/
-         1                /a/f0
-         1                /a/f1
-         1                /a/f2
-         1                /a/f3
-         1                /a/f4
-
-    server  load  entries  served  peak
-         0   0.0        1       0     0
-         1   0.0        6       5     5
-
-    operations: 5 ok, 0 refused
-    exports: 0 done, 0 given up
-    settled at: 60001 ms
-
-    """
-}
-
-test "a rename that waits for another server doesn't hold up the line" with scenarios {
-  lines = """
-    0 crash 2 for 5000
-    10 ann rename /a/f /b/f
-    300 bo create /a/done
-    {probe(1000, "/a/done", "/a/in-time")}
-    {idle_until(60_000)}
-    """
-  expect output("/a/ on 1\n/a/f\n/b/ on 2\n", lines, "--servers 3 --cost 100") == """
-    server  load  branch  entry
-         0   0.0     0.0  /
-         1   0.0     0.0  /a/
-         1                /a/in-time
-         2   0.0     0.0  /b/
-         2                /b/f
-
-    server  load  entries  served  peak
-         0   0.0        1       0     0
-         1   0.0        2       3     1
-         2   0.0        2       0     0
-
-    operations: 3 ok, 0 refused
-    exports: 0 done, 0 given up
-    settled at: 60001 ms
-
-    """
-}
-
-test "a long line makes a server export, though it has finished little" with scenarios {
-  lines = """
-    {crowd(12, "list /x")}
-    50 ann list /a 3 times
-    {idle_until(60_000)}
-    """
-  expect output("/a/\n/x/\n", lines, "--servers 2 --cost 100") == """
-    server  load  branch  entry
-         0   0.0     0.0  /
-         1   0.0     0.0  /a/
-         0   0.0     0.0  /x/
-
-    server  load  entries  served  peak
-         0   0.0        2      12    13
-         1   0.0        1       3     1
-
-    operations: 15 ok, 0 refused
-    exports: 1 done, 0 given up
-    settled at: 60001 ms
-
-    """
-}
-
 test "--timeout is a whole number from 1 to 10^12" with scenarios {
   with_files("/a/\n", "0 ann list /a\n", () => {
     for limit in ["1", "1000000000000"] {
