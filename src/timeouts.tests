@@ -1,9 +1,146 @@
 // Whole runs in which clients give up.
 import random
+import server/scenarios
+import ./main { output }
 import ./protocol { Outcome }
 import ./runs { run }
 import ./storms
-import ./traces { burst }
+import ./traces { burst, crowd, idle_until, probe }
+
+test "each repeat times out by itself, and the log and the waits show it" with scenarios {
+  lines = """
+    0 crash 0 for 5000
+    100 ann list /a 3 times
+    """
+  expect output("/a/\n", lines, "--servers 1 --timeout 1000 --log --waits") == """
+         0  crash of server 0 begins
+      1100  ann list /a/: timed out
+      2100  ann list /a/: timed out
+      3100  ann list /a/: timed out
+      5000  crash of server 0 ends
+
+    server  load  branch  entry
+         0   0.0     0.0  /
+         0   0.0     0.0  /a/
+
+    server  load  entries
+         0   0.0        2
+
+    wait (ms)  count  median   p99  longest
+    list           3    1000  1000     1000
+    all            3    1000  1000     1000
+
+    operations: 0 ok, 0 refused, 3 timed out
+    exports: 0 done, 0 given up
+    settled at: 5000 ms
+
+    """
+}
+
+test "one limit covers an operation's lookups and retries" with scenarios {
+  lines = """
+    0 crash 1 for 400
+    5 crash 2 for 5000
+    10 ann list /a/b
+    """
+  expect output("/a/ on 1\n/a/b/ on 2\n", lines, "--timeout 1000 --log") == """
+         0  crash of server 1 begins
+         5  crash of server 2 begins
+       400  crash of server 1 ends
+      1010  ann list /a/b/: timed out
+      5005  crash of server 2 ends
+
+    server  load  branch  entry
+         0   0.0     0.0  /
+         1   0.0     0.0  /a/
+         2   0.0     0.0  /a/b/
+
+    server  load  entries
+         0   0.0        1
+         1   0.0        1
+         2   0.0        1
+
+    operations: 0 ok, 0 refused, 1 timed out
+    exports: 0 done, 0 given up
+    settled at: 5005 ms
+
+    """
+}
+
+test "an answer in the millisecond of the limit is too late" with scenarios {
+  lines = """
+    0 ann list / 200 times
+    {idle_until(60_000)}
+    """
+  expect output("/f\n", lines, "--servers 1 --timeout 2 --waits") == """
+    server  load  branch  entry
+         0   0.0     0.0  /
+         0                /f
+
+    server  load  entries
+         0   0.0        2
+
+    wait (ms)  count  median  p99  longest
+    list         200       2    2        2
+    all          200       2    2        2
+
+    operations: 0 ok, 0 refused, 200 timed out
+    exports: 0 done, 0 given up
+    settled at: 60001 ms
+
+    """
+}
+
+test "a client that times out goes on to its next operation" with scenarios {
+  lines = """
+    0 crash 1 for 5000
+    10 ann create /a/f
+    10 ann create /done
+    10 ann list /none
+    {probe(1500, "/done", "/in-time")}
+    {idle_until(60_000)}
+    """
+  expect output("/a/ on 1\n", lines, "--servers 2 --timeout 1000") == """
+    server  load  branch  entry
+         0   0.0     0.0  /
+         1   0.0     0.0  /a/
+         0                /in-time
+
+    server  load  entries
+         0   0.0        2
+         1   0.0        1
+
+    operations: 2 ok, 1 refused, 1 timed out
+    exports: 0 done, 0 given up
+    settled at: 60001 ms
+
+    """
+}
+
+test "the summary counts timeouts even if there are none" with scenarios {
+  lines = """
+    0 crash 1 for 3000
+    10 ann rename /a/f /b/g
+    10 ann create /b/g
+    {idle_until(60_000)}
+    """
+  expect output("/a/ on 1\n/a/f\n/b/\n", lines, "--servers 2 --timeout 1000000000000") == """
+    server  load  branch  entry
+         0   0.0     0.0  /
+         1   0.0     0.0  /a/
+         0   0.0     0.0  /b/
+         0                /b/g
+
+    server  load  entries
+         0   0.0        3
+         1   0.0        1
+
+    operations: 1 ok, 1 refused, 0 timed out
+    exports: 0 done, 0 given up
+    settled at: 60001 ms
+
+    """
+}
 
 const source_and_target = "/a/ on 1\n/a/f\n/b/ on 2"
 const with_old_name = "/a/=1 /a/f=1 /b/=2"
@@ -20,6 +157,31 @@ test "a rename has its new name just if it's ok, wherever its limit and a fault 
   } else {
     expect done.outcome is :timed_out and done.wait >= limit and end.owners() == with_old_name
   }
+}
+
+test "a rename that times out on the way to its folder never happens" with scenarios {
+  lines = """
+    0 crash 0 for 5000
+    10 ann create /a/new
+    10 ann rename /a/f /a/g
+    6000 ann rename /a/f /a/h
+    {idle_until(60_000)}
+    """
+  expect output("/a/ on 1\n/a/f\n", lines, "--servers 2 --timeout 2000") == """
+    server  load  branch  entry
+         0   0.0     0.0  /
+         1   0.0     0.0  /a/
+         1                /a/h
+
+    server  load  entries
+         0   0.0        1
+         1   0.0        2
+
+    operations: 1 ok, 0 refused, 2 timed out
+    exports: 0 done, 0 given up
+    settled at: 60001 ms
+
+    """
 }
 
 // A retry that's on its way at the limit may fetch the answer sooner.
@@ -50,6 +212,26 @@ test "a rename that was sent to a server that's down waits for it, and costs it 
 test "a rename whose ok is lost until after its limit is still ok" (seed: Int) {
   end = run("/f", "0 ann rename /f /g\n1 drop 100% for 5000", seed, timeout: 1000)
   expect end.outcomes() == [:ok] and end.finished_at() > 5000 and end.owners() == "/g=0"
+}
+
+test "an operation that times out in line is still served" with scenarios {
+  lines = """
+    {crowd(5, "list /", gap: 10)}
+    {idle_until(60_000)}
+    """
+  expect output("/f\n", lines, "--servers 1 --cost 100 --timeout 250") == """
+    server  load  branch  entry
+         0   0.0     0.0  /
+         0                /f
+
+    server  load  entries  served  peak
+         0   0.0        2       5     5
+
+    operations: 2 ok, 0 refused, 3 timed out
+    exports: 0 done, 0 given up
+    settled at: 60001 ms
+
+    """
 }
 
 // The lists take until some 300 ms, and so ann's operation is worked on from then.
@@ -126,4 +308,62 @@ test "a rename that timed out while it waited changes no answer of mine" (seed: 
       if end.outcomes(2) == [:timed_out] { expect end.outcomes() == alone.outcomes() }
     }
   }
+}
+
+test "a rename that has timed out doesn't fail later ones" with scenarios {
+  lines = """
+    0 cy rename /b/f /a/f
+    14 crash 1 for 60000
+    100 ann rename /a /z
+    5000 bo rename /g /a/g
+    50000 di rename /g /a/g
+    {idle_until(2_000_000)}
+    """
+  expect output("/a/\n/b/ on 1\n/b/f\n/g\n", lines, "--timeout 3000") == """
+    server  load  branch  entry
+         0   0.0     0.0  /
+         0   0.0     0.0  /a/
+         0                /a/g
+         1   0.0     0.0  /b/
+         1                /b/f
+
+    server  load  entries
+         0   0.0        3
+         1   0.0        2
+         2   0.0        0
+
+    operations: 1 ok, 1 refused, 2 timed out
+    exports: 0 done, 0 given up
+    settled at: 2000001 ms
+
+    """
+}
+
+test "a rename that hasn't timed out keeps its turn" with scenarios {
+  lines = """
+    0 cy rename /b/f /a/f
+    18 isolate 1 for 60000
+    100 ann rename /a /z
+    5000 bo rename /g /a/g
+    50000 di rename /g /a/g
+    {idle_until(2_000_000)}
+    """
+  expect output("/a/\n/b/ on 1\n/b/f\n/g\n", lines, "--timeout 1000000") == """
+    server  load  branch  entry
+         0   0.0     0.0  /
+         1   0.0     0.0  /b/
+         0                /g
+         0   0.0     0.0  /z/
+         0                /z/f
+
+    server  load  entries
+         0   0.0        4
+         1   0.0        1
+         2   0.0        0
+
+    operations: 2 ok, 2 refused, 0 timed out
+    exports: 0 done, 0 given up
+    settled at: 2000001 ms
+
+    """
 }
