@@ -1,6 +1,7 @@
-// These tests run the real main on a simulated machine.
+// The command's options, input and output, tested by running the real main on a simulated machine.
+// A case about one subject, such as costs or timeouts, goes in that subject's file, with `output`.
 import server/scenarios { CommandResult, run_command }
-import ./traces { crowd, idle_until, probe }
+import ./traces { idle_until }
 
 fn with_files(tree: Str, lines: Str, scene: fn()) {
   scenarios.run(main, autostart: false, files: [("tree", tree), ("trace", lines)], scene)
@@ -98,6 +99,13 @@ test "another seed gives another run" with scenarios {
   })
 }
 
+test "--log only adds its lines" with scenarios {
+  with_files(office_tree.utf8_lossy(), office_trace.utf8_lossy(), () => {
+    command = "tree trace{each("", " --cost 5 --timeout 100 --waits")}"
+    expect run_command("{command} --log").stdout.ends_with("\n\n{run_command(command).stdout}")
+  })
+}
+
 test "bad input ends with 2, and says where it is" with scenarios {
   with_files("/a/\n", "\n0 ann list a\n", () => {
     expect run_command("tree trace") == CommandResult {
@@ -183,133 +191,5 @@ test "--timeout is a whole number from 1 to 10^12" with scenarios {
         and refusal.stdout == ""
         and refusal.stderr.contains("--timeout")
     }
-  })
-}
-
-test "lists that begin after an isolation don't wait for the rename that it cut short"
-    with scenarios {
-  lines = """
-    0 cy rename /b/f /a/f
-    18 isolate 1 for 600000
-    630000 bo list /a 20 times
-    {idle_until(2_000_000)}
-    """
-  expect output("/a/\n/b/ on 1\n/b/f\n", lines, "--timeout 3000") == """
-    server  load  branch  entry
-         0   0.0     0.0  /
-         0   0.0     0.0  /a/
-         0                /a/f
-         1   0.0     0.0  /b/
-
-    server  load  entries
-         0   0.0        3
-         1   0.0        1
-         2   0.0        0
-
-    operations: 21 ok, 0 refused, 0 timed out
-    exports: 0 done, 0 given up
-    settled at: 2000001 ms
-
-    """
-}
-
-test "nor does one that begins after a very long crash" with scenarios {
-  lines = """
-    0 cy rename /b/f /a/f
-    18 crash 1 for 100000000000
-    100000001000 bo list /a
-    100000001000 bo create /done
-    {probe(100_000_003_000, "/done", "/in-time")}
-    {idle_until(900_000_000_000)}
-    """
-  expect output("/a/\n/b/ on 1\n/b/f\n", lines) == """
-    server  load  branch  entry
-         0   0.0     0.0  /
-         0   0.0     0.0  /a/
-         0                /a/f
-         1   0.0     0.0  /b/
-         0                /in-time
-
-    server  load  entries
-         0   0.0        4
-         1   0.0        1
-         2   0.0        0
-
-    operations: 4 ok, 0 refused
-    exports: 0 done, 0 given up
-    settled at: 900000000001 ms
-
-    """
-}
-
-test "a list that begins after an isolation doesn't wait for the export that it cut short"
-    with scenarios {
-  lines = """
-    0 p list /x 18 times
-    0 r list /x 18 times
-    0 q list /y 18 times
-    234 isolate 1 for 600000
-    601000 bo list /y
-    601000 bo create /done
-    {probe(603_000, "/done", "/in-time")}
-    {idle_until(2_000_000)}
-    """
-  expect output("/x/ on 1\n/y/ on 1\n", lines, "--servers 2") == """
-    server  load  branch  entry
-         0   0.0     0.0  /
-         0                /in-time
-         1   0.0     0.0  /x/
-         0   0.0     0.0  /y/
-
-    server  load  entries
-         0   0.0        3
-         1   0.0        1
-
-    operations: 57 ok, 0 refused
-    exports: 1 done, 0 given up
-    settled at: 2000001 ms
-
-    """
-}
-
-test "a stuck rename doesn't stop a server from exporting another branch" with scenarios {
-  lines = """
-    0 cy rename /t/f /a/old/f
-    21 crash 2 for 600000
-    5000 p list /a 1000 times
-    5000 q list /a 1000 times
-    5000 r list /b 1000 times
-    5000 s list / 1000 times
-    5000 t list / 1000 times
-    5000 u list / 1000 times
-    5000 v list / 1000 times
-    5000 w list / 1000 times
-    {idle_until(2_000_000)}
-    """
-  expect output("/t/ on 2\n/t/f\n/a/old/\n/b/\n", lines, "--timeout 150") == """
-    server  load  branch  entry
-         0   0.0     0.0  /
-         0   0.0     0.0  /a/
-         0   0.0     0.0  /a/old/
-         1   0.0     0.0  /b/
-         2   0.0     0.0  /t/
-         2                /t/f
-
-    server  load  entries
-         0   0.0        3
-         1   0.0        1
-         2   0.0        2
-
-    operations: 8000 ok, 0 refused, 1 timed out
-    exports: 1 done, 0 given up
-    settled at: 2000001 ms
-
-    """
-}
-
-test "--log only adds its lines" with scenarios {
-  with_files(office_tree.utf8_lossy(), office_trace.utf8_lossy(), () => {
-    command = "tree trace{each("", " --cost 5 --timeout 100 --waits")}"
-    expect run_command("{command} --log").stdout.ends_with("\n\n{run_command(command).stdout}")
   })
 }

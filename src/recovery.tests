@@ -1,8 +1,11 @@
 // How long an outage lasted doesn't decide how long I wait, if I begin after it.
 import random { Rng }
+import server/scenarios
+import ./main { output }
 import ./protocol { Time }
 import ./runs { run }
 import ./storms
+import ./traces { idle_until, probe }
 
 // From under a second to over a decade.
 fn outage_length(edit rng: Rng) -> Time { 500 * 10.pow(rng.below(10)) + rng.below(500) }
@@ -46,6 +49,62 @@ test "renames that an outage cut short add at most 500 ms a folder afterwards" (
   }
 }
 
+test "lists that begin after an isolation don't wait for the rename that it cut short"
+    with scenarios {
+  lines = """
+    0 cy rename /b/f /a/f
+    18 isolate 1 for 600000
+    630000 bo list /a 20 times
+    {idle_until(2_000_000)}
+    """
+  expect output("/a/\n/b/ on 1\n/b/f\n", lines, "--timeout 3000") == """
+    server  load  branch  entry
+         0   0.0     0.0  /
+         0   0.0     0.0  /a/
+         0                /a/f
+         1   0.0     0.0  /b/
+
+    server  load  entries
+         0   0.0        3
+         1   0.0        1
+         2   0.0        0
+
+    operations: 21 ok, 0 refused, 0 timed out
+    exports: 0 done, 0 given up
+    settled at: 2000001 ms
+
+    """
+}
+
+test "nor does one that begins after a very long crash" with scenarios {
+  lines = """
+    0 cy rename /b/f /a/f
+    18 crash 1 for 100000000000
+    100000001000 bo list /a
+    100000001000 bo create /done
+    {probe(100_000_003_000, "/done", "/in-time")}
+    {idle_until(900_000_000_000)}
+    """
+  expect output("/a/\n/b/ on 1\n/b/f\n", lines) == """
+    server  load  branch  entry
+         0   0.0     0.0  /
+         0   0.0     0.0  /a/
+         0                /a/f
+         1   0.0     0.0  /b/
+         0                /in-time
+
+    server  load  entries
+         0   0.0        4
+         1   0.0        1
+         2   0.0        0
+
+    operations: 4 ok, 0 refused
+    exports: 0 done, 0 given up
+    settled at: 900000000001 ms
+
+    """
+}
+
 // Server 1 exports /y/ to server 0 at about 230 ms.
 const sender_tree = "/f\n/x/ on 1\n/y/ on 1\n/y/g"
 const export = "0 p list /x 18 times\n0 r list /x 18 times\n0 q list /y 18 times\n"
@@ -67,6 +126,36 @@ test "so does an export" (seed: Int) {
     end = run(sender_tree, lines, seed, 2, timeout: 950)
     expect end.completions(0).last() is some(done) and done.outcome is :ok and done.wait <= 500
   }
+}
+
+test "a list that begins after an isolation doesn't wait for the export that it cut short"
+    with scenarios {
+  lines = """
+    0 p list /x 18 times
+    0 r list /x 18 times
+    0 q list /y 18 times
+    234 isolate 1 for 600000
+    601000 bo list /y
+    601000 bo create /done
+    {probe(603_000, "/done", "/in-time")}
+    {idle_until(2_000_000)}
+    """
+  expect output("/x/ on 1\n/y/ on 1\n", lines, "--servers 2") == """
+    server  load  branch  entry
+         0   0.0     0.0  /
+         0                /in-time
+         1   0.0     0.0  /x/
+         0   0.0     0.0  /y/
+
+    server  load  entries
+         0   0.0        3
+         1   0.0        1
+
+    operations: 57 ok, 0 refused
+    exports: 1 done, 0 given up
+    settled at: 2000001 ms
+
+    """
 }
 
 test "the waits for many such renames don't add up" (seed: Int) {

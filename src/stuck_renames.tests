@@ -1,10 +1,12 @@
 // A stuck rename costs no freeze, and holds back no branch that it doesn't touch.
 import random
+import server/scenarios
+import ./line
+import ./main { output }
 import ./protocol { Time }
 import ./runs { Run, run }
 import ./storms
-import ./traces { burst }
-import ./line
+import ./traces { burst, idle_until }
 
 // The quiet server 1 is never out of reach, and server 2 is the one that will be.
 const tree = "/a/old/\n/b/\n/c/\n/d/\n/s/ on 1\n/t/ on 2\n/a/old/t/ on 2\n"
@@ -45,6 +47,41 @@ test "after a second, stuck renames cost no freeze, and other branches move" (se
   end = run(tree + files, lines, seed, cost: cost)
   expect end.thaws().all(thaw => thaw < start)
   expect end.exports_within_two_seconds(start)
+}
+
+test "a stuck rename doesn't stop a server from exporting another branch" with scenarios {
+  lines = """
+    0 cy rename /t/f /a/old/f
+    21 crash 2 for 600000
+    5000 p list /a 1000 times
+    5000 q list /a 1000 times
+    5000 r list /b 1000 times
+    5000 s list / 1000 times
+    5000 t list / 1000 times
+    5000 u list / 1000 times
+    5000 v list / 1000 times
+    5000 w list / 1000 times
+    {idle_until(2_000_000)}
+    """
+  expect output("/t/ on 2\n/t/f\n/a/old/\n/b/\n", lines, "--timeout 150") == """
+    server  load  branch  entry
+         0   0.0     0.0  /
+         0   0.0     0.0  /a/
+         0   0.0     0.0  /a/old/
+         1   0.0     0.0  /b/
+         2   0.0     0.0  /t/
+         2                /t/f
+
+    server  load  entries
+         0   0.0        3
+         1   0.0        1
+         2   0.0        2
+
+    operations: 8000 ok, 0 refused, 1 timed out
+    exports: 1 done, 0 given up
+    settled at: 2000001 ms
+
+    """
 }
 
 // Only /a/ is light enough to move, and nobody asks for the names that the rename held.
