@@ -106,6 +106,35 @@ test "--log only adds its lines" with scenarios {
   })
 }
 
+test "quotes and comments work in both files as in a shell" with scenarios {
+  lines = """
+    # tidy up
+    0 'ann b' rename '/my notes/a b' /plain
+    0 'ann b' create '/my notes/c d'
+    {idle_until(60_000)}
+    """
+  expect output(
+    "# homes\n'/my notes/' on 1  # delegated\n\n\"/my notes/a b\"\n",
+    lines,
+    "--servers 2",
+  ) == """
+    server  load  branch  entry
+         0   0.0     0.0  /
+         1   0.0     0.0  '/my notes/'
+         1                '/my notes/c d'
+         0                /plain
+
+    server  load  entries
+         0   0.0        2
+         1   0.0        2
+
+    operations: 2 ok, 0 refused
+    exports: 0 done, 0 given up
+    settled at: 60001 ms
+
+    """
+}
+
 test "bad input ends with 2, and says where it is" with scenarios {
   with_files("/a/\n", "\n0 ann list a\n", () => {
     expect run_command("tree trace") == CommandResult {
@@ -116,6 +145,13 @@ test "bad input ends with 2, and says where it is" with scenarios {
     expect run_command("x trace")
       == CommandResult { exit_code: 2, stderr: "catalog: \"x\": no such file or folder\n" }
     expect run_command("tree trace --servers 0").exit_code == 2
+  })
+}
+
+test "a folder can't be given two owners" with scenarios {
+  with_files("/a/ on 1\n/b/\n/a/ on 2\n", "0 ann list /a\n", () => {
+    refusal = run_command("tree trace")
+    expect refusal.exit_code == 2 and refusal.stdout == "" and refusal.stderr.contains("line 3")
   })
 }
 
@@ -153,8 +189,8 @@ test "--waits prints a row for each kind of operation that occurred" with scenar
 
 test "--waits only adds its table" with scenarios {
   with_files(office_tree.utf8_lossy(), office_trace.utf8_lossy(), () => {
-    output = run_command("tree trace --log --waits").stdout
-    var parts = output.split_text("\n\n").map(part => "{part}")
+    printed = run_command("tree trace --log --waits").stdout
+    var parts = printed.split_text("\n\n").map(part => "{part}")
     expect parts.remove(3).starts_with("wait (ms)")
     expect parts.join("\n\n") == run_command("tree trace --log").stdout
   })

@@ -249,6 +249,30 @@ test "a create that times out in line is worked on, and carried out" (seed: Int)
   expect end.work(0)[3] is (401..=405, 0) and end.owners() == "/f=0"
 }
 
+test "of a create and a rename that time out in one line, only the create happens" with scenarios {
+  lines = """
+    0 bo list /
+    10 cy list /
+    20 ann create /late
+    30 di rename /f /g
+    {idle_until(60_000)}
+    """
+  expect output("/f\n", lines, "--servers 1 --cost 100 --timeout 250") == """
+    server  load  branch  entry
+         0   0.0     0.0  /
+         0                /f
+         0                /late
+
+    server  load  entries  served  peak
+         0   0.0        3       4     4
+
+    operations: 2 ok, 0 refused, 2 timed out
+    exports: 0 done, 0 given up
+    settled at: 60001 ms
+
+    """
+}
+
 // Server 1 has exported /a by then. A limit of 50 ms is up before a request is broadcast.
 test "a short limit doesn't tie a client to a former owner that's down" (seed: Int) {
   lines = "20100 me list /a 20 times\n20000 crash 1 for 9000\n{burst(0, "/a", "/x")}"

@@ -1,4 +1,7 @@
+import server/scenarios
+import ./main { output }
 import ./runs { run }
+import ./traces { idle_until }
 
 test "a client creates and lists across the boundaries of ownership" {
   end = run(
@@ -27,6 +30,31 @@ test "of three clients that create one name at once, one succeeds" (seed: Int) {
 test "an operation waits for its time" {
   [(at, _)] = run("", "1000000000000 ann list /").events else panic("one event")
   expect 1_000_000_000_000 < at <= 1_000_000_000_010
+}
+
+test "a client's lines run in order of time, and then in the file's order" with scenarios {
+  lines = """
+    900 ann rename /d/g /d/h
+    500 ann create /d/f
+    500 ann rename /d/f /d/g
+    0 ann create /d/
+    0 ann create /never 0 times
+    {idle_until(60_000)}
+    """
+  expect output("", lines, "--servers 1") == """
+    server  load  branch  entry
+         0   0.0     0.0  /
+         0   0.0     0.0  /d/
+         0                /d/h
+
+    server  load  entries
+         0   0.0        3
+
+    operations: 4 ok, 0 refused
+    exports: 0 done, 0 given up
+    settled at: 60001 ms
+
+    """
 }
 
 test "a create takes effect once, whatever happens to its packets" (seed: Int) {
@@ -70,6 +98,37 @@ test "a renamed file goes to its new folder's owner, and a renamed folder keeps 
   expect end.owners() == "/a/=1 /b/=2 /b/e/=1 /b/e/g=1 /b/f=2 /b/h=2"
 }
 
+test "a new folder has its parent's owner, even if that parent was renamed" with scenarios {
+  lines = """
+    0 ann rename /a/d/ /b/e/
+    0 ann rename /a/f /b/f
+    0 ann create /b/e/new/
+    0 ann create /b/new/
+    {idle_until(60_000)}
+    """
+  expect output("/ on 2\n/a/ on 1\n/a/d/g\n/a/f\n/b/ on 0\n", lines) == """
+    server  load  branch  entry
+         2   0.0     0.0  /
+         1   0.0     0.0  /a/
+         0   0.0     0.0  /b/
+         1   0.0     0.0  /b/e/
+         1                /b/e/g
+         1   0.0     0.0  /b/e/new/
+         0                /b/f
+         0   0.0     0.0  /b/new/
+
+    server  load  entries
+         0   0.0        3
+         1   0.0        4
+         2   0.0        1
+
+    operations: 4 ok, 0 refused
+    exports: 0 done, 0 given up
+    settled at: 60001 ms
+
+    """
+}
+
 fn refusal(paths: Str) -> protocol.Outcome {
   end = run(two_homes, "0 ann rename {paths}")
   expect end.owners() == run(two_homes, "").owners()
@@ -84,6 +143,35 @@ test refusal {
   "/a/f /b/h/f" => :not_folder
   "/a/f /a/f/f" => :not_folder
   "/a /a/d/a"   => :into_itself
+}
+
+test "refused renames leave the tree as it was" with scenarios {
+  lines = """
+    0 ann rename /a /a/b/a
+    0 ann rename /a/f /a/f
+    0 ann rename /a/f /g
+    0 ann rename /g /a/f/g
+    0 ann rename /x /a/b/x
+    0 ann rename /g /x/g
+    {idle_until(60_000)}
+    """
+  expect output("/a/b/ on 1\n/a/f\n/g\n", lines, "--servers 2") == """
+    server  load  branch  entry
+         0   0.0     0.0  /
+         0   0.0     0.0  /a/
+         1   0.0     0.0  /a/b/
+         0                /a/f
+         0                /g
+
+    server  load  entries
+         0   0.0        4
+         1   0.0        1
+
+    operations: 0 ok, 6 refused
+    exports: 0 done, 0 given up
+    settled at: 60001 ms
+
+    """
 }
 
 test "a rename leaves one name, whenever either server crashes or is cut off" {
@@ -109,9 +197,61 @@ test "of two renames to one name, one succeeds and neither entry is lost" (seed:
   expect end.rows.size == run(two_homes, "").rows.size
 }
 
+test "a rename within a folder moves the entry out, if that folder is replaced meanwhile"
+    with scenarios {
+  lines = """
+    0 crash 1 for 5000
+    10 ann rename /a/f /a/g
+    100 bo rename /a /old
+    100 bo create /a/
+    {idle_until(60_000)}
+    """
+  expect output("/a/ on 1\n/a/f\n", lines, "--servers 2") == """
+    server  load  branch  entry
+         0   0.0     0.0  /
+         0   0.0     0.0  /a/
+         0                /a/g
+         1   0.0     0.0  /old/
+
+    server  load  entries
+         0   0.0        3
+         1   0.0        1
+
+    operations: 3 ok, 0 refused
+    exports: 0 done, 0 given up
+    settled at: 60001 ms
+
+    """
+}
+
 test "an operation counts once in each folder that it acts on" (seed: Int) {
   lines = "0 duplicate 100% for 100\n0 ann list /a\n0 ann create /a/f\n0 ann rename /a/f /b/f"
   expect run(two_homes, lines, seed).loads == [0, 3000, 1000]
+}
+
+test "loads fade, and a rename within one folder counts twice there" with scenarios {
+  lines = """
+    0 ann list /a 4 times
+    0 bo create /a/b/f
+    0 bo rename /a/b/f /a/b/g
+    {idle_until(299)}
+    """
+  expect output("/a/b/ on 1\n", lines, "--servers 2") == """
+    server  load  branch  entry
+         0   0.0     6.1  /
+         0   3.5     6.1  /a/
+         1   2.6     2.6  /a/b/
+         1                /a/b/g
+
+    server  load  entries
+         0   3.5        2
+         1   2.6        2
+
+    operations: 6 ok, 0 refused
+    exports: 0 done, 0 given up
+    settled at: 300 ms
+
+    """
 }
 
 test "a crash loses a server's counts" {
