@@ -177,6 +177,6 @@ test "three writers of the same files act as if they took turns" (seed: Int) {
   check_turns(seed, each(none, some(storms.cost(seed))))
 }
 
-test "they still do when some of their operations time out" (seed: Int) {
+test "three writers act as if they took turns when some operations time out" (seed: Int) {
   check_turns(seed, each(none, some(storms.cost(seed))), storms.timeout(seed))
 }

@@ -37,7 +37,7 @@ test "a stream of renames into a folder doesn't keep a list of it waiting" {
   expect longest_wait(end, 500) < 100 and length(end) > 2500
 }
 
-test "a stream of lists doesn't keep those renames waiting" {
+test "a stream of lists of a folder doesn't keep renames into it waiting" {
   lists = List.filled_by(8, client => "0 ls{client} list /new 150 times\n").join("")
   end = run(tree, lists + deliveries(16))
   expect longest_wait(end) < 100 and length(end) > 2500
@@ -109,7 +109,7 @@ test "a queue outlasts a very long crash of either server" {
   for client in 0..3 { expect end.outcomes(client) == [:ok] }
 }
 
-test "so does a queue for a reserved name" {
+test "a queue for a reserved name outlasts a very long crash of either server" {
   lines = "0 ann rename /far/e /new/e\n15 bo rename /f /new/e/f\n15 cy rename /tmp /new/e"
   end = run(tree, "{lines}\n{each(10..30)} crash {each(1, 2)} for 1000000000000")
   expect (end.outcomes(0) + end.outcomes(2)) is [:ok, :exists] | [:exists, :ok]

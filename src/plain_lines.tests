@@ -114,7 +114,7 @@ test "an operation that times out keeps its place in a plain line" (seed: Int) {
   _ = check_lines(seed, storms.timeout(seed))
 }
 
-test "in these runs, exports and crashes do find operations in line" {
+test "in the runs compared with plain lines, exports and crashes find operations in line" {
   ends = List.filled_by(20, seed => check_lines(seed))
   expect ends.sum(lines => lines.exported) >= 20 and ends.sum(lines => lines.crashed) >= 20
 }

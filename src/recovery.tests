@@ -76,7 +76,8 @@ test "lists that begin after an isolation don't wait for the rename that it cut 
     """
 }
 
-test "nor does one that begins after a very long crash" with scenarios {
+test "a list that begins after a very long crash doesn't wait for the rename that it cut short"
+    with scenarios {
   lines = """
     0 cy rename /b/f /a/f
     18 crash 1 for 100000000000
@@ -109,7 +110,7 @@ test "nor does one that begins after a very long crash" with scenarios {
 const sender_tree = "/f\n/x/ on 1\n/y/ on 1\n/y/g"
 const export = "0 p list /x 18 times\n0 r list /x 18 times\n0 q list /y 18 times\n"
 
-test "so does an export" (seed: Int) {
+test "an export that an outage cut short adds at most 500 ms afterwards" (seed: Int) {
   var rng = random.new(seed)
   for at in 224..240 {
     length = outage_length(edit rng)
@@ -158,7 +159,7 @@ test "a list that begins after an isolation doesn't wait for the export that it 
     """
 }
 
-test "the waits for many such renames don't add up" (seed: Int) {
+test "the waits for many renames that an outage cut short don't add up" (seed: Int) {
   var tree = "/a/\n", lines = "600019 me list /a\n18 isolate 0 for 600000\n"
   for id in 0..500 {
     tree.add("/{id}/ on {1 + id % 250}\n/{id}/f\n")
@@ -169,7 +170,7 @@ test "the waits for many such renames don't add up" (seed: Int) {
   expect done.outcome is :ok
 }
 
-test "nor do they if all those renames were queued for the name that I want" {
+test "many renames that a crash left queued for my name add at most 500 ms" {
   var tree = "/f\n/b/ on 1\n", lines = "600030 me rename /f /x\n{each(4..7)} crash 1 for 600000\n"
   for id in 0..1000 {
     tree.add("/b/{id}\n")
@@ -179,7 +180,7 @@ test "nor do they if all those renames were queued for the name that I want" {
   expect run(tree, lines, each(1..4)).completions(0)[0].wait <= 500
 }
 
-test "I don't wait for another server's outage to end as well" {
+test "after one server's outage, I don't wait for another's that goes on" {
   lines = """
     600019 me list /a
     0 ann rename /c/f /a/d/f

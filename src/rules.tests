@@ -192,24 +192,24 @@ test "the rules hold at every step, while four writers move folders about" (seed
   _ = watch(seed)
 }
 
-test "they hold too when servers take time" (seed: Int) {
+test "the rules hold at every step when servers take time" (seed: Int) {
   set_time_limit(120s)
   _ = watch(seed, storms.cost(seed))
 }
 
-test "and when clients give up" (seed: Int, has_cost: Bool) {
+test "the rules hold at every step when clients give up" (seed: Int, has_cost: Bool) {
   set_time_limit(120s)
   _ = watch(seed, if has_cost { some(storms.cost(seed)) } else { none }, storms.timeout(seed))
 }
 
-test "in those runs, operations do time out, and some renames are ok late" {
+test "the watched runs with a limit have timeouts, exports and renames that are ok late" {
   tallies = List.filled_by(10, seed => watch(seed, timeout: storms.timeout(seed)))
   expect tallies.sum(tally => tally.timeouts) >= 100
   expect tallies.any(tally => tally.late_renames > 0)
   expect tallies.any(tally => tally.handovers > 0)
 }
 
-test "these runs do export and rename" {
+test "the watched runs have exports, overlapping grants and renames" {
   tallies = List.filled_by(10, seed => watch(seed))
   expect tallies.sum(tally => tally.handovers) >= 10
   expect tallies.any(tally => tally.overlaps > 0)

@@ -192,7 +192,7 @@ test "a rename into a server that's down is given up within a round trip of its 
   expect end.owners() == with_old_name
 }
 
-test "if the question at the limit is lost, the client soon asks again" (seed: Int) {
+test "if a rename's request at its limit is lost, the client soon asks again" (seed: Int) {
   lines = "0 ann rename /a/f /b/f\n0 crash 2 for 60000\n5000 drop 100% for 1"
   end = run(source_and_target, lines, seed, timeout: 5000)
   expect end.outcomes() == [:timed_out] and 5000 < end.finished_at() <= 5050
@@ -281,7 +281,7 @@ test "a short limit doesn't tie a client to a former owner that's down" (seed: I
   expect end.outcomes() == [Outcome.timed_out] + List.filled(19, Outcome.ok)
 }
 
-test "nor does it tie a repeated rename to its target's former owner" {
+test "a short limit doesn't tie a repeated rename to its target's former owner" {
   lines = """
     0 p list /x 100 times
     0 q list /y 100 times

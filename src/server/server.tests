@@ -337,7 +337,7 @@ test "an export is given up if a rename takes it over its allowance" {
   expect server.time_out() == [:verdict(:abort)]
 }
 
-test "if there are several branches, only the lightest is given up" {
+test "an export that a rename takes over its allowance gives up only its lightest branch" {
   var server = offering_server("/d/\n/e/")
   _ = server.ask(30, :list, EntryId { birthplace: 0, serial: 2 })
   _ = server.hear(:hold(Hold {
