@@ -1,24 +1,25 @@
 // Compares what clients are told, and the tree at the end, with the plain models.
-import random
+import random { Rng }
+import ./census { Row }
 import ./client { Completion }
 import ./line { Cost }
 import ./model { Model, Step }
 import ./names { show_name, show_path }
 import ./ownership { Ownership }
 import ./protocol { Outcome, Time, Timeout }
-import ./runs { Run, run }
-import ./storms
+import ./runs { Run }
+import ./storms { Storm, Writer }
 
-fn paths_after(end: Run) -> Set<Text> {
-  Set.of(end.rows.map(row => show_path(row.path, row.link.kind)))
+fn paths_of(rows: [Row]) -> Set<Text> {
+  Set.of(rows.map(row => show_path(row.path, row.link.kind)))
 }
 
 fn answer(done: Completion) -> (Outcome, List<Text>) {
   (done.outcome, done.listing.map(((name, kind)) => show_name(name, kind)).sorted())
 }
 
-fn check_owners(tree: Str, servers: Size, end: Run) {
-  var ownership = Ownership.new(tree, run(tree, "", servers: servers).rows)
+fn check_owners(storm: Storm, end: Run) {
+  var ownership = Ownership.new(storm.tree, storm.first_rows())
   for (_, event) in end.events {
     if event is :notice(server, notice) { ownership.follow(server, notice) }
   }
@@ -29,59 +30,41 @@ fn check_owners(tree: Str, servers: Size, end: Run) {
 }
 
 test "one writer sees a plain catalog, through any exports and faults" (seed: Int) {
-  var rng = random.new(seed)
-  servers = storms.server_count(edit rng)
-  tree = storms.tree(edit rng, servers)
-  steps = List.filled_by(60, _ => storms.any_step(edit rng))
-  lines = steps.map(step => "0 ann {step.words()}\n").join("")
-  end = run(
-    tree,
-    lines + storms.readers(edit rng) + storms.faults(edit rng, servers),
-    seed,
-    servers,
-    each(none, some(storms.cost(seed))),
-  )
+  storm = storms.draw(seed, (edit rng) => {
+    [Writer { start: 0, steps: List.filled_by(60, _ => storms.any_step(edit rng)) }]
+  })
 
-  var model = Model { paths: paths_after(run(tree, "", seed, servers)) }
+  steps = storm.writers[0].steps
+  end = storm.run(each(none, some(storms.cost(seed))))
+  var model = Model { paths: paths_of(storm.first_rows()) }
   expect end.completions(0).map(done => answer(done)) == steps.map(step => model.apply(step))
-  expect paths_after(end) == model.paths
-  check_owners(tree, servers, end)
+  expect paths_of(end.rows) == model.paths
+  check_owners(storm, end)
 }
 
 test "one writer's renames that time out never happen, and the rest are as in the model" (
   seed: Int,
 ) {
-  var rng = random.new(seed)
-  servers = storms.server_count(edit rng)
-  tree = storms.tree(edit rng, servers)
-  steps = List.filled_by(90, _ => storms.any_step(edit rng)).filter(step => step is not :create(_))
-  lines = steps.map(step => "0 ann {step.words()}\n").join("")
-  end = run(
-    tree,
-    lines + storms.readers(edit rng) + storms.faults(edit rng, servers),
-    seed,
-    servers,
-    each(none, some(storms.cost(seed))),
-    storms.timeout(seed),
-  )
+  storm = storms.draw(seed, (edit rng) => {
+    drawn = List.filled_by(90, _ => storms.any_step(edit rng))
+    [Writer { start: 0, steps: drawn.filter(step => step is not :create(_)) }]
+  })
 
-  var model = Model { paths: paths_after(run(tree, "", seed, servers)) }
+  steps = storm.writers[0].steps
+  end = storm.run(each(none, some(storms.cost(seed))), storms.timeout(seed))
+  var model = Model { paths: paths_of(storm.first_rows()) }
   expect end.completions(0).size == steps.size
   for at, done in end.completions(0) {
     if done.outcome is not :timed_out { expect answer(done) == model.apply(steps[at]) }
   }
 
-  expect paths_after(end) == model.paths
-  check_owners(tree, servers, end)
+  expect paths_of(end.rows) == model.paths
+  check_owners(storm, end)
 }
 
 test "each entry ends with the model's owner, while four writers move folders about" (seed: Int) {
-  var rng = random.new(seed)
-  servers = storms.server_count(edit rng)
-  tree = storms.tree(edit rng, servers)
-  lines = storms.writers(edit rng) + storms.readers(edit rng) + storms.faults(edit rng, servers)
-  cost = each(none, some(storms.cost(seed)))
-  check_owners(tree, servers, run(tree, lines, seed, servers, cost))
+  storm = storms.draw(seed)
+  check_owners(storm, storm.run(each(none, some(storms.cost(seed)))))
 }
 
 // One operation as its client saw it.
@@ -119,7 +102,7 @@ fn has_serial_order(
   false
 }
 
-fn file_step(edit rng: random.Rng) -> Step {
+fn file_step(edit rng: Rng) -> Step {
   files: List<Text> = ["/a/x", "/b/x", "/b/y", "/a/a/x"]
   match rng.below(6) {
     0 => :create(storms.pick(edit rng, files))
@@ -128,30 +111,23 @@ fn file_step(edit rng: random.Rng) -> Step {
   }
 }
 
-fn check_turns(seed: Int, cost: Cost?, timeout: Timeout? = none) {
-  var rng = random.new(seed), lines = ""
-  servers = storms.server_count(edit rng)
-  tree = storms.tree(edit rng, servers) + "\n/a/x"
-  steps = List.filled_by(3, _ => List.filled_by(12, _ => file_step(edit rng)))
+fn three_file_writers(edit rng: Rng) -> List<Writer> {
+  scripts = List.filled_by(3, _ => List.filled_by(12, _ => file_step(edit rng)))
   start = rng.below(1000)
-  for client, own in steps {
-    for step in own { lines.add("{start} writer{client} {step.words()}\n") }
-  }
+  scripts.map(steps => Writer { start, steps })
+}
 
-  end = run(
-    tree,
-    lines + storms.readers(edit rng) + storms.faults(edit rng, servers),
-    seed,
-    servers,
-    cost,
-    timeout,
-  )
+fn check_turns(seed: Int, cost: Cost?, timeout: Timeout? = none) {
+  var storm = storms.draw(seed, three_file_writers)
+  storm.tree.add("\n/a/x")
+  end = storm.run(cost, timeout)
   var calls = List.filled(3, List<Call>())
   for (ended, event) in end.events {
     if event is :completed(done) and done.client < 3 {
       edit own = calls[done.client]
-      began = own.last()?.ended else start
-      own.push(Call { step: steps[done.client][own.size], began, ended, answer: answer(done) })
+      writer = storm.writers[done.client]
+      began = own.last()?.ended else writer.start
+      own.push(Call { step: writer.steps[own.size], began, ended, answer: answer(done) })
     }
   }
 
@@ -166,9 +142,9 @@ fn check_turns(seed: Int, cost: Cost?, timeout: Timeout? = none) {
 
   var tried = Set<Position>()
   expect has_serial_order(
-    Model { paths: paths_after(run(tree, "", seed, servers)) },
+    Model { paths: paths_of(storm.first_rows()) },
     calls,
-    paths_after(end),
+    paths_of(end.rows),
     edit tried,
   )
 }

@@ -1,9 +1,7 @@
 // A plain model of the servers' lines, written from NOTES.md. It's told when each operation joins a
 // line, and works out for itself whether it may, and which work has to end when.
-import random
 import ./ownership { Ownership }
 import ./protocol { ClientId, Request, Time, Timeout }
-import ./runs { run }
 import ./storms
 import ./world { Event }
 
@@ -90,16 +88,11 @@ fn Lines.follow(edit self, now: Time, event: Event) {
 }
 
 fn check_lines(seed: Int, timeout: Timeout? = none) -> Lines {
-  var rng = random.new(seed)
-  servers = storms.server_count(edit rng)
-  tree = storms.tree(edit rng, servers)
-  work = storms.writers(edit rng) + storms.readers(edit rng) + storms.faults(edit rng, servers)
+  storm = storms.draw(seed)
   cost = storms.cost(seed)
-  ownership = Ownership.new(tree, run(tree, "", servers: servers).rows)
-  var lines = Lines { cost, timeout, ownership, servers: List.filled(servers, PlainLine {}) }
-  for (now, event) in run(tree, work, seed, servers, cost, timeout).events {
-    lines.follow(now, event)
-  }
+  ownership = Ownership.new(storm.tree, storm.first_rows())
+  var lines = Lines { cost, timeout, ownership, servers: List.filled(storm.servers, PlainLine {}) }
+  for (now, event) in storm.run(cost, timeout).events { lines.follow(now, event) }
 
   expect lines.unanswered.all(request => lines.given_up.has((request.client, request.deadline)))
   expect lines.servers.all(line => line.requests.is_empty())

@@ -1,6 +1,5 @@
 // Watches the servers' disks and counts through every step of a random run, for the rules in
 // NOTES.md.
-import random
 import ./activity { Activity }
 import ./agreement { Ticket }
 import ./census
@@ -11,7 +10,7 @@ import ./names { EntryId }
 import ./parcels { Intake }
 import ./protocol { Time, Timeout }
 import ./server/server { Transfer }
-import ./storms
+import ./storms { Storm }
 import ./store { Folder, Store }
 import ./workload { Operation }
 import ./world { Event, Setup, World }
@@ -143,10 +142,8 @@ data Tally {
 }
 
 fn watch(seed: Int, cost: Cost? = none, timeout: Timeout? = none) -> Tally {
-  var rng = random.new(seed)
-  servers = storms.server_count(edit rng)
-  tree = layout.parse(storms.tree(edit rng, servers), servers)
-  lines = storms.writers(edit rng) + storms.readers(edit rng) + storms.faults(edit rng, servers)
+  Storm { servers, tree: paths, lines, .. } = storms.draw(seed)
+  tree = layout.parse(paths, servers)
   work = workload.parse(lines, servers)
   var world = World.new(tree, work, Setup { server_count: servers, seed, cost, timeout })
   var before = views(world), tally = Tally {}, created = 0, maybe_created = 0

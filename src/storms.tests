@@ -1,15 +1,45 @@
 // Makes random trees and traces, in which exports, renames and faults keep running into each other.
 import random { Rng }
+import ./census { Row }
 import ./line { Cost }
 import ./model { Step }
-import ./protocol { Timeout }
+import ./protocol { Time, Timeout }
+import ./runs { Run }
 
-pub const folders: List<Text> = ["/a", "/b", "/c", "/a/a", "/a/b", "/b/a", "/a/a/a"]
+// A client that takes these steps one after another.
+pub data Writer { start: Time, steps: List<Step> }
+
+// The writers come first in `lines`, so each one's position is its number as a client.
+pub data Storm { seed: Int, servers: Size, tree: Text, writers: List<Writer>, lines: Text }
+
+// Changing the order of these draws would give every seed another run.
+pub fn draw(seed: Int, draw_writers: fn(edit Rng) -> List<Writer> = four_writers) -> Storm {
+  var rng = random.new(seed), lines = ""
+  servers = server_count(edit rng)
+  tree = delegated_tree(edit rng, servers)
+  writers = draw_writers(edit rng)
+  for id, writer in writers {
+    for step in writer.steps { lines.add("{writer.start} writer{id} {step.words()}\n") }
+  }
+
+  lines.add(readers(edit rng))
+  lines.add(faults(edit rng, servers))
+  Storm { seed, servers, tree, writers, lines }
+}
+
+pub fn Storm.run(self, cost: Cost? = none, timeout: Timeout? = none) -> Run {
+  runs.run(@tree, @lines, @seed, @servers, cost, timeout)
+}
+
+// Returns the entries that the run starts with.
+pub fn Storm.first_rows(self) -> List<Row> { runs.run(@tree, "", @seed, @servers).rows }
+
+const folders: List<Text> = ["/a", "/b", "/c", "/a/a", "/a/b", "/b/a", "/a/a/a"]
 
 pub fn pick(edit rng: Rng, words: [Text]) -> Text { words[rng.below(words.size)] }
 
 // A lone server can't export, and many spread the load thin, so most runs have two to four.
-pub fn server_count(edit rng: Rng) -> Size {
+fn server_count(edit rng: Rng) -> Size {
   counts: [Size; 8] = [1, 2, 2, 3, 3, 4, 5, 8]
   counts[rng.below(counts.size)]
 }
@@ -29,7 +59,7 @@ pub fn timeout(seed: Int) -> Timeout {
 }
 
 // The folders above, some of them delegated.
-pub fn tree(edit rng: Rng, servers: Size) -> Text {
+fn delegated_tree(edit rng: Rng, servers: Size) -> Text {
   folders
     .map(path => if rng.chance(0.3) { "{path}/ on {rng.below(servers)}" } else { "{path}/" })
     .join("\n")
@@ -50,20 +80,15 @@ pub fn any_step(edit rng: Rng) -> Step {
   }
 }
 
-pub fn writers(edit rng: Rng) -> Text {
-  var lines = ""
-  for writer in 0..4 {
+pub fn four_writers(edit rng: Rng) -> List<Writer> {
+  List.filled_by(4, _ => {
     start = rng.below(600)
-    for _ in 0..20 {
-      lines.add("{start} writer{writer} {any_step(edit rng).words()}\n")
-    }
-  }
-
-  lines
+    Writer { start, steps: List.filled_by(20, _ => any_step(edit rng)) }
+  })
 }
 
 // Clients that only list, in bursts that keep shifting the load over the first 1.5 s.
-pub fn readers(edit rng: Rng) -> Text {
+fn readers(edit rng: Rng) -> Text {
   var lines = ""
   for reader in 0..12 {
     lines.add("{rng.below(1500)} reader{reader} list {pick(edit rng, folders)} 25 times\n")
@@ -73,7 +98,7 @@ pub fn readers(edit rng: Rng) -> Text {
 }
 
 // Many of these begin just after a round ends, which is when exports are under way.
-pub fn faults(edit rng: Rng, servers: Size) -> Text {
+fn faults(edit rng: Rng, servers: Size) -> Text {
   var lines = ""
   for _ in 0..rng.below(12) {
     at = if rng.chance(0.5) { rng.below(2000) } else { 200 * rng.below(10) + 20 + rng.below(20) }

@@ -294,13 +294,10 @@ test "a short limit doesn't tie a repeated rename to its target's former owner" 
 }
 
 test "a limit that's never reached changes nothing, through any exports and faults" (seed: Int) {
-  var rng = random.new(seed)
-  servers = storms.server_count(edit rng)
-  tree = storms.tree(edit rng, servers)
-  lines = storms.writers(edit rng) + storms.readers(edit rng) + storms.faults(edit rng, servers)
+  storm = storms.draw(seed)
   cost = each(none, some(storms.cost(seed)))
-  patient = run(tree, lines, seed, servers, cost)
-  limited = run(tree, lines, seed, servers, cost, timeout: 1_000_000_000_000)
+  patient = storm.run(cost)
+  limited = storm.run(cost, timeout: 1_000_000_000_000)
   expect limited.rows == patient.rows and limited.loads == patient.loads
   for client in 0..16 {
     expect limited.completions(client) == patient.completions(client)
