@@ -37,6 +37,7 @@ data History {
   tree: Text,
   lines: Text = "",
   now: Time = 0,
+  moves: Int = 0,
   timeout: Timeout? = none,
 }
 
@@ -65,6 +66,19 @@ fn History.move(edit self, folder: Text) {
   for client in ["bo", "cy"] { @lines.add("{@now} {client} list {home} 6 times\n") }
   @lines.add(idle_until(@now + 1000))  // Or the run could end before the export.
   @now += time_per_move
+  @moves += 1
+}
+
+// Draws up to 15 moves of the folders that the errands use.
+fn History.draw(edit rng: Rng, seed: Int, has_short_limit: Bool = false) -> History {
+  servers = 2 + rng.below(12)
+  folders: List<Text> = ["/", "/a", "/a/b", "/c", "/c/d"]
+  var history = History("/f\n/a/b/f\n/c/d/\n/c/ on {rng.below(servers)}", servers, seed)
+
+  // The longest errand takes at most 55 ms to commit.
+  if has_short_limit { history.timeout = 56 + rng.below(60) }
+  for _ in 0..rng.below(16) { history.move(storms.pick(edit rng, folders)) }
+  history
 }
 
 const outage = 1_000_000_000
@@ -81,16 +95,11 @@ const errands: List<(Text, List<Text>)> = [
 
 test "an operation needs only the present owners of its folders" (seed: Int) {
   var rng = random.new(seed)
-  servers = 2 + rng.below(12)
-  folders: List<Text> = ["/", "/a", "/a/b", "/c", "/c/d"]
-  var history = History("/f\n/a/b/f\n/c/d/\n/c/ on {rng.below(servers)}", servers, seed)
-  moves = rng.below(16)
-  for _ in 0..moves { history.move(storms.pick(edit rng, folders)) }
-
+  history = History.draw(edit rng, seed)
   for (operation, path) in errands {
     needed = Set.of(history.owners(path))
     var lines = "{history.now} me {operation}\n"
-    for server in 0..servers {
+    for server in 0..history.servers {
       // Owners have to reach each other only for a rename that's across servers.
       troubles: List<Text> = if not needed.has(server) {
         ["crash", "isolate"]
@@ -106,7 +115,7 @@ test "an operation needs only the present owners of its folders" (seed: Int) {
     }
 
     end = history.go_on(lines)
-    expect end.receivers().size == moves and end.outcomes() == [:ok]
+    expect end.receivers().size == history.moves and end.outcomes() == [:ok]
     expect end.finished_at() - history.now <= 500 * path.size
   }
 }
@@ -115,18 +124,13 @@ test "with a short limit, former owners fail a repeated operation at most once a
   seed: Int,
 ) {
   var rng = random.new(seed)
-  servers = 2 + rng.below(12)
-  folders: List<Text> = ["/", "/a", "/a/b", "/c", "/c/d"]
-  var history = History("/f\n/a/b/f\n/c/d/\n/c/ on {rng.below(servers)}", servers, seed)
-  history.timeout = 56 + rng.below(60)  // The longest errand takes at most 55 ms to commit.
-  for _ in 0..rng.below(16) { history.move(storms.pick(edit rng, folders)) }
-
+  history = History.draw(edit rng, seed, has_short_limit: true)
   for (operation, path) in errands {
     needed = history.owners(path)
 
     // The root is on both of a rename's paths.
     var lines = "{history.now} me {operation} {path.size + 2} times\n"
-    for server in 0..servers {
+    for server in 0..history.servers {
       if not needed.has(server) and rng.chance(0.8) {
         trouble = storms.pick(edit rng, ["crash", "isolate"])
         lines.add("{history.now} {trouble} {server} for {outage}\n")
