@@ -5,8 +5,16 @@
 // two renames can't make a ring of folders between them. The commit removes the old name in the
 // same step, and the new name is out of everyone's reach until its server has heard of that.
 //
-// A rename that reaches its deadline first is aborted, so that its client can safely give up.
+// A rename ends in `commit_rename`, in `abort_rename`, or in a crash of this server.
 part of server
+
+// Why a rename is aborted. Only a refusal has an outcome. After the others, the client asks again,
+// which starts the rename anew or gets `timed out`.
+type AbortReason =
+  | refused(Outcome)  // the entry can't have its target path
+  | gave_way          // an earlier operation or freeze is in its way
+  | out_of_tries      // a hold got no answer, so the rename is now stuck (see queries.stet)
+  | overdue           // its deadline has passed, and its client has to be able to give up safely
 
 // How often to ask for a hold before giving up. The client's next try starts the rename again.
 // The tries have to last long enough for a search, and for its answer.
@@ -61,7 +69,7 @@ fn Server.hold_next(edit self, take rename: Rename, folder: EntryId, since: Time
       and name == rename.name
       and rename.link.kind is :folder
       and not is_last {
-    return @abort_rename(rename, :into_itself)
+    return @abort_rename(rename, :refused(:into_itself))
   }
 
   purpose: Purpose = if is_last { :arrival(rename.link) } else { :passage }
@@ -88,11 +96,8 @@ fn Server.ask_for_hold(edit self, ticket: Ticket) {
   claim @memory.has_same_line(old @memory)
 
   edit awaited = @memory.renames.get(ticket) else return
-  if awaited.rename.request.is_overdue(@now) { return @on_hold_answer(ticket, :busy) }
-  if awaited.tries_left == 0 {
-    @disk.store.mark_stuck(awaited.rename.request)
-    return @on_hold_answer(ticket, :busy)
-  }
+  if awaited.rename.request.is_overdue(@now) { return @expire_rename(ticket) }
+  if awaited.tries_left == 0 { return @abort_rename(@withdraw_hold(ticket), :out_of_tries) }
 
   awaited.tries_left -= 1
 
@@ -109,7 +114,13 @@ fn Server.on_owner_found(edit self, folder: EntryId, owner: ServerId) {
     if awaited.hold.folder == folder and awaited.server != owner { some(ticket) } else { none }
   })
 
-  for ticket in astray { @on_hold_answer(ticket, :moved(owner)) }
+  for ticket in astray {
+    if @memory.renames[ticket].rename.request.is_overdue(@now) {
+      @expire_rename(ticket)
+    } else {
+      @redirect_rename(ticket, owner)
+    }
+  }
 }
 
 // A rename along a long path outlasts the tries, and to give up would be to lose the turn.
@@ -133,36 +144,48 @@ fn Server.on_hold_answer(edit self, ticket: Ticket, answer: HoldAnswer) {
 
   claim @memory.has_same_line(old @memory)
 
-  awaited = @memory.renames.swap_remove(ticket) else return
+  awaited = @memory.renames.get(ticket) else return
 
   // Not even a refusal is saved, since its receipt could replace that of the client's next request.
   if awaited.rename.request.is_overdue(@now) {
-    // A limit may be too short for any one rename to search, so this one does it for the next.
-    if answer is :busy | :moved(_) { @effects.push(awaited.search(ticket)) }
-    @decide(awaited.server, ticket, :abort)
-    return @abort_rename(awaited.rename, none)
+    return @expire_rename(ticket, should_search: answer is :busy | :moved(_))
   }
 
-  if answer is :reserved { return @commit_rename(ticket, awaited) }
-
-  AwaitedHold { rename: paused, server, hold, since, .. } = take awaited
-  var rename = paused
-  if answer is :leads_to(folder) {
-    if hold.purpose is not :passage { panic("only a passage leads anywhere") }
-    rename.held.push((server, ticket))
-    return @hold_next(rename, folder, since: @now)
-  }
-
-  // Even a hold that wasn't given needs its verdict, since a repeat of it may have been.
-  @decide(server, ticket, :abort)
   match answer {
-    :refused(outcome) => @abort_rename(rename, outcome)
-    :moved(owner) => {
-      @memory.hints[hold.folder] = owner
-      @hold_next(rename, hold.folder, since)
-    }
-    else => @abort_rename(rename, none)
+    :reserved => @commit_rename(ticket, @memory.take_awaited(ticket))
+    :leads_to(folder) => @advance_rename(ticket, folder)
+    :moved(owner) => @redirect_rename(ticket, owner)
+    :refused(outcome) => @abort_rename(@withdraw_hold(ticket), :refused(outcome))
+    :busy => @abort_rename(@withdraw_hold(ticket), :gave_way)
   }
+}
+
+fn Memory.take_awaited(edit self, ticket: Ticket) -> AwaitedHold {
+  @renames.swap_remove(ticket) else panic("a rename is waiting for this hold")
+}
+
+// Stops waiting for a hold, and returns the rename, which has to ask for another or be aborted.
+// Even a hold that wasn't given needs its verdict, since a repeat of it may have been.
+fn Server.withdraw_hold(edit self, ticket: Ticket) -> Rename {
+  AwaitedHold { rename, server, .. } = @memory.take_awaited(ticket)
+  @decide(server, ticket, :abort)
+  rename
+}
+
+// A passage is held, so the rename goes on to the next name, in the folder that it leads to.
+fn Server.advance_rename(edit self, ticket: Ticket, folder: EntryId) {
+  var awaited = @memory.take_awaited(ticket)
+  if awaited.hold.purpose is not :passage { panic("only a passage leads anywhere") }
+  awaited.rename.held.push((awaited.server, ticket))
+  @hold_next(take awaited.rename, folder, since: @now)
+}
+
+// Asks another server for the same hold, under a new ticket.
+fn Server.redirect_rename(edit self, ticket: Ticket, owner: ServerId) {
+  folder = @memory.renames[ticket].hold.folder
+  since = @memory.renames[ticket].since
+  @memory.hints[folder] = owner
+  @hold_next(@withdraw_hold(ticket), folder, since)
 }
 
 fn Server.commit_rename(edit self, ticket: Ticket, awaited: AwaitedHold) {
@@ -186,21 +209,31 @@ fn Server.commit_rename(edit self, ticket: Ticket, awaited: AwaitedHold) {
   @wake_queue(:name(rename.request.folder, rename.name))
 }
 
-// Has the rename let go of its names, if it's under way.
-fn Server.stop_rename(edit self, request: Request) {
+// Has an overdue rename let go of its names, if it's still under way.
+fn Server.expire_request(edit self, request: Request) {
   for ticket, awaited in @memory.renames {
-    if awaited.rename.request == request { return @on_hold_answer(ticket, :busy) }
+    if awaited.rename.request == request { return @expire_rename(ticket) }
   }
 }
 
-// With no outcome, the client is left to ask again.
-fn Server.abort_rename(edit self, rename: Rename, outcome: Outcome?) {
+fn Server.expire_rename(edit self, ticket: Ticket, should_search: Bool = true) {
+  // A limit may be too short for any one rename to search, so this one does it for the next.
+  if should_search { @effects.push(@memory.renames[ticket].search(ticket)) }
+  @abort_rename(@withdraw_hold(ticket), :overdue)
+}
+
+fn Server.abort_rename(edit self, rename: Rename, reason: AbortReason) {
   proved require @can_lead(rename)
   claim keeps_names(@disk.store, old @disk.store)
-  claim if outcome is some(refusal) { has_receipt(@disk.store, rename.request, refusal) }
+  claim if reason is :refused(outcome) { has_receipt(@disk.store, rename.request, outcome) }
 
   @release_passages(rename, :abort)
-  if outcome is some(refusal) { @finish(rename.request, refusal) }
+  match reason {
+    :refused(outcome) => @finish(rename.request, outcome)
+    :out_of_tries => @disk.store.mark_stuck(rename.request)
+    :gave_way | :overdue => {}
+  }
+
   @wake_queue(:name(rename.request.folder, rename.name))
 }
 

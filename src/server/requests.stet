@@ -37,7 +37,7 @@ fn Server.serve(edit self, request: Request) {
 
   if request.is_overdue_rename(@now) {
     @turn_away(request)
-    return @stop_rename(request)
+    return @expire_request(request)
   }
 
   if @needs_work(request) { return @join_line(request) }
