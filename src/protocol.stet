@@ -104,7 +104,7 @@ pub data Hold {
   name: Name,
   purpose: Purpose,
   turn: Turn,
-  is_stuck: Bool = false,  // the rename has had to start again for lack of an answer
+  is_stuck: Bool = false,  // whether its rename is in `Folder.stuck_renames`
 }
 
 pub type Purpose =

@@ -11,7 +11,8 @@ pub data Folder {
   receipts: Map<ClientId, Receipt> = Map(),
 
   // The number of each client's latest rename from here that ran out of tries for a hold. It's kept
-  // with the folder, since the rename goes on starting again through exports and crashes.
+  // with the folder, since the rename goes on starting again through exports and crashes. See
+  // server/queries.stet.
   stuck_renames: Map<ClientId, Int> = Map(),
 
   // Its line in the tree named an owner, so it moves only if an export chooses it.

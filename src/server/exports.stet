@@ -48,7 +48,7 @@ fn Server.review_load(edit self) {
   if is_busy or @is_working() { @watch_load() }
   if not is_busy or @memory.export is not none or @now < @memory.resting_until { return }
 
-  @hurry_issuers()
+  @query_stranded_issuers()
   ticket = @issue_ticket()
   @memory.export = Export { ticket, stage: :surveying(Map()) }
   for peer in 0..@server_count {
@@ -101,25 +101,9 @@ fn Server.on_grant(edit self, ticket: Ticket, allowance: Load) {
   proved require @has_heard(ticket, :grant(allowance))
 
   some(:offering(receiver)) = @memory.stage_of(ticket) else return
-  tops = balance.choose_branches(@disk.store, @memory.activity, allowance, @stuck_folders())
+  tops = balance.choose_branches(@disk.store, @memory.activity, allowance, @held_up_folders())
   if tops.is_empty() { return @abort_export() }
   @drain(Handover { receiver, allowance, tops, frozen: Set(), since: @now })
-}
-
-// Returns the folders in which a freeze would have to wait for a stuck rename.
-fn Server.stuck_folders(self) -> Set<EntryId> {
-  var folders = Set<EntryId>()
-  for ticket, promise in @disk.promises.pending {
-    if promise is :hold(hold) and (hold.is_stuck or @memory.stranded.has(ticket)) {
-      folders.add(hold.folder)
-    }
-  }
-
-  for _, awaited in @memory.renames {
-    if awaited.hold.is_stuck { folders.add(awaited.rename.request.folder) }
-  }
-
-  folders
 }
 
 // A rename that ends during the freeze may move a folder into a branch or out of one, so the

@@ -40,13 +40,6 @@ fn Server.has_staged(self, folder: EntryId) -> Bool {
   @disk.promises.pending.any((_, promise) => promise.brings(folder))
 }
 
-// There may be several, if it hasn't yet heard that earlier ones were given up.
-fn Server.imports_of(self, folder: EntryId) -> List<Ticket> {
-  @disk.promises.pending.filter_map((ticket, promise) => {
-    if promise.brings(folder) { some(ticket) } else { none }
-  })
-}
-
 fn Server.unpack(edit self, take intake: Intake) {
   claim @memory.activity.exact_total()
     <= (old @memory.activity).exact_total() + (old intake).allowance
@@ -57,8 +50,17 @@ fn Server.unpack(edit self, take intake: Intake) {
   @watch_load()
 }
 
-// Says where to look for a folder that isn't here. Returns none if it may be about to arrive.
+// Says where to look for a folder that isn't here. Returns none if it's staged, since only the
+// export's verdict can tell whose it is.
 fn Server.next_stop(self, folder: EntryId) -> ServerId? {
   if @has_staged(folder) { return none }
   @disk.store.forwarding.get(folder) else panic("a search only visits the folder's past owners")
+}
+
+// Answers a rename that's searching for a folder which is either here or staged.
+fn Server.answer_search(edit self, ticket: Ticket, folder: EntryId, asked: ServerId) {
+  // Until the export's verdict, this server can't say that it's the owner.
+  if not @disk.store.folders.has(folder) { return @query_stranded_imports(folder) }
+
+  if asked != @id { @tell(ticket.issuer, ticket, :owns(folder)) }
 }

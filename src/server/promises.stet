@@ -9,7 +9,8 @@ fn Server.consider_hold(edit self, ticket: Ticket, hold: Hold) {
   if @disk.promises.settled.has(ticket) { return }
 
   if not @disk.store.folders.has(hold.folder) {
-    server = @next_stop(hold.folder) else return @hurry(@imports_of(hold.folder))
+    // If the folder is staged, the hold gets no answer until that export's verdict.
+    server = @next_stop(hold.folder) else return @query_stranded_imports(hold.folder)
     return @tell(ticket.issuer, ticket, :hold_answer(:moved(server)))
   }
 
@@ -18,7 +19,7 @@ fn Server.consider_hold(edit self, ticket: Ticket, hold: Hold) {
 
     @drop_overdue(:name(hold.folder, hold.name))
     if @obstacle(hold) is some(answer) {
-      if answer is :busy { @hurry_holds(:name(hold.folder, hold.name)) }
+      if answer is :busy { @query_stranded_hold(:name(hold.folder, hold.name)) }
       return @tell(ticket.issuer, ticket, :hold_answer(answer))
     }
 
@@ -132,12 +133,17 @@ fn Server.settle(edit self, ticket: Ticket, verdict: Verdict) {
   }
 
   promise = @disk.promises.settle(ticket) else return
-  @stop_asking(ticket)
+
+  // A prompt verdict on a stranded promise is a sign that an outage is over.
+  if @memory.stranded.swap_remove(ticket) is some(asked) and @is_recent(asked) {
+    @query_all_stranded()
+  }
+
   if promise is :hold(ended) {
     @wake_queue(:listing(ended.folder))
     @wake_queue(:name(ended.folder, ended.name))
     if verdict is :abort and ended.purpose is :arrival(_) {
-      @query_waiters(:name(ended.folder, ended.name))
+      @query_queued_holds(:name(ended.folder, ended.name))
     }
   }
 

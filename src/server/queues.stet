@@ -36,7 +36,7 @@ fn Server.enqueue(edit self, resource: Resource, take waiter: Waiter) {
   edit queue = @memory.queues.get_or_insert(resource, Deque())
   at = queue.size.partition_point(place => queue[place].turn() < turn)
   if queue.get(at)?.turn() == turn { queue[at] = waiter } else { queue.insert(at, waiter) }
-  @hurry_holds(resource)
+  @query_stranded_hold(resource)
 }
 
 // A rename's turn ends at its deadline. Only the first in a queue holds anyone up, so it's enough

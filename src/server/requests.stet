@@ -21,7 +21,8 @@ fn Server.serve(edit self, request: Request) {
   }
 
   if not @disk.store.folders.has(request.folder) {
-    server = @next_stop(request.folder) else return @hurry(@imports_of(request.folder))
+    // If the folder is staged, the request gets no answer until that export's verdict.
+    server = @next_stop(request.folder) else return @query_stranded_imports(request.folder)
     return @reply(request, :moved(server))
   }
 

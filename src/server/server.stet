@@ -63,7 +63,8 @@ data Memory {
   is_watching: Bool = false,  // whether the alarm to review the load is set
   resting_until: Time = 0,
 
-  // The promises whose verdicts are long in coming, and when each was last asked about.
+  // The promises whose verdicts are long in coming, and when each was last asked about. See
+  // queries.stet.
   stranded: Map<Ticket, Time> = Map(),
 
   // Where other servers' folders were last heard to be.
@@ -267,11 +268,7 @@ pub fn Server.step(edit self, now: Time, take input: Input) -> List<Effect> {
 
   match take input {
     :request(request) | :broadcast(:request(request)) => @serve(request)
-    :broadcast(:search(ticket, folder, asked)) => if not @disk.store.folders.has(folder) {
-      @hurry(@imports_of(folder))
-    } else if asked != @id {
-      @tell(ticket.issuer, ticket, :owns(folder))
-    }
+    :broadcast(:search(ticket, folder, asked)) => @answer_search(ticket, folder, asked)
     :message(from, ticket, message) => @receive(from, ticket, message)
     :alarm(alarm) => @ring(alarm)
     :restart => @restart()
@@ -320,7 +317,7 @@ fn Server.ring(edit self, alarm: Alarm) {
   claim @works_in_turn(old self, @now)
 
   match alarm {
-    :query(ticket, since) => @query(ticket, since)
+    :query(ticket, since) => @keep_querying(ticket, since)
     :ask_for_hold(ticket) => @ask_for_hold(ticket)
     :call_next(resource) => @call_next(resource)
     :finish_work => @finish_work()
@@ -335,7 +332,7 @@ fn Server.restart(edit self) {
   @disk.ledger.abort_open()
   for ticket in @disk.promises.pending.keys() {
     @memory.stranded[ticket] = @now  // It may have waited for any length of time.
-    @query(ticket, @now)
+    @keep_querying(ticket, @now)
   }
 }
 
