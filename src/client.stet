@@ -5,7 +5,7 @@
 // and any answer but `ok` promises the old name. So the client goes on asking until it knows.
 import random
 import ./names { EntryId, Kind, Name, ServerId }
-import ./protocol { ClientId, Outcome, Reply, Request, Time, Timeout }
+import ./protocol { ClientId, Outcome, Reply, Request, Time, Timeout, has_passed }
 import ./workload { Job, Operation }
 
 // `listing` is empty unless the operation is a list, in a run that has listings.
@@ -27,7 +27,7 @@ pub type Effect =
 data Pending { request: Request, depth: Size }
 
 fn Pending.gives_up(self, now: Time) -> Bool {
-  @request.is_overdue(now) and @request.action is not :rename(_, _)
+  @request.action is not :rename(_, _) and has_passed(@request.deadline, now)
 }
 
 pub type Client {
@@ -151,7 +151,8 @@ pub fn Client.receive(edit self, now: Time, from: ServerId, take reply: Reply) {
       :file => @complete(now, :not_folder, [])
     }
     :listing(listing) => @complete(now, :ok, listing)
-    :done(outcome) if outcome is not :ok and pending.request.is_overdue(now) => @give_up(now)
+    :done(outcome) if outcome is not :ok and has_passed(pending.request.deadline, now) =>
+      @give_up(now)
     :done(:timed_out) => panic("a server says this only after the deadline")
     :done(outcome) => @complete(now, outcome, [])
     :moved(owner) => {
@@ -197,13 +198,22 @@ fn Client.send(edit self, now: Time) {
     @effects.push(:send(@likely_owner(pending.request.folder), pending.request))
   }
 
-  // Past its deadline a rename has a new question, whether it happened, so its retries start over.
   deadline = pending.request.deadline
-  delay = protocol.retry_delay(if deadline is some(at) and now >= at { now - at } else { waited })
+  alarm = match deadline {
+    none => @retry_time(now, waited)
 
-  // The random part keeps clients that get in each other's way from trying again in step.
-  retry = now + delay + @rng.below(delay)
-  @set_alarm(if deadline is some(at) and now < at { min(retry, at) } else { retry })
+    // Past its deadline a rename has a new question, whether it happened, so its retries restart.
+    some(at) if has_passed(deadline, now) => @retry_time(now, waited: now - at)
+    some(at) => min(@retry_time(now, waited), at)
+  }
+
+  @set_alarm(alarm)
+}
+
+// The random part keeps clients that get in each other's way from trying again in step.
+fn Client.retry_time(edit self, now: Time, waited: Time) -> Time {
+  delay = protocol.retry_delay(waited)
+  now + delay + @rng.below(delay)
 }
 
 fn Client.give_up(edit self, now: Time) {

@@ -38,33 +38,29 @@ pub data Request {
   since: Time,  // when it was first sent
   folder: EntryId,
   action: Action,
-  deadline: Time? = none,  // when its operation will have waited the limit
+  deadline: Deadline = none,
 }
 
-pub fn Request.is_overdue(self, now: Time) -> Bool { @deadline is some(at) and now >= at }
+// When an operation will have waited the limit, or none if there's no limit.
+pub type Deadline = Time?
 
-// Servers hold only renames to their deadlines.
-pub fn Request.is_overdue_rename(self, now: Time) -> Bool {
-  @action is :rename(_, _) and @is_overdue(now)
+// An answer or a commit in the very millisecond of the deadline is too late.
+pub fn has_passed(deadline: Deadline, now: Time) -> Bool { deadline is some(at) and now >= at }
+
+// An operation's place among those that wait for the same thing.
+pub data Turn { is_rename: Bool, since: Time, client: ClientId, deadline: Deadline = none }
+
+// Renames go last, since the others hold nothing. A client begins no two requests in one
+// millisecond, so there are no ties.
+pub fn Turn.is_before(self, other: Turn) -> Bool {
+  (@is_rename, @since, @client) < (other.is_rename, other.since, other.client)
 }
 
-// The order in which waiting operations are served. Lists go first, since they hold nothing.
-pub data Turn { is_rename: Bool, since: Time, client: ClientId, deadline: Time = no_deadline }
-
-// An optional has no order, so this stands for none.
-const no_deadline = Int.max_value()
-
-pub Turn is Ordered
-
-pub fn Turn.is_over(self, now: Time) -> Bool { @is_rename and now >= @deadline }
+// Servers hold only renames to their deadlines. A client gives up any other operation by itself.
+pub fn Turn.is_over(self, now: Time) -> Bool { @is_rename and has_passed(@deadline, now) }
 
 pub fn Request.turn(self) -> Turn {
-  Turn {
-    is_rename: @action is :rename(_, _),
-    since: @since,
-    client: @client,
-    deadline: @deadline else no_deadline,
-  }
+  Turn { is_rename: @action is :rename(_, _), since: @since, client: @client, deadline: @deadline }
 }
 
 pub type Action = look_up(Name) | create(Name, Kind) | list | rename(Name, target: EntryPath)

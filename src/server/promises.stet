@@ -67,7 +67,7 @@ fn Server.obstacle(self, hold: Hold) -> HoldAnswer? {
   // other.
   gives_way = @is_behind(:name(hold.folder, hold.name), hold.turn)
     or (@leaving_turn(hold.folder, hold.name) is some(turn)
-      and turn < hold.turn
+      and turn.is_before(hold.turn)
       and not turn.is_over(@now))
   if gives_way { :busy } else { none }
 }

@@ -34,7 +34,7 @@ fn Server.enqueue(edit self, resource: Resource, take waiter: Waiter) {
 
   turn = waiter.turn()
   edit queue = @memory.queues.get_or_insert(resource, Deque())
-  at = queue.size.partition_point(place => queue[place].turn() < turn)
+  at = queue.size.partition_point(place => queue[place].turn().is_before(turn))
   if queue.get(at)?.turn() == turn { queue[at] = waiter } else { queue.insert(at, waiter) }
   @query_stranded_hold(resource)
 }
@@ -56,7 +56,7 @@ fn Server.drop_overdue(edit self, resource: Resource) {
 
 // Says whether someone with an earlier turn is waiting.
 fn Server.is_behind(self, resource: Resource, turn: Turn) -> Bool {
-  @memory.queues.get(resource) is some(queue) and queue[0].turn() < turn
+  @memory.queues.get(resource) is some(queue) and queue[0].turn().is_before(turn)
 }
 
 // Call this whenever the resource may have come free.

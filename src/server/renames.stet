@@ -96,7 +96,7 @@ fn Server.ask_for_hold(edit self, ticket: Ticket) {
   claim @memory.has_same_line(old @memory)
 
   edit awaited = @memory.renames.get(ticket) else return
-  if awaited.rename.request.is_overdue(@now) { return @expire_rename(ticket) }
+  if awaited.rename.request.turn().is_over(@now) { return @expire_rename(ticket) }
   if awaited.tries_left == 0 { return @abort_rename(@withdraw_hold(ticket), :out_of_tries) }
 
   awaited.tries_left -= 1
@@ -115,7 +115,7 @@ fn Server.on_owner_found(edit self, folder: EntryId, owner: ServerId) {
   })
 
   for ticket in astray {
-    if @memory.renames[ticket].rename.request.is_overdue(@now) {
+    if @memory.renames[ticket].rename.request.turn().is_over(@now) {
       @expire_rename(ticket)
     } else {
       @redirect_rename(ticket, owner)
@@ -136,7 +136,7 @@ fn Server.on_hold_answer(edit self, ticket: Ticket, answer: HoldAnswer) {
   // The old name goes when the new one has been reserved in time, and not otherwise.
   claim if answer is :reserved
       and (old @memory.renames).get(ticket) is some(waiting)
-      and not waiting.rename.request.is_overdue(@now) {
+      and not @is_late(waiting.rename.request.deadline) {
     @gives(ticket, old self)
   } else {
     @only_creates(old self) and @gives_nothing(old self)
@@ -147,7 +147,7 @@ fn Server.on_hold_answer(edit self, ticket: Ticket, answer: HoldAnswer) {
   awaited = @memory.renames.get(ticket) else return
 
   // Not even a refusal is saved, since its receipt could replace that of the client's next request.
-  if awaited.rename.request.is_overdue(@now) {
+  if awaited.rename.request.turn().is_over(@now) {
     return @expire_rename(ticket, should_search: answer is :busy | :moved(_))
   }
 

@@ -13,7 +13,7 @@ fn Server.serve(edit self, request: Request) {
   // lookup or a rename that's past its deadline.
   claim if (old @memory).is_in_line(request)
       or (old self).is_paid(request)
-      or request.is_overdue_rename(@now)
+      or (request.action is :rename(_, _) and @is_late(request.deadline))
       or request.action is :look_up(_) {
     @memory.has_same_line(old @memory)
   } else {
@@ -36,7 +36,7 @@ fn Server.serve(edit self, request: Request) {
     }
   }
 
-  if request.is_overdue_rename(@now) {
+  if request.turn().is_over(@now) {
     @turn_away(request)
     return @expire_request(request)
   }

@@ -99,30 +99,34 @@ spec fn Memory.is_leaving(self, folder: EntryId, name: Name) -> Bool {
   any _, awaited in @renames { awaited.rename.is_from(folder, name) }
 }
 
-// An operation with an earlier turn is next in line for this name, or is renaming it.
+// The operation with this turn is first in the name's queue, or is renaming it.
+spec fn Memory.is_contending(self, folder: EntryId, name: Name, turn: Turn) -> Bool {
+  (@queues.get(:name(folder, name)) is some(queue)
+      and queue.first() is some(first)
+      and first.turn() == turn)
+    or any _, awaited in @renames {
+      awaited.rename.is_from(folder, name) and awaited.rename.request.turn() == turn
+    }
+}
+
 spec fn Server.has_earlier_rival(self, folder: EntryId, name: Name, turn: Turn) -> Bool {
-  (@memory.queues.get(:name(folder, name)) is some(queue)
-      and queue.first() is some(first)
-      and first.turn() < turn)
-    or any _, awaited in @memory.renames {
-      awaited.rename.is_from(folder, name) and awaited.rename.request.turn() < turn
-    }
+  any rival: Turn {
+    @memory.is_contending(folder, name, rival) and rival.is_before(turn)
+  }
 }
 
-// The same, but a rename counts only until its deadline.
 spec fn Server.has_live_rival(self, folder: EntryId, name: Name, turn: Turn) -> Bool {
-  (@memory.queues.get(:name(folder, name)) is some(queue)
-      and queue.first() is some(first)
-      and first.turn() < turn
-      and @is_live(first.turn()))
-    or any _, awaited in @memory.renames {
-      awaited.rename.is_from(folder, name)
-        and awaited.rename.request.turn() < turn
-        and @is_live(awaited.rename.request.turn())
-    }
+  any rival: Turn {
+    @memory.is_contending(folder, name, rival) and rival.is_before(turn) and @is_live(rival)
+  }
 }
 
-spec fn Server.is_live(self, turn: Turn) -> Bool { not turn.is_rename or @now < turn.deadline }
+// The claims use this, and not `has_passed`, so that a slip there can't change them too.
+spec fn Server.is_late(self, deadline: Deadline) -> Bool { deadline is some(at) and @now >= at }
+
+spec fn Server.is_live(self, turn: Turn) -> Bool {
+  not (turn.is_rename and @is_late(turn.deadline))
+}
 
 spec fn Server.has_live_front(self, resource: Resource) -> Bool {
   if @memory.queues.get(resource) is some(queue) and queue.first() is some(first) {
@@ -202,8 +206,7 @@ spec fn has_receipt(store: Store, request: Request, outcome: Outcome) -> Bool {
 // The rename's folder is here, and has no receipt for it or a later request, though its time is up.
 spec fn Server.has_lapsed(self, request: Request) -> Bool {
   request.action is :rename(_, _)
-    and request.deadline is some(deadline)
-    and @now >= deadline
+    and @is_late(request.deadline)
     and @disk.store.folders.has(request.folder)
     and if latest_receipt(@disk.store, request) is some(receipt) { receipt.number < request.number }
 }

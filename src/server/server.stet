@@ -9,8 +9,8 @@ import ../line { Cost, Line, Work }
 import ../names { EntryId, EntryPath, Kind, Link, Name, ServerId }
 import ../parcels { Intake, Parcel }
 import ../protocol {
-  Answer, Broadcast, Hold, HoldAnswer, Message, Outcome, Packet, Purpose, Reply, Request, Time,
-  Turn,
+  Answer, Broadcast, Deadline, Hold, HoldAnswer, Message, Outcome, Packet, Purpose, Reply, Request,
+  Time, Turn,
 }
 import ../store { Folder, Receipt, Store }
 
