@@ -4,6 +4,12 @@ import ./protocol { ClientId, Outcome, Request }
 
 pub data Receipt { number: Int, outcome: Outcome }
 
+// What a folder's receipts say of a request.
+pub type Standing =
+  | unanswered
+  | answered(Outcome)
+  | overtaken  // its client has gone on to a later request
+
 pub data Folder {
   links: Map<Name, Link> = Map(),
 
@@ -160,6 +166,12 @@ pub fn Store.add_receipt(edit self, request: Request, outcome: Outcome) {
   claim @differs_only_in(request.folder, old self)
 
   @folders[request.folder].receipts[request.client] = Receipt { number: request.number, outcome }
+}
+
+pub fn Store.standing(self, request: Request) -> Standing {
+  receipt = @folders[request.folder].receipts.get(request.client) else return :unanswered
+  if request.number > receipt.number { return :unanswered }
+  if request.number == receipt.number { :answered(receipt.outcome) } else { :overtaken }
 }
 
 pub fn Store.mark_stuck(edit self, rename: Request) {

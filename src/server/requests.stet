@@ -1,7 +1,15 @@
 // Answering clients.
 part of server
 
-// A request that has to wait gets no reply for now, and its client asks again.
+// Decides what to do with a request, in this order:
+// - Only the folder's owner has its receipts, so any other server sends the client on.
+// - The receipt comes before the deadline, since a rename that committed in time is `ok` however
+//   late its client asks. It comes before the line too, so that a repeat costs no work.
+// - The deadline comes before the line and any other wait, since that client is due its answer.
+// - The line comes before the waits in `carry_out`, so even a frozen folder's operations join it.
+//
+// A request that has to wait gets no reply for now. It comes here again when its work ends, when
+// its queue calls it, or when its client repeats it.
 fn Server.serve(edit self, request: Request) {
   // A request that has been answered, or overtaken by its client's next, isn't carried out again.
   claim if latest_receipt(old @disk.store, request) is some(receipt)
@@ -26,23 +34,30 @@ fn Server.serve(edit self, request: Request) {
     return @reply(request, :moved(server))
   }
 
-  if @disk.store.folders[request.folder].receipts.get(request.client) is some(receipt) {
-    // The client has gone on to a later request, so nobody is waiting for this one.
-    if request.number < receipt.number { return }
-
-    // A list changes nothing, so a repeat of one just reads the folder again.
-    if request.number == receipt.number and request.action is not :list {
-      return @reply(request, :done(receipt.outcome))
+  match @disk.store.standing(request) {
+    :overtaken => {}  // Nobody is waiting for this one.
+    // It just reads the folder again.
+    :answered(_) if request.action is :list => @carry_out(request)
+    :answered(outcome) => @reply(request, :done(outcome))
+    :unanswered if request.turn().is_over(@now) => {
+      @turn_away(request)
+      @expire_request(request)
     }
+    :unanswered if @needs_work(request) => @join_line(request)
+    :unanswered => @carry_out(request)
   }
+}
 
-  if request.turn().is_over(@now) {
-    @turn_away(request)
-    return @expire_request(request)
-  }
+// Does what the request asks, unless a freeze or a rename is in its way.
+fn Server.carry_out(edit self, request: Request) {
+  proved require @disk.store.folders.has(request.folder)
+  proved require @is_paid(request) or request.action is :look_up(_)
 
-  if @needs_work(request) { return @join_line(request) }
+  // A freeze has no queue for requests, since the folder may leave. A lookup changes nothing, so it
+  // can go on.
   if @frozen_since(request.folder) is not none and request.action is not :look_up(_) { return }
+
+  // A rename goes behind those that are queued for its name, but not behind one that has timed out.
   if request.action is :rename(name, _) { @drop_overdue(:name(request.folder, name)) }
   if @awaited_by(request) is some(resource) { return @enqueue(resource, :request(request)) }
 
@@ -140,8 +155,7 @@ fn Server.finish(edit self, request: Request, outcome: Outcome) {
 fn Server.record(edit self, request: Request, outcome: Outcome) {
   proved require not @memory.is_sealed(request.folder)
 
-  latest = @disk.store.folders[request.folder].receipts.get(request.client)
-  if latest?.number != request.number { @count_operation(request.folder) }
+  if @disk.store.standing(request) is not :answered(_) { @count_operation(request.folder) }
   @disk.store.add_receipt(request, outcome)
   if edit @memory.line is some(line) { line.forget(request) }
 }

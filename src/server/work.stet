@@ -1,12 +1,9 @@
 // Taking time. With a cost, each create, list and rename goes through the line before it's served.
 part of server
 
+// Says whether an unanswered request has yet to go through the line.
 fn Server.needs_work(self, request: Request) -> Bool {
-  line = @memory.line else return false
-  if request.action is :look_up(_) or line.worked.has(request) { return false }
-
-  receipt = @disk.store.folders[request.folder].receipts.get(request.client) else return true
-  receipt.number < request.number
+  @memory.line is some(line) and request.action is not :look_up(_) and not line.worked.has(request)
 }
 
 fn Server.join_line(edit self, request: Request) {
@@ -57,7 +54,11 @@ fn Server.on_backlog(edit self, ticket: Ticket, take requests: List<Request>) {
 
   // If the packet is late, an operation may have been answered, or its folder may have moved again.
   for request in requests {
-    if @disk.store.folders.has(request.folder) and @needs_work(request) { @join_line(request) }
+    if @disk.store.folders.has(request.folder)
+        and @disk.store.standing(request) is :unanswered
+        and @needs_work(request) {
+      @join_line(request)
+    }
   }
 }
 
