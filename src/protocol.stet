@@ -103,6 +103,21 @@ pub data Hold {
   is_stuck: Bool = false,  // whether its rename is in `Folder.stuck_renames`
 }
 
+// What a hold keeps waiting. Nobody may rename a held name.
+pub fn Hold.blocks_rename(self, folder: EntryId, name: Str) -> Bool {
+  @folder == folder and @name == name
+}
+
+// Until the verdict comes, a server can't tell whether a reserved name exists, and the entry's old
+// name may already be gone. So nobody may list its folder, or use the name in any way.
+pub fn Hold.blocks_listing(self, folder: EntryId) -> Bool {
+  @folder == folder and @purpose is :arrival(_)
+}
+
+pub fn Hold.blocks_any_use(self, folder: EntryId, name: Str) -> Bool {
+  @blocks_listing(folder) and @name == name
+}
+
 pub type Purpose =
   | passage        // the name has to go on leading to the same folder
   | arrival(Link)  // the name has to stay free, and a commit gives it to this entry

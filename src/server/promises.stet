@@ -165,8 +165,7 @@ fn Server.has_hold(self, matches: fn(Hold) -> Bool) -> Bool {
   @disk.promises.pending.any((_, promise) => promise is :hold(hold) and matches(hold))
 }
 
-// Until the verdict comes, this server can't tell whether a reserved name exists. The entry's old
-// name may already be gone.
+// Says whether a rename has reserved this name.
 fn Server.is_arriving(self, folder: EntryId, name: Str) -> Bool {
-  @has_hold(hold => hold.folder == folder and hold.name == name and hold.purpose is :arrival(_))
+  @has_hold(hold => hold.blocks_any_use(folder, name))
 }

@@ -13,8 +13,8 @@ pub type Resource =
 
 fn Resource.is_held_by(self, hold: Hold) -> Bool {
   match self {
-    :listing(folder) => hold.folder == folder and hold.purpose is :arrival(_)
-    :name(folder, name) => hold.folder == folder and hold.name == name
+    :listing(folder) => hold.blocks_listing(folder)
+    :name(folder, name) => hold.blocks_rename(folder, name)
     :export => false
   }
 }

@@ -89,12 +89,10 @@ fn Server.awaited_by(self, request: Request) -> Resource? {
     :look_up(name) | :create(name, _) => if @is_arriving(folder, name) {
       return :name(folder, name)
     }
-    :list => if @has_hold(hold => hold.folder == folder and hold.purpose is :arrival(_)) {
-      return :listing(folder)
-    }
+    :list => if @has_hold(hold => hold.blocks_listing(folder)) { return :listing(folder) }
     :rename(name, _) => {
       is_in_use = @leaving_turn(folder, name) is not none
-        or @has_hold(hold => hold.folder == folder and hold.name == name)
+        or @has_hold(hold => hold.blocks_rename(folder, name))
       if is_in_use or @is_behind(:name(folder, name), request.turn()) { return :name(folder, name) }
     }
   }
