@@ -134,7 +134,7 @@ pub fn Cluster.new(
   root: EntryId,
   next_serial: Int,
   cost: Cost?,
-  sends_listings: Bool,
+  has_listings: Bool,
 ) -> Cluster {
   proved require census.has_sole_owners(stores) and census.has_sole_names(stores)
   proved require every store in stores { store.has_serials_below(next_serial) }
@@ -146,7 +146,7 @@ pub fn Cluster.new(
   for id, store in take stores {
     invariant servers.size == id
 
-    servers.push(Server.new(id, count, root, store, next_serial, cost, sends_listings))
+    servers.push(Server.new(id, count, root, store, next_serial, cost, has_listings))
   }
 
   proof starts_sound(servers, old stores, next_serial)

@@ -135,7 +135,7 @@ fn Server.list(edit self, request: Request) {
   proved require not @memory.is_sealed(request.folder)
 
   @record(request, :ok)
-  if not @sends_listings { return @reply(request, :listing([])) }
+  if not @has_listings { return @reply(request, :listing([])) }
 
   links = @disk.store.folders[request.folder].links
   @reply(request, :listing(links.map((name, link) => (name, link.kind))))

@@ -77,7 +77,7 @@ pub type Server {
   pub readonly id: ServerId,
   server_count: Size,
   root: EntryId,
-  sends_listings: Bool,  // if not, a list is answered as if its folder were empty
+  has_listings: Bool,  // if not, a list is answered as if its folder were empty
   pub readonly disk: Disk,
   memory: Memory,
   now: Time = 0,
@@ -222,13 +222,13 @@ pub fn Server.new(
   take store: Store,
   next_serial: Int,
   cost: Cost? = none,
-  sends_listings: Bool = true,
+  has_listings: Bool = true,
 ) -> Server {
   Server {
     id,
     server_count,
     root,
-    sends_listings,
+    has_listings,
     disk: Disk { store, next_serial },
     memory: Memory.new(cost),
   }
