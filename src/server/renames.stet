@@ -211,12 +211,16 @@ fn Server.commit_rename(edit self, ticket: Ticket, awaited: AwaitedHold) {
 
 // Has an overdue rename let go of its names, if it's still under way.
 fn Server.expire_request(edit self, request: Request) {
+  claim @memory.has_same_line(old @memory)
+
   for ticket, awaited in @memory.renames {
     if awaited.rename.request == request { return @expire_rename(ticket) }
   }
 }
 
 fn Server.expire_rename(edit self, ticket: Ticket, should_search: Bool = true) {
+  claim @memory.has_same_line(old @memory)
+
   // A limit may be too short for any one rename to search, so this one does it for the next.
   if should_search { @effects.push(@memory.renames[ticket].search(ticket)) }
   @abort_rename(@withdraw_hold(ticket), :overdue)

@@ -51,7 +51,11 @@ fn Server.serve(edit self, request: Request) {
 // Does what the request asks, unless a freeze or a rename is in its way.
 fn Server.carry_out(edit self, request: Request) {
   proved require @disk.store.folders.has(request.folder)
-  proved require @is_paid(request) or request.action is :look_up(_)
+  proved require match request.action {
+    :look_up(_) => true
+    :list => @is_paid(request)
+    :create(_, _) | :rename(_, _) => @memory.line is none or @memory.has_worked(request)
+  }
 
   // A freeze has no queue for requests, since the folder may leave. A lookup changes nothing, so it
   // can go on.
@@ -144,6 +148,7 @@ fn Server.list(edit self, request: Request) {
 // A refusal gets a receipt too, or a late repeat could succeed after the client was told no.
 fn Server.finish(edit self, request: Request, outcome: Outcome) {
   proved require not @memory.is_sealed(request.folder)
+  claim has_receipt(@disk.store, request, outcome)
 
   @record(request, outcome)
   @reply(request, :done(outcome))
