@@ -14,7 +14,7 @@
 // So it sends an extra query whenever the answer would let something go on:
 //
 //   When                                        Call
-//   an operation has to wait for a resource     query_stranded_hold
+//   an operation joins a queue, or gives way    query_stranded_hold
 //   someone asks for a folder that's staged     query_stranded_imports
 //   an export is about to choose its branches   query_stranded_issuers
 //   a stranded promise gets a prompt verdict    query_all_stranded

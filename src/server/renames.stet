@@ -5,7 +5,7 @@
 // two renames can't make a ring of folders between them. The commit removes the old name in the
 // same step, and the new name is out of everyone's reach until its server has heard of that.
 //
-// A rename ends in `commit_rename`, in `abort_rename`, or in a crash of this server.
+// Once it has begun, a rename ends in `commit_rename`, in `abort_rename` or in this server's crash.
 part of server
 
 // Why a rename is aborted. Only a refusal has an outcome. After the others, the client asks again,

@@ -35,8 +35,10 @@ fn Server.serve(edit self, request: Request) {
   }
 
   match @disk.store.standing(request) {
-    :overtaken => {}  // Nobody is waiting for this one.
-    // It just reads the folder again.
+    // Nobody is waiting for this one.
+    :overtaken => {}
+
+    // A list changes nothing, so a repeat of one just reads the folder again.
     :answered(_) if request.action is :list => @carry_out(request)
     :answered(outcome) => @reply(request, :done(outcome))
     :unanswered if request.turn().is_over(@now) => {
