@@ -36,7 +36,7 @@ These are the ones that neither SPEC.md nor README.md gives. README.md explains 
 - A slash at the end of a path makes no difference to a list or a rename.
 - A rename never replaces an entry. It's refused with `exists`, even if the two paths are the same.
 - An operation acts on the folder that its path led to when the client looked it up, even if that
-  folder is renamed meanwhile. A rename's target path is the one that holds when it commits.
+  folder is renamed meanwhile.
 
 ### Owners and exports
 - A renamed folder keeps its owner, and a new folder has its parent's.
@@ -53,9 +53,7 @@ These are the ones that neither SPEC.md nor README.md gives. README.md explains 
   and none is answered from an old copy. With no other fault, former owners add at most 500 ms for
   each folder on an operation's paths, and time out a repeated one at most once for each. That's
   because a client that timed out at a folder asks all servers for it until one answers in time,
-  and a rename that times out on its target path has its server ask them for the next rename. An
-  export isn't over until its receiver has heard the verdict, so if the sender goes down just before
-  that, the folders wait for it.
+  and a rename that times out on its target path has its server ask them for the next rename.
 
 ### Load
 - A create, a list or a rename counts once in its folder, even if that folder refuses it. A rename
@@ -95,8 +93,6 @@ These are the ones that neither SPEC.md nor README.md gives. README.md explains 
 - A rename that began before a freeze may go on through or into the frozen folders, and only waits
   while they're being sent, or if it's stuck. One that began later has to start again. A rename
   begins when its client first sends it, however long it then stands in line.
-- Long renames can keep a branch from being exported. An export waits 200 ms for the renames under
-  way, and one whose target has some 30 names on other servers takes longer.
 - A rename counts as stuck once it has had to start again after 100 ms without an answer, and from
   then on it waits outside a freeze. It also counts as stuck wherever it has held a name on its
   target path for some 600 ms, or through a crash. Until it's over, a server passes over the
@@ -114,5 +110,4 @@ These are the ones that neither SPEC.md nor README.md gives. README.md explains 
 - A rename that's in line at its limit is worked on, to no effect. A request for one that's past its
   limit doesn't join the line.
 - A rename's turn ends at its limit, even if its client hears `timed out` later. Renames that gave
-  way to it go on when they next ask. A name that it already holds on another server stays held
-  until that server can hear the verdict.
+  way to it go on when they next ask.

@@ -1,11 +1,51 @@
 # catalog
 
-Simulates file catalog servers that hand busy subtrees to quieter peers, while clients create, list
-and rename entries, servers crash and packets go astray. Once all of that has settled, it prints the
-tree with its owners and loads.
+A shared file system slows down when everyone works under the same folder. This program simulates
+one remedy: the servers that keep its catalog of names hand their busy folders to quieter servers.
+
+You give it a directory tree, and a *trace*, which lists what clients do and what goes wrong.
+Clients create, list and rename *entries*, which are files and folders, while servers crash and
+packets go astray. Once all of that has settled, the program prints the tree, and says which server
+has each entry and how busy it is. So you can see whether more servers would help, and what an
+outage would cost.
+
+## A first run
+Each entry has one *owner*, the server that's responsible for it. The tree in examples/office.tree
+starts on server 0, apart from one folder that's *delegated*, or given an owner of its own:
+
+    # Server 0 has everything, apart from one folder that's already delegated.
+    /work/app/main.c
+    /work/app/vendor/ on 1
+    /work/app/vendor/zlib.c
+    /work/docs/draft.md
+    /work/site/index.html
+
+In the trace, examples/office.trace, each line begins with a time in milliseconds. Four clients keep
+listing folders, while a fifth makes and renames entries:
+
+    # Everyone works under /work.
+    0 ann list /work/app 100 times
+    0 bo list /work/docs 100 times
+    0 cy list /work/site 100 times
+    0 di list /work/site 100 times
+
+    # Meanwhile, entries come and go across the boundaries of ownership.
+    200 ed create /work/app/vendor/png.c
+    400 ed rename /work/docs/draft.md /work/app/manual.md
+    600 ed create /work/docs/old/
+    600 ed rename /work/docs/old /work/site/archive
+
+    # And things go wrong.
+    300 drop 10% for 600
+    300 duplicate 10% for 600
+    410 crash 2 for 150
+
+To build the program and run it on those files, use these commands in the project's top folder:
 
     stet build
     tmp/main examples/office.tree examples/office.trace
+
+The second command prints this:
 
     server   load  branch  entry
          0    0.0   204.8  /
@@ -30,20 +70,101 @@ tree with its owners and loads.
     exports: 2 done, 0 given up
     settled at: 2274 ms
 
-`load` is a fading count of the operations in a folder, which halves in about a second, and `branch`
-adds all that's below it. `--log` also prints each answer, export and fault. `--servers N` sets the
-number of servers (3, up to 1,000), and `--seed N` gives another run. The exit code is 2 for bad
-input, 3 for lost output (141 for a closed pipe), and 1 if the final tree breaks a rule, which would
-be a bug. Without `--log`, a list takes the same time and memory however large its folder is.
+The first table gives each entry's owner. A folder's *load* is a fading count of the operations in
+it, which halves in about a second. A *branch* is a folder with what's below it, and that column
+adds up their loads. The second table has each server's totals.
+
+An *export* is the handing of branches from one server to another. Here server 0 exported
+/work/site/ to server 2 and /work/app/ to server 1. It still owns /work/site/archive/, since a
+renamed folder keeps its owner.
+
+## Options
+| Option | What it does |
+|-|-|
+| `--servers N` | It sets the number of servers, from 1 to 1,000. The default is 3. |
+| `--seed N` | It gives another run. The same seed always gives the same run. |
+| `--log` | It also prints each answer, export and fault. |
+| `--cost MS` | It makes each operation take a server that long. See "Cost and waits". |
+| `--waits` | It adds a table of how long operations took. |
+| `--timeout MS` | It makes clients give up after that long. See "Timeouts". |
+
+The exit code is 2 for bad input, 3 for lost output (141 for a closed pipe), and 1 if the final tree
+breaks a rule, which would be a bug. Without `--log`, a list takes the same time and memory to
+simulate however large its folder is.
+
+## Input
+Quotes and `#` comments work as in a shell. A slash at the end of a path marks a folder.
+
+The **tree** has a path on each line, and parents are implied. A folder belongs to its parent's
+owner, and the root to server 0, unless its line says otherwise, as in `/work/app/vendor/ on 1`. A
+folder with such a line is delegated for the whole run, and moves only if an export chooses that
+very folder. A file belongs to its folder's owner.
+
+Each line of the **trace** begins with a time. Times and lengths are in milliseconds, up to 10^12.
+A client's lines run in order of time, and those with the same time in the file's order. The client
+does one operation at a time, and begins none before its time.
+
+| Line | Means |
+|-|-|
+| `0 ann create /a/f` | Client ann makes a file, or with `/a/d/` a folder |
+| `0 ann list /a` | She lists a folder |
+| `0 ann rename /a/f /b/g` | She gives a file or a folder a new path |
+| `0 ann list /a 50 times` | Any operation can be repeated |
+| `100 crash 1 for 300` | Server 1 stops, and keeps only its disk |
+| `100 isolate 1 for 300` | It can't reach other servers, though clients still reach it |
+| `100 drop 20% for 300` | That share of packets is lost |
+| `100 duplicate 20% for 300` | That share arrives twice |
+| `100 delay 80 for 300` | Packets take up to 80 ms more than the usual 1 to 5 |
+
+The answer is `ok`, `missing`, `exists`, `not a folder`, `into itself` or `timed out`. The table's
+last five lines are *faults*, and an *outage* is a time in which one keeps a server out of reach.
+
+## How it works
+Each server follows the rules in src/server/, and src/world.stet runs them on a simulated network.
+NOTES.md lists the rules that must always hold, and the finer ones that this page leaves out.
+
+**Operations.** A client *looks up* each name on its path, and then sends a request to the last
+folder's owner. It repeats a request until it has the answer. The folder saves a *receipt*, the
+outcome of that client's latest request there, so a repeat isn't carried out again.
+
+**Finding a folder.** Clients and servers ask where they last found it, and a former owner sends
+them on. After 60 ms they *broadcast*, which sends one packet to all servers, and only the present
+owner answers. A timeout that comes sooner leads to a broadcast too. The simulator skips the servers
+that would ignore one, so it costs no more with 1,000 of them.
+
+**Agreeing.** Renames and exports can change two servers, so they use two-phase commit
+(src/agreement.stet). One server asks another to get ready, and then gives the *verdict*, which is
+to commit the change or to abort it. A server that hasn't heard a verdict asks for it less and less
+often, and also whenever an operation is waiting for it (src/server/queries.stet). So if an
+operation begins after all faults have ended, what they left half done adds at most 500 ms for each
+folder on its paths.
+
+**Renames.** The server with the old name asks the owner of each name on the target path to *hold*
+it, which keeps it from changing until the verdict. The last of them is *reserved* for the entry.
+Only then does the rename commit, so no two renames can put folders inside each other. A rename is
+*stuck* if it has been waiting for another server for so long that the server seems out of reach.
+
+**Turns.** An operation that finds a rename in its way waits in a *queue* (src/server/queues.stet).
+Its *turn* is its place in the order in which those that wait are served. Renames go last, oldest
+first, so later renames can't keep anyone waiting for ever.
+
+**Exports.** A busy server asks the others for their loads. The quietest gives it a *grant*, in
+which it agrees to take up to half of the difference, counting its earlier grants as load of its
+own. The sender picks branches that fit, and passes over those in which a stuck rename holds a name.
+It then *freezes* them, so that creates, lists and new renames there have to wait. Renames that
+began before the freeze may finish, unless they're stuck, and then it sends the branches. If that
+takes more than 200 ms, it gives the export up and ends the freeze.
 
 ## Cost and waits
 A server answers any number of requests at once, unless you give `--cost MS`, from 1 to 100. Then
-each create, list and rename stands in line at its folder's owner, which works on one at a time for
-that long, oldest first. Lookups and messages between servers are free. Standing in line counts as
-load, and an export takes its folders' operations along. NOTES.md has the exact rules.
+each create, list and rename stands in *line* at its folder's owner, which works on one at a time
+for that long, oldest first (src/line.stet and src/server/work.stet). Lookups and messages between
+servers are free. Standing in line counts as load, and an export takes its folders' operations
+along. A server remembers that it has worked on a request until that has a receipt, so no copy of it
+joins the line again.
 
 `--waits` adds a table of how long operations took, with or without a cost. With `--cost 5 --waits`,
-the run above has these two tables:
+the first run has these two tables:
 
     server   load  entries  served  peak
          0  101.4        4     225     4
@@ -64,84 +185,74 @@ A wait runs from the later of the operation's time and its client's previous ans
 client has the answer, even a refusal. `median` and `p99` are the smallest waits that at least 50%
 and 99% of the row's don't exceed.
 
-**Retries slow down, so an answer can come well after a long outage ends.** A client asks again
-after 20 to 40 ms, plus an eighth to a quarter of the time that it has waited. So after an outage of
-a minute, an answer can take 15 s more, and the waits include that. This only affects operations
-that waited through the outage. For one that begins after all faults have ended, a rename or an
-export that they left half done adds at most 500 ms for each folder on its paths. Any wait in line
-comes on top of that, even behind operations that came with the export.
-
 ## Timeouts
-A client waits for ever, unless you give `--timeout MS`, from 1 to 10^12. Once an operation's wait
-reaches that, its answer is `timed out`, and its client goes on to the next. An answer in that very
-millisecond is too late. The log and the waits show it like any other, and the summary counts it:
+A client waits for ever, unless you give a limit with `--timeout MS`, from 1 to 10^12. The moment at
+which an operation's wait reaches the limit is its *deadline*. Its answer is then `timed out`, and
+its client goes on to the next. An answer in that very millisecond is too late. The log and the
+waits show a timeout like any other answer, and the summary counts it:
 
     operations: 7 ok, 1 refused, 2 timed out
 
 An operation that's in line keeps its place, and counts in `served`. **A create that timed out may
 still happen,** since no server is told.
 
-**A rename that timed out never happens, so its answer can come after the limit.** A client that has
-sent one has to hear from the old name's server first. That takes up to 10 ms, even if the rename
-is in line or its target's server is down. But if the old name's server is out of reach, the client
-waits until it's back. If the rename turns out to have committed before the limit, the answer is
-`ok`, however late.
+**A rename that timed out never happens.** Its request carries its deadline, at which its turn ends,
+and no server commits it from then on. A client that has sent one has to hear from the old name's
+server whether it committed in time, so the answer can come after the limit. If it did commit, the
+answer is `ok`, however late. Hearing that usually takes up to 10 ms, even if the rename is in line
+or its target's server is down. The next section has the exceptions.
 
-## Input
-Quotes and `#` comments work as in a shell. A slash at the end of a path marks a folder.
+## Known limits
+**Timeouts**
+- If the server with a rename's old name is out of reach, its client waits until that server is
+  back, whatever the limit.
+- With a short limit, a rename whose folder has moved can time out later than the usual 10 ms. In
+  one run with `--timeout 50`, it was 43 ms late.
+- A create that timed out can happen an hour later, and a list that timed out can still hold up
+  renames into its folder.
+- A name that a timed-out rename holds on another server stays held until that server can hear the
+  verdict.
 
-The **tree** has a path on each line, and parents are implied. A folder belongs to its parent's
-owner, and the root to server 0, unless its line says otherwise, as in `/work/app/vendor/ on 1`. A
-folder with such a line is delegated for the whole run, and moves only if an export chooses that
-very folder. A file belongs to its folder's owner.
+**Outages and slow networks**
+- Retries slow down, so an answer can come well after a long outage ends. A client asks again after
+  20 to 40 ms, plus an eighth to a quarter of the time that it has waited. So after an outage of a
+  minute, an answer can take 15 s more, and the waits include that. This only affects operations
+  that waited through the outage.
+- With a cost, any wait in line comes on top of the 500 ms a folder that an outage can add, even
+  behind operations that came with an export.
+- If an export's sender goes down just before the receiver has heard the verdict, the exported
+  folders wait for the sender.
+- A server that has agreed to an export may be given no other load while that export's sender is
+  down.
+- A slow network, such as `delay 500`, can stop a rename across three servers for as long as it
+  lasts.
 
-Each line of the **trace** begins with a time. Times and lengths are in milliseconds, up to 10^12.
-Each client does its operations one after another, and none before its time.
+**Renames and exports**
+- A rename's two paths are read at different times: the old one when the client looks it up, and the
+  new one when the rename commits. So a rename within a folder can move the entry to another folder,
+  if somebody renames the first meanwhile and makes a new one under its name.
+- Long renames can keep a branch from being exported. One whose target has some 30 names on other
+  servers takes longer than a freeze may last.
+- With a cost, the operations that come along from the sender's line add load to the receiver later,
+  which the grant doesn't limit.
 
-| Line | Means |
-|-|-|
-| `0 ann create /a/f` | Client ann makes a file, or with `/a/d/` a folder |
-| `0 ann list /a` | She lists a folder |
-| `0 ann rename /a/f /b/g` | She gives a file or a folder a new path |
-| `0 ann list /a 50 times` | Any operation can be repeated |
-| `100 crash 1 for 300` | Server 1 stops, and keeps only its disk |
-| `100 isolate 1 for 300` | It can't reach other servers, though clients still reach it |
-| `100 drop 20% for 300` | That share of packets is lost |
-| `100 duplicate 20% for 300` | That share arrives twice |
-| `100 delay 80 for 300` | Packets take up to 80 ms more than the usual 1 to 5 |
-
-The answer is `ok`, `missing`, `exists`, `not a folder`, `into itself` or `timed out`.
-
-## How it works
-Exports and renames both use two-phase commit (src/agreement.stet). Each server's rules are in
-src/server/, and src/world.stet runs them on a simulated network.
-
-- **Export.** A busy server asks its peers for their loads, and the quietest agrees to take up to
-  half of the difference. The sender picks branches that fit, freezes them, waits for their renames
-  to end, and sends them. If that takes more than 200 ms, it gives up and thaws them. It passes over
-  the branches that a stuck rename holds, and keeps such a rename out of those that it has frozen.
-- **Rename.** The server with the old name has every name on the target path held by its owner, and
-  then commits. So no two renames can put folders inside each other.
-- **Finding a folder.** Clients and renames ask where they last found it, and a former owner sends
-  them on. After 60 ms they ask all servers with one broadcast, which only the present owner
-  answers. A timeout that comes sooner leads to a broadcast too. The simulator skips the servers
-  that would ignore one, so it costs no more with 1,000 of them.
-- **Recovering.** A server that hasn't heard how a rename or an export ended asks less and less
-  often. It also asks whenever that's in an operation's way (src/server/queries.stet).
-- **Waiting.** An operation that finds a rename in its way joins a queue, which later renames can't
-  pass (src/server/queues.stet). A rename's turn there ends at its deadline. A freeze turns away
-  only the renames that began after it.
-- **Working.** With a cost, a request first goes through its server's line (src/line.stet and
-  src/server/work.stet). The server remembers that it was worked on until it has a receipt, so no
-  copy of it joins the line again.
-- **Giving up.** A request carries its operation's deadline, and no server commits a rename from
-  then on. So the owner of the old name can tell from its receipts that a rename will never happen.
-  This relies on the one clock that all simulated machines share.
+**The simulation**
+- A crash falls between a server's steps, so torn writes and lost disks aren't simulated.
+- Deadlines rely on the one clock that all simulated machines share.
+- Servers keep some tens of bytes for good, for every export and for every name on a rename's target
+  path.
+- Each request searches the renames that are under way on its server. So 10,000 at the same moment
+  take a second to simulate, and 40,000 take half a minute.
+- Each busy server asks all the others for their loads five times a second. A run with 1,000 busy
+  servers took 79 s to simulate, and longer ones take more.
+- With a cost, 10,000 clients that each do one operation in one line take under a second on a few
+  servers, and 20 s if their folders spread over 1,000. A million lists in 10,000 folders, at
+  `--cost 100 --timeout 3000`, took 49 s.
 
 ## What's proved, and what's tested
-The numbers are those of the rules in NOTES.md. A *receipt* is the outcome that a folder has saved
-for a client's latest request there. A *verdict* is the decision to commit or abort an export or a
-rename.
+What's proved holds for every input, since the compiler has checked it. What's tested holds in the
+runs that the tests try. `stet prove` checks the proofs, and `stet test --scripts` runs the tests.
+The numbers below are those of the rules in NOTES.md.
 
 **Proved of the whole simulation** (src/cluster.stet), for any tree, trace, faults and number of
 servers:
@@ -158,8 +269,7 @@ servers:
   loses a delegation, and one that a client creates has none (8).
 - The load that arrives with an export is no more than its receiver granted for it, and a grant
   never changes. The sender packs the folders' true counts, and drops just those (4). Both ends
-  check each export against its grant. Operations that come along from the sender's line add load
-  later, which the grant doesn't limit.
+  check each export against its grant.
 - The formula for a grant never makes the receiver the busier of the two.
 - A server that has reserved a name, or saved an export's folders, keeps them until the verdict,
   even through a crash. A verdict is final, and an abort changes no folder.
@@ -195,12 +305,12 @@ servers:
   reply to its request comes. One that has sent a rename never gives it up on its timer alone, and
   always reports an `ok` that it gets (part of 3).
 
-These proofs don't say that a run settles, or that it doesn't stop at a panic. Servers check at run
-time that a message fits the export or rename that it's about, that they don't already have a folder
-that they receive, and that they don't give a verdict twice.
+These proofs don't say that a run settles, or that it doesn't stop at a check that fails. Servers
+check at run time that a message fits the export or rename that it's about, that they don't already
+have a folder that they receive, and that they don't give a verdict twice.
 
 **Checked at the end of every run:** each entry has one owner and one name, and can be reached from
-the root (1, 3, 6). It's proved that no other tree passes this census, and that it lists every entry
+the root (1, 3, 6). It's proved that no other tree passes this check, and that it lists every entry
 once, with its real path and owner. That a sound tree passes is only tested.
 
 **Only tested:**
@@ -210,12 +320,13 @@ once, with its real path and owner. That a sound tree passes is only tested.
 - A wait is counted from the right moment (13), and a server's reply has the number of the request
   that it answers (14).
 - A rename that timed out leaves the old name, from end to end (3).
-- A client gives up right at its limit, or for a rename within a round trip if it can reach the
-  server. With a short limit, a rename can be later (bug 4 in REVIEWS.md).
+- A client gives up right at its limit, or for a rename within 10 ms, except as the known limits
+  say.
 - A limit that's never reached changes no answer, wait, owner or load.
 - Each operation takes effect once (at most once if it timed out), and no crash undoes it (5).
 - No folder ends up inside itself (6).
-- Recovery ends, and no client is kept waiting by others that go on working (7).
+- Once the faults stop, recovery ends. No client is kept waiting by others that go on working, and
+  turns are in the right order (7).
 - No operation waits out a former owner, and getting past them takes under 500 ms a folder, or with
   a short limit, at most one timeout a folder (9).
 - What an outage leaves half done adds at most 500 ms a folder to an operation that begins after it
@@ -228,19 +339,13 @@ once, with its real path and owner. That a sound tree passes is only tested.
 - Work ends as soon as its cost has passed, and is remembered until the operation has a receipt, so
   only a crash or an export has it done again (11).
 - An export's operations reach the new owner, and a request's age is that of its first sending.
-- A run without `--cost` or `--timeout` is as it was, and `--waits` only adds its table (12).
+- Without `--cost`, servers take no time and have no lines.
+- `--waits` only adds its table (12).
 - The first tree, its owners, its delegations and the clients' operations are those in the input,
   and the output is right.
-- That counts are added and fade as they should, including those for standing in line.
-- Which loads are compared, which branches are chosen, and how well load is spread.
+- Counts are added and fade as they should, including those for standing in line.
+- The right loads are compared and the right branches are chosen, and load gets spread.
 
 The tests crash or cut off a server at each millisecond of a rename and an export. They watch every
 step of random runs on one to eight servers, with and without a cost and a timeout, and compare the
-answers, the tree, its owners and the lines with plain models.
-
-A crash falls between a server's steps, so torn writes and lost disks aren't simulated. Servers keep
-some tens of bytes for good, for every export and for every name on a rename's target path. Each
-request searches the renames that are under way on its server, so 10,000 at the same moment take a
-second to simulate, and 40,000 take half a minute. With a cost, 10,000 clients in one line take
-under a second on a few servers. Each busy server surveys all the others five times a second, so if
-those clients' folders spread over 1,000 servers, that takes 20 s.
+answers, the tree, its owners and the lines with short, plain models of them.

@@ -92,6 +92,17 @@ test "the example in README.md" with scenarios {
     """
 }
 
+const readme: [u8] = embed "../README.md"
+
+test "README.md shows its example's files and output as they are" with scenarios {
+  tree = office_tree.utf8_lossy()
+  lines = office_trace.utf8_lossy()
+  for text in [tree, lines, output(tree, lines)] {
+    indented = text.lines().map(line => if line.is_empty() { "" } else { "    {line}" })
+    expect readme.contains("\n\n{indented.join("\n")}\n\n")
+  }
+}
+
 test "another seed gives another run" with scenarios {
   with_files(office_tree.utf8_lossy(), office_trace.utf8_lossy(), () => {
     other = run_command("tree trace --seed 2")
