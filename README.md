@@ -326,7 +326,7 @@ once, with its real path and owner. That a sound tree passes is only tested.
 - Each operation takes effect once (at most once if it timed out), and no crash undoes it (5).
 - No folder ends up inside itself (6).
 - Once the faults stop, recovery ends. No client is kept waiting by others that go on working, and
-  turns are in the right order (7).
+  queues are kept in order of turns (7).
 - No operation waits out a former owner, and getting past them takes under 500 ms a folder, or with
   a short limit, at most one timeout a folder (9).
 - What an outage leaves half done adds at most 500 ms a folder to an operation that begins after it

@@ -109,15 +109,21 @@ spec fn Memory.is_contending(self, folder: EntryId, name: Name, turn: Turn) -> B
     }
 }
 
+// Renames go last, and otherwise the older goes first, and then the client with the lower number.
+spec fn is_ahead(one: Turn, other: Turn) -> Bool {
+  if one.is_rename != other.is_rename { return other.is_rename }
+  if one.since != other.since { one.since < other.since } else { one.client < other.client }
+}
+
 spec fn Server.has_earlier_rival(self, folder: EntryId, name: Name, turn: Turn) -> Bool {
   any rival: Turn {
-    @memory.is_contending(folder, name, rival) and rival.is_before(turn)
+    @memory.is_contending(folder, name, rival) and is_ahead(rival, turn)
   }
 }
 
 spec fn Server.has_live_rival(self, folder: EntryId, name: Name, turn: Turn) -> Bool {
   any rival: Turn {
-    @memory.is_contending(folder, name, rival) and rival.is_before(turn) and @is_live(rival)
+    @memory.is_contending(folder, name, rival) and is_ahead(rival, turn) and @is_live(rival)
   }
 }
 
